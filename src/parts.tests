@@ -1,0 +1,18 @@
+import keys
+import server/scenarios
+import ./workshop { fake_keys, hire, refusal, with_server }
+
+with scenarios, Keys, keys.KeyChecks = fake_keys()
+
+test "the storekeeper adds a part, once for each number" {
+  with_server(() => {
+    (neema, juma) = (hire("neema", "storekeeper"), hire("juma", "mechanic"))
+    pump = `{"number":"FP-1","name":"Fuel pump","lead_days":14}`
+    expect refusal(juma.post("/parts", pump)) == "403 wrong_role"
+    expect neema.post("/parts", pump.replace("14", "-1")).status() == 400
+    expect neema.post("/parts", pump.replace("FP-1", " ")).status() == 400
+    expect neema.post("/parts", pump).body
+      == `{"id":1,"number":"FP-1","name":"Fuel pump","lead_days":14}`
+    expect refusal(neema.post("/parts", pump)) == "409 number_taken"
+  })
+}

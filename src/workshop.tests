@@ -1,0 +1,39 @@
+// Helpers for scenes, which run the real server beside an empty database, on a simulated network
+// and clock. The clock starts on 2027-03-01, at noon in Tanzania.
+import json
+import keys { FakeKeys }
+import server/db { Schema }
+import server/scenarios { Reply, TestClient, as_user }
+import server/test_db
+import ./database
+import ./main
+
+const admin_token: Str = "the admin's token for tests"
+
+// The test database accepts any client, so its password is empty.
+pub fn fake_keys() -> FakeKeys {
+  FakeKeys.with_keys([("DATABASE_URL", "".bytes), ("ADMIN_TOKEN", admin_token.bytes)])
+}
+
+pub fn with_server(scene: fn()) { test_db.run(main.main, database.Migrations.steps, scene) }
+
+fn with_token(name: Str, token: Str) -> TestClient {
+  as_user(name).with_header("authorization", "Bearer {token}")
+}
+
+pub fn manager() -> TestClient { with_token("admin", admin_token) }
+
+pub fn hire(name: Str, role: Str) -> TestClient {
+  id = created(
+    manager().post("/accounts", json.object().put("name", name).put("role", role).finish())
+  )
+  with_token(name, manager().post("/accounts/{id}/token", "").text_at("token"))
+}
+
+// Returns the id of what a request has created.
+pub fn created(reply: Reply) -> Int {
+  expect reply.status() == 201
+  reply.int_at("id")
+}
+
+pub fn refusal(reply: Reply) -> Text { "{reply.status()} {reply.text_at("code")}" }
