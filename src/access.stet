@@ -69,14 +69,25 @@ pub fn accounts_for_staff(staff: Staff<Text>) -> sql.Writable<Accounts, sql.Ever
 }
 
 // Any statement may name these.
-pub const workshop_tables = tables.plain(["part"])
+pub const workshop_tables = tables.plain(["part", "vehicle"])
 
 // Each table has its own type of id, so that one can't be passed for another.
 pub type Parts {}
 pub type PartId = Id<Parts>
-pub Parts is tables.Shared { name = "part" }
+Parts is tables.Shared { name = "part" }
+pub fn parts() -> sql.Writable<Parts, sql.Everyone> { Parts.rows() }
 
 pub Parts is row_ids.Table {
   Key = Int
   fn column() -> row_ids.Column { Parts.whole().ids_in("id") }
+}
+
+pub type Vehicles {}
+pub type VehicleId = Id<Vehicles>
+Vehicles is tables.Shared { name = "vehicle" }
+pub fn vehicles() -> sql.Writable<Vehicles, sql.Everyone> { Vehicles.rows() }
+
+pub Vehicles is row_ids.Table {
+  Key = Int
+  fn column() -> row_ids.Column { Vehicles.whole().ids_in("id") }
 }

@@ -36,5 +36,14 @@ pub Migrations is db.Schema {
           lead_days integer not null check (lead_days >= 0))
         """,
     ),
+    db.step(
+      "create_vehicle",
+      """
+        create table vehicle (
+          id bigserial primary key,
+          name text not null unique,
+          may_lend boolean not null)
+        """,
+    ),
   ]
 }

@@ -12,10 +12,12 @@ import ./access { Role }
 import ./accounts
 import ./database
 import ./parts
+import ./vehicles
 
 fn add_routes(edit router: http.Router<Text>) {
   accounts.add_routes(edit router)
   parts.add_routes(edit router)
+  vehicles.add_routes(edit router)
   router.health("/healthz", () => true)
 }
 

@@ -2,12 +2,17 @@
 import error
 import json { Json }
 import sql { Row }
-import server/db { Tx }
-import server/http { Created }
+import server/db { Page, Tx }
+import server/http { Created, SignedIn }
+import server/owned
 import server/verbs { Verbs }
 import ./access { PartId, Storekeeper }
 
-pub fn add_routes(edit router: http.Router<Text>) { router.change("POST /parts", add_part) }
+pub fn add_routes(edit router: http.Router<Text>) {
+  router.read("GET /parts", list_parts)
+  router.change("POST /parts", add_part)
+  router.change("PATCH /parts/:id", change_part)
+}
 
 pub type Name = Text
   where it.char_count() <= 100 and not it.is_blank(), "must be 1 to 100 characters, and not blank"
@@ -15,13 +20,33 @@ pub type Name = Text
 // How long the supplier takes to get a part to the workshop.
 pub type LeadDays = Int where 0 <= it <= 1000
 
-data Part is Json, Row { id: PartId, number: Text, name: Text, lead_days: LeadDays }
-data NewPart is Json { number: Name, name: Name, lead_days: LeadDays }
+data PartDetails is Json { number: Name, name: Name, lead_days: LeadDays }
+data Part is Json, Row { id: PartId, number: Name, name: Name, lead_days: LeadDays }
 
-fn add_part(_: Storekeeper, edit tx: Tx, new: NewPart) -> Created<Part> {
+// Reads a list's `after` and `limit` from the query string.
+pub type Paging = owned.Wanted<100>
+
+fn list_parts(_: SignedIn<Text>, paging: Paging) -> Page<Part> {
+  db.page<Part>(access.parts(), "id", paging.page())
+}
+
+fn add_part(_: Storekeeper, edit tx: Tx, new: PartDetails) -> Created<Part> {
   added = tx.execute_one<Part>("""
     insert into part (number, name, lead_days) values ({new.number}, {new.name}, {new.lead_days})
     on conflict (number) do nothing returning *
     """)
   Created(added else fail error.conflict("Another part has that number.", code: "number_taken"))
+}
+
+fn change_part(_: Storekeeper, edit tx: Tx, id: PartId, patch: http.Patch<PartDetails>) -> Part {
+  part = error.found(tx.find<Part>(access.parts(), id))
+  PartDetails { number, name, lead_days } = patch.applied_to(PartDetails {
+    number: part.number,
+    name: part.name,
+    lead_days: part.lead_days,
+  })
+
+  changed = Part { id, number, name, lead_days }
+  tx.save(access.parts(), part, changed)
+  changed
 }

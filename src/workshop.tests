@@ -37,3 +37,12 @@ pub fn created(reply: Reply) -> Int {
 }
 
 pub fn refusal(reply: Reply) -> Text { "{reply.status()} {reply.text_at("code")}" }
+
+pub fn new_part(number: Str, lead_days: Int) -> Int {
+  body = json.object().put("number", number).put("name", "Fuel pump").put("lead_days", lead_days)
+  created(manager().post("/parts", body.finish()))
+}
+
+pub fn new_vehicle(name: Str) -> Int {
+  created(manager().post("/vehicles", json.object().put("name", name).finish()))
+}
