@@ -69,7 +69,7 @@ pub fn accounts_for_staff(staff: Staff<Text>) -> sql.Writable<Accounts, sql.Ever
 }
 
 // Any statement may name these.
-pub const workshop_tables = tables.plain(["part", "vehicle"])
+pub const workshop_tables = tables.plain(["part", "vehicle", "position", "fit"])
 
 // Each table has its own type of id, so that one can't be passed for another.
 pub type Parts {}
@@ -90,4 +90,13 @@ pub fn vehicles() -> sql.Writable<Vehicles, sql.Everyone> { Vehicles.rows() }
 pub Vehicles is row_ids.Table {
   Key = Int
   fn column() -> row_ids.Column { Vehicles.whole().ids_in("id") }
+}
+
+pub type Positions {}
+pub type PositionId = Id<Positions>
+Positions is tables.Shared { name = "position" }
+
+pub Positions is row_ids.Table {
+  Key = Int
+  fn column() -> row_ids.Column { Positions.whole().ids_in("id") }
 }

@@ -45,5 +45,25 @@ pub Migrations is db.Schema {
           may_lend boolean not null)
         """,
     ),
+    db.step(
+      "create_position",
+      """
+        create table position (
+          id bigserial primary key,
+          vehicle_id bigint not null references vehicle,
+          name text not null,
+          part_id bigint not null references part,
+          removal_minutes integer not null check (removal_minutes > 0),
+          install_minutes integer not null check (install_minutes > 0),
+          unique (vehicle_id, name));
+        create index position_by_part on position (part_id);
+        create table fit (
+          position_id bigint not null references position,
+          part_id bigint not null references part,
+          primary key (position_id, part_id));
+        alter table position add constraint part_fits foreign key (id, part_id) references fit
+          deferrable initially deferred
+        """,
+    ),
   ]
 }

@@ -12,12 +12,14 @@ import ./access { Role }
 import ./accounts
 import ./database
 import ./parts
+import ./positions
 import ./vehicles
 
 fn add_routes(edit router: http.Router<Text>) {
   accounts.add_routes(edit router)
   parts.add_routes(edit router)
   vehicles.add_routes(edit router)
+  positions.add_routes(edit router)
   router.health("/healthz", () => true)
 }
 

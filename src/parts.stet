@@ -21,7 +21,11 @@ pub type Name = Text
 pub type LeadDays = Int where 0 <= it <= 1000
 
 data PartDetails is Json { number: Name, name: Name, lead_days: LeadDays }
-data Part is Json, Row { id: PartId, number: Name, name: Name, lead_days: LeadDays }
+pub data Part is Json, Row { id: PartId, number: Name, name: Name, lead_days: LeadDays }
+
+pub fn find(edit tx: Tx, id: PartId) -> Part {
+  tx.find<Part>(access.parts(), id) else fail error.not_found("There's no such part.")
+}
 
 // Reads a list's `after` and `limit` from the query string.
 pub type Paging = owned.Wanted<100>
@@ -39,7 +43,7 @@ fn add_part(_: Storekeeper, edit tx: Tx, new: PartDetails) -> Created<Part> {
 }
 
 fn change_part(_: Storekeeper, edit tx: Tx, id: PartId, patch: http.Patch<PartDetails>) -> Part {
-  part = error.found(tx.find<Part>(access.parts(), id))
+  part = find(edit tx, id)
   PartDetails { number, name, lead_days } = patch.applied_to(PartDetails {
     number: part.number,
     name: part.name,

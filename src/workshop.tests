@@ -2,6 +2,7 @@
 // and clock. The clock starts on 2027-03-01, at noon in Tanzania.
 import json
 import keys { FakeKeys }
+import sql
 import server/db { Schema }
 import server/scenarios { Reply, TestClient, as_user }
 import server/test_db
@@ -45,4 +46,26 @@ pub fn new_part(number: Str, lead_days: Int) -> Int {
 
 pub fn new_vehicle(name: Str) -> Int {
   created(manager().post("/vehicles", json.object().put("name", name).finish()))
+}
+
+// Adds a position that holds the first of the parts that fit it.
+pub fn new_pump(vehicle_id: Int, fits: [Int], removal_minutes: Int = 60) -> Int {
+  body = json.object()
+    .put("name", "fuel pump")
+    .put("part_id", fits[0])
+    .put("fits", fits)
+    .put("removal_minutes", removal_minutes)
+    .put("install_minutes", 90)
+  created(manager().post("/vehicles/{vehicle_id}/positions", body.finish()))
+}
+
+// Whether the database itself refuses a write that no route would send.
+pub fn is_refused_by_database(write: sql.Statement) -> Bool {
+  with db.Pool = db.new_pool(), db.Db = test_db.of_scene() {
+    db.transaction(tx => tx.execute(write)) catch e {
+      return e.cause is :constraint(_) | :foreign_key(_) | :duplicate(_)
+    }
+  }
+
+  false
 }
