@@ -69,7 +69,7 @@ pub fn accounts_for_staff(staff: Staff<Text>) -> sql.Writable<Accounts, sql.Ever
 }
 
 // Any statement may name these.
-pub const workshop_tables = tables.plain(["part", "vehicle", "position", "fit"])
+pub const workshop_tables = tables.plain(["part", "vehicle", "position", "fit", "trip"])
 
 // Each table has its own type of id, so that one can't be passed for another.
 pub type Parts {}
@@ -99,4 +99,14 @@ Positions is tables.Shared { name = "position" }
 pub Positions is row_ids.Table {
   Key = Int
   fn column() -> row_ids.Column { Positions.whole().ids_in("id") }
+}
+
+pub type Trips {}
+pub type TripId = Id<Trips>
+Trips is tables.Shared { name = "trip" }
+pub fn trips() -> sql.Writable<Trips, sql.Everyone> { Trips.rows() }
+
+pub Trips is row_ids.Table {
+  Key = Int
+  fn column() -> row_ids.Column { Trips.whole().ids_in("id") }
 }

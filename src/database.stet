@@ -65,5 +65,17 @@ pub Migrations is db.Schema {
           deferrable initially deferred
         """,
     ),
+    db.step(
+      "create_trip",
+      """
+        create table trip (
+          id bigserial primary key,
+          vehicle_id bigint not null references vehicle,
+          leaves_on date not null,
+          returns_on date not null check (returns_on >= leaves_on));
+        create index trip_by_vehicle on trip (vehicle_id, leaves_on);
+        create index trip_by_return on trip (returns_on)
+        """,
+    ),
   ]
 }

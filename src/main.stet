@@ -13,6 +13,7 @@ import ./accounts
 import ./database
 import ./parts
 import ./positions
+import ./trips
 import ./vehicles
 
 fn add_routes(edit router: http.Router<Text>) {
@@ -20,6 +21,7 @@ fn add_routes(edit router: http.Router<Text>) {
   parts.add_routes(edit router)
   vehicles.add_routes(edit router)
   positions.add_routes(edit router)
+  trips.add_routes(edit router)
   router.health("/healthz", () => true)
 }
 

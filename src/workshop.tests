@@ -69,3 +69,8 @@ pub fn is_refused_by_database(write: sql.Statement) -> Bool {
 
   false
 }
+
+pub fn new_trip(vehicle_id: Int, leaves_on: Str, returns_on: Str = "2027-12-31") -> Reply {
+  body = json.object().put("leaves_on", leaves_on).put("returns_on", returns_on)
+  manager().post("/vehicles/{vehicle_id}/trips", body.finish())
+}

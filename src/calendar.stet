@@ -1,0 +1,16 @@
+// The workshop plans in whole days, by the clock in Tanzania.
+import time { Date }
+
+pub type Day = Date where 2000 <= it.year <= 2999, "must be in the years 2000 to 2999"
+
+// East Africa Time has no daylight saving.
+const utc_offset = 3h
+
+fn day_at(moment: Moment) -> Day { time.date(moment + utc_offset) }
+
+pub fn today() -> Day { day_at(Clock.now()) }
+
+test "the day turns at midnight in Tanzania" {
+  start = Date { year: 2027, month: 3, day: 1 }.start_of_day()
+  expect "{day_at(start + 21h - 1s)} {day_at(start + 21h)}" == "2027-03-01 2027-03-02"
+}

@@ -1,0 +1,44 @@
+// When each vehicle is booked to be out.
+import error
+import json { Json }
+import sql { Row }
+import server/db { Page, Tx }
+import server/http { Created, SignedIn, Staff }
+import server/row
+import server/verbs { Verbs }
+import ./access { TripId, VehicleId }
+import ./calendar { Day }
+import ./parts { Paging }
+import ./vehicles
+
+pub fn add_routes(edit router: http.Router<Text>) {
+  router.query("GET /vehicles/:id/trips", list_trips)
+  router.change("POST /vehicles/:id/trips", book_trip)
+  router.change("DELETE /trips/:id", cancel_trip)
+}
+
+data Trip is Json, Row { id: TripId, vehicle_id: VehicleId, leaves_on: Day, returns_on: Day }
+data NewTrip is Json { leaves_on: Day, returns_on: Day }
+
+// Lists the trips that aren't over.
+fn list_trips(_: SignedIn<Text>, edit tx: Tx, id: VehicleId, paging: Paging) -> Page<Trip> {
+  vehicle = vehicles.find(edit tx, id)
+  rows = access.trips().where("vehicle_id = {vehicle.id} and returns_on >= {calendar.today()}")
+  tx.page<Trip>(rows, "leaves_on, id", paging.page())
+}
+
+fn book_trip(_: Staff<Text>, edit tx: Tx, id: VehicleId, new: NewTrip) -> Created<Trip> {
+  vehicle = vehicles.find(edit tx, id)
+  if new.returns_on < new.leaves_on {
+    fail error.bad_request("A trip can't return before it leaves.", code: "bad_dates")
+  }
+
+  Created(row.required(tx.execute_one<Trip>("""
+    insert into trip (vehicle_id, leaves_on, returns_on)
+    values ({vehicle.id}, {new.leaves_on}, {new.returns_on}) returning *
+    """)))
+}
+
+fn cancel_trip(_: Staff<Text>, edit tx: Tx, id: TripId) {
+  tx.must_change("delete from trip where id = {id}")
+}
