@@ -47,6 +47,15 @@ fn account_with(role: Role, caller: SignedIn<Text>) -> Int {
   caller.id.to_int() else panic("sign_in gives an account's number")
 }
 
+pub check Mechanic { pub readonly id: Int }
+
+pub Mechanic is verbs.Caller<Text> {
+  checks = ["not a storekeeper"]
+  fn admit(take by: SignedIn<Text>, _given: (), edit _tx: verbs.NoDatabase) -> Mechanic {
+    Mechanic { id: account_with(:mechanic, by) }
+  }
+}
+
 pub check Storekeeper { pub readonly id: Int }
 
 pub Storekeeper is verbs.Caller<Text> {
@@ -69,7 +78,7 @@ pub fn accounts_for_staff(staff: Staff<Text>) -> sql.Writable<Accounts, sql.Ever
 }
 
 // Any statement may name these.
-pub const workshop_tables = tables.plain(["part", "vehicle", "position", "fit", "trip"])
+pub const workshop_tables = tables.plain(["part", "vehicle", "position", "fit", "trip", "chain"])
 
 // Each table has its own type of id, so that one can't be passed for another.
 pub type Parts {}
@@ -109,4 +118,14 @@ pub fn trips() -> sql.Writable<Trips, sql.Everyone> { Trips.rows() }
 pub Trips is row_ids.Table {
   Key = Int
   fn column() -> row_ids.Column { Trips.whole().ids_in("id") }
+}
+
+pub type Chains {}
+pub type ChainId = Id<Chains>
+Chains is tables.Shared { name = "chain" }
+pub fn chains() -> sql.Writable<Chains, sql.Everyone> { Chains.rows() }
+
+pub Chains is row_ids.Table {
+  Key = Int
+  fn column() -> row_ids.Column { Chains.whole().ids_in("id") }
 }

@@ -77,5 +77,23 @@ pub Migrations is db.Schema {
         create index trip_by_return on trip (returns_on)
         """,
     ),
+    // A position holds either a part or one chain's gap, and no two hold the same gap.
+    db.step(
+      "create_chain",
+      """
+        create table chain (
+          id bigserial primary key,
+          origin_id bigint not null references position,
+          failed_part_id bigint not null references part,
+          note text not null,
+          logged_by bigint not null references account,
+          logged_at timestamptz not null default now());
+        create index chain_by_origin on chain (origin_id);
+        alter table position
+          alter part_id drop not null,
+          add chain_id bigint unique references chain,
+          add constraint part_or_gap check ((part_id is null) <> (chain_id is null))
+        """,
+    ),
   ]
 }

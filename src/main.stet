@@ -10,6 +10,7 @@ import server/db { Db, Tx }
 import server/http
 import ./access { Role }
 import ./accounts
+import ./chains
 import ./database
 import ./parts
 import ./positions
@@ -22,6 +23,7 @@ fn add_routes(edit router: http.Router<Text>) {
   vehicles.add_routes(edit router)
   positions.add_routes(edit router)
   trips.add_routes(edit router)
+  chains.add_routes(edit router)
   router.health("/healthz", () => true)
 }
 

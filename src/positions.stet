@@ -7,7 +7,8 @@ import server/db { Page, Tx }
 import server/http { Created, SignedIn, Staff }
 import server/row
 import server/verbs { Verbs }
-import ./access { PartId, PositionId, VehicleId }
+import ./access { ChainId, PartId, PositionId, VehicleId }
+import ./moves { Slot }
 import ./parts { Name, Paging }
 import ./vehicles
 
@@ -27,10 +28,51 @@ pub data Position is Json, Row {
   id: PositionId,
   vehicle_id: VehicleId,
   name: Name,
-  part_id: PartId,
+  part_id: PartId?,
+  chain_id: ChainId?,  // the chain that ends here, if the position is empty
   fits: Fits,
   removal_minutes: WorkMinutes,
   install_minutes: WorkMinutes,
+}
+
+pub fn Position.slot(self) -> Slot {
+  holds: moves.Contents = match (@part_id, @chain_id) {
+    (some(part_id), none) => :part(part_id)
+    (none, some(chain_id)) => :gap(chain_id)
+    else => panic("the constraint part_or_gap allows only one of them")
+  }
+
+  Slot.of(@id, @fits, holds) else panic("the constraint part_fits keeps out other parts")
+}
+
+pub fn save(edit tx: Tx, slot: Slot) {
+  (part_id, chain_id) = (slot.part(), slot.gap())
+  tx.must_change(
+    "update position set part_id = {part_id}, chain_id = {chain_id} where id = {slot.id}"
+  )
+}
+
+// A position, in the words that tell someone where to walk.
+pub data Place is Json, Row {
+  position_id: PositionId,
+  position: Text,
+  vehicle_id: VehicleId,
+  vehicle: Text,
+}
+
+pub type Places { by_id: Map<PositionId, Place> }
+
+pub fn places(edit tx: Tx, ids: [PositionId]) -> Places {
+  found = tx.all<Place>("""
+    select position.id as position_id, position.name as position, vehicle_id, vehicle.name as vehicle
+    from position join vehicle on vehicle.id = position.vehicle_id
+    where position.id = any({ids})
+    """)
+  Places { by_id: Map.of(found, place => (place.position_id, place)) }
+}
+
+pub fn Places.at(self, id: PositionId) -> Place {
+  @by_id.get(id) else panic("its id was passed to `places`, and positions are never deleted")
 }
 
 fn rows() -> sql.Rows<Position> {
@@ -51,8 +93,8 @@ fn list_positions(_: SignedIn<Text>, edit tx: Tx, id: VehicleId, paging: Paging)
 }
 
 // Replaces a position's list of the parts that fit it, which has to include the one that it holds.
-fn set_fits(edit tx: Tx, id: PositionId, fits: Fits, held: PartId) {
-  if not fits.has(held) {
+fn set_fits(edit tx: Tx, id: PositionId, fits: Fits, held: PartId?) {
+  if held is some(installed) and not fits.has(installed) {
     fail error.conflict("`fits` has to list the part that's installed.", code: "does_not_fit")
   }
 

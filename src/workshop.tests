@@ -74,3 +74,17 @@ pub fn new_trip(vehicle_id: Int, leaves_on: Str, returns_on: Str = "2027-12-31")
   body = json.object().put("leaves_on", leaves_on).put("returns_on", returns_on)
   manager().post("/vehicles/{vehicle_id}/trips", body.finish())
 }
+
+pub fn new_failure(position_id: Int, by: TestClient = manager()) -> Reply {
+  by.post("/failures", json.object().put("position_id", position_id).finish())
+}
+
+// Three vehicles whose pumps are all of one kind, which takes 14 days to come.
+pub data Fleet { pump: Int, simba: Int, twiga: Int, tembo: Int }
+
+// Each vehicle has the same id as its pump's position.
+pub fn three_vehicles() -> Fleet {
+  pump = new_part("FP-1", 14)
+  ids = ["Simba", "Twiga", "Tembo"].map(name => new_pump(new_vehicle(name), [pump]))
+  Fleet { pump, simba: ids[0], twiga: ids[1], tembo: ids[2] }
+}
