@@ -78,7 +78,8 @@ pub fn accounts_for_staff(staff: Staff<Text>) -> sql.Writable<Accounts, sql.Ever
 }
 
 // Any statement may name these.
-pub const workshop_tables = tables.plain(["part", "vehicle", "position", "fit", "trip", "chain"])
+pub const workshop_tables =
+  tables.plain(["part", "vehicle", "position", "fit", "trip", "chain", "borrowing"])
 
 // Each table has its own type of id, so that one can't be passed for another.
 pub type Parts {}

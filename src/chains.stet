@@ -7,6 +7,7 @@ import server/http { Created, SignedIn }
 import server/row
 import server/verbs { Verbs }
 import ./access { ChainId, Mechanic, PartId, PositionId }
+import ./moves
 import ./parts { Paging }
 import ./positions { Place }
 
@@ -14,10 +15,14 @@ pub fn add_routes(edit router: http.Router<Text>) {
   router.read("GET /chains", list_chains)
   router.query("GET /chains/:id", show_chain)
   router.change("POST /failures", log_failure)
+  router.change("POST /borrowings", log_borrowing)
 }
 
 // Directing parts looks at all of them at once.
 const max_open_chains = 2000
+
+// A chain is shown whole.
+const max_chain_length = 1000
 
 data Chain is Json, Row {
   id: ChainId,
@@ -28,6 +33,16 @@ data Chain is Json, Row {
   logged_at: Moment,
 }
 
+data Borrowing is Row {
+  part_id: PartId,
+  donor_id: PositionId,
+  recipient_id: PositionId,
+  logged_by: Int,
+  logged_at: Moment,
+}
+
+pub data Link is Json { part_id: PartId, from: Place, to: Place, logged_by: Int, logged_at: Moment }
+
 // A chain from end to end.
 pub data Trail is Json {
   id: ChainId,
@@ -36,13 +51,15 @@ pub data Trail is Json {
   note: Text,
   logged_by: Int,
   logged_at: Moment,
+  borrowings: List<Link>,
   ends_at: Place,
 }
 
 pub fn trail(edit tx: Tx, id: ChainId) -> Trail {
   chain = tx.find<Chain>(access.chains(), id) else fail error.not_found("There's no such chain.")
-  end_id = chain.origin_id
-  places = positions.places(edit tx, [chain.origin_id])
+  borrowings = tx.all<Borrowing>("select * from borrowing where chain_id = {id} order by id")
+  end_id = borrowings.last()?.donor_id else chain.origin_id
+  places = positions.places(edit tx, borrowings.map(each => each.donor_id) + [chain.origin_id])
   Trail {
     id,
     starts_at: places.at(chain.origin_id),
@@ -50,6 +67,13 @@ pub fn trail(edit tx: Tx, id: ChainId) -> Trail {
     note: chain.note,
     logged_by: chain.logged_by,
     logged_at: chain.logged_at,
+    borrowings: borrowings.map(borrowing => Link {
+      part_id: borrowing.part_id,
+      from: places.at(borrowing.donor_id),
+      to: places.at(borrowing.recipient_id),
+      logged_by: borrowing.logged_by,
+      logged_at: borrowing.logged_at,
+    }),
     ends_at: places.at(end_id),
   }
 }
@@ -79,5 +103,34 @@ fn log_failure(mechanic: Mechanic, edit tx: Tx, new: NewFailure) -> Created<Trai
     """))
   slot.vacate(chain_id)
   positions.save(edit tx, slot)
+  Created(trail(edit tx, chain_id))
+}
+
+fn error_for(reason: moves.Refusal) -> error.Error {
+  match reason {
+    :not_empty => error.conflict("That position isn't empty.", code: "not_empty")
+    :donor_empty => error.conflict("The donor's position is empty.", code: "donor_empty")
+    :does_not_fit => error.conflict("That part doesn't fit there.", code: "does_not_fit")
+  }
+}
+
+data NewBorrowing is Json { from_position_id: PositionId, to_position_id: PositionId }
+
+fn log_borrowing(mechanic: Mechanic, edit tx: Tx, new: NewBorrowing) -> Created<Trail> {
+  var donor = positions.find(edit tx, new.from_position_id).slot()
+  var recipient = positions.find(edit tx, new.to_position_id).slot()
+  (part_id, chain_id) = moves.borrow(edit donor, edit recipient) catch e { fail error_for(e) }
+  length = row.required(tx.one<Int>("select count(*) from borrowing where chain_id = {chain_id}"))
+  if length >= max_chain_length {
+    fail error.conflict("That chain is as long as one may be.", code: "over_quota")
+  }
+
+  // The recipient goes first, since the database never lets two positions hold one gap.
+  positions.save(edit tx, recipient)
+  positions.save(edit tx, donor)
+  tx.execute("""
+    insert into borrowing (chain_id, part_id, donor_id, recipient_id, logged_by)
+    values ({chain_id}, {part_id}, {donor.id}, {recipient.id}, {mechanic.id})
+    """)
   Created(trail(edit tx, chain_id))
 }

@@ -1,6 +1,11 @@
 import keys
+import tasks
 import server/scenarios
-import ./workshop { created, fake_keys, hire, new_failure, refusal, three_vehicles, with_server }
+import server/test_db
+import ./workshop {
+  borrow, created, fake_keys, hire, manager, new_failure, new_part, new_pump, new_vehicle, refusal,
+  three_vehicles, with_server,
+}
 
 with scenarios, Keys, keys.KeyChecks = fake_keys()
 
@@ -18,5 +23,62 @@ test "a failure empties a position and opens one chain" {
     expect neema.get("/chains").int_at("items.size") == 1
     listed = neema.get("/vehicles/{fleet.simba}/positions")
     expect listed.int_at("items.0.chain_id") == chain and not listed.contains("part_id")
+  })
+}
+
+fn empty_positions() -> List<Text> {
+  test_db.rows("select id from position where part_id is null order by id")
+    .filter_map(cells => cells[0])
+}
+
+test "a chain follows its gap from vehicle to vehicle, and even back" {
+  with_server(() => {
+    (fleet, juma) = (three_vehicles(), hire("juma", "mechanic"))
+    chain = created(new_failure(fleet.simba))
+    expect created(borrow(fleet.twiga, fleet.simba, juma)) == chain
+    shown = borrow(fleet.tembo, fleet.twiga, juma)
+    expect shown.text_at("starts_at.vehicle") == "Simba"
+      and shown.text_at("ends_at.vehicle") == "Tembo"
+    expect shown.text_at("borrowings.0.from.vehicle") == "Twiga"
+    expect shown.text_at("borrowings.1.to.vehicle") == "Twiga"
+    expect empty_positions() == ["{fleet.tembo}"]
+
+    expect borrow(fleet.simba, fleet.tembo, juma).text_at("ends_at.vehicle") == "Simba"
+    expect empty_positions() == ["{fleet.simba}"]
+  })
+}
+
+test "a borrowing that can't have happened is refused" {
+  with_server(() => {
+    fleet = three_vehicles()
+    chui = new_pump(new_vehicle("Chui"), [new_part("FP-2", 3), fleet.pump])
+    for position in [fleet.simba, fleet.twiga] { _ = created(new_failure(position)) }
+    expect refusal(borrow(chui, fleet.simba)) == "409 does_not_fit"
+    expect refusal(borrow(fleet.twiga, fleet.simba)) == "409 donor_empty"
+    expect refusal(borrow(fleet.simba, fleet.simba)) == "409 donor_empty"
+    expect refusal(borrow(fleet.tembo, chui)) == "409 not_empty"
+    expect refusal(borrow(fleet.tembo, fleet.simba, hire("neema", "storekeeper")))
+      == "403 wrong_role"
+    expect empty_positions() == ["{fleet.simba}", "{fleet.twiga}"]
+  })
+}
+
+test "of two mechanics who take one part at once, only one gets it" {
+  with_server(() => {
+    fleet = three_vehicles()
+    broken = [fleet.simba, fleet.twiga]
+    for position in broken { _ = created(new_failure(position)) }
+    statuses = tasks.map_index(2, i => borrow(fleet.tembo, broken[i]).status())
+    expect statuses.sorted() == [201, 409] and empty_positions().size == 2
+  })
+}
+
+test "of two mechanics who fill one gap at once, only one does" {
+  with_server(() => {
+    fleet = three_vehicles()
+    _ = created(new_failure(fleet.simba))
+    donors = [fleet.twiga, fleet.tembo]
+    statuses = tasks.map_index(2, i => borrow(donors[i], fleet.simba).status())
+    expect statuses.sorted() == [201, 409] and empty_positions().size == 1
   })
 }

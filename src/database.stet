@@ -95,5 +95,20 @@ pub Migrations is db.Schema {
           add constraint part_or_gap check ((part_id is null) <> (chain_id is null))
         """,
     ),
+    db.step(
+      "create_borrowing",
+      """
+        create table borrowing (
+          id bigserial primary key,
+          chain_id bigint not null references chain,
+          part_id bigint not null references part,
+          donor_id bigint not null references position,
+          recipient_id bigint not null references position check (recipient_id <> donor_id),
+          logged_by bigint not null references account,
+          logged_at timestamptz not null default now());
+        create index borrowing_by_chain on borrowing (chain_id, id);
+        create index borrowing_by_recipient on borrowing (recipient_id)
+        """,
+    ),
   ]
 }

@@ -88,3 +88,10 @@ pub fn three_vehicles() -> Fleet {
   ids = ["Simba", "Twiga", "Tembo"].map(name => new_pump(new_vehicle(name), [pump]))
   Fleet { pump, simba: ids[0], twiga: ids[1], tembo: ids[2] }
 }
+
+pub fn borrow(from: Int, to: Int, by: TestClient = manager()) -> Reply {
+  by.post(
+    "/borrowings",
+    json.object().put("from_position_id", from).put("to_position_id", to).finish(),
+  )
+}
