@@ -67,11 +67,7 @@ pub Storekeeper is verbs.Caller<Text> {
 
 // ## Tables
 pub type Accounts {}
-
-Accounts is tables.OfMember {
-  name = "account"
-  member_column = "id"
-}
+Accounts is tables.Shared { name = "account" }
 
 pub fn accounts_for_staff(staff: Staff<Text>) -> sql.Writable<Accounts, sql.Everyone> {
   Accounts.whole().for_staff(staff)
@@ -79,7 +75,7 @@ pub fn accounts_for_staff(staff: Staff<Text>) -> sql.Writable<Accounts, sql.Ever
 
 // Any statement may name these.
 pub const workshop_tables =
-  tables.plain(["part", "vehicle", "position", "fit", "trip", "chain", "borrowing"])
+  tables.plain(["part", "vehicle", "position", "fit", "trip", "chain", "borrowing", "installation"])
 
 // Each table has its own type of id, so that one can't be passed for another.
 pub type Parts {}

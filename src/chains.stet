@@ -16,6 +16,7 @@ pub fn add_routes(edit router: http.Router<Text>) {
   router.query("GET /chains/:id", show_chain)
   router.change("POST /failures", log_failure)
   router.change("POST /borrowings", log_borrowing)
+  router.change("POST /repairs", log_repair)
 }
 
 // Directing parts looks at all of them at once.
@@ -43,6 +44,8 @@ data Borrowing is Row {
 
 pub data Link is Json { part_id: PartId, from: Place, to: Place, logged_by: Int, logged_at: Moment }
 
+pub data Installation is Json, Row { part_id: PartId, logged_by: Int, logged_at: Moment }
+
 // A chain from end to end.
 pub data Trail is Json {
   id: ChainId,
@@ -53,6 +56,7 @@ pub data Trail is Json {
   logged_at: Moment,
   borrowings: List<Link>,
   ends_at: Place,
+  closed_by: Installation?,  // none while the chain is open
 }
 
 pub fn trail(edit tx: Tx, id: ChainId) -> Trail {
@@ -75,6 +79,7 @@ pub fn trail(edit tx: Tx, id: ChainId) -> Trail {
       logged_at: borrowing.logged_at,
     }),
     ends_at: places.at(end_id),
+    closed_by: tx.one<Installation>("select * from installation where chain_id = {id}"),
   }
 }
 
@@ -133,4 +138,24 @@ fn log_borrowing(mechanic: Mechanic, edit tx: Tx, new: NewBorrowing) -> Created<
     values ({chain_id}, {part_id}, {donor.id}, {recipient.id}, {mechanic.id})
     """)
   Created(trail(edit tx, chain_id))
+}
+
+// Puts a part from outside the fleet into an empty position, which closes the chain that ends
+// there.
+pub fn close(edit tx: Tx, mechanic: Mechanic, position_id: PositionId, part_id: PartId) -> Trail {
+  var slot = positions.find(edit tx, position_id).slot()
+  chain_id = slot.install(part_id) catch e { fail error_for(e) }
+  positions.save(edit tx, slot)
+  tx.execute("""
+    insert into installation (chain_id, position_id, part_id, logged_by)
+    values ({chain_id}, {position_id}, {part_id}, {mechanic.id})
+    """)
+  trail(edit tx, chain_id)
+}
+
+// For a part that came from no order, such as the failed one once it's mended.
+data NewRepair is Json { position_id: PositionId, part_id: PartId }
+
+fn log_repair(mechanic: Mechanic, edit tx: Tx, new: NewRepair) -> Created<Trail> {
+  Created(close(edit tx, mechanic, new.position_id, new.part_id))
 }

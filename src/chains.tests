@@ -4,7 +4,7 @@ import server/scenarios
 import server/test_db
 import ./workshop {
   borrow, created, fake_keys, hire, manager, new_failure, new_part, new_pump, new_vehicle, refusal,
-  three_vehicles, with_server,
+  refused_by, repair, three_vehicles, with_server,
 }
 
 with scenarios, Keys, keys.KeyChecks = fake_keys()
@@ -80,5 +80,38 @@ test "of two mechanics who fill one gap at once, only one does" {
     donors = [fleet.twiga, fleet.tembo]
     statuses = tasks.map_index(2, i => borrow(donors[i], fleet.simba).status())
     expect statuses.sorted() == [201, 409] and empty_positions().size == 1
+  })
+}
+
+test "a repair closes the chain at its end, with a part that fits" {
+  with_server(() => {
+    fleet = three_vehicles()
+    chain = created(new_failure(fleet.simba))
+    _ = created(borrow(fleet.twiga, fleet.simba))
+    expect refusal(repair(fleet.simba, fleet.pump)) == "409 not_empty"
+    expect refusal(repair(fleet.twiga, new_part("FP-2", 3))) == "409 does_not_fit"
+    expect not manager().get("/chains/{chain}").contains("closed_by")
+    expect repair(fleet.twiga, fleet.pump).int_at("closed_by.part_id") == fleet.pump
+    expect empty_positions().is_empty()
+  })
+}
+
+test "the database refuses a chain with no end, two ends or the wrong end" {
+  with_server(() => {
+    fleet = three_vehicles()
+    _ = created(new_failure(fleet.simba))
+    expect refused_by("update position set part_id = 1, chain_id = null where id = 1")
+      == "chain_has_one_end"
+    expect refused_by("update position set part_id = null, chain_id = 1 where id = 2")
+      == "position_chain_id_key"
+    expect refused_by("update position set part_id = null where id = 2") == "part_or_gap"
+    expect refused_by(
+      "insert into installation (chain_id, position_id, part_id, logged_by) values (1, 1, 1, 1)"
+    ) == "chain_has_one_end"
+    expect refused_by("""
+      insert into borrowing (chain_id, part_id, donor_id, recipient_id, logged_by)
+      values (1, 1, 2, 1, 1)
+      """)
+      == "chain_ends_at_last_donor"
   })
 }

@@ -1,5 +1,6 @@
 // The tables. `stet test` checks every statement in the program against them.
 import server/db
+import server/db_rules
 import server/idempotency_sql
 import ./access
 
@@ -108,6 +109,39 @@ pub Migrations is db.Schema {
           logged_at timestamptz not null default now());
         create index borrowing_by_chain on borrowing (chain_id, id);
         create index borrowing_by_recipient on borrowing (recipient_id)
+        """,
+    ),
+    db.step(
+      "create_installation",
+      """
+        create table installation (
+          chain_id bigint primary key references chain,
+          position_id bigint not null references position,
+          part_id bigint not null references part,
+          logged_by bigint not null references account,
+          logged_at timestamptz not null default now())
+        """,
+    ),
+    // A chain has either its gap or the installation that closed it, and never both.
+    db_rules.always(
+      "chain_has_one_end",
+      "chain",
+      """
+        (select count(*) from position where chain_id = chain.id)
+          + (select count(*) from installation where chain_id = chain.id) = 1
+        """,
+    ),
+    // That end is where the borrowings lead.
+    db_rules.always(
+      "chain_ends_at_last_donor",
+      "chain",
+      """
+        coalesce(
+          (select id from position where chain_id = chain.id),
+          (select position_id from installation where chain_id = chain.id))
+        = coalesce(
+          (select donor_id from borrowing where chain_id = chain.id order by id desc limit 1),
+          chain.origin_id)
         """,
     ),
   ]

@@ -71,6 +71,24 @@ pub fn borrow(edit donor: Slot, edit recipient: Slot) -> (PartId, ChainId) {
   (part_id, chain_id)
 }
 
+// Fills the gap with a part from outside the fleet. Returns the chain that this closes.
+pub fn Slot.install(edit self, part_id: PartId) -> ChainId {
+  claim succeeds == (old @holds is :gap(_) and (old @fits).has(part_id))
+  claim if succeeds {
+    old @holds == :gap(result) and @holds == :part(part_id)
+  } else {
+    self == old self
+  }
+
+  claim @id == old @id and @fits == old @fits
+
+  chain_id = @gap() else fail Refusal.not_empty
+  if not @fits.has(part_id) { fail Refusal.does_not_fit }
+
+  @holds = :part(part_id)
+  chain_id
+}
+
 spec fn gaps(slot: Slot) -> Int {
   if slot.holds is :gap(_) { 1 } else { 0 }
 }

@@ -1,7 +1,7 @@
 import keys
 import server/scenarios
 import ./workshop {
-  fake_keys, is_refused_by_database, manager, new_part, new_pump, new_vehicle, refusal, with_server,
+  fake_keys, manager, new_part, new_pump, new_vehicle, refusal, refused_by, with_server,
 }
 
 with scenarios, Keys, keys.KeyChecks = fake_keys()
@@ -27,6 +27,6 @@ test "what fits can be corrected, but not to leave out the part that's installed
     expect manager().patch("/positions/{id}", `{"part_id":2}`).status() == 400
     changed = manager().patch("/positions/{id}", `{"fits":[1],"removal_minutes":5}`)
     expect changed.json_at("fits") == "[1]" and changed.int_at("removal_minutes") == 5
-    expect is_refused_by_database("update position set part_id = 2")
+    expect refused_by("update position set part_id = 2") == "part_fits"
   })
 }

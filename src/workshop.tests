@@ -59,15 +59,18 @@ pub fn new_pump(vehicle_id: Int, fits: [Int], removal_minutes: Int = 60) -> Int 
   created(manager().post("/vehicles/{vehicle_id}/positions", body.finish()))
 }
 
-// Whether the database itself refuses a write that no route would send.
-pub fn is_refused_by_database(write: sql.Statement) -> Bool {
+// Sends a write that no route would, and returns the constraint or the rule that refuses it.
+pub fn refused_by(write: sql.Statement) -> Text? {
   with db.Pool = db.new_pool(), db.Db = test_db.of_scene() {
     db.transaction(tx => tx.execute(write)) catch e {
-      return e.cause is :constraint(_) | :foreign_key(_) | :duplicate(_)
+      return match e.cause {
+        :constraint(name) | :foreign_key(name) | :duplicate(name) => name
+        else => "{e}".trim_prefix("it broke the rule ")
+      }
     }
   }
 
-  false
+  none
 }
 
 pub fn new_trip(vehicle_id: Int, leaves_on: Str, returns_on: Str = "2027-12-31") -> Reply {
@@ -93,5 +96,12 @@ pub fn borrow(from: Int, to: Int, by: TestClient = manager()) -> Reply {
   by.post(
     "/borrowings",
     json.object().put("from_position_id", from).put("to_position_id", to).finish(),
+  )
+}
+
+pub fn repair(position_id: Int, part_id: Int) -> Reply {
+  manager().post(
+    "/repairs",
+    json.object().put("position_id", position_id).put("part_id", part_id).finish(),
   )
 }
