@@ -74,8 +74,10 @@ pub fn accounts_for_staff(staff: Staff<Text>) -> sql.Writable<Accounts, sql.Ever
 }
 
 // Any statement may name these.
-pub const workshop_tables =
-  tables.plain(["part", "vehicle", "position", "fit", "trip", "chain", "borrowing", "installation"])
+pub const workshop_tables = tables.plain([
+  "part", "vehicle", "position", "fit", "trip", "chain", "borrowing", "installation",
+  "purchase_order",
+])
 
 // Each table has its own type of id, so that one can't be passed for another.
 pub type Parts {}
@@ -125,4 +127,14 @@ pub fn chains() -> sql.Writable<Chains, sql.Everyone> { Chains.rows() }
 pub Chains is row_ids.Table {
   Key = Int
   fn column() -> row_ids.Column { Chains.whole().ids_in("id") }
+}
+
+pub type Orders {}
+pub type OrderId = Id<Orders>
+Orders is tables.Shared { name = "purchase_order" }
+pub fn orders() -> sql.Writable<Orders, sql.Everyone> { Orders.rows() }
+
+pub Orders is row_ids.Table {
+  Key = Int
+  fn column() -> row_ids.Column { Orders.whole().ids_in("id") }
 }

@@ -10,6 +10,11 @@ fn day_at(moment: Moment) -> Day { time.date(moment + utc_offset) }
 
 pub fn today() -> Day { day_at(Clock.now()) }
 
+// The clock would have to be centuries out for this to leave a Day's range.
+pub fn days_from_today(days: Int) -> Day {
+  today().plus_days(days) else panic("a lead time is at most a few years")
+}
+
 test "the day turns at midnight in Tanzania" {
   start = Date { year: 2027, month: 3, day: 1 }.start_of_day()
   expect "{day_at(start + 21h - 1s)} {day_at(start + 21h)}" == "2027-03-01 2027-03-02"

@@ -8,6 +8,7 @@ import server/row
 import server/verbs { Verbs }
 import ./access { ChainId, Mechanic, PartId, PositionId }
 import ./moves
+import ./orders
 import ./parts { Paging }
 import ./positions { Place }
 
@@ -108,6 +109,7 @@ fn log_failure(mechanic: Mechanic, edit tx: Tx, new: NewFailure) -> Created<Trai
     """))
   slot.vacate(chain_id)
   positions.save(edit tx, slot)
+  orders.attach_early_orders(edit tx, slot.id, chain_id)
   Created(trail(edit tx, chain_id))
 }
 

@@ -144,5 +144,23 @@ pub Migrations is db.Schema {
           chain.origin_id)
         """,
     ),
+    // An order keeps its chain and not its destination, so a borrowing has nothing to update.
+    db.step(
+      "create_purchase_order",
+      """
+        create table purchase_order (
+          id bigserial primary key,
+          reference text not null,
+          part_id bigint not null references part,
+          named_position_id bigint references position,
+          chain_id bigint references chain,
+          expected_on date not null,
+          status text not null check (status in ('on_order', 'delivered', 'installed', 'canceled')),
+          logged_by bigint not null references account,
+          logged_at timestamptz not null default now());
+        create index order_by_chain on purchase_order (chain_id);
+        create index order_by_status on purchase_order (status, id)
+        """,
+    ),
   ]
 }

@@ -12,6 +12,7 @@ import ./access { Role }
 import ./accounts
 import ./chains
 import ./database
+import ./orders
 import ./parts
 import ./positions
 import ./trips
@@ -24,6 +25,7 @@ fn add_routes(edit router: http.Router<Text>) {
   positions.add_routes(edit router)
   trips.add_routes(edit router)
   chains.add_routes(edit router)
+  orders.add_routes(edit router)
   router.health("/healthz", () => true)
 }
 

@@ -105,3 +105,12 @@ pub fn repair(position_id: Int, part_id: Int) -> Reply {
     json.object().put("position_id", position_id).put("part_id", part_id).finish(),
   )
 }
+
+pub fn new_order(part_id: Int, position_id: Int, expected_on: Str = "2027-03-10") -> Reply {
+  body = json.object()
+    .put("reference", "PO-7")
+    .put("part_id", part_id)
+    .put("position_id", position_id)
+    .put("expected_on", expected_on)
+  manager().post("/orders", body.finish())
+}

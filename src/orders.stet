@@ -1,0 +1,197 @@
+// The storekeeper's log. An order is for one part, and belongs to the chain that it was placed for.
+import error
+import json { Json }
+import sql { Row }
+import server/db { Page, Tx }
+import server/http { Created, SignedIn }
+import server/row
+import server/verbs { Verbs }
+import ./access { ChainId, OrderId, PartId, PositionId, Storekeeper }
+import ./calendar { Day }
+import ./parts { Name, Paging }
+import ./positions { Place }
+
+pub fn add_routes(edit router: http.Router<Text>) {
+  router.query("GET /orders", list_orders)
+  router.query("GET /orders/:id", show_order)
+  router.change("POST /orders", log_order)
+  router.change("PATCH /orders/:id", change_order)
+  router.change("POST /orders/:id/cancellation", cancel_order)
+}
+
+// Directing parts looks at all of them at once.
+const max_waiting_orders = 2000
+
+pub type Status = on_order | delivered | installed | canceled
+pub Status is Json
+pub Status is Row
+
+pub data Order is Row {
+  id: OrderId,
+  reference: Name,
+  part_id: PartId,
+  named_position_id: PositionId?,
+  chain_id: ChainId?,
+  expected_on: Day,
+  status: Status,
+}
+
+// The orders whose parts can still fill a gap.
+pub fn waiting() -> sql.Rows<Order> {
+  "select * from purchase_order where status in ('on_order', 'delivered')"
+}
+
+fn Order.is_waiting(self) -> Bool { @status is :on_order | :delivered }
+
+fn find(edit tx: Tx, id: OrderId) -> Order {
+  tx.find<Order>(access.orders(), id) else fail error.not_found("There's no such order.")
+}
+
+// ## Showing orders
+pub data OrderView is Json {
+  id: OrderId,
+  reference: Text,
+  part_id: PartId,
+  status: Status,
+  expected_on: Day,
+  names: Place?,
+  chain_id: ChainId?,
+  points_at: Place?,  // where its chain now ends, while the chain is open and the order waits
+}
+
+data ChainEnd is Row { chain_id: ChainId, id: PositionId }
+
+fn views(edit tx: Tx, orders: [Order]) -> List<OrderView> {
+  chain_ids = orders.filter_map(order => order.chain_id)
+  ends = tx.all<ChainEnd>("select chain_id, id from position where chain_id = any({chain_ids})")
+  places = positions.places(
+    edit tx,
+    orders.filter_map(order => order.named_position_id) + ends.map(end => end.id),
+  )
+  orders.map(order => OrderView {
+    id: order.id,
+    reference: order.reference,
+    part_id: order.part_id,
+    status: order.status,
+    expected_on: order.expected_on,
+    names: order.named_position_id.map(id => places.at(id)),
+    chain_id: order.chain_id,
+    points_at: ends
+      .first_where(end => order.is_waiting() and end.chain_id == order.chain_id)
+      .map(end => places.at(end.id)),
+  })
+}
+
+fn view(edit tx: Tx, id: OrderId) -> OrderView {
+  order = find(edit tx, id)
+  views(edit tx, [order])[0]
+}
+
+data Filter is http.Query { status: Status? = none }
+
+fn list_orders(_: SignedIn<Text>, edit tx: Tx, filter: Filter, paging: Paging) -> Page<OrderView> {
+  var rows = access.orders()
+  if filter.status is some(status) { rows = rows.where("status = {status}") }
+  page = tx.page<Order>(rows, "id", paging.page())
+  Page { items: views(edit tx, page.items), next: page.next }
+}
+
+fn show_order(_: SignedIn<Text>, edit tx: Tx, id: OrderId) -> OrderView { view(edit tx, id) }
+
+// ## Finding an order's chain
+data Candidate is Row { chain_id: ChainId, end_id: PositionId, part_fits: Bool, has_order: Bool }
+
+// Returns the open chain that an order for this position is meant for. The gap may have moved on
+// by now, and several chains may have come through, so it prefers one that can use the part.
+fn chain_through(edit tx: Tx, position_id: PositionId, part_id: PartId) -> Candidate? {
+  candidates = tx.all<Candidate>("""
+    select gap.chain_id, gap.id as end_id,
+      exists (select from fit where fit.position_id = gap.id and fit.part_id = {part_id}) as part_fits,
+      exists (
+        select from purchase_order join fit using (part_id)
+        where purchase_order.chain_id = gap.chain_id and fit.position_id = gap.id
+          and status in ('on_order', 'delivered')) as has_order
+    from position gap
+    where gap.chain_id is not null and (gap.id = {position_id}
+      or gap.chain_id in (select chain_id from borrowing where recipient_id = {position_id}))
+    """)
+  candidates.min_by(
+    each => (not each.part_fits, each.has_order, each.end_id != position_id, each.chain_id.value)
+  )
+}
+
+// The storekeeper may log an order before the mechanic logs the failure.
+pub fn attach_early_orders(edit tx: Tx, position_id: PositionId, chain_id: ChainId) {
+  tx.execute("""
+    update purchase_order set chain_id = {chain_id}
+    where named_position_id = {position_id} and chain_id is null and status in ('on_order', 'delivered')
+    """)
+}
+
+// ## Logging orders
+data NewOrder is Json {
+  reference: Name,
+  part_id: PartId,
+  position_id: PositionId? = none,  // none for stock
+  expected_on: Day? = none,         // none to go by the part's lead time
+}
+
+fn log_order(storekeeper: Storekeeper, edit tx: Tx, new: NewOrder) -> Created<OrderView> {
+  part = parts.find(edit tx, new.part_id)
+  var chain: Candidate? = none
+  if new.position_id is some(position_id) {
+    named = positions.find(edit tx, position_id)
+    chain = chain_through(edit tx, named.id, part.id)
+    if not named.fits.has(part.id) and chain?.part_fits != true {
+      fail error.conflict("That part fits neither that position nor its gap.", code: "does_not_fit")
+    }
+  }
+
+  if row.required(tx.one<Int>("select count(*) from {waiting()}")) >= max_waiting_orders {
+    fail error.conflict("There are as many waiting orders as there may be.", code: "over_quota")
+  }
+
+  expected_on = new.expected_on else calendar.days_from_today(part.lead_days)
+  id = row.required(tx.execute_one<OrderId>("""
+    insert into purchase_order
+      (reference, part_id, named_position_id, chain_id, expected_on, status, logged_by)
+    values ({new.reference}, {part.id}, {new.position_id}, {chain?.chain_id}, {expected_on},
+      'on_order', {storekeeper.id})
+    returning id
+    """))
+  Created(view(edit tx, id))
+}
+
+data OrderDetails is Json { reference: Name, expected_on: Day }
+
+fn change_order(
+  _: Storekeeper,
+  edit tx: Tx,
+  id: OrderId,
+  patch: http.Patch<OrderDetails>,
+) -> OrderView {
+  order = find(edit tx, id)
+  new = patch.applied_to(OrderDetails {
+    reference: order.reference,
+    expected_on: order.expected_on,
+  })
+
+  tx.save(access.orders(), order, Order {
+    ..copy order,
+    reference: new.reference,
+    expected_on: new.expected_on,
+  })
+
+  view(edit tx, id)
+}
+
+// This is also for a part that was delivered, and then lost or found to be faulty.
+fn cancel_order(_: Storekeeper, edit tx: Tx, id: OrderId) -> OrderView {
+  order = find(edit tx, id)
+  if not order.is_waiting() {
+    fail error.conflict("That order is already installed or canceled.", code: "wrong_status")
+  }
+
+  tx.save(access.orders(), order, Order { ..copy order, status: :canceled })
+  view(edit tx, id)
+}
