@@ -1,0 +1,155 @@
+// Decides which gap each ordered part goes to. Nothing of this is stored, so it can't go stale.
+import ./access { ChainId, PartId }
+
+// An open chain's empty position.
+pub data Need { chain_id: ChainId, fits: List<PartId> }
+
+// The part of an order that's neither installed nor canceled.
+pub data Supply { part_id: PartId, chain_id: ChainId?, has_arrived: Bool }
+
+// In each round, every need that has nothing yet takes the first free supply that the round offers.
+data Round { only_arrived: Bool, only_own: Bool }
+
+fn Round.offers(self, supply: Supply, need: Need) -> Bool {
+  (supply.has_arrived or not @only_arrived)
+    and (supply.chain_id == need.chain_id or not @only_own)
+    and need.fits.has(supply.part_id)
+}
+
+// Who has what, by the indexes of the needs and the supplies.
+pub data Matching { supply_of: List<Size?>, need_of: List<Size?> }
+
+// The two lists agree, so no supply goes to two needs, and no need gets two supplies.
+spec fn is_one_to_one(matching: Matching, needs: [Need], supplies: [Supply]) -> Bool {
+  matching.supply_of.size == needs.size
+    and matching.need_of.size == supplies.size
+    and every n in 0..needs.size {
+      if matching.supply_of[n] is some(s) { s < supplies.size and matching.need_of[s] == n }
+    }
+    and every s in 0..supplies.size {
+      if matching.need_of[s] is some(n) { n < needs.size and matching.supply_of[n] == s }
+    }
+}
+
+fn Matching.play(edit self, round: Round, needs: [Need], supplies: [Supply]) {
+  proved require is_one_to_one(self, needs, supplies)
+  claim is_one_to_one(self, needs, supplies)
+  claim every n in 0..needs.size {
+    if (old @supply_of)[n] is some(s) { @supply_of[n] == s }
+  }
+
+  claim every s in 0..supplies.size {
+    @need_of[s] == (old @need_of)[s]
+      or ((old @need_of)[s] is none
+        and @need_of[s] is some(n)
+        and round.offers(supplies[s], needs[n]))
+  }
+
+  claim every n in 0..needs.size {
+    every s in 0..supplies.size {
+      if @supply_of[n] is none and @need_of[s] is none { not round.offers(supplies[s], needs[n]) }
+    }
+  }
+
+  for at, need in needs {
+    invariant is_one_to_one(self, needs, supplies)
+    invariant every n in 0..needs.size {
+      if (old @supply_of)[n] is some(s) { @supply_of[n] == s }
+    }
+
+    invariant every s in 0..supplies.size {
+      @need_of[s] == (old @need_of)[s]
+        or ((old @need_of)[s] is none
+          and @need_of[s] is some(n)
+          and round.offers(supplies[s], needs[n]))
+    }
+
+    invariant every n in 0..at {
+      every s in 0..supplies.size {
+        if @supply_of[n] is none and @need_of[s] is none { not round.offers(supplies[s], needs[n]) }
+      }
+    }
+
+    if @supply_of[at] is not none { continue }
+    found = first_offer(round, need, supplies, @need_of) else continue
+    @supply_of[at] = found
+    @need_of[found] = at
+  }
+}
+
+fn first_offer(round: Round, need: Need, supplies: [Supply], need_of: [Size?]) -> Size? {
+  require need_of.size == supplies.size
+  claim if result is some(s) {
+    s < supplies.size and need_of[s] is none and round.offers(supplies[s], need)
+  } else {
+    every s in 0..supplies.size {
+      need_of[s] is not none or not round.offers(supplies[s], need)
+    }
+  }
+
+  for at, supply in supplies {
+    if need_of[at] is none and round.offers(supply, need) { return at }
+  }
+
+  none
+}
+
+// List the most urgent needs first, and the supplies that are due soonest.
+pub fn direct(needs: [Need], supplies: [Supply]) -> Matching {
+  claim is_one_to_one(result, needs, supplies)
+
+  // A part goes only where it fits.
+  claim every n in 0..needs.size {
+    if result.supply_of[n] is some(s) { needs[n].fits.has(supplies[s].part_id) }
+  }
+
+  // No gap goes without while a part that fits it is left over.
+  claim every n in 0..needs.size {
+    every s in 0..supplies.size {
+      if result.need_of[s] is none and needs[n].fits.has(supplies[s].part_id) {
+        result.supply_of[n] is some(got)
+          and (supplies[got].has_arrived or not supplies[s].has_arrived)
+      }
+    }
+  }
+
+  // A gap whose own order fits gets a part: one that's here, or else one that was ordered for it.
+  claim if ends_once(needs) {
+    every n in 0..needs.size {
+      every s in 0..supplies.size {
+        if is_own(supplies[s], needs[n]) {
+          result.supply_of[n] is some(got)
+            and if supplies[s].has_arrived {
+              supplies[got].has_arrived and is_own(supplies[got], needs[n])
+            } else {
+              supplies[got].has_arrived or is_own(supplies[got], needs[n])
+            }
+        }
+      }
+    }
+  }
+
+  var matching = Matching {
+    supply_of: List.filled(needs.size, none),
+    need_of: List.filled(supplies.size, none),
+  }
+
+  matching.play(Round { only_arrived: true, only_own: true }, needs, supplies)
+
+  // A spare on the shelf gets a vehicle moving sooner than waiting for its own order would.
+  matching.play(Round { only_arrived: true, only_own: false }, needs, supplies)
+  matching.play(Round { only_arrived: false, only_own: true }, needs, supplies)
+  matching.play(Round { only_arrived: false, only_own: false }, needs, supplies)
+  matching
+}
+
+spec fn is_own(supply: Supply, need: Need) -> Bool {
+  supply.chain_id == need.chain_id and need.fits.has(supply.part_id)
+}
+
+// No chain is listed twice.
+spec fn ends_once(needs: [Need]) -> Bool {
+  every a in 0..needs.size {
+    every b in 0..needs.size { a == b or needs[a].chain_id != needs[b].chain_id }
+  }
+}
