@@ -12,6 +12,7 @@ import ./access { Role }
 import ./accounts
 import ./chains
 import ./database
+import ./gaps
 import ./orders
 import ./parts
 import ./positions
@@ -26,6 +27,7 @@ fn add_routes(edit router: http.Router<Text>) {
   trips.add_routes(edit router)
   chains.add_routes(edit router)
   orders.add_routes(edit router)
+  gaps.add_routes(edit router)
   router.health("/healthz", () => true)
 }
 

@@ -43,6 +43,8 @@ pub fn waiting() -> sql.Rows<Order> {
 
 fn Order.is_waiting(self) -> Bool { @status is :on_order | :delivered }
 
+pub fn Order.is_overdue(self, today: Day) -> Bool { @status is :on_order and @expected_on < today }
+
 fn find(edit tx: Tx, id: OrderId) -> Order {
   tx.find<Order>(access.orders(), id) else fail error.not_found("There's no such order.")
 }

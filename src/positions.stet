@@ -75,7 +75,7 @@ pub fn Places.at(self, id: PositionId) -> Place {
   @by_id.get(id) else panic("its id was passed to `places`, and positions are never deleted")
 }
 
-fn rows() -> sql.Rows<Position> {
+pub fn rows() -> sql.Rows<Position> {
   """
     select position.*,
       array(select fit.part_id from fit where fit.position_id = position.id order by 1) as fits

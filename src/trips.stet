@@ -20,6 +20,16 @@ pub fn add_routes(edit router: http.Router<Text>) {
 data Trip is Json, Row { id: TripId, vehicle_id: VehicleId, leaves_on: Day, returns_on: Day }
 data NewTrip is Json { leaves_on: Day, returns_on: Day }
 
+pub data DueOut is Row { vehicle_id: VehicleId, due_out_on: Day }
+
+// When each vehicle that has a trip next leaves. For one that's out now, that's when it left.
+pub fn due_out(today: Day) -> sql.Rows<DueOut> {
+  """
+    select vehicle_id, min(leaves_on) as due_out_on from trip
+    where returns_on >= {today} group by vehicle_id
+    """
+}
+
 // Lists the trips that aren't over.
 fn list_trips(_: SignedIn<Text>, edit tx: Tx, id: VehicleId, paging: Paging) -> Page<Trip> {
   vehicle = vehicles.find(edit tx, id)

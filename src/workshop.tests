@@ -114,3 +114,8 @@ pub fn new_order(part_id: Int, position_id: Int, expected_on: Str = "2027-03-10"
     .put("expected_on", expected_on)
   manager().post("/orders", body.finish())
 }
+
+// Returns the text at `path` in each of a list's items.
+pub fn column(list: Reply, path: Str) -> List<Text> {
+  List.filled_by(list.int_at("items.size"), i => list.text_at("items.{i}.{path}"))
+}
