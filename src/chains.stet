@@ -6,7 +6,7 @@ import server/db { Page, Tx }
 import server/http { Created, SignedIn }
 import server/row
 import server/verbs { Verbs }
-import ./access { ChainId, Mechanic, PartId, PositionId }
+import ./access { ChainId, Mechanic, OrderId, PartId, PositionId }
 import ./moves
 import ./orders
 import ./parts { Paging }
@@ -45,7 +45,12 @@ data Borrowing is Row {
 
 pub data Link is Json { part_id: PartId, from: Place, to: Place, logged_by: Int, logged_at: Moment }
 
-pub data Installation is Json, Row { part_id: PartId, logged_by: Int, logged_at: Moment }
+pub data Installation is Json, Row {
+  part_id: PartId,
+  order_id: OrderId?,
+  logged_by: Int,
+  logged_at: Moment,
+}
 
 // A chain from end to end.
 pub data Trail is Json {
@@ -144,13 +149,19 @@ fn log_borrowing(mechanic: Mechanic, edit tx: Tx, new: NewBorrowing) -> Created<
 
 // Puts a part from outside the fleet into an empty position, which closes the chain that ends
 // there.
-pub fn close(edit tx: Tx, mechanic: Mechanic, position_id: PositionId, part_id: PartId) -> Trail {
+pub fn close(
+  edit tx: Tx,
+  mechanic: Mechanic,
+  position_id: PositionId,
+  part_id: PartId,
+  order_id: OrderId?,
+) -> Trail {
   var slot = positions.find(edit tx, position_id).slot()
   chain_id = slot.install(part_id) catch e { fail error_for(e) }
   positions.save(edit tx, slot)
   tx.execute("""
-    insert into installation (chain_id, position_id, part_id, logged_by)
-    values ({chain_id}, {position_id}, {part_id}, {mechanic.id})
+    insert into installation (chain_id, position_id, part_id, order_id, logged_by)
+    values ({chain_id}, {position_id}, {part_id}, {order_id}, {mechanic.id})
     """)
   trail(edit tx, chain_id)
 }
@@ -159,5 +170,5 @@ pub fn close(edit tx: Tx, mechanic: Mechanic, position_id: PositionId, part_id: 
 data NewRepair is Json { position_id: PositionId, part_id: PartId }
 
 fn log_repair(mechanic: Mechanic, edit tx: Tx, new: NewRepair) -> Created<Trail> {
-  Created(close(edit tx, mechanic, new.position_id, new.part_id))
+  Created(close(edit tx, mechanic, new.position_id, new.part_id, order_id: none))
 }

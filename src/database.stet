@@ -162,5 +162,23 @@ pub Migrations is db.Schema {
         create index order_by_status on purchase_order (status, id)
         """,
     ),
+    db.step(
+      "add_deliveries",
+      """
+        alter table purchase_order
+          add delivered_by bigint references account,
+          add delivered_at timestamptz;
+        alter table installation add order_id bigint unique references purchase_order
+        """,
+    ),
+    db_rules.always(
+      "installed_order_has_installation",
+      "purchase_order",
+      """
+        (status = 'installed') = exists (
+          select 1 from installation
+          where order_id = purchase_order.id and part_id = purchase_order.part_id)
+        """,
+    ),
   ]
 }

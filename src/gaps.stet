@@ -37,6 +37,12 @@ pub fn board(edit tx: Tx, today: Day) -> Board {
   Board { gaps, orders: waiting, matching }
 }
 
+// Returns the empty position that an order's part should go to, if any gap needs it.
+pub fn Board.destination(self, id: OrderId) -> PositionId? {
+  index = try @orders.find_where(order => order.id == id)
+  @gaps[try @matching.need_of[index]].id
+}
+
 data Coming is Json {
   id: OrderId,
   reference: Text,

@@ -6,17 +6,23 @@ import server/db { Page, Tx }
 import server/http { Created, SignedIn }
 import server/row
 import server/verbs { Verbs }
-import ./access { ChainId, OrderId, PartId, PositionId, Storekeeper }
+import ./access { ChainId, Mechanic, OrderId, PartId, PositionId, Storekeeper }
 import ./calendar { Day }
+import ./chains
+import ./gaps
 import ./parts { Name, Paging }
 import ./positions { Place }
 
 pub fn add_routes(edit router: http.Router<Text>) {
   router.query("GET /orders", list_orders)
   router.query("GET /orders/:id", show_order)
-  router.change("POST /orders", log_order)
-  router.change("PATCH /orders/:id", change_order)
-  router.change("POST /orders/:id/cancellation", cancel_order)
+
+  // Each reply is made afresh, so that a retry isn't sent to a gap that has since moved.
+  router.change_then("POST /orders", log_order, show_new)
+  router.change_then("PATCH /orders/:id", change_order, show_changed)
+  router.change_then("POST /orders/:id/cancellation", cancel_order, show_changed)
+  router.change_then("POST /orders/:id/delivery", log_delivery, show_changed)
+  router.change("POST /installations", log_installation)
 }
 
 // Directing parts looks at all of them at once.
@@ -59,6 +65,7 @@ pub data OrderView is Json {
   names: Place?,
   chain_id: ChainId?,
   points_at: Place?,  // where its chain now ends, while the chain is open and the order waits
+  goes_to: Place?,    // where its part should be installed, or none to keep it on the shelf
 }
 
 data ChainEnd is Row { chain_id: ChainId, id: PositionId }
@@ -66,9 +73,12 @@ data ChainEnd is Row { chain_id: ChainId, id: PositionId }
 fn views(edit tx: Tx, orders: [Order]) -> List<OrderView> {
   chain_ids = orders.filter_map(order => order.chain_id)
   ends = tx.all<ChainEnd>("select chain_id, id from position where chain_id = any({chain_ids})")
+  board = gaps.board(edit tx, calendar.today())
   places = positions.places(
     edit tx,
-    orders.filter_map(order => order.named_position_id) + ends.map(end => end.id),
+    orders.filter_map(order => order.named_position_id)
+      + ends.map(end => end.id)
+      + orders.filter_map(order => board.destination(order.id)),
   )
   orders.map(order => OrderView {
     id: order.id,
@@ -81,6 +91,7 @@ fn views(edit tx: Tx, orders: [Order]) -> List<OrderView> {
     points_at: ends
       .first_where(end => order.is_waiting() and end.chain_id == order.chain_id)
       .map(end => places.at(end.id)),
+    goes_to: board.destination(order.id).map(id => places.at(id)),
   })
 }
 
@@ -99,6 +110,17 @@ fn list_orders(_: SignedIn<Text>, edit tx: Tx, filter: Filter, paging: Paging) -
 }
 
 fn show_order(_: SignedIn<Text>, edit tx: Tx, id: OrderId) -> OrderView { view(edit tx, id) }
+
+// What a write leaves for `show_changed` or `show_new` to make its reply from.
+type Changed = http.Noted<db.NoNote, OrderId>
+
+fn changed(id: OrderId) -> Changed { http.Noted { note: (), reply: id } }
+
+fn show_changed(_: Storekeeper, edit tx: Tx, id: OrderId) -> OrderView? { view(edit tx, id) }
+
+fn show_new(_: Storekeeper, edit tx: Tx, id: OrderId) -> Created<OrderView>? {
+  Created(view(edit tx, id))
+}
 
 // ## Finding an order's chain
 data Candidate is Row { chain_id: ChainId, end_id: PositionId, part_fits: Bool, has_order: Bool }
@@ -138,7 +160,7 @@ data NewOrder is Json {
   expected_on: Day? = none,         // none to go by the part's lead time
 }
 
-fn log_order(storekeeper: Storekeeper, edit tx: Tx, new: NewOrder) -> Created<OrderView> {
+fn log_order(storekeeper: Storekeeper, edit tx: Tx, new: NewOrder) -> Changed {
   part = parts.find(edit tx, new.part_id)
   var chain: Candidate? = none
   if new.position_id is some(position_id) {
@@ -161,7 +183,7 @@ fn log_order(storekeeper: Storekeeper, edit tx: Tx, new: NewOrder) -> Created<Or
       'on_order', {storekeeper.id})
     returning id
     """))
-  Created(view(edit tx, id))
+  changed(id)
 }
 
 data OrderDetails is Json { reference: Name, expected_on: Day }
@@ -171,7 +193,7 @@ fn change_order(
   edit tx: Tx,
   id: OrderId,
   patch: http.Patch<OrderDetails>,
-) -> OrderView {
+) -> Changed {
   order = find(edit tx, id)
   new = patch.applied_to(OrderDetails {
     reference: order.reference,
@@ -184,16 +206,45 @@ fn change_order(
     expected_on: new.expected_on,
   })
 
-  view(edit tx, id)
+  changed(id)
 }
 
 // This is also for a part that was delivered, and then lost or found to be faulty.
-fn cancel_order(_: Storekeeper, edit tx: Tx, id: OrderId) -> OrderView {
+fn cancel_order(_: Storekeeper, edit tx: Tx, id: OrderId) -> Changed {
   order = find(edit tx, id)
   if not order.is_waiting() {
     fail error.conflict("That order is already installed or canceled.", code: "wrong_status")
   }
 
   tx.save(access.orders(), order, Order { ..copy order, status: :canceled })
-  view(edit tx, id)
+  changed(id)
+}
+
+fn log_delivery(storekeeper: Storekeeper, edit tx: Tx, id: OrderId) -> Changed {
+  if find(edit tx, id).status is not :on_order {
+    fail error.conflict("That order is already delivered or canceled.", code: "wrong_status")
+  }
+
+  tx.must_change("""
+    update purchase_order set status = 'delivered', delivered_by = {storekeeper.id}, delivered_at = now()
+    where id = {id}
+    """)
+  changed(id)
+}
+
+// The mechanic says where the part went, since the gap may have moved since they were directed.
+data NewInstallation is Json { order_id: OrderId, position_id: PositionId }
+
+fn log_installation(
+  mechanic: Mechanic,
+  edit tx: Tx,
+  new: NewInstallation,
+) -> Created<chains.Trail> {
+  order = find(edit tx, new.order_id)
+  if order.status is not :delivered {
+    fail error.conflict("That order's part isn't on the shelf.", code: "wrong_status")
+  }
+
+  tx.save(access.orders(), order, Order { ..copy order, status: :installed })
+  Created(chains.close(edit tx, mechanic, new.position_id, order.part_id, order.id))
 }

@@ -119,3 +119,12 @@ pub fn new_order(part_id: Int, position_id: Int, expected_on: Str = "2027-03-10"
 pub fn column(list: Reply, path: Str) -> List<Text> {
   List.filled_by(list.int_at("items.size"), i => list.text_at("items.{i}.{path}"))
 }
+
+pub fn deliver(order_id: Int) -> Reply { manager().post("/orders/{order_id}/delivery", "") }
+
+pub fn install(order_id: Int, position_id: Int) -> Reply {
+  manager().post(
+    "/installations",
+    json.object().put("order_id", order_id).put("position_id", position_id).finish(),
+  )
+}
