@@ -1,0 +1,146 @@
+// Decides which positions can safely lend their part to a gap, and which of them is best.
+import time { DayNumber }
+import ./access { PartId, PositionId, VehicleId }
+import ./parts { LeadDays }
+import ./positions { WorkMinutes }
+
+const minutes_per_working_day = 480
+
+// An order of the gap's own chain, which will follow the gap to the donor.
+pub data OwnOrder { part_id: PartId, has_arrived: Bool, expected_on: DayNumber }
+
+pub data Request {
+  vehicle_id: VehicleId,
+  fits: List<PartId>,
+  orders: List<OwnOrder>,
+  today: DayNumber,
+}
+
+pub data Candidate {
+  position_id: PositionId,
+  vehicle_id: VehicleId,
+  part_id: PartId,
+  fits: List<PartId>,
+  lead_days: LeadDays,  // of the quickest part that fits
+  removal_minutes: WorkMinutes,
+  install_minutes: WorkMinutes,
+  due_out_on: DayNumber?,
+}
+
+pub data Donor {
+  candidate: Candidate,
+  replaced_by: Int,   // the day by whose end its replacement could be installed
+  needs_order: Bool,  // whether that takes a new order today
+}
+
+// Returns the day that an order's part can be counted on. An overdue one may never come.
+fn OwnOrder.available_on(self, today: DayNumber) -> DayNumber? {
+  if @has_arrived { today } else if @expected_on >= today { @expected_on } else { none }
+}
+
+// Returns the day that the first of the chain's orders that fits will be here.
+fn first_arrival(request: Request, fits: [PartId]) -> DayNumber? {
+  claim if result is some(day) {
+    any order in request.orders {
+      fits.has(order.part_id) and order.available_on(request.today) == day
+    }
+  }
+
+  claim every order in request.orders {
+    if fits.has(order.part_id) and order.available_on(request.today) is some(day) {
+      result is some(first) and first <= day
+    }
+  }
+
+  request.orders
+    .filter_map(order => if fits.has(order.part_id) {
+      order.available_on(request.today)
+    } else {
+      none
+    })
+    .min()
+}
+
+// A part may come late in the day, so its installation is counted from the next morning.
+fn assess(request: Request, candidate: Candidate) -> Donor {
+  ordered = first_arrival(request, candidate.fits)
+  arrives_on = ordered else (request.today + candidate.lead_days)
+  removed_on = request.today + candidate.removal_minutes / minutes_per_working_day
+  install_days = candidate.install_minutes.ceil_div(minutes_per_working_day)
+  Donor {
+    candidate,
+    replaced_by: max(arrives_on, removed_on) + install_days,
+    needs_order: ordered is none,
+  }
+}
+
+fn Donor.is_suitable(self, request: Request) -> Bool {
+  request.fits.has(@candidate.part_id)
+    and @candidate.vehicle_id != request.vehicle_id
+    and (@candidate.due_out_on is not some(due_out_on) or @replaced_by < due_out_on)
+}
+
+// The lowest is the best: no trip, or else the latest one, and then the least work.
+fn Donor.rank(self) -> (Bool, Int, Int) {
+  match @candidate.due_out_on {
+    none => (false, 0, @candidate.removal_minutes)
+    some(day) => (true, -day, @candidate.removal_minutes)
+  }
+}
+
+// Returns the donors for a gap, best first.
+pub fn recommend(request: Request, candidates: [Candidate]) -> List<Donor> {
+  claim every donor in result {
+    candidates.has(donor.candidate)
+      and request.fits.has(donor.candidate.part_id)
+      and donor.candidate.vehicle_id != request.vehicle_id
+  }
+
+  claim every donor in result {
+    if donor.candidate.due_out_on is some(due_out_on) { donor.replaced_by < due_out_on }
+  }
+
+  // The harm, stated without `assess`: no donor is left to go out with a hole in it.
+  claim every donor in result { is_never_stranded(request, donor) }
+
+  // No suitable donor is left out, and they're in order.
+  claim every candidate in candidates {
+    if assess(request, candidate).is_suitable(request) { result.has(assess(request, candidate)) }
+  }
+
+  claim every at in 1..result.size { may_precede(result[at - 1].candidate, result[at].candidate) }
+
+  candidates
+    .map(candidate => assess(request, candidate))
+    .filter(donor => donor.is_suitable(request))
+    .sorted_by(donor => donor.rank())
+}
+
+// Before the donor leaves, there's time for both jobs, and a part that fits comes in time for the
+// second. That's the chain's own order, unless the advice is to place a new one.
+spec fn is_never_stranded(request: Request, donor: Donor) -> Bool {
+  Candidate { fits, lead_days, removal_minutes, install_minutes, due_out_on, .. } = donor.candidate
+  leaves_on = due_out_on else return true
+  working_minutes(request.today, leaves_on) >= removal_minutes + install_minutes
+    and if donor.needs_order {
+      working_minutes(request.today + lead_days + 1, leaves_on) >= install_minutes
+    } else {
+      any order in request.orders {
+        fits.has(order.part_id)
+          and if order.has_arrived {
+            working_minutes(request.today + 1, leaves_on) >= install_minutes
+          } else {
+            order.expected_on >= request.today
+              and working_minutes(order.expected_on + 1, leaves_on) >= install_minutes
+          }
+      }
+    }
+}
+
+// From the morning of one day to the morning of another, at eight hours a day.
+spec fn working_minutes(from: Int, to: Int) -> Int { (to - from) * 8 * 60 }
+
+spec fn may_precede(a: Candidate, b: Candidate) -> Bool {
+  if a.due_out_on == b.due_out_on { return a.removal_minutes <= b.removal_minutes }
+  a.due_out_on is not some(first) or (b.due_out_on is some(second) and first > second)
+}

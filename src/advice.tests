@@ -1,0 +1,74 @@
+const today = 100
+
+// The gap is on vehicle 0, and part 1 fits it.
+fn gap_with(orders: [OwnOrder]) -> Request {
+  Request { vehicle_id: VehicleId(0), fits: [PartId(1)], orders, today }
+}
+
+fn order(expected_on: DayNumber, part: Int = 1, has_arrived: Bool = false) -> OwnOrder {
+  OwnOrder { part_id: PartId(part), has_arrived, expected_on }
+}
+
+fn candidate(
+  id: Int,
+  due_out_on: DayNumber?,
+  removal: WorkMinutes = 60,
+  install: WorkMinutes = 60,
+) -> Candidate {
+  Candidate {
+    position_id: PositionId(id),
+    vehicle_id: VehicleId(id),
+    part_id: PartId(1),
+    fits: [PartId(1)],
+    lead_days: 14,
+    removal_minutes: removal,
+    install_minutes: install,
+    due_out_on,
+  }
+}
+
+fn ids(donors: [Donor]) -> List<Int> { donors.map(donor => donor.candidate.position_id.value) }
+
+fn replaced_by(
+  orders: [OwnOrder],
+  removal: WorkMinutes = 60,
+  install: WorkMinutes = 60,
+) -> (Int, Bool) {
+  donor = recommend(gap_with(orders), [candidate(1, none, removal, install)])[0]
+  (donor.replaced_by, donor.needs_order)
+}
+
+test "a replacement is the chain's first order that fits, or else a new order" {
+  expect replaced_by([order(130), order(105)]) == (106, false)
+  expect replaced_by([order(130)]) == (131, false)
+  expect replaced_by([order(130, has_arrived: true)]) == (101, false)
+  expect replaced_by([order(today)]) == (101, false)
+  expect replaced_by([]) == (115, true)
+  expect replaced_by([order(today - 1)]) == (115, true)
+  expect replaced_by([order(105, part: 2)]) == (115, true)
+}
+
+test "long jobs take more days" {
+  expect replaced_by([order(105)], install: 480) == (106, false)
+  expect replaced_by([order(105)], install: 481) == (107, false)
+  expect replaced_by([order(today)], removal: 1000) == (103, false)
+}
+
+test "a donor that's out now, or leaves on the day of the installation, isn't recommended" {
+  candidates = [candidate(1, 90), candidate(2, today), candidate(3, 106), candidate(4, 107)]
+  expect ids(recommend(gap_with([order(105)]), candidates)) == [4]
+}
+
+test "donors come by their next trip, and then by the work of removal" {
+  candidates = [
+    candidate(1, 200, removal: 5),
+    candidate(2, 300, removal: 90),
+    candidate(3, 300, removal: 30),
+    candidate(4, none, removal: 600),
+    candidate(0, none),  // the vehicle that has the gap
+    Candidate { ..candidate(5, none), part_id: PartId(2) },
+  ]
+  expect ids(recommend(gap_with([]), candidates)) == [4, 3, 2, 1]
+}
+
+expect recommend(gap_with([]), []).is_empty()
