@@ -26,13 +26,17 @@ const max_open_chains = 2000
 // A chain is shown whole.
 const max_chain_length = 1000
 
-data Chain is Json, Row {
+pub data Chain is Json, Row {
   id: ChainId,
   origin_id: PositionId,
   failed_part_id: PartId,
   note: Text,
   logged_by: Int,
   logged_at: Moment,
+}
+
+pub fn find(edit tx: Tx, id: ChainId) -> Chain {
+  tx.find<Chain>(access.chains(), id) else fail error.not_found("There's no such chain.")
 }
 
 data Borrowing is Row {
@@ -66,7 +70,7 @@ pub data Trail is Json {
 }
 
 pub fn trail(edit tx: Tx, id: ChainId) -> Trail {
-  chain = tx.find<Chain>(access.chains(), id) else fail error.not_found("There's no such chain.")
+  chain = find(edit tx, id)
   borrowings = tx.all<Borrowing>("select * from borrowing where chain_id = {id} order by id")
   end_id = borrowings.last()?.donor_id else chain.origin_id
   places = positions.places(edit tx, borrowings.map(each => each.donor_id) + [chain.origin_id])

@@ -12,6 +12,7 @@ import ./access { Role }
 import ./accounts
 import ./chains
 import ./database
+import ./donors
 import ./gaps
 import ./orders
 import ./parts
@@ -28,6 +29,7 @@ fn add_routes(edit router: http.Router<Text>) {
   chains.add_routes(edit router)
   orders.add_routes(edit router)
   gaps.add_routes(edit router)
+  donors.add_routes(edit router)
   router.health("/healthz", () => true)
 }
 

@@ -1,0 +1,104 @@
+// Gathers the facts for advice.stet, and shows its recommendations.
+import error
+import json { Json }
+import sql { Row }
+import time { Date }
+import server/db { Tx }
+import server/http { SignedIn }
+import server/verbs { Verbs }
+import ./access { ChainId, PartId, PositionId, VehicleId }
+import ./advice { Candidate, OwnOrder }
+import ./calendar { Day }
+import ./chains
+import ./orders { Order }
+import ./parts { LeadDays }
+import ./positions { Place, Position, WorkMinutes }
+import ./trips
+
+pub fn add_routes(edit router: http.Router<Text>) {
+  router.query("GET /chains/:id/donors", list_donors)
+}
+
+data Holder is Row {
+  id: PositionId,
+  vehicle_id: VehicleId,
+  part_id: PartId,
+  fits: List<PartId>,
+  lead_days: LeadDays?,
+  removal_minutes: WorkMinutes,
+  install_minutes: WorkMinutes,
+  due_out_on: Day?,
+}
+
+// Returns the positions that hold one of these parts, on vehicles that may lend.
+fn candidates(edit tx: Tx, part_ids: [PartId], today: Day) -> List<Candidate> {
+  holders = tx.all<Holder>("""
+    select holder.*, next_trip.due_out_on,
+      (select min(lead_days) from fit join part on part.id = fit.part_id where fit.position_id = holder.id) as lead_days
+    from {positions.rows()} holder
+      join vehicle on vehicle.id = holder.vehicle_id
+      left join {trips.due_out(today)} next_trip using (vehicle_id)
+    where holder.part_id = any({part_ids}) and vehicle.may_lend
+    order by holder.id
+    """)
+  holders.map(holder => Candidate {
+    position_id: holder.id,
+    vehicle_id: holder.vehicle_id,
+    part_id: holder.part_id,
+    fits: holder.fits,
+    lead_days: holder.lead_days else panic("the part that it holds fits it"),
+    removal_minutes: holder.removal_minutes,
+    install_minutes: holder.install_minutes,
+    due_out_on: holder.due_out_on.map(day => day.day_number()),
+  })
+}
+
+fn own_orders(edit tx: Tx, chain_id: ChainId) -> List<OwnOrder> {
+  tx.all<Order>("select * from {orders.waiting().where("chain_id = {chain_id}")}")
+    .map(order => OwnOrder {
+      part_id: order.part_id,
+      has_arrived: order.status is :delivered,
+      expected_on: order.expected_on.day_number(),
+    })
+}
+
+data DonorView is Json {
+  at: Place,
+  part_id: PartId,
+  removal_minutes: Int,
+  due_out_on: Date?,
+  replaced_by: Date,
+  needs_order: Bool,
+}
+
+data DonorList is Json { items: List<DonorView> }
+
+type Limit = Int where 1 <= it <= 100
+data Wanted is http.Query { limit: Limit = 100 }
+
+fn list_donors(_: SignedIn<Text>, edit tx: Tx, id: ChainId, wanted: Wanted) -> DonorList {
+  chain = chains.find(edit tx, id)
+  gap = tx.one<Position>("select * from {positions.rows().where("chain_id = {chain.id}")}")
+    else fail error.conflict("That chain is closed.", code: "closed")
+  today = calendar.today()
+  request = advice.Request {
+    vehicle_id: gap.vehicle_id,
+    fits: gap.fits,
+    orders: own_orders(edit tx, chain.id),
+    today: today.day_number(),
+  }
+
+  donors = advice.recommend(request, candidates(edit tx, gap.fits, today))
+  best = donors.first_items(wanted.limit)
+  places = positions.places(edit tx, best.map(donor => donor.candidate.position_id))
+  DonorList {
+    items: best.map(donor => DonorView {
+      at: places.at(donor.candidate.position_id),
+      part_id: donor.candidate.part_id,
+      removal_minutes: donor.candidate.removal_minutes,
+      due_out_on: donor.candidate.due_out_on.map(day => Date.from_day_number(day)),
+      replaced_by: Date.from_day_number(donor.replaced_by),
+      needs_order: donor.needs_order,
+    }),
+  }
+}
