@@ -73,6 +73,10 @@ pub fn accounts_for_staff(staff: Staff<Text>) -> sql.Writable<Accounts, sql.Ever
   Accounts.whole().for_staff(staff)
 }
 
+pub data Colleague is Json, Row { id: Int, name: Text, role: Role }
+
+pub fn colleagues() -> sql.Rows<Colleague> { "select id, name, role from {Accounts.rows()}" }
+
 // Any statement may name these.
 pub const workshop_tables = tables.plain([
   "part", "vehicle", "position", "fit", "trip", "chain", "borrowing", "installation",

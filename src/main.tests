@@ -1,5 +1,9 @@
+import tasks
 import server/scenarios { anonymous }
-import ./workshop { fake_keys, hire, manager, with_server }
+import ./workshop {
+  borrow, column, created, deliver, fake_keys, hire, install, manager, new_failure, new_order,
+  three_vehicles, with_server,
+}
 
 with scenarios, Keys, KeyChecks = fake_keys()
 
@@ -10,5 +14,89 @@ test "only a manager hands out tokens, and a new token ends the last one" {
     expect neema.post("/accounts/2/token", "").status() == 403
     expect manager().post("/accounts/2/token", "").status() == 201
     expect neema.post("/accounts/2/token", "").status() == 401
+  })
+}
+
+test "everyone can see who their colleagues are, and no more" {
+  with_server(() => {
+    expect hire("juma", "mechanic").get("/accounts").json_at("items")
+      == `[{"id":1,"name":"admin","role":"manager"},{"id":2,"name":"juma","role":"mechanic"}]`
+  })
+}
+
+test "each route is open to its own role and to managers, and never to strangers" {
+  with_server(() => {
+    _ = created(new_order(three_vehicles().pump, 1))
+    _ = created(new_failure(1))
+    staff = ["mechanic", "storekeeper", "manager"].map(role => hire(role, role))
+    routes = [
+      ("anyone", "GET /accounts /parts /vehicles /vehicles/1/positions /vehicles/1/trips"),
+      ("anyone", "GET /chains /chains/1 /chains/1/donors /gaps /orders /orders/1"),
+      ("mechanic", "POST /failures /borrowings /repairs /installations"),
+      ("storekeeper", "POST /parts /orders /orders/9/delivery /orders/9/cancellation"),
+      ("storekeeper", "PATCH /parts/9 /orders/9"),
+      (
+        "manager",
+        "POST /accounts /accounts/9/token /vehicles /vehicles/9/positions /vehicles/9/trips",
+      ),
+      ("manager", "PATCH /vehicles/9 /positions/9"),
+      ("manager", "DELETE /trips/9"),
+    ]
+    for (role, line) in routes {
+      words = line.words().list()
+      for path in words[1..] {
+        expect anonymous().call(words[0], path, "").status() == 401
+        for person in staff {
+          is_allowed = role == "anyone" or role == person.name or person.name == "manager"
+          expect (person.call(words[0], path, "").status() == 403) == not is_allowed
+        }
+      }
+    }
+  })
+}
+
+// This runs many times, with a different crash, lost reply or order of events each time.
+test "whatever fails, a retry logs nothing twice and the chain keeps one end" {
+  set_time_limit(5m)
+  with_server(() => {
+    fleet = three_vehicles()
+    chain = created(new_failure(fleet.simba))
+    keyed = ["a", "b"].map(key => manager().with_header("idempotency-key", key))
+    order = `{"reference":"PO-1","part_id":1,"position_id":1}`
+    simulate(() => {
+      _ = tasks.map_index(2, i => {
+        if i == 0 {
+          borrow(fleet.twiga, fleet.simba, keyed[0])
+        } else {
+          keyed[1].post("/orders", order)
+        }
+      })
+    })
+
+    expect created(borrow(fleet.twiga, fleet.simba, keyed[0])) == chain
+    _ = created(keyed[1].post("/orders", order))
+    expect manager().get("/chains/{chain}").int_at("borrowings.size") == 1
+    expect column(manager().get("/orders"), "points_at.vehicle") == ["Twiga"]
+    expect column(manager().get("/gaps"), "at.vehicle") == ["Twiga"]
+  })
+}
+
+test "a gap is filled once when a borrowing races an installation" {
+  with_server(() => {
+    fleet = three_vehicles()
+    _ = created(new_failure(fleet.simba))
+    order = created(new_order(fleet.pump, fleet.simba))
+    expect deliver(order).status() == 200
+    statuses = tasks.map_index(2, i => {
+      if i == 0 {
+        borrow(fleet.twiga, fleet.simba).status()
+      } else {
+        install(order, fleet.simba).status()
+      }
+    })
+
+    expect statuses.sorted() == [201, 409]
+    expect column(manager().get("/gaps"), "at.vehicle").join("")
+      == if statuses[0] == 201 { "Twiga" } else { "" }
   })
 }
