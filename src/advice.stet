@@ -38,32 +38,34 @@ fn OwnOrder.available_on(self, today: DayNumber) -> DayNumber? {
   if @has_arrived { today } else if @expected_on >= today { @expected_on } else { none }
 }
 
-// Returns the day that the first of the chain's orders that fits will be here.
-fn first_arrival(request: Request, fits: [PartId]) -> DayNumber? {
-  claim if result is some(day) {
+// For each part that the chain has coming, the day that the first of them will be here.
+type Arrivals = Map<PartId, DayNumber>
+
+fn first_arrivals(request: Request) -> Arrivals {
+  claim every part_id, day in result {
     any order in request.orders {
-      fits.has(order.part_id) and order.available_on(request.today) == day
+      order.part_id == part_id and order.available_on(request.today) == day
     }
   }
 
   claim every order in request.orders {
-    if fits.has(order.part_id) and order.available_on(request.today) is some(day) {
-      result is some(first) and first <= day
+    if order.available_on(request.today) is some(day) {
+      result.get(order.part_id) is some(first) and first <= day
     }
   }
 
-  request.orders
-    .filter_map(order => if fits.has(order.part_id) {
-      order.available_on(request.today)
-    } else {
-      none
-    })
-    .min()
+  var arrivals = Map<PartId, DayNumber>()
+  for order in request.orders {
+    day = order.available_on(request.today) else continue
+    arrivals[order.part_id] = min(day, arrivals.get(order.part_id) else day)
+  }
+
+  arrivals
 }
 
 // A part may come late in the day, so its installation is counted from the next morning.
-fn assess(request: Request, candidate: Candidate) -> Donor {
-  ordered = first_arrival(request, candidate.fits)
+fn assess(request: Request, arrivals: Arrivals, candidate: Candidate) -> Donor {
+  ordered = candidate.fits.filter_map(part_id => arrivals.get(part_id)).min()
   arrives_on = ordered else (request.today + candidate.lead_days)
   removed_on = request.today + candidate.removal_minutes / minutes_per_working_day
   install_days = candidate.install_minutes.ceil_div(minutes_per_working_day)
@@ -105,13 +107,15 @@ pub fn recommend(request: Request, candidates: [Candidate]) -> List<Donor> {
 
   // No suitable donor is left out, and they're in order.
   claim every candidate in candidates {
-    if assess(request, candidate).is_suitable(request) { result.has(assess(request, candidate)) }
+    donor = assess(request, first_arrivals(request), candidate)
+    if donor.is_suitable(request) { result.has(donor) }
   }
 
   claim every at in 1..result.size { may_precede(result[at - 1].candidate, result[at].candidate) }
 
+  arrivals = first_arrivals(request)
   candidates
-    .map(candidate => assess(request, candidate))
+    .map(candidate => assess(request, arrivals, candidate))
     .filter(donor => donor.is_suitable(request))
     .sorted_by(donor => donor.rank())
 }

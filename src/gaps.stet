@@ -27,7 +27,7 @@ pub fn board(edit tx: Tx, today: Day) -> Board {
   waiting = tx.all<Order>("select * from {orders.waiting()}")
     .sorted_by(order => (order.is_overdue(today), order.expected_on, order.id.value))
   matching = supply.direct(
-    gaps.map(gap => Need { chain_id: gap.chain_id, fits: gap.fits }),
+    gaps.map(gap => Need { chain_id: gap.chain_id, fits: Set.of(gap.fits) }),
     waiting.map(order => Supply {
       part_id: order.part_id,
       chain_id: order.chain_id,

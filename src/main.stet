@@ -27,9 +27,14 @@ fn add_routes(edit router: http.Router<Text>) {
   positions.add_routes(edit router)
   trips.add_routes(edit router)
   chains.add_routes(edit router)
-  orders.add_routes(edit router)
-  gaps.add_routes(edit router)
-  donors.add_routes(edit router)
+
+  // These weigh every gap against every order, or every position against one gap.
+  router.with(http.Options { cpu: 2s }, group => {
+    orders.add_routes(edit group)
+    gaps.add_routes(edit group)
+    donors.add_routes(edit group)
+  })
+
   router.health("/healthz", () => true)
 }
 

@@ -2,7 +2,7 @@
 import ./access { ChainId, PartId }
 
 // An open chain's empty position.
-pub data Need { chain_id: ChainId, fits: List<PartId> }
+pub data Need { chain_id: ChainId, fits: Set<PartId> }
 
 // The part of an order that's neither installed nor canceled.
 pub data Supply { part_id: PartId, chain_id: ChainId?, has_arrived: Bool }

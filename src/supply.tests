@@ -1,5 +1,5 @@
 fn need(chain: Int, fits: [Int]) -> Need {
-  Need { chain_id: ChainId(chain), fits: fits.map(part => PartId(part)) }
+  Need { chain_id: ChainId(chain), fits: Set.of(fits.map(part => PartId(part))) }
 }
 
 fn on_order(part: Int, chain: Int? = none) -> Supply {
