@@ -21,3 +21,31 @@ The brief is silent on these. Each has the answer that the service gives today.
 4. An order follows its chain to the vehicle that now has the gap, whichever vehicle it names.
 5. No part is promised to two gaps or installed twice, and a gap with no part coming is reported.
 6. A donor is never recommended if it's due out before its replacement could be installed.
+
+## Other rules
+- Days are Tanzania's (UTC+3), and a date that's sent has to be in the years 2000 to 2999.
+- A working day has eight hours, and every day is one. An installation starts the morning after its
+  part arrives, or after the removal ends if that's later. The donor may leave the day after it ends.
+- A vehicle is out from the day that a trip leaves through the day that it returns. One that's out
+  is never recommended, and nor is one whose `may_lend` is false.
+- Only the chain's own orders count towards a donor's replacement. A spare doesn't, since a more
+  urgent gap could take it. `needs_order` goes by the quickest part that fits the donor.
+- A trip that's booked, or an order that slips, after a borrowing isn't refused. The gap shows both
+  dates.
+- A part may be moved between two positions of one vehicle, but that's never recommended.
+- The log isn't edited. A wrong borrowing is undone by borrowing back, and a wrong failure by a repair.
+- An order joins an open chain that has been through the position that it names. Of several, it
+  prefers one whose gap its part fits, then one with no order that fits, then the one that ends at
+  that position, then the oldest. If there's none, it joins that position's next failure.
+- An order's part has to fit the position that it names, or its chain's gap. With no date, it's
+  expected after the part's lead time.
+- An order is a spare if it has no open chain, doesn't fit its chain's gap, or isn't needed there.
+  A gap gets its own delivered part, or else a delivered spare, or else its own order, or else a spare
+  that's on order. Within each of those the earliest date goes first, and overdue orders last.
+- Spares go first to the vehicle that's due out soonest, and then to the oldest chain.
+- An overdue order still counts as on order for its gap, where it's marked `is_overdue`.
+- A delivered part may be installed in any gap that it fits, even if it was directed elsewhere. It
+  can also be canceled, as when it's faulty.
+- The quotas are 20,000 positions, 2,000 open chains, 2,000 orders that are on order or on the shelf,
+  and 1,000 borrowings in a chain. Past one, a write gets 409 `over_quota`. A position lists up to 20
+  parts that fit, and up to 100 donors are shown.
