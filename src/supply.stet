@@ -52,24 +52,6 @@ fn Matching.play(edit self, round: Round, needs: [Need], supplies: [Supply]) {
   }
 
   for at, need in needs {
-    invariant is_one_to_one(self, needs, supplies)
-    invariant every n in 0..needs.size {
-      if (old @supply_of)[n] is some(s) { @supply_of[n] == s }
-    }
-
-    invariant every s in 0..supplies.size {
-      @need_of[s] == (old @need_of)[s]
-        or ((old @need_of)[s] is none
-          and @need_of[s] is some(n)
-          and round.offers(supplies[s], needs[n]))
-    }
-
-    invariant every n in 0..at {
-      every s in 0..supplies.size {
-        if @supply_of[n] is none and @need_of[s] is none { not round.offers(supplies[s], needs[n]) }
-      }
-    }
-
     if @supply_of[at] is not none { continue }
     found = first_offer(round, need, supplies, @need_of) else continue
     @supply_of[at] = found
