@@ -2,14 +2,10 @@ import keys
 import server/scenarios
 import ./workshop {
   borrow, column, created, fake_keys, manager, new_failure, new_order, new_part, new_pump, new_trip,
-  new_vehicle, three_vehicles, with_server,
+  new_vehicle, three_vehicles, with_nothing_on_order, with_server,
 }
 
 with scenarios, Keys, keys.KeyChecks = fake_keys()
-
-fn with_nothing_on_order() -> List<Text> {
-  column(manager().get("/gaps?nothing_on_order=true"), "at.vehicle")
-}
 
 test "a gap has nothing on order until a part is ordered, and again if that's canceled" {
   with_server(() => {

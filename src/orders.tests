@@ -1,9 +1,11 @@
+import json
 import keys
 import tasks
 import server/scenarios
 import ./workshop {
-  borrow, created, deliver, fake_keys, hire, install, manager, new_failure, new_order, new_part,
-  new_pump, new_vehicle, refusal, refused_by, repair, three_vehicles, with_server,
+  borrow, column, created, deliver, fake_keys, hire, install, manager, new_failure, new_order,
+  new_part, new_pump, new_trip, new_vehicle, refusal, refused_by, repair, three_vehicles,
+  with_nothing_on_order, with_server,
 }
 
 with scenarios, Keys, keys.KeyChecks = fake_keys()
@@ -133,5 +135,117 @@ test "one part isn't installed in two vehicles at once" {
     expect deliver(order).status() == 200
     expect tasks.map_index(2, i => install(order, broken[i]).status()).sorted() == [201, 409]
     expect manager().get("/gaps").int_at("items.size") == 1
+  })
+}
+
+// ## Orders for a donor
+data TwoGaps { pump: Int, simba: Int, twiga: Int, tembo: Int, chui: Int }
+
+// Simba's pump has failed (chain 1), and then Tembo's (chain 2). Simba leaves tomorrow, Tembo in
+// three days and Twiga in eight. Chui has no trip.
+fn two_gaps() -> TwoGaps {
+  pump = new_part("FP-1", 5)
+  ids = ["Simba", "Twiga", "Tembo", "Chui"].map(name => new_pump(new_vehicle(name), [pump]))
+  fleet = TwoGaps { pump, simba: ids[0], twiga: ids[1], tembo: ids[2], chui: ids[3] }
+  _ = created(new_trip(fleet.simba, "2027-03-02"))
+  _ = created(new_trip(fleet.tembo, "2027-03-04"))
+  _ = created(new_trip(fleet.twiga, "2027-03-09"))
+  for position in [fleet.simba, fleet.tembo] { _ = created(new_failure(position)) }
+  fleet
+}
+
+// The pump is expected in four days.
+fn TwoGaps.order_for(self, position: Int) -> Int {
+  created(new_order(@pump, position, "2027-03-05"))
+}
+
+fn chain_of(order: Int) -> Int? {
+  reply = manager().get("/orders/{order}")
+  expect reply.status() == 200
+  json.parse(reply.body).at("chain_id").opt_int()
+}
+
+fn names(order: Int) -> Text { manager().get("/orders/{order}").text_at("names.vehicle") }
+
+fn goes_to(order: Int) -> Text { manager().get("/orders/{order}").text_at("goes_to.vehicle") }
+
+test "an order for the donor joins the borrowing's chain, and is then that chain's own" {
+  with_server(() => {
+    fleet = two_gaps()
+    order = fleet.order_for(fleet.twiga)
+    _ = created(borrow(fleet.twiga, fleet.simba))
+    expect chain_of(order) == 1
+    expect (names(order), points_at(order), goes_to(order)) == ("Twiga", "Twiga", "Twiga")
+    expect with_nothing_on_order() == ["Tembo"]
+
+    advice = manager().get("/chains/1/donors")
+    expect column(advice, "at.vehicle") == ["Chui"]
+    expect advice.json_at("items.0.needs_order") == "false"
+    expect advice.text_at("items.0.replaced_by") == "2027-03-06"
+
+    _ = created(borrow(fleet.chui, fleet.twiga))
+    expect (names(order), points_at(order), goes_to(order)) == ("Twiga", "Chui", "Chui")
+  })
+}
+
+test "a part on the shelf for the donor is a spare until the donor lends" {
+  with_server(() => {
+    fleet = two_gaps()
+    order = fleet.order_for(fleet.twiga)
+    expect deliver(order).status() == 200
+    expect chain_of(order) is none and goes_to(order) == "Simba"
+    _ = created(borrow(fleet.twiga, fleet.simba))
+    expect chain_of(order) == 1 and goes_to(order) == "Twiga"
+  })
+}
+
+test "a refused borrowing leaves the donor's order to join a later chain" {
+  with_server(() => {
+    fleet = two_gaps()
+    order = fleet.order_for(fleet.twiga)
+    expect refusal(borrow(fleet.twiga, fleet.chui)) == "409 not_empty"
+    expect chain_of(order) is none
+    _ = created(new_failure(fleet.twiga))
+    expect chain_of(order) == 3 and goes_to(order) == "Twiga"
+  })
+}
+
+test "a borrowing takes no order that's canceled, for stock or for another position" {
+  with_server(() => {
+    fleet = two_gaps()
+    canceled = fleet.order_for(fleet.twiga)
+    expect manager().post("/orders/{canceled}/cancellation", "").status() == 200
+    stock = created(
+      manager().post("/orders", `{"reference":"stock","part_id":1,"expected_on":"2027-03-05"}`)
+    )
+    for_chui = fleet.order_for(fleet.chui)
+    _ = created(borrow(fleet.twiga, fleet.simba))
+    for order in [canceled, stock, for_chui] { expect chain_of(order) is none }
+  })
+}
+
+test "a borrowing takes no order from another open chain" {
+  with_server(() => {
+    fleet = two_gaps()
+    _ = created(new_failure(fleet.twiga))
+    order = fleet.order_for(fleet.twiga)
+    _ = created(borrow(fleet.chui, fleet.twiga))
+    _ = created(borrow(fleet.twiga, fleet.simba))
+    expect chain_of(order) == 3 and (points_at(order), goes_to(order)) == ("Chui", "Chui")
+    expect with_nothing_on_order() == ["Tembo", "Twiga"]
+  })
+}
+
+test "a borrowing takes no order that's installed, or whose chain has closed" {
+  with_server(() => {
+    fleet = two_gaps()
+    installed = fleet.order_for(fleet.twiga)
+    expect deliver(installed).status() == 200
+    _ = created(install(installed, fleet.tembo))
+    _ = created(new_failure(fleet.twiga))
+    left_over = fleet.order_for(fleet.twiga)
+    _ = created(repair(fleet.twiga, fleet.pump))
+    _ = created(borrow(fleet.twiga, fleet.simba))
+    expect chain_of(installed) is none and chain_of(left_over) == 3
   })
 }

@@ -120,6 +120,10 @@ pub fn column(list: Reply, path: Str) -> List<Text> {
   List.filled_by(list.int_at("items.size"), i => list.text_at("items.{i}.{path}"))
 }
 
+pub fn with_nothing_on_order() -> List<Text> {
+  column(manager().get("/gaps?nothing_on_order=true"), "at.vehicle")
+}
+
 pub fn deliver(order_id: Int) -> Reply { manager().post("/orders/{order_id}/delivery", "") }
 
 pub fn install(order_id: Int, position_id: Int) -> Reply {
