@@ -104,9 +104,6 @@ fn Model.act(edit self, action: Action) {
       if not agreed(reply, @holds.has(car)) { return }
       _ = @holds.swap_remove(car)
       @trails[reply.int_at("id")] = [car]
-      for edit order in @waiting {
-        if order.names == car and order.chain is none { order.chain = reply.int_at("id") }
-      }
     }
     :lend(from, to) => {
       has_fit = @holds.get(from) is some(kind) and fits(to).has(kind)
@@ -135,6 +132,11 @@ fn Model.act(edit self, action: Action) {
       kill()
       start([])
     }
+  }
+
+  // However a car came to have a gap, the orders that were waiting for one join its chain.
+  for at in 0..@waiting.size {
+    if @waiting[at].chain is none { @waiting[at].chain = @chain_at(@waiting[at].names) }
   }
 }
 
@@ -174,6 +176,8 @@ fn Model.compare(self) {
   expect empty.sorted() == [1, 2, 3, 4].filter(car => not @holds.has(car))
   for order in @waiting {
     shown = json.parse(manager().get("/orders/{order.id}").body)
+    expect shown.at("names").at("position_id").int() == order.names
+    expect shown.at("chain_id").opt_int() == order.chain
     expect shown.at("points_at").at("position_id").opt_int() == @end_of(order.chain)
     expect shown.at("goes_to").at("position_id").opt_int() == sent_to.get(order.id)
     expect sent_to.has(order.id) or not uncovered.any(car => fits(car).has(order.kind))
