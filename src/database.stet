@@ -180,5 +180,28 @@ pub Migrations is db.Schema {
           where order_id = purchase_order.id and part_id = purchase_order.part_id)
         """,
     ),
+    db.step(
+      "index_order_by_position",
+      "create index concurrently if not exists order_by_position on purchase_order (named_position_id)",
+    ),
+    // A waiting order that names an empty position has a chain, whichever of the two came first.
+    // These check writes and not stored rows, since an older build may have left one without.
+    db_rules.on_update(
+      "new_gap_takes_waiting_orders",
+      "position",
+      """
+        new.chain_id is null or old.chain_id is not null or not exists (
+          select 1 from purchase_order
+          where named_position_id = new.id and chain_id is null and status in ('on_order', 'delivered'))
+        """,
+    ),
+    db_rules.on_insert(
+      "new_order_for_gap_has_chain",
+      "purchase_order",
+      """
+        new.chain_id is not null or not exists (
+          select 1 from position where id = new.named_position_id and chain_id is not null)
+        """,
+    ),
   ]
 }

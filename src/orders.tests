@@ -2,6 +2,9 @@ import json
 import keys
 import tasks
 import server/scenarios
+import server/test_db
+import ./database
+import ./main
 import ./workshop {
   borrow, column, created, deliver, fake_keys, hire, install, manager, new_failure, new_order,
   new_part, new_pump, new_trip, new_vehicle, refusal, refused_by, repair, three_vehicles,
@@ -247,5 +250,48 @@ test "a borrowing takes no order that's installed, or whose chain has closed" {
     _ = created(repair(fleet.twiga, fleet.pump))
     _ = created(borrow(fleet.twiga, fleet.simba))
     expect chain_of(installed) is none and chain_of(left_over) == 3
+  })
+}
+
+test "the database refuses to leave an order for an empty position without a chain" {
+  with_server(() => {
+    fleet = two_gaps()
+    _ = fleet.order_for(fleet.twiga)
+    expect refused_by("""
+      with opened as (
+        insert into chain (origin_id, failed_part_id, note, logged_by) values (2, 1, '', 1) returning id)
+      update position set part_id = null, chain_id = (select id from opened) where id = 2
+      """)
+      == "new_gap_takes_waiting_orders"
+    expect refused_by("""
+      insert into purchase_order (reference, part_id, named_position_id, expected_on, status, logged_by)
+      values ('PO-8', 1, 1, '2027-03-05', 'on_order', 1)
+      """)
+      == "new_order_for_gap_has_chain"
+  })
+}
+
+// Twiga has lent its pump to Simba, and the order that names Twiga has no chain.
+const order_without_chain: Sql = """
+  insert into part (number, name, lead_days) values ('FP-1', 'Fuel pump', 5);
+  insert into vehicle (name, may_lend) values ('Simba', true), ('Twiga', true);
+  with opened as (
+    insert into chain (origin_id, failed_part_id, note, logged_by) values (1, 1, '', 1)
+  ), placed as (
+    insert into position (vehicle_id, name, part_id, chain_id, removal_minutes, install_minutes)
+    values (1, 'fuel pump', 1, null, 60, 90), (2, 'fuel pump', null, 1, 60, 90)
+  ), fitted as (insert into fit values (1, 1), (2, 1))
+  insert into borrowing (chain_id, part_id, donor_id, recipient_id, logged_by) values (1, 1, 2, 1, 1);
+  insert into purchase_order (reference, part_id, named_position_id, expected_on, status, logged_by)
+  values ('PO-7', 1, 2, '2027-03-05', 'on_order', 1)
+  """
+
+test "an order that an older build left without a chain still works, as a spare" {
+  older_steps = database.Migrations.steps[..15]  // up to installed_order_has_installation
+  test_db.run(main.main, older_steps, inserts: [order_without_chain], () => {
+    expect manager().patch("/positions/2", `{"install_minutes":45}`).status() == 200
+    expect deliver(1).status() == 200
+    expect chain_of(1) is none and goes_to(1) == "Twiga"
+    _ = created(install(1, 2))
   })
 }
