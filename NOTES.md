@@ -21,6 +21,8 @@ The brief is silent on these. Each has the answer that the service gives today.
 4. An order follows its chain to the vehicle that now has the gap, whichever vehicle it names.
 5. No part is promised to two gaps or installed twice, and a gap with no part coming is reported.
 6. A donor is never recommended if it's due out before its replacement could be installed.
+7. A waiting order (on order or on the shelf) that names an empty position belongs to a chain,
+   whether the position failed or lent its part, and whichever was logged first.
 
 ## Other rules
 - Days are Tanzania's (UTC+3), and a date that's sent has to be in the years 2000 to 2999.
@@ -36,7 +38,11 @@ The brief is silent on these. Each has the answer that the service gives today.
 - The log isn't edited. A wrong borrowing is undone by borrowing back, and a wrong failure by a repair.
 - An order joins an open chain that has been through the position that it names. Of several, it
   prefers one whose gap its part fits, then one with no order that fits, then the one that ends at
-  that position, then the oldest. If there's none, it joins that position's next failure.
+  that position, then the oldest. If there's none, it joins the chain whose gap next comes to that
+  position, by a failure or a borrowing, if it's still waiting then. It never changes chains, even
+  after its own has closed.
+- An order that an older build left without a chain, when its position lent its part, stays a spare
+  until that position is next emptied. That's the one exception to rule 7.
 - An order's part has to fit the position that it names, or its chain's gap. With no date, it's
   expected after the part's lead time.
 - An order is a spare if it has no open chain, doesn't fit its chain's gap, or isn't needed there.

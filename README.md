@@ -88,7 +88,8 @@ These are about the functions that decide, given the rows that were loaded for t
 ## What's checked at run time
 At every commit, the database checks that an open chain ends at exactly one empty position, that
 this is where its borrowings lead, that every empty position ends a chain, that every installed part
-fits, and that an order is installed at most once.
+fits, and that an order is installed at most once. When a position is emptied or an order is logged,
+it checks that this doesn't leave a waiting order that names a gap and has no chain.
 
 ## What's only tested
 All of the SQL that loads and saves those rows, which includes finding a vehicle's next trip, a

@@ -148,6 +148,7 @@ fn log_borrowing(mechanic: Mechanic, edit tx: Tx, new: NewBorrowing) -> Created<
     insert into borrowing (chain_id, part_id, donor_id, recipient_id, logged_by)
     values ({chain_id}, {part_id}, {donor.id}, {recipient.id}, {mechanic.id})
     """)
+  orders.attach_early_orders(edit tx, donor.id, chain_id)
   Created(trail(edit tx, chain_id))
 }
 

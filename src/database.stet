@@ -144,7 +144,7 @@ pub Migrations is db.Schema {
           chain.origin_id)
         """,
     ),
-    // An order keeps its chain and not its destination, so a borrowing has nothing to update.
+    // An order keeps its chain and not its destination, so it follows the gap with no update.
     db.step(
       "create_purchase_order",
       """

@@ -144,7 +144,8 @@ fn chain_through(edit tx: Tx, position_id: PositionId, part_id: PartId) -> Candi
   )
 }
 
-// The storekeeper may log an order before the mechanic logs the failure.
+// The storekeeper may log an order before the mechanic logs the failure or the borrowing that
+// empties its position.
 pub fn attach_early_orders(edit tx: Tx, position_id: PositionId, chain_id: ChainId) {
   tx.execute("""
     update purchase_order set chain_id = {chain_id}

@@ -191,6 +191,23 @@ test "an order for the donor joins the borrowing's chain, and is then that chain
   })
 }
 
+test "orders for the donor join the chain when they race the borrowing" {
+  with_server(() => {
+    fleet = two_gaps()
+    simulate(only: [], () => {
+      _ = tasks.map_index(3, i => {
+        if i == 1 {
+          created(borrow(fleet.twiga, fleet.simba))
+        } else {
+          fleet.order_for(fleet.twiga)
+        }
+      })
+    })
+
+    expect column(manager().get("/orders"), "chain_id") == ["1", "1"]
+  })
+}
+
 test "a part on the shelf for the donor is a spare until the donor lends" {
   with_server(() => {
     fleet = two_gaps()
