@@ -45,7 +45,8 @@ def wait_for_server():
     raise SystemExit("the server didn't start")
 
 
-# One short of each quota. Chain 1 has gone back and forth between positions 1 and 2001.
+# One short of each quota. Chain 1 has gone back and forth between positions 1 and 2001. The orders
+# name position 1, and all join that chain with its last borrowing.
 BULK = """
 insert into part (number, name, lead_days) select n, 'pump', n from generate_series(1, 21) n;
 insert into vehicle (name, may_lend) select n, true from generate_series(1, 500) n;
@@ -61,7 +62,7 @@ insert into borrowing (chain_id, part_id, donor_id, recipient_id, logged_by)
   select 1, 20, 1 + n % 2 * 2000, 2001 - n % 2 * 2000, 1 from generate_series(1, 999) n;
 update position set part_id = null, chain_id = id where id between 2 and 1999;
 update position set part_id = null, chain_id = 1 where id = 2001;
-insert into purchase_order (reference, part_id, chain_id, expected_on, status, logged_by)
+insert into purchase_order (reference, part_id, named_position_id, expected_on, status, logged_by)
   select n, 21, 1, current_date + 9, 'on_order', 1 from generate_series(1, 1999) n;
 analyze;
 """
@@ -78,6 +79,8 @@ def fill_quotas():
     expect_over_quota("/failures", {"position_id": 3000})
     trail = expect(201, "POST", "/borrowings", {"from_position_id": 1, "to_position_id": 2001})
     assert len(trail["borrowings"]) == 1000
+    for order in [1, 1999]:
+        assert expect(200, "GET", f"/orders/{order}")["chain_id"] == 1
     expect_over_quota("/borrowings", {"from_position_id": 2001, "to_position_id": 1})
     expect(201, "POST", "/orders", {"reference": "last", "part_id": 20, "position_id": 2001})
     expect_over_quota("/orders", {"reference": "extra", "part_id": 20})
