@@ -1,18 +1,7 @@
 # Notes
 
 ## Open questions
-The brief is silent on these. Each has the answer that the service gives today.
-
-- **Which matters more in a donor, its next trip or the work of removal?** The trip. Of the donors
-  that are safe, the one that goes out last comes first, and removal work only settles ties.
-- **When could a replacement be installed if nothing is on order, or the order is overdue?** The
-  service supposes that the quickest part that fits the donor is ordered today, and says so in the
-  recommendation. An overdue order's date isn't believed.
-- **Is a borrowing against the service's advice refused?** No. It has already happened, and a log
-  that refused it would point the order at the wrong vehicle. One that can't have happened is
-  refused.
-- **Can one order be for several parts?** No. Each part follows its own chain, so a purchase order
-  with three parts is logged as three orders with the same reference.
+None.
 
 ## Rules that must always hold
 1. Every open chain ends at exactly one empty position, and every empty position ends one chain.
@@ -30,12 +19,21 @@ The brief is silent on these. Each has the answer that the service gives today.
   part arrives, or after the removal ends if that's later. The donor may leave the day after it ends.
 - A vehicle is out from the day that a trip leaves through the day that it returns. One that's out
   is never recommended, and nor is one whose `may_lend` is false.
+- Of the donors that are safe, the one that goes out last comes first, and removal work only settles
+  ties.
+- If nothing is on order, or the order is overdue, a donor is judged as if the quickest part that
+  fits it were ordered today, and the recommendation says so by `needs_order`. An overdue order's
+  date isn't believed.
 - Only the chain's own orders count towards a donor's replacement. A spare doesn't, since a more
-  urgent gap could take it. `needs_order` goes by the quickest part that fits the donor.
+  urgent gap could take it.
+- A borrowing against the service's advice isn't refused. It has already happened, and a log that
+  refused it would point the order at the wrong vehicle. One that can't have happened is refused.
 - A trip that's booked, or an order that slips, after a borrowing isn't refused. The gap shows both
   dates.
 - A part may be moved between two positions of one vehicle, but that's never recommended.
 - The log isn't edited. A wrong borrowing is undone by borrowing back, and a wrong failure by a repair.
+- An order is for one part, since each part follows its own chain. A purchase order with three parts
+  is logged as three orders with the same reference.
 - An order joins an open chain that has been through the position that it names. Of several, it
   prefers one whose gap its part fits, then one with no order that fits, then the one that ends at
   that position, then the oldest. If there's none, it joins the chain whose gap next comes to that
