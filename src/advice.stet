@@ -41,18 +41,21 @@ fn OwnOrder.available_on(self, today: DayNumber) -> DayNumber? {
 // For each part that the chain has coming, the day that the first of them will be here.
 type Arrivals = Map<PartId, DayNumber>
 
-fn first_arrivals(request: Request) -> Arrivals {
-  claim every part_id, day in result {
+spec fn are_first_arrivals(request: Request, arrivals: Arrivals) -> Bool {
+  every part_id, day in arrivals {
     any order in request.orders {
       order.part_id == part_id and order.available_on(request.today) == day
     }
   }
-
-  claim every order in request.orders {
-    if order.available_on(request.today) is some(day) {
-      result.get(order.part_id) is some(first) and first <= day
+    and every order in request.orders {
+      if order.available_on(request.today) is some(day) {
+        arrivals.get(order.part_id) is some(first) and first <= day
+      }
     }
-  }
+}
+
+fn first_arrivals(request: Request) -> Arrivals {
+  claim are_first_arrivals(request, result)
 
   var arrivals = Map<PartId, DayNumber>()
   for order in request.orders {
@@ -65,10 +68,16 @@ fn first_arrivals(request: Request) -> Arrivals {
 
 // A part may come late in the day, so its installation is counted from the next morning.
 fn assess(request: Request, arrivals: Arrivals, candidate: Candidate) -> Donor {
+  proved require are_first_arrivals(request, arrivals)
+  claim result.candidate == candidate and is_exact(request, result)
+  claim if result.is_suitable(request) { is_never_stranded(request, result) }
+
   ordered = candidate.fits.filter_map(part_id => arrivals.get(part_id)).min()
   arrives_on = ordered else (request.today + candidate.lead_days)
-  removed_on = request.today + candidate.removal_minutes / minutes_per_working_day
+  removed_on = request.today + candidate.removal_minutes.ceil_div(minutes_per_working_day) - 1
   install_days = candidate.install_minutes.ceil_div(minutes_per_working_day)
+  prove every day: Int { has_part_by(request, candidate, day) == (day >= arrives_on) }
+  prove can_start_on(request, candidate, max(arrives_on, removed_on) + 1)
   Donor {
     candidate,
     replaced_by: max(arrives_on, removed_on) + install_days,
@@ -105,12 +114,17 @@ pub fn recommend(request: Request, candidates: [Candidate]) -> List<Donor> {
   // The harm, stated without `assess`: no donor is left to go out with a hole in it.
   claim every donor in result { is_never_stranded(request, donor) }
 
-  // No suitable donor is left out, and they're in order.
+  // With or without a trip, a donor's advice is neither too hopeful nor too cautious.
+  claim every donor in result { is_exact(request, donor) }
+
+  // No suitable donor is left out or listed twice, and they're in order.
   claim every candidate in candidates {
-    donor = assess(request, first_arrivals(request), candidate)
-    if donor.is_suitable(request) { result.has(donor) }
+    if can_lend(request, candidate) {
+      any donor in result { donor.candidate == candidate }
+    }
   }
 
+  claim result.size == candidates.count(candidate => can_lend(request, candidate))
   claim every at in 1..result.size { may_precede(result[at - 1].candidate, result[at].candidate) }
 
   arrivals = first_arrivals(request)
@@ -118,6 +132,51 @@ pub fn recommend(request: Request, candidates: [Candidate]) -> List<Donor> {
     .map(candidate => assess(request, arrivals, candidate))
     .filter(donor => donor.is_suitable(request))
     .sorted_by(donor => donor.rank())
+}
+
+// ## The rules of NOTES.md, which call none of the code above
+spec fn can_lend(request: Request, candidate: Candidate) -> Bool {
+  request.fits.has(candidate.part_id)
+    and candidate.vehicle_id != request.vehicle_id
+    and if candidate.due_out_on is some(leaves_on) {
+      can_be_replaced_by(request, candidate, leaves_on - 1)
+    }
+}
+
+// `replaced_by` is the first day that's possible, and an order is asked for only if none will do.
+spec fn is_exact(request: Request, donor: Donor) -> Bool {
+  donor.needs_order == not has_order(request, donor.candidate) and every day: Int {
+    can_be_replaced_by(request, donor.candidate, day) == (day >= donor.replaced_by)
+  }
+}
+
+spec fn can_be_replaced_by(request: Request, candidate: Candidate, day: Int) -> Bool {
+  any start: Int {
+    can_start_on(request, candidate, start)
+      and working_minutes(start, day + 1) >= candidate.install_minutes
+  }
+}
+
+// By this day's morning, the new part is here and the old one is out.
+spec fn can_start_on(request: Request, candidate: Candidate, day: Int) -> Bool {
+  has_part_by(request, candidate, day - 1)
+    and working_minutes(request.today, day) >= candidate.removal_minutes
+}
+
+spec fn has_part_by(request: Request, candidate: Candidate, day: Int) -> Bool {
+  if not has_order(request, candidate) { return day >= request.today + candidate.lead_days }
+  day >= request.today and any order in request.orders {
+    counts(order, request, candidate) and (order.has_arrived or order.expected_on <= day)
+  }
+}
+
+spec fn has_order(request: Request, candidate: Candidate) -> Bool {
+  any order in request.orders { counts(order, request, candidate) }
+}
+
+// An order counts towards a replacement if its part fits the donor, and it isn't overdue.
+spec fn counts(order: OwnOrder, request: Request, candidate: Candidate) -> Bool {
+  candidate.fits.has(order.part_id) and (order.has_arrived or order.expected_on >= request.today)
 }
 
 // Before the donor leaves, there's time for both jobs, and a part that fits comes in time for the

@@ -54,6 +54,13 @@ test "long jobs take more days" {
   expect replaced_by([order(today)], removal: 1000) == (103, false)
 }
 
+test "a removal that just fills its last day doesn't run into the next" {
+  expect replaced_by([order(today)], removal: 480) == (101, false)
+  expect replaced_by([order(today)], removal: 481) == (102, false)
+  expect replaced_by([order(today)], removal: 960) == (102, false)
+  expect ids(recommend(gap_with([order(today)]), [candidate(1, 102, removal: 480)])) == [1]
+}
+
 test "a donor that's out now, or leaves on the day of the installation, isn't recommended" {
   candidates = [candidate(1, 90), candidate(2, today), candidate(3, 106), candidate(4, 107)]
   expect ids(recommend(gap_with([order(105)]), candidates)) == [4]
