@@ -51,6 +51,17 @@ fn Matching.play(edit self, round: Round, needs: [Need], supplies: [Supply]) {
     }
   }
 
+  // Needs choose in their order, and each takes the first that it's offered.
+  claim every n in 0..needs.size {
+    every s in 0..supplies.size {
+      if (old @supply_of)[n] is none
+          and (old @need_of)[s] is none
+          and round.offers(supplies[s], needs[n]) {
+        (@supply_of[n] is some(got) and got <= s) or (@need_of[s] is some(taker) and taker < n)
+      }
+    }
+  }
+
   for at, need in needs {
     if @supply_of[at] is not none { continue }
     found = first_offer(round, need, supplies, @need_of) else continue
@@ -65,6 +76,12 @@ fn first_offer(round: Round, need: Need, supplies: [Supply], need_of: [Size?]) -
     s < supplies.size and need_of[s] is none and round.offers(supplies[s], need)
   } else {
     every s in 0..supplies.size {
+      need_of[s] is not none or not round.offers(supplies[s], need)
+    }
+  }
+
+  claim if result is some(first) {
+    every s in 0..first {
       need_of[s] is not none or not round.offers(supplies[s], need)
     }
   }
@@ -111,6 +128,19 @@ pub fn direct(needs: [Need], supplies: [Supply]) -> Matching {
     }
   }
 
+  // Which gap gets which part: one that fits is passed over only if the gap has a better one, or
+  // another gap has more right to it.
+  claim every n in 0..needs.size {
+    every s in 0..supplies.size {
+      if needs[n].fits.has(supplies[s].part_id) {
+        offered = tier(supplies[s], needs[n])
+        (result.supply_of[n] is some(got) and (tier(supplies[got], needs[n]), got) <= (offered, s))
+          or (result.need_of[s] is some(taker)
+            and (tier(supplies[s], needs[taker]), taker) < (offered, n))
+      }
+    }
+  }
+
   var matching = Matching {
     supply_of: List.filled(needs.size, none),
     need_of: List.filled(supplies.size, none),
@@ -123,6 +153,17 @@ pub fn direct(needs: [Need], supplies: [Supply]) -> Matching {
   matching.play(Round { only_arrived: false, only_own: true }, needs, supplies)
   matching.play(Round { only_arrived: false, only_own: false }, needs, supplies)
   matching
+}
+
+// The lowest is the best: a gap's own delivered part, a delivered spare, its own order, and then a
+// spare that's on order.
+spec fn tier(supply: Supply, need: Need) -> Int {
+  match (supply.has_arrived, supply.chain_id == need.chain_id) {
+    (true, true) => 1
+    (true, false) => 2
+    (false, true) => 3
+    (false, false) => 4
+  }
 }
 
 spec fn is_own(supply: Supply, need: Need) -> Bool {
