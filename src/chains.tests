@@ -115,3 +115,66 @@ test "the database refuses a chain with no end, two ends or the wrong end" {
       == "chain_ends_at_last_donor"
   })
 }
+
+test "the database refuses a chain with a break in it, even one that ends in the right place" {
+  with_server(() => {
+    fleet = three_vehicles()
+    _ = created(new_failure(fleet.simba))
+    expect refused_by("""
+      insert into borrowing (chain_id, part_id, donor_id, recipient_id, logged_by)
+      values (1, 1, 1, 3, 1)
+      """)
+      == "borrowing_fills_chain_end"
+
+    // The chain began at Simba, but has moved on.
+    _ = created(borrow(fleet.twiga, fleet.simba))
+    expect refused_by("""
+      insert into borrowing (chain_id, part_id, donor_id, recipient_id, logged_by)
+      values (1, 1, 2, 1, 1)
+      """)
+      == "borrowing_fills_chain_end"
+
+    // Nor can one be slipped in before Twiga's.
+    expect refused_by("""
+      insert into borrowing (id, chain_id, part_id, donor_id, recipient_id, logged_by)
+      values (0, 1, 1, 3, 1, 1)
+      """)
+      == "borrowing_fills_chain_end"
+  })
+}
+
+test "the database refuses to log a part into a position that it doesn't fit" {
+  with_server(() => {
+    (fleet, _) = (three_vehicles(), new_part("FP-2", 3))
+    _ = created(new_failure(fleet.simba))
+    expect refused_by("""
+      insert into borrowing (chain_id, part_id, donor_id, recipient_id, logged_by)
+      values (1, 2, 2, 1, 1), (1, 2, 1, 2, 1)
+      """)
+      == "borrowed_part_fits"
+    expect refused_by("""
+      with filled as (update position set part_id = 1, chain_id = null where id = 1)
+      insert into installation (chain_id, position_id, part_id, logged_by) values (1, 1, 2, 1)
+      """)
+      == "installed_part_fits"
+  })
+}
+
+test "the database refuses an edit of the log, even one that leaves each chain whole" {
+  with_server(() => {
+    fleet = three_vehicles()
+    _ = created(new_failure(fleet.simba))
+    _ = created(borrow(fleet.twiga, fleet.simba))
+    _ = created(borrow(fleet.simba, fleet.twiga))
+    _ = created(repair(fleet.simba, fleet.pump))
+    expect refused_by("update chain set note = 'worn'") == "log_keeps_failure"
+    expect refused_by("update borrowing set logged_at = now()") == "log_keeps_borrowing"
+    expect refused_by("delete from borrowing") == "log_loses_no_borrowing"
+    expect refused_by("update installation set logged_at = now()") == "log_keeps_installation"
+    expect refused_by("""
+      with reopened as (update position set part_id = null, chain_id = 1 where id = 1)
+      delete from installation
+      """)
+      == "log_loses_no_installation"
+  })
+}

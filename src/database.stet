@@ -203,5 +203,37 @@ pub Migrations is db.Schema {
           select 1 from position where id = new.named_position_id and chain_id is not null)
         """,
     ),
+    // A chain has no break in it: each borrowing fills the position where it ended until then.
+    // It checks a new row against its neighbors, since `always` would check its whole chain again.
+    db_rules.on_insert(
+      "borrowing_fills_chain_end",
+      "borrowing",
+      """
+        new.recipient_id = coalesce(
+          (select donor_id from borrowing where chain_id = new.chain_id and id < new.id order by id desc limit 1),
+          (select origin_id from chain where id = new.chain_id))
+        and new.donor_id = coalesce(
+          (select recipient_id from borrowing where chain_id = new.chain_id and id > new.id order by id limit 1),
+          new.donor_id)
+        """,
+    ),
+    // `part_fits` covers what a position holds, and these cover what the log says went into it.
+    // They check new rows only, since a position's list can be corrected later.
+    db_rules.on_insert(
+      "borrowed_part_fits",
+      "borrowing",
+      "exists (select 1 from fit where position_id = new.recipient_id and part_id = new.part_id)",
+    ),
+    db_rules.on_insert(
+      "installed_part_fits",
+      "installation",
+      "exists (select 1 from fit where position_id = new.position_id and part_id = new.part_id)",
+    ),
+    // The log isn't edited. A chain can't be deleted, since its end refers to it.
+    db_rules.on_update("log_keeps_failure", "chain", "false"),
+    db_rules.on_update("log_keeps_borrowing", "borrowing", "false"),
+    db_rules.on_delete("log_loses_no_borrowing", "borrowing", "false"),
+    db_rules.on_update("log_keeps_installation", "installation", "false"),
+    db_rules.on_delete("log_loses_no_installation", "installation", "false"),
   ]
 }
