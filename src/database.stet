@@ -235,5 +235,47 @@ pub Migrations is db.Schema {
     db_rules.on_delete("log_loses_no_borrowing", "borrowing", "false"),
     db_rules.on_update("log_keeps_installation", "installation", "false"),
     db_rules.on_delete("log_loses_no_installation", "installation", "false"),
+    // An order never changes chains, and nor does what it's for.
+    db_rules.on_update(
+      "order_keeps_its_chain",
+      "purchase_order",
+      "old.chain_id is null or new.chain_id is not distinct from old.chain_id",
+    ),
+    db_rules.on_update(
+      "order_keeps_its_purpose",
+      "purchase_order",
+      "new.part_id = old.part_id and new.named_position_id is not distinct from old.named_position_id",
+    ),
+    db_rules.on_delete("log_loses_no_order", "purchase_order", "false"),
+    // A part that's used or canceled doesn't come back to be promised again.
+    db_rules.on_update(
+      "order_moves_forward",
+      "purchase_order",
+      """
+        new.status = old.status
+          or (old.status = 'on_order' and new.status in ('delivered', 'canceled'))
+          or (old.status = 'delivered' and new.status in ('installed', 'canceled'))
+        """,
+    ),
+    // An order joins only an open chain that has been through the position that it names. After
+    // it's logged, that's the chain whose gap is there.
+    db_rules.on_insert(
+      "new_order_is_on_its_chain",
+      "purchase_order",
+      """
+        new.chain_id is null or exists (
+          select 1 from position where chain_id = new.chain_id and (id = new.named_position_id or exists (
+            select 1 from borrowing where chain_id = new.chain_id and recipient_id = new.named_position_id)))
+        """,
+    ),
+    db_rules.on_update(
+      "order_joins_gap_that_it_names",
+      "purchase_order",
+      """
+        new.chain_id is null or old.chain_id is not null
+          or (old.status in ('on_order', 'delivered') and exists (
+            select 1 from position where id = new.named_position_id and chain_id = new.chain_id))
+        """,
+    ),
   ]
 }

@@ -288,6 +288,55 @@ test "the database refuses to leave an order for an empty position without a cha
   })
 }
 
+test "the database keeps an order on its chain, even once that has closed" {
+  with_server(() => {
+    fleet = two_gaps()
+    order = fleet.order_for(fleet.simba)
+    expect refused_by("update purchase_order set chain_id = 2") == "order_keeps_its_chain"
+    _ = created(repair(fleet.simba, fleet.pump))
+    expect refused_by("update purchase_order set chain_id = null") == "order_keeps_its_chain"
+    expect created(new_failure(fleet.simba)) == 3
+    expect refused_by("update purchase_order set chain_id = 3") == "order_keeps_its_chain"
+    expect chain_of(order) == 1
+  })
+}
+
+test "the database refuses to rewrite an order, delete it or bring it back" {
+  with_server(() => {
+    (fleet, _) = (two_gaps(), new_part("FP-2", 3))
+    order = fleet.order_for(fleet.simba)
+    expect refused_by("update purchase_order set part_id = 2") == "order_keeps_its_purpose"
+    expect refused_by("update purchase_order set named_position_id = null")
+      == "order_keeps_its_purpose"
+    expect refused_by("delete from purchase_order") == "log_loses_no_order"
+    expect deliver(order).status() == 200
+    expect refused_by("update purchase_order set status = 'on_order'") == "order_moves_forward"
+    expect manager().post("/orders/{order}/cancellation", "").status() == 200
+    expect refused_by("update purchase_order set status = 'delivered'") == "order_moves_forward"
+  })
+}
+
+test "the database refuses to give an order a chain that it wasn't placed for" {
+  with_server(() => {
+    fleet = two_gaps()
+    order = fleet.order_for(fleet.twiga)
+    expect refused_by("update purchase_order set chain_id = 1") == "order_joins_gap_that_it_names"
+    expect manager().post("/orders/{order}/cancellation", "").status() == 200
+    _ = created(borrow(fleet.twiga, fleet.simba))
+    expect refused_by("update purchase_order set chain_id = 1") == "order_joins_gap_that_it_names"
+
+    // Chain 1 has never been to Tembo, and chain 2 has closed there.
+    _ = created(repair(fleet.tembo, fleet.pump))
+    for chain in [1, 2] {
+      expect refused_by("""
+        insert into purchase_order (reference, part_id, named_position_id, chain_id, expected_on, status, logged_by)
+        values ('PO-8', 1, {fleet.tembo}, {chain}, '2027-03-05', 'on_order', 1)
+        """)
+        == "new_order_is_on_its_chain"
+    }
+  })
+}
+
 // Twiga has lent its pump to Simba, and the order that names Twiga has no chain.
 const order_without_chain: Sql = """
   insert into part (number, name, lead_days) values ('FP-1', 'Fuel pump', 5);
