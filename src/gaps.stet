@@ -22,19 +22,58 @@ pub fn board(edit tx: Tx, today: Day) -> Board {
     select gap.id, gap.chain_id, gap.fits, next_trip.due_out_on
     from {positions.rows()} gap left join {trips.due_out(today)} next_trip using (vehicle_id)
     where gap.chain_id is not null
-    order by next_trip.due_out_on nulls last, gap.chain_id
     """)
-  waiting = tx.all<Order>("select * from {orders.waiting()}")
-    .sorted_by(order => (order.is_overdue(today), order.expected_on, order.id.value))
+  Board.of(gaps, tx.all<Order>("select * from {orders.waiting()}"), today)
+}
+
+// `supply.direct` prefers whatever is listed first, so this decides what's urgent and what's soon.
+fn Board.of(empty: [Gap], waiting: [Order], today: Day) -> Board {
+  // Every gap and every order is on the board, once.
+  claim is_permutation(result.gaps, empty) and is_permutation(result.orders, waiting)
+
+  claim every at in 1..result.gaps.size { is_as_urgent(result.gaps[at - 1], result.gaps[at]) }
+  claim every at in 1..result.orders.size {
+    is_as_soon(result.orders[at - 1], result.orders[at], today)
+  }
+
+  gaps = empty.sorted_by(gap => gap.rank())
+  soonest = waiting.sorted_by(order => (order.is_overdue(today), order.expected_on, order.id.value))
   matching = supply.direct(
     gaps.map(gap => Need { chain_id: gap.chain_id, fits: Set.of(gap.fits) }),
-    waiting.map(order => Supply {
+    soonest.map(order => Supply {
       part_id: order.part_id,
       chain_id: order.chain_id,
       has_arrived: order.status is :delivered,
     }),
   )
-  Board { gaps, orders: waiting, matching }
+  Board { gaps, orders: soonest, matching }
+}
+
+// The lowest is the most urgent.
+fn Gap.rank(self) -> (Bool, Int, Int) {
+  match @due_out_on {
+    some(day) => (false, day.day_number(), @chain_id.value)
+    none => (true, 0, @chain_id.value)
+  }
+}
+
+// The vehicle that's due out soonest comes first, and then the oldest chain.
+spec fn is_as_urgent(a: Gap, b: Gap) -> Bool {
+  is_older = a.chain_id.value <= b.chain_id.value
+  first = a.due_out_on else return b.due_out_on is none and is_older
+  second = b.due_out_on else return true
+  first.day_number() < second.day_number()
+    or (first.day_number() == second.day_number() and is_older)
+}
+
+// The earliest date comes first, and then the oldest order, but overdue orders come last.
+spec fn is_as_soon(a: Order, b: Order, today: Day) -> Bool {
+  if is_late(a, today) != is_late(b, today) { return is_late(b, today) }
+  a.expected_on < b.expected_on or (a.expected_on == b.expected_on and a.id.value <= b.id.value)
+}
+
+spec fn is_late(order: Order, today: Day) -> Bool {
+  order.status is :on_order and today > order.expected_on
 }
 
 // Returns the empty position that an order's part should go to, if any gap needs it.

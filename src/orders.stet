@@ -139,9 +139,30 @@ fn chain_through(edit tx: Tx, position_id: PositionId, part_id: PartId) -> Candi
     where gap.chain_id is not null and (gap.id = {position_id}
       or gap.chain_id in (select chain_id from borrowing where recipient_id = {position_id}))
     """)
+  best_chain(candidates, position_id)
+}
+
+fn best_chain(candidates: [Candidate], named: PositionId) -> Candidate? {
+  claim (result is none) == candidates.is_empty()
+  claim if result is some(chosen) {
+    candidates.has(chosen) and every other in candidates { is_as_good(chosen, other, named) }
+  }
+
+  // The harm: the order isn't wasted on one chain while another, with nothing coming, could use it.
+  claim if candidates.any(each => each.part_fits and not each.has_order) {
+    result is some(chosen) and chosen.part_fits and not chosen.has_order
+  }
+
   candidates.min_by(
-    each => (not each.part_fits, each.has_order, each.end_id != position_id, each.chain_id.value)
+    each => (not each.part_fits, each.has_order, each.end_id != named, each.chain_id.value)
   )
+}
+
+spec fn is_as_good(a: Candidate, b: Candidate, named: PositionId) -> Bool {
+  if a.part_fits != b.part_fits { return a.part_fits }
+  if a.has_order != b.has_order { return b.has_order }
+  if (a.end_id == named) != (b.end_id == named) { return a.end_id == named }
+  a.chain_id.value <= b.chain_id.value
 }
 
 // The storekeeper may log an order before the mechanic logs the failure or the borrowing that
