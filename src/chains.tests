@@ -143,23 +143,6 @@ test "the database refuses a chain with a break in it, even one that ends in the
   })
 }
 
-test "the database refuses to log a part into a position that it doesn't fit" {
-  with_server(() => {
-    (fleet, _) = (three_vehicles(), new_part("FP-2", 3))
-    _ = created(new_failure(fleet.simba))
-    expect refused_by("""
-      insert into borrowing (chain_id, part_id, donor_id, recipient_id, logged_by)
-      values (1, 2, 2, 1, 1), (1, 2, 1, 2, 1)
-      """)
-      == "borrowed_part_fits"
-    expect refused_by("""
-      with filled as (update position set part_id = 1, chain_id = null where id = 1)
-      insert into installation (chain_id, position_id, part_id, logged_by) values (1, 1, 2, 1)
-      """)
-      == "installed_part_fits"
-  })
-}
-
 test "the database refuses an edit of the log, even one that leaves each chain whole" {
   with_server(() => {
     fleet = three_vehicles()

@@ -217,18 +217,6 @@ pub Migrations is db.Schema {
           new.donor_id)
         """,
     ),
-    // `part_fits` covers what a position holds, and these cover what the log says went into it.
-    // They check new rows only, since a position's list can be corrected later.
-    db_rules.on_insert(
-      "borrowed_part_fits",
-      "borrowing",
-      "exists (select 1 from fit where position_id = new.recipient_id and part_id = new.part_id)",
-    ),
-    db_rules.on_insert(
-      "installed_part_fits",
-      "installation",
-      "exists (select 1 from fit where position_id = new.position_id and part_id = new.part_id)",
-    ),
     // The log isn't edited. A chain can't be deleted, since its end refers to it.
     db_rules.on_update("log_keeps_failure", "chain", "false"),
     db_rules.on_update("log_keeps_borrowing", "borrowing", "false"),
