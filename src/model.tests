@@ -1,73 +1,222 @@
-// Runs generated days at the workshop on the server and on a plain model, which is written from the
-// brief and calls none of the server's code.
+// Runs generated days at the workshop on the server and on a plain model, which is written from
+// SPEC.md and NOTES.md and calls none of the server's code. The model has one answer for
+// everything.
 import json
 import keys
-import server/scenarios { Reply, kill, start }
+import random
+import time { Date }
+import server/scenarios { Reply, kill, start, wait }
 import ./workshop {
-  borrow, column, created, deliver, fake_keys, install, manager, new_failure, new_order, new_part,
-  new_pump, new_trip, new_vehicle, repair, with_server,
+  borrow, column, created, deliver, fake_keys, install, manager, new_failure, new_part, new_trip,
+  new_vehicle, repair, with_server,
 }
 
 with scenarios, Keys, keys.KeyChecks = fake_keys()
 
-// Each vehicle has one position, with the same id. Fitting isn't transitive: the middle two take
-// both parts, and the outer two only one each.
+// ## The workshop
 type Car = Int where 1 <= it <= 4
+type Spot = Int where 1 <= it <= 6
 type Kind = Int where 1 <= it <= 2
 
-fn fits(car: Car) -> List<Int> {
-  match car {
-    1 => [1]
-    2 => [1, 2]
-    3 => [2, 1]
-    else => [2]
+data ModelSpot { car: Car, fits: List<Int>, holds: Int?, removal: Int, install: Int }
+
+// Days are counted from the first, which is March 1.
+data ModelTrip { id: Int, car: Car, leaves: Int, returns: Int }
+
+data ModelChain {
+  spots: List<Int>,  // where its gap has been
+  lent: List<Int> = [],
+  closed_by: Int? = none,
+}
+
+type State = on_order | delivered | installed | canceled
+data ModelOrder { id: Int, kind: Int, chain: Int?, names: Int?, due: Int, state: State = :on_order }
+
+data Model {
+  spots: Map<Int, ModelSpot>,
+  lead_days: Map<Int, Int>,
+  chains: Map<Int, ModelChain> = Map(),
+  orders: List<ModelOrder> = [],
+  trips: List<ModelTrip> = [],
+  may_lend: Map<Int, Bool> = Map(),
+  hours: Int = 12,  // since the first day began in Tanzania
+}
+
+// Two cars have two positions each. Fitting isn't transitive, and some jobs take over a day.
+fn new_workshop() -> Model {
+  var model = Model {
+    spots: Map.of_pairs([
+      (1, ModelSpot { car: 1, fits: [1], holds: 1, removal: 60, install: 90 }),
+      (2, ModelSpot { car: 2, fits: [1, 2], holds: 1, removal: 1000, install: 90 }),
+      (3, ModelSpot { car: 2, fits: [1, 2], holds: 2, removal: 60, install: 481 }),
+      (4, ModelSpot { car: 3, fits: [2], holds: 2, removal: 480, install: 480 }),
+      (5, ModelSpot { car: 4, fits: [1, 2], holds: 1, removal: 60, install: 1000 }),
+      (6, ModelSpot { car: 1, fits: [1, 2], holds: 2, removal: 30, install: 90 }),
+    ]),
+    lead_days: Map.of_pairs([(1, 6), (2, 3)]),
+  }
+
+  for kind, days in model.lead_days { expect new_part("FP-{kind}", days) == kind }
+  for car in 1..=4 { model.may_lend[new_vehicle("Car {car}")] = true }
+  for id, spot in model.spots {
+    body = json.object()
+      .put("name", "pump {id}")
+      .put("part_id", spot.holds)
+      .put("fits", spot.fits)
+      .put("removal_minutes", spot.removal)
+      .put("install_minutes", spot.install)
+    expect created(manager().post("/vehicles/{spot.car}/positions", body.finish())) == id
+  }
+
+  model
+}
+
+fn date(day: Int) -> Text {
+  first = Date { year: 2027, month: 3, day: 1 }
+  "{Date.from_day_number(first.day_number() + day)}"
+}
+
+fn Model.today(self) -> Int { @hours / 24 }
+
+fn Model.fits(self, kind: Int, spot: Int) -> Bool { @spots[spot].fits.has(kind) }
+
+// The oldest is first.
+fn Model.open_chains(self) -> List<Int> {
+  @chains.keys().filter(chain => @chains[chain].closed_by is none)
+}
+
+fn Model.end_of(self, chain: Int) -> Int {
+  @chains[chain].spots.last() else panic("a chain begins with its failure")
+}
+
+fn Model.chain_at(self, spot: Int?) -> Int? {
+  @open_chains().first_where(chain => @end_of(chain) == spot)
+}
+
+fn ModelOrder.is_waiting(self) -> Bool { @state is :on_order | :delivered }
+
+fn Model.is_overdue(self, order: ModelOrder) -> Bool {
+  order.state is :on_order and order.due < @today()
+}
+
+fn Model.leaves(self, spot: Int) -> Int? {
+  @trips
+    .filter(trip => trip.car == @spots[spot].car and trip.returns >= @today())
+    .map(trip => trip.leaves)
+    .min()
+}
+
+// ## Its decisions
+// For sorting, this is later than any trip.
+const no_trip = 1_000_000
+
+fn Model.own_orders(self, chain: Int, spot: Int) -> List<ModelOrder> {
+  @orders.filter(order => order.is_waiting() and order.chain == chain and @fits(order.kind, spot))
+}
+
+fn prefer(edit chains: List<Int>, is_better: fn(Int) -> Bool) {
+  if chains.any(chain => is_better(chain)) { chains.retain(chain => is_better(chain)) }
+}
+
+fn Model.chain_for(self, kind: Int, spot: Int) -> Int? {
+  var chains = @open_chains().filter(chain => @chains[chain].spots.has(spot))
+  prefer(edit chains, chain => @fits(kind, @end_of(chain)))
+  prefer(edit chains, chain => @own_orders(chain, @end_of(chain)).is_empty())
+  prefer(edit chains, chain => @end_of(chain) == spot)
+  chains.first()
+}
+
+fn Model.by_urgency(self) -> List<Int> {
+  @open_chains().sorted_by(chain => @leaves(@end_of(chain)) else no_trip)
+}
+
+// Returns each chain's order. It ranks every pair of a gap and a part, and takes the best first.
+fn Model.directed(self) -> Map<Int, Int> {
+  var pairs = List<(List<Int>, Int, Int)>()
+  for urgency, chain in @by_urgency() {
+    for order in @orders {
+      if not order.is_waiting() or not @fits(order.kind, @end_of(chain)) { continue }
+      drawbacks = [order.state is :on_order, order.chain != chain, @is_overdue(order)].map(
+        has_it => if has_it { 1 } else { 0 }
+      )
+      pairs.push((drawbacks + [order.due, order.id, urgency], chain, order.id))
+    }
+  }
+
+  var order_of = Map<Int, Int>()
+  for (_, chain, order) in pairs.sorted() {
+    if not order_of.has(chain) and not order_of.values().has(order) { order_of[chain] = order }
+  }
+
+  order_of
+}
+
+data ModelDonor { spot: Int, replaced_by: Int, needs_order: Bool }
+
+// Plays out the loan a day at a time.
+fn Model.loan(self, chain: Int, spot: Int) -> ModelDonor {
+  coming = @own_orders(chain, spot).filter(order => not @is_overdue(order))
+  var to_remove = @spots[spot].removal, to_install = @spots[spot].install
+  var day = @today(), has_part = false
+  loop {
+    if to_remove > 0 { to_remove -= 8 * 60 } else if has_part { to_install -= 8 * 60 }
+    if to_install <= 0 {
+      return ModelDonor { spot, replaced_by: day, needs_order: coming.is_empty() }
+    }
+
+    has_part = if coming.is_empty() {
+      @spots[spot].fits.any(kind => @today() + @lead_days[kind] <= day)
+    } else {
+      coming.any(order => order.state is :delivered or order.due <= day)
+    }
+
+    day += 1
   }
 }
 
-fn lead_days(kind: Int) -> Int {
-  if kind == 1 { 6 } else { 3 }
+fn Model.donors(self, chain: Int) -> List<ModelDonor> {
+  gap = @spots[@end_of(chain)]
+  var donors = List<ModelDonor>()
+  for id, spot in @spots {
+    if spot.car == gap.car or not @may_lend[spot.car] { continue }
+    if spot.holds is not some(kind) or not gap.fits.has(kind) { continue }
+    donor = @loan(chain, id)
+    if donor.replaced_by < (@leaves(id) else no_trip) { donors.push(donor) }
+  }
+
+  donors.sorted_by(donor => (-(@leaves(donor.spot) else no_trip), @spots[donor.spot].removal))
 }
 
-// A day of February or March 2027, counted from today, which is March 1.
-type Offset = Int where -1 <= it <= 9
+// ## What people do
+type Offset = Int where -1 <= it <= 9  // from today
+type Days = Int where 0 <= it <= 9
+type Pick = Int where 0 <= it <= 99  // one of the orders or the trips
 
-fn date(offset: Int) -> Text {
-  if offset < 0 { "2027-02-28" } else { "2027-03-{(offset + 1).zero_pad(2)}" }
+table Work | minutes: Int {
+  quick    | 60
+  full_day | 480
+  over_day | 481
+  long     | 1000
 }
 
-type Pick = Int where 0 <= it <= 3
+type Fitting = only(Kind) | both
 
 type Action =
-  | break_down(Car)
-  | lend(Car, Car)
-  | order(Kind, Car, Offset)
+  | break_down(Spot)
+  | lend(Spot, Spot)
+  | order(Kind, Spot?, Offset?)
   | arrive(Pick)
   | cancel(Pick)
-  | fit(Pick, Car)
-  | mend(Kind, Car)
-  | book(Car, Offset)
+  | slip(Pick, Offset)
+  | fit(Pick, Spot)
+  | mend(Kind, Spot)
+  | book(Car, Offset, Days)
+  | unbook(Pick)
+  | allow(Car, Bool)
+  | set_lead(Kind, Days)
+  | correct(Spot, Fitting, Work, Work)
+  | half_day
   | crash
-
-type Actions = List<Action> where it.size <= 16
-
-data ModelOrder { id: Int, kind: Int, chain: Int?, names: Car, due: Int, is_here: Bool = false }
-
-data Model {
-  holds: Map<Int, Int>,                 // each car's part, unless it has a gap
-  trails: Map<Int, List<Int>> = Map(),  // the cars that each open chain has been through
-  waiting: List<ModelOrder> = [],
-  leaves: Map<Int, Int> = Map(),
-}
-
-fn Model.end_of(self, chain: Int?) -> Int? { (try @trails.get(try chain)).last() }
-
-fn Model.chain_at(self, car: Car) -> Int? {
-  @trails.keys().first_where(chain => @end_of(chain) == car)
-}
-
-fn Model.pick(self, pick: Pick) -> Int? {
-  if @waiting.is_empty() { none } else { pick % @waiting.size }
-}
 
 // Returns whether the server took a request, which it has to do exactly if the model allows it.
 fn agreed(reply: Reply, is_allowed: Bool) -> Bool {
@@ -75,58 +224,113 @@ fn agreed(reply: Reply, is_allowed: Bool) -> Bool {
   is_allowed
 }
 
-fn optional_int(reply: Reply, name: Str) -> Int? { json.parse(reply.body).at(name).opt_int() }
+fn patch(path: Str, body: Str) { expect manager().patch(path, body).status() == 200 }
 
-fn Model.fill(edit self, car: Car, kind: Int, reply: Reply, is_here: Bool) -> Bool {
-  if not agreed(reply, is_here and not @holds.has(car) and fits(car).has(kind)) { return false }
-  expect @chain_at(car) == reply.int_at("id")
-  _ = @trails.swap_remove(reply.int_at("id"))
-  @holds[car] = kind
+fn Model.pick(self, pick: Pick) -> Int? {
+  if @orders.is_empty() { none } else { pick % @orders.size }
+}
+
+fn Model.fill(edit self, spot: Spot, kind: Int, reply: Reply, is_here: Bool) -> Bool {
+  if not agreed(reply, is_here and @spots[spot].holds is none and @fits(kind, spot)) {
+    return false
+  }
+
+  expect @chain_at(spot) == reply.int_at("id")
+  @chains[reply.int_at("id")].closed_by = kind
+  @spots[spot].holds = kind
   true
 }
 
-fn Model.place_order(edit self, kind: Kind, car: Car, due: Offset) {
-  through = @trails.keys().filter(chain => @trails[chain].has(car))
-  usable = through.filter(chain => @end_of(chain) is some(end) and fits(end).has(kind))
-  reply = new_order(kind, car, date(due))
-  if not agreed(reply, fits(car).has(kind) or not usable.is_empty()) { return }
+fn Model.lend(edit self, from: Spot, to: Spot) {
+  has_fit = @spots[from].holds is some(held) and @fits(held, to)
+  if not agreed(borrow(from, to), has_fit and @spots[to].holds is none) { return }
+  chain = @chain_at(to) else panic("an empty position ends a chain")
+  kind = @spots[from].holds.take() else panic("the donor has a part")
+  @chains[chain].spots.push(from)
+  @chains[chain].lent.push(kind)
+  @spots[to].holds = kind
+}
 
-  chain = optional_int(reply, "chain_id")
-  choices = if usable.is_empty() { through } else { usable }
-  expect if chain is some(id) { choices.has(id) } else { choices.is_empty() }
-  @waiting.push(ModelOrder { id: reply.int_at("id"), kind, chain, names: car, due })
+fn Model.place_order(edit self, kind: Kind, names: Int?, offset: Int?) {
+  body = json.object()
+    .put("reference", "PO-7")
+    .put("part_id", kind)
+    .put("position_id", names)
+    .put("expected_on", offset.map(days => date(@today() + days)))
+  reply = manager().post("/orders", body.finish())
+  chain = if names is some(spot) { @chain_for(kind, spot) } else { none }
+  fits_gap = chain is some(id) and @fits(kind, @end_of(id))
+  if not agreed(reply, names is not some(named) or @fits(kind, named) or fits_gap) { return }
+  due = @today() + (offset else @lead_days[kind])
+  @orders.push(ModelOrder { id: reply.int_at("id"), kind, chain, names, due })
+}
+
+fn Model.correct(edit self, id: Spot, fitting: Fitting, removal: Work, installation: Work) {
+  fits: List<Int> = if fitting is :only(kind) { [kind] } else { [1, 2] }
+  body = json.object()
+    .put("fits", fits)
+    .put("removal_minutes", removal.minutes)
+    .put("install_minutes", installation.minutes)
+  reply = manager().patch("/positions/{id}", body.finish())
+  if not agreed(reply, @spots[id].holds is not some(held) or fits.has(held)) { return }
+  @spots[id].fits = fits
+  @spots[id].removal = removal.minutes
+  @spots[id].install = installation.minutes
 }
 
 fn Model.act(edit self, action: Action) {
   match action {
-    :break_down(car) => {
-      reply = new_failure(car)
-      if not agreed(reply, @holds.has(car)) { return }
-      _ = @holds.swap_remove(car)
-      @trails[reply.int_at("id")] = [car]
+    :break_down(spot) => {
+      reply = new_failure(spot)
+      if not agreed(reply, @spots[spot].holds is not none) { return }
+      @spots[spot].holds = none
+      @chains[reply.int_at("id")] = ModelChain { spots: [spot] }
     }
-    :lend(from, to) => {
-      has_fit = @holds.get(from) is some(kind) and fits(to).has(kind)
-      if not agreed(borrow(from, to), has_fit and not @holds.has(to)) { return }
-      chain = @chain_at(to) else panic("an empty position ends a chain")
-      @trails[chain].push(from)
-      @holds[to] = @holds.swap_remove(from) else panic("the donor has a part")
-    }
-    :order(kind, car, due) => @place_order(kind, car, due)
+    :lend(from, to) => @lend(from, to)
+    :order(kind, spot, offset) => @place_order(kind, spot, offset)
     :arrive(pick) => if @pick(pick) is some(at) {
-      if agreed(deliver(@waiting[at].id), not @waiting[at].is_here) { @waiting[at].is_here = true }
+      edit order = @orders[at]
+      if agreed(deliver(order.id), order.state is :on_order) { order.state = :delivered }
     }
     :cancel(pick) => if @pick(pick) is some(at) {
-      expect manager().post("/orders/{@waiting.remove(at).id}/cancellation", "").status() == 200
+      edit order = @orders[at]
+      reply = manager().post("/orders/{order.id}/cancellation", "")
+      if agreed(reply, order.is_waiting()) { order.state = :canceled }
     }
-    :fit(pick, car) => if @pick(pick) is some(at) {
-      ModelOrder { id, kind, is_here, .. } = @waiting[at]
-      if @fill(car, kind, install(id, car), is_here) { _ = @waiting.remove(at) }
+    :slip(pick, offset) => if @pick(pick) is some(at) {
+      due = @today() + offset
+      patch("/orders/{@orders[at].id}", json.object().put("expected_on", date(due)).finish())
+      @orders[at].due = due
     }
-    :mend(kind, car) => _ = @fill(car, kind, repair(car, kind), true)
-    :book(car, offset) => {
-      _ = created(new_trip(car, date(offset)))
-      @leaves[car] = min(offset, @leaves.get(car) else offset)
+    :fit(pick, spot) => if @pick(pick) is some(at) {
+      ModelOrder { id, kind, state, .. } = @orders[at]
+      if @fill(spot, kind, install(id, spot), state is :delivered) {
+        @orders[at].state = :installed
+      }
+    }
+    :mend(kind, spot) => _ = @fill(spot, kind, repair(spot, kind), true)
+    :book(car, offset, days) => {
+      leaves = @today() + offset
+      id = created(new_trip(car, date(leaves), date(leaves + days)))
+      @trips.push(ModelTrip { id, car, leaves, returns: leaves + days })
+    }
+    :unbook(pick) => if not @trips.is_empty() {
+      trip = @trips.remove(pick % @trips.size)
+      expect manager().delete("/trips/{trip.id}").status() == 204
+    }
+    :allow(car, may_lend) => {
+      patch("/vehicles/{car}", json.object().put("may_lend", may_lend).finish())
+      @may_lend[car] = may_lend
+    }
+    :set_lead(kind, days) => {
+      patch("/parts/{kind}", json.object().put("lead_days", days).finish())
+      @lead_days[kind] = days
+    }
+    :correct(spot, fitting, removal, installation) => @correct(spot, fitting, removal, installation)
+    // Every other one ends just after midnight in Tanzania, when it's still yesterday in UTC.
+    :half_day => {
+      wait(12h, jumps: 1)
+      @hours += 12
     }
     :crash => {
       kill()
@@ -134,66 +338,168 @@ fn Model.act(edit self, action: Action) {
     }
   }
 
-  // However a car came to have a gap, the orders that were waiting for one join its chain.
-  for at in 0..@waiting.size {
-    if @waiting[at].chain is none { @waiting[at].chain = @chain_at(@waiting[at].names) }
+  // However a position came to be empty, the orders that were waiting for that join its chain.
+  for at in 0..@orders.size {
+    if @orders[at].is_waiting() and @orders[at].chain is none {
+      @orders[at].chain = @chain_at(@orders[at].names)
+    }
   }
 }
 
-// Each job here takes under a day, so a part is in by the end of the day after it comes.
-fn Model.can_lend(self, car: Car, chain: Int, to: Int) -> Bool {
-  if @holds.get(car) is not some(kind) or not fits(to).has(kind) { return false }
-  leaves = @leaves.get(car) else return true
-  arrivals = @waiting
-    .filter(order => order.chain == chain and fits(car).has(order.kind))
-    .map(order => if order.is_here { 0 } else { order.due })
-    .filter(day => day >= 0)
-  arrives = arrivals.min() else fits(car).map(kind => lead_days(kind)).min()
-  arrives is some(day) and leaves > day + 1
+// ## What they see
+fn fetch(path: Str) -> json.Doc {
+  reply = manager().get(path)
+  expect reply.status() == 200
+  json.parse(reply.body)
+}
+
+fn spot_at(item: json.Node, name: Str) -> Int? { item.at(name).at("position_id").opt_int() }
+
+fn Model.compare_gaps(self) {
+  (chains, order_of) = (@by_urgency(), @directed())
+  listed = fetch("/gaps")
+  expect listed.at("items").items().map(gap => gap.at("chain_id").int()) == chains
+  for at, chain in chains {
+    shown = listed.at("items").item(at)
+    expect spot_at(shown, "at") == @end_of(chain)
+    expect shown.at("due_out_on").opt_text() == @leaves(@end_of(chain)).map(day => date(day))
+    expect shown.at("order").at("id").opt_int() == order_of.get(chain)
+    if @orders.first_where(each => each.id == order_of.get(chain)) is some(order) {
+      expect shown.at("order").at("expected_on").text() == date(order.due)
+      expect shown.at("order").at("is_overdue").bool() == @is_overdue(order)
+    }
+  }
+
+  expect column(manager().get("/gaps?nothing_on_order=true"), "chain_id")
+    == chains.filter(chain => not order_of.has(chain)).map(chain => "{chain}")
+}
+
+fn Model.compare_donors(self, chain: Int) {
+  (donors, listed) = (@donors(chain), fetch("/chains/{chain}/donors"))
+  expect listed.at("items").items().map(donor => donor.at("at").at("position_id").int())
+    == donors.map(donor => donor.spot)
+  for at, donor in donors {
+    shown = listed.at("items").item(at)
+    expect shown.at("part_id").int() == @spots[donor.spot].holds
+    expect shown.at("due_out_on").opt_text() == @leaves(donor.spot).map(day => date(day))
+    expect shown.at("replaced_by").text() == date(donor.replaced_by)
+    expect shown.at("needs_order").bool() == donor.needs_order
+  }
+}
+
+fn Model.compare_order(self, order: ModelOrder, shown: json.Node) {
+  (open, order_of) = (@open_chains(), @directed())
+  followed = open.first_where(chain => order.is_waiting() and chain == order.chain)
+  served = open.first_where(chain => order_of.get(chain) == order.id)
+  expect shown.at("id").int() == order.id and shown.at("status").text() == order.state.name
+  expect shown.at("expected_on").text() == date(order.due)
+  expect shown.at("chain_id").opt_int() == order.chain
+  expect spot_at(shown, "names") == order.names
+  expect spot_at(shown, "points_at") == followed.map(chain => @end_of(chain))
+  expect spot_at(shown, "goes_to") == served.map(chain => @end_of(chain))
 }
 
 fn Model.compare(self) {
-  gaps = json.parse(manager().get("/gaps").body)
-  var sent_to = Map<Int, Int>(), empty = List<Int>(), uncovered = List<Int>()
-  for gap in gaps.at("items").items() {
-    (chain, car) = (gap.at("chain_id").int(), gap.at("at").at("position_id").int())
-    expect @end_of(chain) == car
-    empty.push(car)
-    if gap.at("order").at("id").opt_int() is some(id) {
-      expect not sent_to.has(id)
-        and @waiting.any(order => order.id == id and fits(car).has(order.kind))
-      sent_to[id] = car
-    } else {
-      expect not @waiting.any(order => order.chain == chain and fits(car).has(order.kind))
-      uncovered.push(car)
-    }
-
-    donors = column(manager().get("/chains/{chain}/donors"), "at.position_id")
-    safe = [1, 2, 3, 4].filter(other => @can_lend(other, chain, car))
-    expect donors.sorted() == safe.map(other => "{other}")
-  }
-
-  expect empty.sorted() == [1, 2, 3, 4].filter(car => not @holds.has(car))
-  for order in @waiting {
-    shown = json.parse(manager().get("/orders/{order.id}").body)
-    expect shown.at("names").at("position_id").int() == order.names
-    expect shown.at("chain_id").opt_int() == order.chain
-    expect shown.at("points_at").at("position_id").opt_int() == @end_of(order.chain)
-    expect shown.at("goes_to").at("position_id").opt_int() == sent_to.get(order.id)
-    expect sent_to.has(order.id) or not uncovered.any(car => fits(car).has(order.kind))
+  expect @open_chains().map(chain => @end_of(chain)).sorted()
+    == @spots.keys().filter(spot => @spots[spot].holds is none)
+  @compare_gaps()
+  for chain in @open_chains() { @compare_donors(chain) }
+  for order in @orders {
+    if order.is_waiting() { @compare_order(order, fetch("/orders/{order.id}").root()) }
   }
 }
 
-test "the server agrees with a plain model of the workshop" (first: Car, actions: Actions) {
+// Nothing leaves the log, so it's enough to read it at the end.
+fn Model.compare_log(self) {
+  listed = fetch("/orders?limit=100")
+  for at, order in @orders { @compare_order(order, listed.at("items").item(at)) }
+  for id, chain in @chains {
+    trail = fetch("/chains/{id}")
+    links = trail.at("borrowings")
+      .items()
+      .map(link => (spot_at(link, "to"), link.at("part_id").int(), spot_at(link, "from")))
+    expect links == List.filled_by(
+      chain.lent.size,
+      at => (some(chain.spots[at]), chain.lent[at], some(chain.spots[at + 1])),
+    )
+    expect spot_at(trail.root(), "ends_at") == @end_of(id)
+    expect trail.at("closed_by").at("part_id").opt_int() == chain.closed_by
+  }
+}
+
+type Actions = List<Action> where it.size <= 16
+
+test "the server agrees with a plain model of the workshop" (first: Spot, actions: Actions) {
   set_time_limit(5m)
   with_server(() => {
-    for kind in [1, 2] { _ = new_part("FP-{kind}", lead_days(kind)) }
-    for car in 1..=4 { _ = new_pump(new_vehicle("Car {car}"), fits(car)) }
-    var model = Model { holds: Map.of_pairs([(1, 1), (2, 1), (3, 2), (4, 2)]) }
+    var model = new_workshop()
     model.act(:break_down(first))
     for action in actions {
       model.act(action)
       model.compare()
     }
+
+    model.compare_log()
   })
+}
+
+// ## Long runs
+// Most generated borrowings and installations are refused. This mostly picks ones that can happen,
+// so that chains cross, and gaps compete for parts.
+fn Model.likely_action(self, edit rng: random.Rng) -> Action {
+  (car, spot, kind) = (rng.between(1, 4), rng.between(1, 6), rng.between(1, 2))
+  (offset, days, pick) = (rng.between(-1, 9), rng.below(5), rng.below(100))
+  open = @open_chains()
+  gap = rng.choice(open.map(chain => @end_of(chain))) else return :break_down(spot)
+  donors = @spots.keys().filter(id => @spots[id].holds is some(held) and @fits(held, gap))
+  visited = open.flat_map(chain => @chains[chain].spots)
+  match rng.below(32) {
+    0..=3 => if open.size < 4 { :break_down(spot) } else { :mend(kind, gap) }
+    4..=8 => :lend(rng.choice(donors) else spot, gap)
+    9..=12 => :order(kind, rng.choice(visited) else spot, offset)
+    13 => :order(kind, spot, none)
+    14 => :order(kind, none, offset)
+    15..=16 => :arrive(@some_order(edit rng, :on_order) else pick)
+    17..=18 => :cancel(@some_order(edit rng, :on_order) else pick)
+    19 => :slip(@some_order(edit rng, :on_order) else pick, offset)
+    20..=21 => :fit(@some_order(edit rng, :delivered) else pick, gap)
+    22..=24 => :book(car, offset, days)
+    25..=28 => :half_day
+    29 => :correct(
+      spot,
+      if rng.chance(0.5) { :both } else { :only(kind) },
+      Work.all[rng.below(Work.all.size)],
+      Work.all[rng.below(Work.all.size)],
+    )
+    else => match rng.below(5) {
+      0 => :mend(kind, gap)
+      1 => :unbook(pick)
+      2 => :allow(car, rng.chance(0.5))
+      3 => :set_lead(kind, days)
+      else => :crash
+    }
+  }
+}
+
+fn Model.some_order(self, edit rng: random.Rng, state: State) -> Int? {
+  rng.choice(List.filled_by(@orders.size, at => at).filter(at => @orders[at].state == state))
+}
+
+fn run_busy_week(seed: u64) {
+  with_server(() => {
+    var model = new_workshop(), rng = random.new(seed)
+    for _ in 0..100 {
+      action = model.likely_action(edit rng)
+      model.act(action)
+      model.compare()
+    }
+
+    model.compare_log()
+  })
+}
+
+// The seeds are fixed, so a plain `stet test` tries as many as the gate does.
+test "the server agrees with the model through busy weeks" {
+  set_time_limit(5m)
+  run_busy_week(u64(each(0..8)))
 }
