@@ -361,3 +361,38 @@ test "an order that an older build left without a chain still works, as a spare"
     _ = created(install(1, 2))
   })
 }
+
+// ## Races
+test "two orders that are logged at once, where two chains came through, take one each" {
+  with_server(() => {
+    fleet = three_vehicles()
+    _ = created(new_failure(fleet.simba))
+    _ = created(borrow(fleet.twiga, fleet.simba))
+    _ = created(new_failure(fleet.simba))
+    simulate(only: [], () => {
+      _ = tasks.map_index(2, _ => created(new_order(fleet.pump, fleet.simba)))
+    })
+
+    expect column(manager().get("/orders"), "chain_id").sorted() == ["1", "2"]
+  })
+}
+
+test "a part is installed or canceled, and not both, when the two race" {
+  with_server(() => {
+    fleet = three_vehicles()
+    _ = created(new_failure(fleet.simba))
+    order = created(new_order(fleet.pump, fleet.simba))
+    expect deliver(order).status() == 200
+    statuses = simulate(only: [], () => tasks.map_index(2, i => {
+      if i == 0 {
+        install(order, fleet.simba).status()
+      } else {
+        manager().post("/orders/{order}/cancellation", "").status()
+      }
+    }))
+
+    status = manager().get("/orders/{order}").text_at("status")
+    expect (status, statuses[0], statuses[1], with_nothing_on_order().size)
+      == if status == "installed" { ("installed", 201, 409, 0) } else { ("canceled", 409, 200, 1) }
+  })
+}
