@@ -23,7 +23,7 @@
 - A vehicle is out from the day that a trip leaves through the day that it returns. One that's out
   is never recommended, and nor is one whose `may_lend` is false.
 - Of the donors that are safe, the one that goes out last comes first, and removal work only settles
-  ties.
+  ties. After that, it's the position that was added first.
 - If nothing is on order, or the order is overdue, a donor is judged as if the quickest part that
   fits it were ordered today, and the recommendation says so by `needs_order`. An overdue order's
   date isn't believed.
@@ -48,7 +48,8 @@
   expected after the part's lead time.
 - An order is a spare if it has no open chain, doesn't fit its chain's gap, or isn't needed there.
   A gap gets its own delivered part, or else a delivered spare, or else its own order, or else a spare
-  that's on order. Within each of those the earliest date goes first, and overdue orders last.
+  that's on order. Within each of those the earliest date goes first, then the oldest order, and
+  overdue orders last.
 - Spares go first to the vehicle that's due out soonest, and then to the oldest chain.
 - An overdue order still counts as on order for its gap, where it's marked `is_overdue`.
 - A delivered part may be installed in any gap that it fits, even if it was directed elsewhere. It

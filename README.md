@@ -72,27 +72,47 @@ A reply leaves out a field that has no value. A refusal is `{"error": …}`, oft
 an `Idempotency-Key` header with a write to make it safe to retry.
 
 ## What's proved
-These are about the functions that decide, given the rows that were loaded for them.
+Each proof is about a function that decides. It starts from the rows that were loaded for that
+function, and stops at its answer, before that's saved or shown.
 
 - **Borrowing** (src/moves.stet) swaps the donor's part with the recipient's gap, so it changes
   neither the number of gaps nor the number of ends that any chain has. It's refused exactly when
   there's no gap, no part or no fit. No borrowing or installation puts a part where it doesn't fit.
+- **A new order's chain** (src/orders.stet) is the best of those that were found for it, by the
+  preferences in NOTES.md. If one of them can use the part and has no order of its own that fits, the
+  order joins such a chain.
+- **The board** (src/gaps.stet) has each gap and each waiting order once. Gaps are in order of their
+  next trip and then their age, and orders by their date, with overdue ones last.
 - **Directing** (src/supply.stet) sends a part only where it fits, and to at most one gap. No gap
-  goes without while a part that fits is left over. A gap whose own order fits gets one of its own
-  orders, or a part that has already arrived.
-- **A recommended donor** (src/advice.stet) is another vehicle, its part fits, and before its next
-  trip there's time for a replacement that fits to arrive and be installed. That's one of the
-  chain's orders, if it comes on its date, or with `needs_order` a new one, if it takes its lead time.
+  goes without while a part that fits is left over. A gap prefers its own delivered part, then a
+  delivered spare, then its own order, then a spare on order, and within each the one that's listed
+  first. It misses a better part only if that goes to the part's own chain, or as a spare to a gap
+  that's listed before it.
+- **A donor is recommended** (src/advice.stet) exactly when it's another vehicle, its part fits, and
+  before its next trip there's time for a replacement that fits to arrive and be installed. That's
+  one of the chain's orders, if it comes on its date. `needs_order` is true exactly when none of
+  those both fits and isn't overdue, and the replacement is then a new one, if it takes its lead time.
+  With or without a trip, `replaced_by` is the first day that the working rules in NOTES.md allow.
   Donors are ordered by their next trip, and then by the work of removal.
 
 ## What's checked at run time
-At every commit, the database checks that an open chain ends at exactly one empty position, that
-this is where its borrowings lead, that every empty position ends a chain, that every installed part
-fits, and that an order is installed at most once. When a position is emptied or an order is logged,
-it checks that this doesn't leave a waiting order that names a gap and has no chain.
+These aren't proved. The database refuses any commit that would break one (src/database.stet).
+
+- An open chain ends at exactly one empty position, and every empty position ends a chain.
+- Each new borrowing fills the position where its chain ended, and a chain ends at its last donor.
+- A position holds only a part that fits it, and an order is installed at most once.
+- An order joins only an open chain that has been through the position that it names, and never
+  changes chains. Its part and that position never change, and its status never goes back.
+- Emptying a position or logging an order leaves no waiting order for that gap without a chain.
+- No failure, borrowing or installation is edited or deleted, and no order is deleted.
 
 ## What's only tested
-All of the SQL that loads and saves those rows, which includes finding a vehicle's next trip, a
-part's lead time and the chain that an order belongs to. So are roles, retries after crashes, races,
-which gap gets a spare, and that no safe donor is left out. src/model.tests compares the whole server
-with a plain model, and test/largest.py runs the built program at its quotas.
+- All of the SQL that loads and saves rows. That includes finding a vehicle's next trip, a part's
+  lead time, the positions that may lend, and the chains that have been through a position.
+- The code that hands those rows to the proved functions, and turns their answers into replies.
+- That the database's rules let every valid request through.
+- Roles, retries after crashes, races and quotas.
+
+src/model.tests compares the whole server with a plain model as days pass, and expects exactly the
+same chains, orders, gaps and donors, in the same order. test/largest.py runs the built program at
+its quotas.
