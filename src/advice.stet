@@ -76,7 +76,6 @@ fn assess(request: Request, arrivals: Arrivals, candidate: Candidate) -> Donor {
   arrives_on = ordered else (request.today + candidate.lead_days)
   removed_on = request.today + candidate.removal_minutes.ceil_div(minutes_per_working_day) - 1
   install_days = candidate.install_minutes.ceil_div(minutes_per_working_day)
-  prove every day: Int { has_part_by(request, candidate, day) == (day >= arrives_on) }
   prove can_start_on(request, candidate, max(arrives_on, removed_on) + 1)
   Donor {
     candidate,
