@@ -78,3 +78,19 @@ test "donors are found for the chain's end, among the vehicles that may lend" {
     expect refusal(advice_for(chain)) == "409 closed" and advice_for(9).status() == 404
   })
 }
+
+test "late in the day, a donor isn't given working hours that have already gone" {
+  with_server(() => {
+    pump = new_part("FP-1", 14)
+    simba = new_pump(new_vehicle("Simba"), [pump])
+    twiga = new_pump(new_vehicle("Twiga"), [pump], removal_minutes: 480)
+    _ = created(new_trip(twiga, "2027-03-03"))
+    chain = created(new_failure(simba))
+    _ = created(new_order(pump, simba, "2027-03-01"))
+    expect donors_for(chain) == ["Twiga"]
+
+    // At 11 pm, an hour of today and all of tomorrow are too little for 570 minutes of work.
+    wait(11h, jumps: 1)
+    expect donors_for(chain).is_empty()
+  })
+}
