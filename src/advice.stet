@@ -1,6 +1,7 @@
 // Decides which positions can safely lend their part to a gap, and which of them is best.
 import time { DayNumber }
 import ./access { PartId, PositionId, VehicleId }
+import ./calendar { MinutesLeft }
 import ./parts { LeadDays }
 import ./positions { WorkMinutes }
 
@@ -14,6 +15,7 @@ pub data Request {
   fits: List<PartId>,
   orders: List<OwnOrder>,
   today: DayNumber,
+  minutes_left: MinutesLeft,  // until midnight
 }
 
 pub data Candidate {
@@ -159,7 +161,7 @@ spec fn can_be_replaced_by(request: Request, candidate: Candidate, day: Int) -> 
 // By this day's morning, the new part is here and the old one is out.
 spec fn can_start_on(request: Request, candidate: Candidate, day: Int) -> Bool {
   has_part_by(request, candidate, day - 1)
-    and working_minutes(request.today, day) >= candidate.removal_minutes
+    and working_minutes_before(request, day) >= candidate.removal_minutes
 }
 
 spec fn has_part_by(request: Request, candidate: Candidate, day: Int) -> Bool {
@@ -183,7 +185,7 @@ spec fn counts(order: OwnOrder, request: Request, candidate: Candidate) -> Bool 
 spec fn is_never_stranded(request: Request, donor: Donor) -> Bool {
   Candidate { fits, lead_days, removal_minutes, install_minutes, due_out_on, .. } = donor.candidate
   leaves_on = due_out_on else return true
-  working_minutes(request.today, leaves_on) >= removal_minutes + install_minutes
+  working_minutes_before(request, leaves_on) >= removal_minutes + install_minutes
     and if donor.needs_order {
       working_minutes(request.today + lead_days + 1, leaves_on) >= install_minutes
     } else {
@@ -201,6 +203,11 @@ spec fn is_never_stranded(request: Request, donor: Donor) -> Bool {
 
 // From the morning of one day to the morning of another, at eight hours a day.
 spec fn working_minutes(from: Int, to: Int) -> Int { (to - from) * 8 * 60 }
+
+// From now to a day's morning. No work is done in hours that have already gone.
+spec fn working_minutes_before(request: Request, day: Int) -> Int {
+  min(request.minutes_left, 8 * 60) + working_minutes(request.today + 1, day)
+}
 
 spec fn may_precede(a: Candidate, b: Candidate) -> Bool {
   if a.due_out_on == b.due_out_on { return a.removal_minutes <= b.removal_minutes }

@@ -1,8 +1,8 @@
 const today = 100
 
 // The gap is on vehicle 0, and part 1 fits it.
-fn gap_with(orders: [OwnOrder]) -> Request {
-  Request { vehicle_id: VehicleId(0), fits: [PartId(1)], orders, today }
+fn gap_with(orders: [OwnOrder], minutes_left: MinutesLeft = 12 * 60) -> Request {
+  Request { vehicle_id: VehicleId(0), fits: [PartId(1)], orders, today, minutes_left }
 }
 
 fn order(expected_on: DayNumber, part: Int = 1, has_arrived: Bool = false) -> OwnOrder {

@@ -80,12 +80,13 @@ fn list_donors(_: SignedIn<Text>, edit tx: Tx, id: ChainId, wanted: Wanted) -> D
   chain = chains.find(edit tx, id)
   gap = tx.one<Position>("select * from {positions.rows().where("chain_id = {chain.id}")}")
     else fail error.conflict("That chain is closed.", code: "closed")
-  today = calendar.today()
+  calendar.Now { today, minutes_left } = calendar.now()
   request = advice.Request {
     vehicle_id: gap.vehicle_id,
     fits: gap.fits,
     orders: own_orders(edit tx, chain.id),
     today: today.day_number(),
+    minutes_left,
   }
 
   donors = advice.recommend(request, candidates(edit tx, gap.fits, today))

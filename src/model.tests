@@ -78,6 +78,11 @@ fn date(day: Int) -> Text {
 
 fn Model.today(self) -> Int { @hours / 24 }
 
+// The clock is always just past the hour, so its first minute isn't whole.
+fn Model.working_minutes_on(self, day: Int) -> Int {
+  min(8 * 60, ((day + 1) * 24 - @hours) * 60 - 1)
+}
+
 fn Model.fits(self, kind: Int, spot: Int) -> Bool { @spots[spot].fits.has(kind) }
 
 // The oldest is first.
@@ -159,7 +164,8 @@ fn Model.loan(self, chain: Int, spot: Int) -> ModelDonor {
   var to_remove = @spots[spot].removal, to_install = @spots[spot].install
   var day = @today(), has_part = false
   loop {
-    if to_remove > 0 { to_remove -= 8 * 60 } else if has_part { to_install -= 8 * 60 }
+    minutes = @working_minutes_on(day)
+    if to_remove > 0 { to_remove -= minutes } else if has_part { to_install -= minutes }
     if to_install <= 0 {
       return ModelDonor { spot, replaced_by: day, needs_order: coming.is_empty() }
     }
@@ -190,6 +196,7 @@ fn Model.donors(self, chain: Int) -> List<ModelDonor> {
 // ## What people do
 type Offset = Int where -1 <= it <= 9  // from today
 type Days = Int where 0 <= it <= 9
+type Hour = Int where 0 <= it <= 23
 type Pick = Int where 0 <= it <= 99  // one of the orders or the trips
 
 table Work | minutes: Int {
@@ -216,6 +223,7 @@ type Action =
   | set_lead(Kind, Days)
   | correct(Spot, Fitting, Work, Work)
   | half_day
+  | wait_until(Hour)
   | crash
 
 // Returns whether the server took a request, which it has to do exactly if the model allows it.
@@ -278,6 +286,11 @@ fn Model.correct(edit self, id: Spot, fitting: Fitting, removal: Work, installat
   @spots[id].install = installation.minutes
 }
 
+fn Model.pass_hours(edit self, hours: Int) {
+  wait(1h * hours, jumps: 1)
+  @hours += hours
+}
+
 fn Model.act(edit self, action: Action) {
   match action {
     :break_down(spot) => {
@@ -327,11 +340,9 @@ fn Model.act(edit self, action: Action) {
       @lead_days[kind] = days
     }
     :correct(spot, fitting, removal, installation) => @correct(spot, fitting, removal, installation)
-    // Every other one ends just after midnight in Tanzania, when it's still yesterday in UTC.
-    :half_day => {
-      wait(12h, jumps: 1)
-      @hours += 12
-    }
+    // This is the next noon or midnight. At midnight in Tanzania, it's still yesterday in UTC.
+    :half_day => @pass_hours(12 - @hours % 12)
+    :wait_until(hour) => @pass_hours(24 - (@hours - hour).floor_mod(24))
     :crash => {
       kill()
       start([])
@@ -464,7 +475,8 @@ fn Model.likely_action(self, edit rng: random.Rng) -> Action {
     19 => :slip(@some_order(edit rng, :on_order) else pick, offset)
     20..=21 => :fit(@some_order(edit rng, :delivered) else pick, gap)
     22..=24 => :book(car, offset, days)
-    25..=28 => :half_day
+    25..=26 => :half_day
+    27..=28 => :wait_until(rng.between(15, 23))
     29 => :correct(
       spot,
       if rng.chance(0.5) { :both } else { :only(kind) },
