@@ -1,9 +1,8 @@
 # Notes
 
 ## Open questions
-- **Should a removal be counted from the hour at which advice is asked for?** The service doesn't
-  know the workshop's hours, so it counts all of today. If a long removal begins in the afternoon and
-  its replacement is already here, `replaced_by` can be a day too hopeful.
+- **When does the workshop close?** The service doesn't know, so it supposes that a removal can go on
+  until midnight. If work stops earlier, advice that's asked for late can be a day too hopeful.
 
 ## Rules that must always hold
 1. Every open chain ends at exactly one empty position, and every empty position ends one chain.
@@ -17,8 +16,8 @@
 
 ## Other rules
 - Days are Tanzania's (UTC+3), and a date that's sent has to be in the years 2000 to 2999.
-- A working day has eight hours, and every day is one. A removal is counted from this morning, so
-  one of up to eight hours ends today. An installation starts the morning after its part arrives, or
+- A working day has eight hours, and every day is one. A removal starts now, so today has only the
+  time until midnight, if that's less. An installation starts the morning after its part arrives, or
   the morning after the removal ends if that's later. The donor may leave the day after it ends.
 - A vehicle is out from the day that a trip leaves through the day that it returns. One that's out
   is never recommended, and nor is one whose `may_lend` is false.

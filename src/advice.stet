@@ -76,7 +76,9 @@ fn assess(request: Request, arrivals: Arrivals, candidate: Candidate) -> Donor {
 
   ordered = candidate.fits.filter_map(part_id => arrivals.get(part_id)).min()
   arrives_on = ordered else (request.today + candidate.lead_days)
-  removed_on = request.today + candidate.removal_minutes.ceil_div(minutes_per_working_day) - 1
+  removal_after_today =
+    candidate.removal_minutes - min(request.minutes_left, minutes_per_working_day)
+  removed_on = request.today + removal_after_today.ceil_div(minutes_per_working_day)
   install_days = candidate.install_minutes.ceil_div(minutes_per_working_day)
   prove can_start_on(request, candidate, max(arrives_on, removed_on) + 1)
   Donor {

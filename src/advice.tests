@@ -61,6 +61,12 @@ test "a removal that just fills its last day doesn't run into the next" {
   expect ids(recommend(gap_with([order(today)]), [candidate(1, 102, removal: 480)])) == [1]
 }
 
+test "a removal that can't end by midnight runs into tomorrow" {
+  late = gap_with([order(today)], minutes_left: 60)
+  candidates = [60, 61, 540, 541].map(removal => candidate(1, none, removal))
+  expect recommend(late, candidates).map(donor => donor.replaced_by) == [101, 102, 102, 103]
+}
+
 test "a donor that's out now, or leaves on the day of the installation, isn't recommended" {
   candidates = [candidate(1, 90), candidate(2, today), candidate(3, 106), candidate(4, 107)]
   expect ids(recommend(gap_with([order(105)]), candidates)) == [4]
