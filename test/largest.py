@@ -4,45 +4,13 @@
 Every position takes 20 parts, one chain has 1,000 borrowings, and the orders fit none of the gaps,
 which is the slowest case for directing them. Rows that only add bulk are copied in by psql.
 """
-import json, os, subprocess, time, urllib.error, urllib.request
 from concurrent.futures import ThreadPoolExecutor
 
-TOKEN = "the-admin-token-for-this-script"
-
-
-def call(method, path, body=None):
-    request = urllib.request.Request(
-        os.environ["URL"] + path,
-        None if body is None else json.dumps(body).encode(),
-        {"authorization": f"Bearer {TOKEN}", "content-type": "application/json"},
-        method=method,
-    )
-    try:
-        with urllib.request.urlopen(request, timeout=60) as reply:
-            return reply.status, json.load(reply)
-    except urllib.error.HTTPError as reply:
-        return reply.code, json.load(reply)
-
-
-def expect(status, method, path, body=None):
-    started = time.monotonic()
-    got, reply = call(method, path, body)
-    print(f"{method} {path}: {got} in {time.monotonic() - started:.2f} s")
-    assert got == status, reply
-    return reply
+from served import call, expect, run_sql, running_server
 
 
 def expect_over_quota(path, body):
     assert expect(409, "POST", path, body)["code"] == "over_quota"
-
-
-def wait_for_server():
-    for _ in range(600):
-        try:
-            return urllib.request.urlopen(os.environ["URL"] + "/healthz", timeout=5).close()
-        except OSError:
-            time.sleep(0.1)
-    raise SystemExit("the server didn't start")
 
 
 # One short of each quota. Chain 1 has gone back and forth between positions 1 and 2001. The orders
@@ -69,8 +37,7 @@ analyze;
 
 
 def fill_quotas():
-    psql = ["psql", os.environ["DATABASE_URL"], "-q1", "-v", "ON_ERROR_STOP=1", "-f", "-"]
-    subprocess.run(psql, input=BULK, text=True, check=True)
+    run_sql(BULK)
 
     position = {"part_id": 1, "fits": [1], "removal_minutes": 1, "install_minutes": 1}
     expect(201, "POST", "/vehicles/1/positions", {"name": "last", **position})
@@ -106,11 +73,6 @@ def use_it():
     assert len(expect(200, "GET", "/gaps")["items"]) == 1999
 
 
-server = subprocess.Popen([os.environ["PROGRAM"]], env={**os.environ, "ADMIN_TOKEN": TOKEN})
-try:
-    wait_for_server()
+with running_server():
     fill_quotas()
     use_it()
-finally:
-    server.terminate()
-    server.wait()
