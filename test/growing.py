@@ -1,5 +1,9 @@
 #!/usr/bin/env python3
-"""Logs an order after a backlog of them, before Postgres has analyzed their table."""
+"""Grows a workshop one kind of row at a time, and checks that a day's work stays quick.
+
+Postgres plans a statement by what its tables held when they were last analyzed, which lags behind a
+backlog that's entered at once. So the work is timed after each step, before and after an analysis.
+"""
 import time
 
 from served import expect, run_sql, running_server
@@ -7,23 +11,71 @@ from served import expect, run_sql, running_server
 # This is far more than a request needs, so that a slow machine passes.
 MAX_SECONDS = 5
 
-BACKLOG = """
-alter table purchase_order set (autovacuum_enabled = false);
-insert into part (number, name, lead_days) select n, 'pump', n from generate_series(1, 20) n;
-insert into vehicle (name, may_lend) select n, true from generate_series(1, 500) n;
-insert into position (vehicle_id, name, part_id, removal_minutes, install_minutes)
-  select 1 + n % 500, n, 20, 60, 60 from generate_series(1, 19900) n;
-insert into fit select id, n from position, generate_series(1, 20) n;
-insert into chain (origin_id, failed_part_id, note, logged_by)
-  select n, 20, '', 1 from generate_series(1, 1900) n;
-update position set part_id = null, chain_id = id where id <= 1900;
-analyze position, fit, chain;
-insert into purchase_order (reference, part_id, named_position_id, chain_id, expected_on, status, logged_by)
-  select n, 1 + n % 20, n, n, current_date + 9, 'on_order', 1 from generate_series(1, 1900) n;
-"""
+TABLES = "part vehicle position fit trip chain borrowing installation purchase_order".split()
+
+
+def add_positions(first, last):
+    return f"""
+    insert into position (vehicle_id, name, part_id, removal_minutes, install_minutes)
+      select 1 + n % 500, n, 20, 60, 60 from generate_series({first}, {last}) n;
+    insert into fit select id, n from position, generate_series(1, 20) n where id >= {first};
+    """
+
+
+# Every part fits every position. The day's work keeps to positions 1 and 2.
+STEPS = [
+    """
+    insert into part (number, name, lead_days) select n, 'pump', n from generate_series(1, 20) n;
+    insert into vehicle (name, may_lend) select n, true from generate_series(1, 500) n;
+    """
+    + add_positions(1, 2),
+    add_positions(3, 19_900),
+    """
+    insert into trip (vehicle_id, leaves_on, returns_on)
+      select 1 + n % 500, current_date + 30 + n / 50, current_date + 40 + n / 50
+      from generate_series(1, 10000) n;
+    """,
+    """
+    insert into chain (origin_id, failed_part_id, note, logged_by)
+      select n, 20, '', 1 from generate_series(101, 2000) n;
+    insert into borrowing (chain_id, part_id, donor_id, recipient_id, logged_by)
+      select id, 20, origin_id + 2000, origin_id, 1 from chain where origin_id > 100;
+    update position set part_id = null, chain_id = borrowing.chain_id
+      from borrowing where donor_id = position.id and donor_id > 100;
+    """,
+    """
+    insert into purchase_order (reference, part_id, named_position_id, chain_id, expected_on, status, logged_by)
+      select id, 1 + id % 20, origin_id, id, current_date + 9, 'on_order', 1
+      from chain where origin_id > 100;
+    """,
+]
+
+
+def quickly(status, method, path, body=None):
+    started = time.monotonic()
+    reply = expect(status, method, path, body)
+    assert time.monotonic() - started < MAX_SECONDS, f"{method} {path} was slow"
+    return reply
+
+
+def work_a_day():
+    order = {"reference": "PO-7", "part_id": 20, "position_id": 1}
+    chain = quickly(201, "POST", "/failures", {"position_id": 1})["id"]
+    quickly(200, "GET", f"/chains/{chain}/donors")
+    quickly(201, "POST", "/borrowings", {"from_position_id": 2, "to_position_id": 1})
+    wanted, extra = (quickly(201, "POST", "/orders", order)["id"] for _ in range(2))
+    quickly(200, "POST", f"/orders/{extra}/cancellation")
+    for path in ["/gaps", "/orders", "/chains", "/vehicles/2/positions", "/vehicles/2/trips"]:
+        quickly(200, "GET", path)
+    assert quickly(200, "POST", f"/orders/{wanted}/delivery")["goes_to"]["position_id"] == 2
+    quickly(201, "POST", "/installations", {"order_id": wanted, "position_id": 2})
+    quickly(200, "PATCH", "/positions/1", {"fits": list(range(1, 21))})
+
 
 with running_server():
-    run_sql(BACKLOG)
-    started = time.monotonic()
-    expect(201, "POST", "/orders", {"reference": "PO-7", "part_id": 1, "position_id": 1})
-    assert time.monotonic() - started < MAX_SECONDS
+    run_sql("".join(f"alter table {table} set (autovacuum_enabled = false);" for table in TABLES))
+    for step in STEPS:
+        run_sql(step)
+        work_a_day()
+        run_sql(f"analyze {', '.join(TABLES)};")
+        work_a_day()
