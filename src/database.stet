@@ -265,5 +265,8 @@ pub Migrations is db.Schema {
             select 1 from position where id = new.named_position_id and chain_id = new.chain_id))
         """,
     ),
+    // A position lists at most 20 parts. If Postgres went by a sample of a few positions, it would
+    // take each to have a large share of `fit`, and read all of that table for every one.
+    db.step("estimate_fits", "alter table fit alter position_id set (n_distinct = -0.05)"),
   ]
 }
