@@ -128,16 +128,15 @@ data Candidate is Row { chain_id: ChainId, end_id: PositionId, part_fits: Bool, 
 // Returns the open chain that an order for this position is meant for. The gap may have moved on
 // by now, and several chains may have come through, so it prefers one that can use the part.
 fn chain_through(edit tx: Tx, position_id: PositionId, part_id: PartId) -> Candidate? {
+  // It compares arrays, since for an `exists` Postgres may join every order to every position.
   candidates = tx.all<Candidate>("""
-    select gap.chain_id, gap.id as end_id,
-      exists (select from fit where fit.position_id = gap.id and fit.part_id = {part_id}) as part_fits,
-      exists (
-        select from purchase_order join fit using (part_id)
-        where purchase_order.chain_id = gap.chain_id and fit.position_id = gap.id
-          and status in ('on_order', 'delivered')) as has_order
-    from position gap
-    where gap.chain_id is not null and (gap.id = {position_id}
-      or gap.chain_id in (select chain_id from borrowing where recipient_id = {position_id}))
+    select gap.chain_id, gap.id as end_id, {part_id} = any(gap.fits) as part_fits,
+      gap.fits && array(select own.part_id from {waiting()} own where own.chain_id = gap.chain_id)
+        as has_order
+    from {positions.rows()} gap
+    where gap.chain_id in (
+      select chain_id from position where id = {position_id}
+      union select chain_id from borrowing where recipient_id = {position_id})
     """)
   best_chain(candidates, position_id)
 }
