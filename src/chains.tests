@@ -161,3 +161,14 @@ test "the database refuses an edit of the log, even one that leaves each chain w
       == "log_loses_no_installation"
   })
 }
+
+test "the database refuses to delete a failure, even along with its gap" {
+  with_server(() => {
+    _ = created(new_failure(three_vehicles().simba))
+    expect refused_by("""
+      with refilled as (update position set part_id = 1, chain_id = null where id = 1)
+      delete from chain
+      """)
+      == "log_loses_no_failure"
+  })
+}
