@@ -217,7 +217,7 @@ pub Migrations is db.Schema {
           new.donor_id)
         """,
     ),
-    // The log isn't edited. A chain can't be deleted, since its end refers to it.
+    // The log isn't edited.
     db_rules.on_update("log_keeps_failure", "chain", "false"),
     db_rules.on_update("log_keeps_borrowing", "borrowing", "false"),
     db_rules.on_delete("log_loses_no_borrowing", "borrowing", "false"),
@@ -268,5 +268,7 @@ pub Migrations is db.Schema {
     // A position lists at most 20 parts. If Postgres went by a sample of a few positions, it would
     // take each to have a large share of `fit`, and read all of that table for every one.
     db.step("estimate_fits", "alter table fit alter position_id set (n_distinct = -0.05)"),
+    // A chain's gap refers to it, but one transaction could take both away.
+    db_rules.on_delete("log_loses_no_failure", "chain", "false"),
   ]
 }
