@@ -3,6 +3,22 @@
 ## Open questions
 - **When does the workshop close?** The service doesn't know, so it supposes that a removal can go on
   until midnight. If work stops earlier, advice that's asked for late can be a day too hopeful.
+- **Should a borrowing take over an order for the donor that another chain doesn't need?** Say that
+  Twiga's gap was filled from Chui, which has its own order. A new order for Twiga joins Chui's chain,
+  as a spare. If Twiga then lends, a more urgent gap can take that order, and Twiga has nothing coming.
+  Logged after the borrowing, it's Twiga's. Today an order never changes chains.
+- **Should a donor count on an order that's being directed elsewhere?** A chain's order that doesn't
+  fit its gap goes to another gap, yet it still counts for a donor that it fits. If it's installed
+  there before the borrowing is logged, the donor has no replacement. Leaving it out would be safer,
+  and would sometimes ask for a needless order.
+- **Should an overdue order still count as on order?** Today it keeps its gap out of
+  `nothing_on_order`, however late it is. And a new order for that position goes first to another
+  chain that came through it and has none, even if a donor lent on the strength of that order.
+- **Should spares be shared out to fill the most gaps?** Simba takes part A or B, Twiga only A, and one
+  of each is on the shelf. If Simba is more urgent and A has the earlier date, Simba gets A. B stays
+  on the shelf and Twiga has nothing on order, though both could be filled.
+- **Should a donor be offered if only a new order would come in time?** Today it's left out while the
+  chain has a slower order, and offered with `needs_order` if the chain has none.
 
 ## Rules that must always hold
 1. Every open chain ends at exactly one empty position, and every empty position ends one chain.
@@ -26,14 +42,16 @@
 - If nothing is on order, or the order is overdue, a donor is judged as if the quickest part that
   fits it were ordered today, and the recommendation says so by `needs_order`. An overdue order's
   date isn't believed.
-- Only the chain's own orders count towards a donor's replacement. A spare doesn't, since a more
-  urgent gap could take it.
+- Only the chain's own orders count towards a donor's replacement, wherever they're directed for now.
+  Any other doesn't, since a more urgent gap could take it. Nor does one that names the donor and has
+  no chain yet, so `needs_order` stays true after that's placed.
 - A borrowing against the service's advice isn't refused. It has already happened, and a log that
   refused it would point the order at the wrong vehicle. One that can't have happened is refused.
 - A trip that's booked, or an order that slips, after a borrowing isn't refused. The gap shows both
   dates.
 - A part may be moved between two positions of one vehicle, but that's never recommended.
 - The log isn't edited. A wrong borrowing is undone by borrowing back, and a wrong failure by a repair.
+  An order that joined the chain through the mistake stays in it.
 - An order is for one part, since each part follows its own chain. A purchase order with three parts
   is logged as three orders with the same reference.
 - An order joins an open chain that has been through the position that it names. Of several, it

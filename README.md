@@ -87,11 +87,12 @@ function, and stops at its answer, before that's saved or shown.
   goes without while a part that fits is left over. A gap prefers its own delivered part, then a
   delivered spare, then its own order, then a spare on order, and within each the one that's listed
   first. It misses a better part only if that goes to the part's own chain, or as a spare to a gap
-  that's listed before it.
+  that's listed before it. That doesn't always fill as many gaps as could be filled (NOTES.md).
 - **A donor is recommended** (src/advice.stet) exactly when it's another vehicle, its part fits, and
-  before its next trip there's time for a replacement that fits to arrive and be installed. That's
-  one of the chain's orders, if it comes on its date. `needs_order` is true exactly when none of
-  those both fits and isn't overdue, and the replacement is then a new one, if it takes its lead time.
+  from now until its next trip there's time to remove that part, and for a replacement that fits to
+  arrive and be installed. That's one of the chain's orders, if it comes on its date and isn't used
+  elsewhere first. `needs_order` is true exactly when none of those both fits and isn't overdue, and
+  the replacement is then a new one, if it takes its lead time.
   With or without a trip, `replaced_by` is the first day that the working rules in NOTES.md allow.
   Donors are ordered by their next trip, and then by the work of removal.
 
@@ -108,11 +109,13 @@ These aren't proved. The database refuses any commit that would break one (src/d
 
 ## What's only tested
 - All of the SQL that loads and saves rows. That includes finding a vehicle's next trip, a part's
-  lead time, the positions that may lend, and the chains that have been through a position.
+  lead time, the positions that may lend, the chains that have been through a position, and whether
+  each of those can use a part or has one on order.
+- The day in Tanzania, and how much of it is left.
 - The code that hands those rows to the proved functions, and turns their answers into replies.
 - That the database's rules let every valid request through.
 - Roles, retries after crashes, races and quotas.
 
 src/model.tests compares the whole server with a plain model as days pass, and expects exactly the
 same chains, orders, gaps and donors, in the same order. test/largest.py runs the built program at
-its quotas.
+its quotas, and test/growing.py times it while the tables grow faster than Postgres analyzes them.
