@@ -1,8 +1,9 @@
 import keys
 import server/scenarios { Reply, day, kill, start, wait }
 import ./workshop {
-  borrow, column, created, deliver, fake_keys, manager, new_failure, new_order, new_part, new_pump,
-  new_trip, new_vehicle, refusal, repair, three_vehicles, with_server,
+  MixedFleet, borrow, column, created, deliver, destination, fake_keys, manager, mixed_fleet,
+  new_failure, new_order, new_part, new_pump, new_trip, new_vehicle, refusal, repair,
+  three_vehicles, with_server,
 }
 
 with scenarios, Keys, keys.KeyChecks = fake_keys()
@@ -92,5 +93,52 @@ test "late in the day, a donor isn't given working hours that have already gone"
     // At 11 pm, an hour of today and all of tomorrow are too little for 570 minutes of work.
     wait(11h, jumps: 1)
     expect donors_for(chain).is_empty()
+  })
+}
+
+// ## A part that doesn't fit its chain's gap
+// Returns each donor's vehicle, `replaced_by` and `needs_order`.
+fn offers_for(chain: Int) -> List<Text> {
+  advice = advice_for(chain)
+  (vehicles, dates) = (column(advice, "at.vehicle"), column(advice, "replaced_by"))
+  List.filled_by(vehicles.size, i => {
+    "{vehicles[i]} {dates[i]} {advice.json_at("items.{i}.needs_order")}"
+  })
+}
+
+// Chain 1 has an order for B, and ends at Chui, which doesn't take B. Returns that order.
+fn strand_order(fleet: MixedFleet) -> Int {
+  _ = created(new_failure(fleet.simba))
+  order = created(new_order(fleet.b, fleet.simba, "2027-03-02"))
+  _ = created(borrow(fleet.chui, fleet.simba))
+  order
+}
+
+test "a donor counts on its chain's part only until that's directed to another gap" {
+  with_server(() => {
+    fleet = mixed_fleet()
+    order = strand_order(fleet)
+    if each(true, false) { expect deliver(order).status() == 200 }
+    expect destination(order) is none and offers_for(1) == ["Twiga 2027-03-03 false"]
+
+    _ = created(new_failure(fleet.tembo))
+    expect destination(order) == "Tembo" and offers_for(1).is_empty()
+    expect manager().patch("/parts/{fleet.a}", `{"lead_days":0}`).status() == 200
+    expect offers_for(1) == ["Twiga 2027-03-03 true"]
+  })
+}
+
+test "a donor is judged by the chain's other orders, while one goes to another gap" {
+  with_server(() => {
+    fleet = mixed_fleet()
+    expect manager().delete("/trips/2").status() == 204
+    first = strand_order(fleet)
+    second = created(new_order(fleet.b, fleet.simba, "2027-03-06"))
+    _ = created(new_failure(fleet.tembo))
+    expect destination(first) == "Tembo" and destination(second) is none
+    expect offers_for(1) == ["Twiga 2027-03-07 false"]
+
+    _ = created(repair(fleet.tembo, fleet.b))
+    expect offers_for(1) == ["Twiga 2027-03-03 false"]
   })
 }

@@ -4,7 +4,7 @@ import json
 import keys { FakeKeys }
 import sql
 import server/db { Schema }
-import server/scenarios { Reply, TestClient, as_user }
+import server/scenarios { Reply, TestClient, as_user, wait }
 import server/test_db
 import ./database
 import ./main
@@ -92,6 +92,22 @@ pub fn three_vehicles() -> Fleet {
   Fleet { pump, simba: ids[0], twiga: ids[1], tembo: ids[2] }
 }
 
+// Simba and Twiga take part A or B, Chui only A, and Tembo only B. Both parts take 14 days to come.
+pub data MixedFleet { a: Int, b: Int, simba: Int, twiga: Int, chui: Int, tembo: Int }
+
+// Moves the clock on to 08:00 on March 2. Simba leaves on March 3, and Twiga on March 4.
+pub fn mixed_fleet() -> MixedFleet {
+  wait(20h, jumps: 1)
+  (a, b) = (new_part("A", 14), new_part("B", 14))
+  simba = new_pump(new_vehicle("Simba"), [a, b], removal_minutes: 120)
+  twiga = new_pump(new_vehicle("Twiga"), [a, b], removal_minutes: 120)
+  chui = new_pump(new_vehicle("Chui"), [a], removal_minutes: 120)
+  tembo = new_pump(new_vehicle("Tembo"), [b], removal_minutes: 120)
+  _ = created(new_trip(simba, "2027-03-03"))
+  _ = created(new_trip(twiga, "2027-03-04"))
+  MixedFleet { a, b, simba, twiga, chui, tembo }
+}
+
 pub fn borrow(from: Int, to: Int, by: TestClient = manager()) -> Reply {
   by.post(
     "/borrowings",
@@ -122,6 +138,13 @@ pub fn column(list: Reply, path: Str) -> List<Text> {
 
 pub fn with_nothing_on_order() -> List<Text> {
   column(manager().get("/gaps?nothing_on_order=true"), "at.vehicle")
+}
+
+// Returns the vehicle that an order's part is directed to.
+pub fn destination(order_id: Int) -> Text? {
+  reply = manager().get("/orders/{order_id}")
+  expect reply.status() == 200
+  json.parse(reply.body).at("goes_to").at("vehicle").opt_text()
 }
 
 pub fn deliver(order_id: Int) -> Reply { manager().post("/orders/{order_id}/delivery", "") }
