@@ -1,6 +1,6 @@
 // Decides which positions can safely lend their part to a gap, and which of them is best.
 import time { DayNumber }
-import ./access { PartId, PositionId, VehicleId }
+import ./access { ChainId, PartId, PositionId, VehicleId }
 import ./calendar { MinutesLeft }
 import ./parts { LeadDays }
 import ./positions { WorkMinutes }
@@ -8,9 +8,15 @@ import ./positions { WorkMinutes }
 const minutes_per_working_day = 480
 
 // An order of the gap's own chain, which will follow the gap to the donor.
-pub data OwnOrder { part_id: PartId, has_arrived: Bool, expected_on: DayNumber }
+pub data OwnOrder {
+  part_id: PartId,
+  has_arrived: Bool,
+  expected_on: DayNumber,
+  goes_to: ChainId?,  // the chain whose gap it's directed to for now
+}
 
 pub data Request {
+  chain_id: ChainId,
   vehicle_id: VehicleId,
   fits: List<PartId>,
   orders: List<OwnOrder>,
@@ -177,13 +183,17 @@ spec fn has_order(request: Request, candidate: Candidate) -> Bool {
   any order in request.orders { counts(order, request, candidate) }
 }
 
-// An order counts towards a replacement if its part fits the donor, and it isn't overdue.
+// An order counts towards a replacement if its part fits the donor, it isn't overdue, and it goes
+// to its own gap or nowhere.
 spec fn counts(order: OwnOrder, request: Request, candidate: Candidate) -> Bool {
-  candidate.fits.has(order.part_id) and (order.has_arrived or order.expected_on >= request.today)
+  candidate.fits.has(order.part_id)
+    and (order.has_arrived or order.expected_on >= request.today)
+    and (order.goes_to is none or order.goes_to == request.chain_id)
 }
 
 // Before the donor leaves, there's time for both jobs, and a part that fits comes in time for the
-// second. That's the chain's own order, unless the advice is to place a new one.
+// second. That's an order that no other gap is waiting for, unless the advice is to place a new
+// one.
 spec fn is_never_stranded(request: Request, donor: Donor) -> Bool {
   Candidate { fits, lead_days, removal_minutes, install_minutes, due_out_on, .. } = donor.candidate
   leaves_on = due_out_on else return true
@@ -193,6 +203,7 @@ spec fn is_never_stranded(request: Request, donor: Donor) -> Bool {
     } else {
       any order in request.orders {
         fits.has(order.part_id)
+          and not (order.goes_to is some(taker) and taker != request.chain_id)
           and if order.has_arrived {
             working_minutes(request.today + 1, leaves_on) >= install_minutes
           } else {

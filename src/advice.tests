@@ -1,12 +1,19 @@
 const today = 100
 
-// The gap is on vehicle 0, and part 1 fits it.
+// The gap ends chain 1 on vehicle 0, and part 1 fits it.
 fn gap_with(orders: [OwnOrder], minutes_left: MinutesLeft = 12 * 60) -> Request {
-  Request { vehicle_id: VehicleId(0), fits: [PartId(1)], orders, today, minutes_left }
+  Request {
+    chain_id: ChainId(1),
+    vehicle_id: VehicleId(0),
+    fits: [PartId(1)],
+    orders,
+    today,
+    minutes_left,
+  }
 }
 
 fn order(expected_on: DayNumber, part: Int = 1, has_arrived: Bool = false) -> OwnOrder {
-  OwnOrder { part_id: PartId(part), has_arrived, expected_on }
+  OwnOrder { part_id: PartId(part), has_arrived, expected_on, goes_to: none }
 }
 
 fn candidate(

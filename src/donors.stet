@@ -10,7 +10,7 @@ import ./access { ChainId, PartId, PositionId, VehicleId }
 import ./advice { Candidate, OwnOrder }
 import ./calendar { Day }
 import ./chains
-import ./orders { Order }
+import ./gaps
 import ./parts { LeadDays }
 import ./positions { Place, Position, WorkMinutes }
 import ./trips
@@ -53,13 +53,13 @@ fn candidates(edit tx: Tx, part_ids: [PartId], today: Day) -> List<Candidate> {
   })
 }
 
-fn own_orders(edit tx: Tx, chain_id: ChainId) -> List<OwnOrder> {
-  tx.all<Order>("select * from {orders.waiting().where("chain_id = {chain_id}")}")
-    .map(order => OwnOrder {
-      part_id: order.part_id,
-      has_arrived: order.status is :delivered,
-      expected_on: order.expected_on.day_number(),
-    })
+fn own_orders(edit tx: Tx, chain_id: ChainId, today: Day) -> List<OwnOrder> {
+  gaps.board(edit tx, today).orders_of(chain_id).map(((order, goes_to)) => OwnOrder {
+    part_id: order.part_id,
+    has_arrived: order.status is :delivered,
+    expected_on: order.expected_on.day_number(),
+    goes_to,
+  })
 }
 
 data DonorView is Json {
@@ -82,9 +82,10 @@ fn list_donors(_: SignedIn<Text>, edit tx: Tx, id: ChainId, wanted: Wanted) -> D
     else fail error.conflict("That chain is closed.", code: "closed")
   calendar.Now { today, minutes_left } = calendar.now()
   request = advice.Request {
+    chain_id: chain.id,
     vehicle_id: gap.vehicle_id,
     fits: gap.fits,
-    orders: own_orders(edit tx, chain.id),
+    orders: own_orders(edit tx, chain.id, today),
     today: today.day_number(),
     minutes_left,
   }

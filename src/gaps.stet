@@ -82,6 +82,17 @@ pub fn Board.destination(self, id: OrderId) -> PositionId? {
   @gaps[try @matching.need_of[index]].id
 }
 
+// Returns a chain's waiting orders, each with the chain whose gap it's directed to.
+pub fn Board.orders_of(self, chain_id: ChainId) -> List<(Order, ChainId?)> {
+  var own = List<(Order, ChainId?)>()
+  for index, order in @orders {
+    if order.chain_id != chain_id { continue }
+    own.push((order, @matching.need_of[index].map(at => @gaps[at].chain_id)))
+  }
+
+  own
+}
+
 data Coming is Json {
   id: OrderId,
   reference: Text,

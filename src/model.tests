@@ -160,7 +160,9 @@ data ModelDonor { spot: Int, replaced_by: Int, needs_order: Bool }
 
 // Plays out the loan a day at a time.
 fn Model.loan(self, chain: Int, spot: Int) -> ModelDonor {
-  coming = @own_orders(chain, spot).filter(order => not @is_overdue(order))
+  promised = @directed().filter_map((taker, order) => if taker == chain { none } else { order })
+  coming =
+    @own_orders(chain, spot).filter(order => not @is_overdue(order) and not promised.has(order.id))
   var to_remove = @spots[spot].removal, to_install = @spots[spot].install
   var day = @today(), has_part = false
   loop {
