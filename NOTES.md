@@ -7,10 +7,6 @@
   Twiga's gap was filled from Chui, which has its own order. A new order for Twiga joins Chui's chain,
   as a spare. If Twiga then lends, a more urgent gap can take that order, and Twiga has nothing coming.
   Logged after the borrowing, it's Twiga's. Today an order never changes chains.
-- **Should a donor count on an order that's being directed elsewhere?** A chain's order that doesn't
-  fit its gap goes to another gap, yet it still counts for a donor that it fits. If it's installed
-  there before the borrowing is logged, the donor has no replacement. Leaving it out would be safer,
-  and would sometimes ask for a needless order.
 - **Should an overdue order still count as on order?** Today it keeps its gap out of
   `nothing_on_order`, however late it is. And a new order for that position goes first to another
   chain that came through it and has none, even if a donor lent on the strength of that order.
@@ -29,6 +25,7 @@
 6. A donor is never recommended if it's due out before its replacement could be installed.
 7. A waiting order (on order or on the shelf) that names an empty position belongs to a chain,
    whether the position failed or lent its part, and whichever was logged first.
+8. A donor is never recommended on the strength of a part that's going to another gap.
 
 ## Other rules
 - Days are Tanzania's (UTC+3), and a date that's sent has to be in the years 2000 to 2999.
@@ -39,12 +36,12 @@
   is never recommended, and nor is one whose `may_lend` is false.
 - Of the donors that are safe, the one that goes out last comes first, and removal work only settles
   ties. After that, it's the position that was added first.
-- If nothing is on order, or the order is overdue, a donor is judged as if the quickest part that
-  fits it were ordered today, and the recommendation says so by `needs_order`. An overdue order's
-  date isn't believed.
-- Only the chain's own orders count towards a donor's replacement, wherever they're directed for now.
-  Any other doesn't, since a more urgent gap could take it. Nor does one that names the donor and has
-  no chain yet, so `needs_order` stays true after that's placed.
+- An order counts towards a donor's replacement if it's the chain's own, fits the donor, isn't overdue,
+  and goes to that chain's gap or nowhere. Another chain's order or a stock one doesn't, since a more
+  urgent gap could take it. Nor does one that names the donor and has no chain yet, so `needs_order`
+  stays true after that's placed.
+- If no order counts, a donor is judged as if the quickest part that fits it were ordered today, and
+  the recommendation says so by `needs_order`.
 - A borrowing against the service's advice isn't refused. It has already happened, and a log that
   refused it would point the order at the wrong vehicle. One that can't have happened is refused.
 - A trip that's booked, or an order that slips, after a borrowing isn't refused. The gap shows both

@@ -90,9 +90,9 @@ function, and stops at its answer, before that's saved or shown.
   that's listed before it. That doesn't always fill as many gaps as could be filled (NOTES.md).
 - **A donor is recommended** (src/advice.stet) exactly when it's another vehicle, its part fits, and
   from now until its next trip there's time to remove that part, and for a replacement that fits to
-  arrive and be installed. That's one of the chain's orders, if it comes on its date and isn't used
-  elsewhere first. `needs_order` is true exactly when none of those both fits and isn't overdue, and
-  the replacement is then a new one, if it takes its lead time.
+  arrive and be installed. That's one of the chain's orders that isn't overdue or directed to another
+  gap, if it comes on its date and no gap takes it later. `needs_order` is true exactly when none of
+  those fits, and the replacement is then a new one, if it takes its lead time.
   With or without a trip, `replaced_by` is the first day that the working rules in NOTES.md allow.
   Donors are ordered by their next trip, and then by the work of removal.
 

@@ -41,8 +41,11 @@ pub data Donor {
   needs_order: Bool,  // whether that takes a new order today
 }
 
-// Returns the day that an order's part can be counted on. An overdue one may never come.
-fn OwnOrder.available_on(self, today: DayNumber) -> DayNumber? {
+// Returns the day that an order's part can be counted on. An overdue one may never come, and one
+// that's directed to another gap may be installed there.
+fn OwnOrder.available_on(self, request: Request) -> DayNumber? {
+  if @goes_to is some(chain_id) and chain_id != request.chain_id { return none }
+  today = request.today
   if @has_arrived { today } else if @expected_on >= today { @expected_on } else { none }
 }
 
@@ -52,11 +55,11 @@ type Arrivals = Map<PartId, DayNumber>
 spec fn are_first_arrivals(request: Request, arrivals: Arrivals) -> Bool {
   every part_id, day in arrivals {
     any order in request.orders {
-      order.part_id == part_id and order.available_on(request.today) == day
+      order.part_id == part_id and order.available_on(request) == day
     }
   }
     and every order in request.orders {
-      if order.available_on(request.today) is some(day) {
+      if order.available_on(request) is some(day) {
         arrivals.get(order.part_id) is some(first) and first <= day
       }
     }
@@ -67,7 +70,7 @@ fn first_arrivals(request: Request) -> Arrivals {
 
   var arrivals = Map<PartId, DayNumber>()
   for order in request.orders {
-    day = order.available_on(request.today) else continue
+    day = order.available_on(request) else continue
     arrivals[order.part_id] = min(day, arrivals.get(order.part_id) else day)
   }
 
