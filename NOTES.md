@@ -1,20 +1,7 @@
 # Notes
 
 ## Open questions
-- **When does the workshop close?** The service doesn't know, so it supposes that a removal can go on
-  until midnight. If work stops earlier, advice that's asked for late can be a day too hopeful.
-- **Should a borrowing take over an order for the donor that another chain doesn't need?** Say that
-  Twiga's gap was filled from Chui, which has its own order. A new order for Twiga joins Chui's chain,
-  as a spare. If Twiga then lends, a more urgent gap can take that order, and Twiga has nothing coming.
-  Logged after the borrowing, it's Twiga's. Today an order never changes chains.
-- **Should an overdue order still count as on order?** Today it keeps its gap out of
-  `nothing_on_order`, however late it is. And a new order for that position goes first to another
-  chain that came through it and has none, even if a donor lent on the strength of that order.
-- **Should spares be shared out to fill the most gaps?** Simba takes part A or B, Twiga only A, and one
-  of each is on the shelf. If Simba is more urgent and A has the earlier date, Simba gets A. B stays
-  on the shelf and Twiga has nothing on order, though both could be filled.
-- **Should a donor be offered if only a new order would come in time?** Today it's left out while the
-  chain has a slower order, and offered with `needs_order` if the chain has none.
+None.
 
 ## Rules that must always hold
 1. Every open chain ends at exactly one empty position, and every empty position ends one chain.
@@ -25,13 +12,16 @@
 6. A donor is never recommended if it's due out before its replacement could be installed.
 7. A waiting order (on order or on the shelf) that names an empty position belongs to a chain,
    whether the position failed or lent its part, and whichever was logged first.
-8. A donor is never recommended on the strength of a part that's going to another gap.
+8. A donor is never recommended on the strength of a part that's going to another gap, or of hours
+   when the workshop is closed.
+9. The spares on the shelf fill as many gaps as they can.
 
 ## Other rules
 - Days are Tanzania's (UTC+3), and a date that's sent has to be in the years 2000 to 2999.
 - A working day has eight hours, and every day is one. A removal starts now, so today has only the
-  time until midnight, if that's less. An installation starts the morning after its part arrives, or
-  the morning after the removal ends if that's later. The donor may leave the day after it ends.
+  whole minutes until 17:00, if that's less, and none after that. The date turns at midnight. An
+  installation starts the morning after its part arrives, or the morning after the removal ends if
+  that's later. The donor may leave the day after it ends.
 - A vehicle is out from the day that a trip leaves through the day that it returns. One that's out
   is never recommended, and nor is one whose `may_lend` is false.
 - Of the donors that are safe, the one that goes out last comes first, and removal work only settles
@@ -53,9 +43,9 @@
   is logged as three orders with the same reference.
 - An order joins an open chain that has been through the position that it names. Of several, it
   prefers one whose gap its part fits, then one with no order that fits, then the one that ends at
-  that position, then the oldest. If there's none, it joins the chain whose gap next comes to that
-  position, by a failure or a borrowing, if it's still waiting then. It never changes chains, even
-  after its own has closed.
+  that position, then the oldest. Overdue orders don't count there. If there's no such chain, it joins
+  the one whose gap next comes to that position, by a failure or a borrowing, if it's still waiting
+  then. It never changes chains, even after its own has closed.
 - An order that an older build left without a chain, when its position lent its part, stays a spare
   until that position is next emptied. That's the one exception to rule 7.
 - An order's part has to fit the position that it names, or its chain's gap. With no date, it's
@@ -65,7 +55,12 @@
   that's on order. Within each of those the earliest date goes first, then the oldest order, and
   overdue orders last.
 - Spares go first to the vehicle that's due out soonest, and then to the oldest chain.
-- An overdue order still counts as on order for its gap, where it's marked `is_overdue`.
+- A gap gets a delivered spare whenever the delivered spares can be arranged to serve it together with
+  every more urgent gap that gets one. It takes the first that's free, and only if none is do those
+  gaps change to other spares, to free one. A gap's own delivered part and parts on order are never
+  rearranged.
+- An order is overdue if it isn't delivered and was expected before today. It's still directed, but
+  doesn't cover its gap: `nothing_on_order` lists that gap, with the order marked `is_overdue`.
 - A delivered part may be installed in any gap that it fits, even if it was directed elsewhere. It
   can also be canceled, as when it's faulty.
 - The quotas are 20,000 positions, 2,000 open chains, 2,000 orders that are on order or on the shelf,
