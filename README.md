@@ -6,6 +6,8 @@ A *position* is a place on a vehicle that takes one part. When its part fails, i
 *chain* opens. Each borrowing moves that gap to the donor, and the chain's orders follow it. The
 service directs arriving parts, finds gaps with nothing on order, and recommends donors.
 
+The workshop closes at 17:00, Tanzania's time. Advice on donors counts no work after that.
+
 ## Running it
 Postgres 14 or later has to be installed. This builds the service, and serves it on a development
 database at http://127.0.0.1:8080:
@@ -111,7 +113,7 @@ These aren't proved. The database refuses any commit that would break one (src/d
 - All of the SQL that loads and saves rows. That includes finding a vehicle's next trip, a part's
   lead time, the positions that may lend, the chains that have been through a position, and whether
   each of those can use a part or has one on order.
-- The day in Tanzania, and how much of it is left.
+- The day in Tanzania, and how long it is until closing.
 - The code that hands those rows to the proved functions, and turns their answers into replies.
 - That the database's rules let every valid request through.
 - Roles, retries after crashes, races and quotas.

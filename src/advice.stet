@@ -21,7 +21,7 @@ pub data Request {
   fits: List<PartId>,
   orders: List<OwnOrder>,
   today: DayNumber,
-  minutes_left: MinutesLeft,  // until midnight
+  minutes_left: MinutesLeft,  // until the workshop closes
 }
 
 pub data Candidate {
@@ -220,7 +220,7 @@ spec fn is_never_stranded(request: Request, donor: Donor) -> Bool {
 // From the morning of one day to the morning of another, at eight hours a day.
 spec fn working_minutes(from: Int, to: Int) -> Int { (to - from) * 8 * 60 }
 
-// From now to a day's morning. No work is done in hours that have already gone.
+// From now to a day's morning. No work is done in hours that have gone, or after closing.
 spec fn working_minutes_before(request: Request, day: Int) -> Int {
   min(request.minutes_left, 8 * 60) + working_minutes(request.today + 1, day)
 }

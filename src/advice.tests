@@ -68,10 +68,16 @@ test "a removal that just fills its last day doesn't run into the next" {
   expect ids(recommend(gap_with([order(today)]), [candidate(1, 102, removal: 480)])) == [1]
 }
 
-test "a removal that can't end by midnight runs into tomorrow" {
+test "a removal that can't end by closing time runs into tomorrow" {
   late = gap_with([order(today)], minutes_left: 60)
   candidates = [60, 61, 540, 541].map(removal => candidate(1, none, removal))
   expect recommend(late, candidates).map(donor => donor.replaced_by) == [101, 102, 102, 103]
+}
+
+test "a removal may end just as the workshop closes" {
+  twiga = candidate(1, today + 2, removal: 120, install: 90)
+  expect ids(recommend(gap_with([order(today)], minutes_left: 120), [twiga])) == [1]
+  expect recommend(gap_with([order(today)], minutes_left: 119), [twiga]).is_empty()
 }
 
 test "a donor that's out now, or leaves on the day of the installation, isn't recommended" {

@@ -10,15 +10,18 @@ fn day_at(moment: Moment) -> Day { time.date(moment + utc_offset) }
 
 pub fn today() -> Day { day_at(Clock.now()) }
 
-pub type MinutesLeft = Int where 0 <= it <= 24 * 60
+const closing_time = 17h
+
+// The whole minutes until the workshop closes today. Once it has closed, there are none.
+pub type MinutesLeft = Int where 0 <= it <= 17 * 60
 
 // Both come from one reading of the clock, so that midnight can't fall between them.
 pub data Now { today: Day, minutes_left: MinutesLeft }
 
 fn Now.at(moment: Moment) -> Now {
   today = day_at(moment)
-  midnight = today.start_of_day() + 24h - utc_offset
-  Now { today, minutes_left: (midnight - moment) / 1m }
+  closes_at = today.start_of_day() + closing_time - utc_offset
+  Now { today, minutes_left: if moment < closes_at { (closes_at - moment) / 1m } else { 0 } }
 }
 
 pub fn now() -> Now { Now.at(Clock.now()) }
@@ -33,8 +36,9 @@ test "the day turns at midnight in Tanzania" {
   expect "{day_at(start + 21h - 1s)} {day_at(start + 21h)}" == "2027-03-01 2027-03-02"
 }
 
-test "a day's whole minutes run out at midnight in Tanzania" {
+test "a day's whole minutes run out at 17:00 in Tanzania, until the date turns" {
   midnight = Date { year: 2027, month: 3, day: 1 }.start_of_day() + 21h
-  moments = [midnight - 1h, midnight - 1h + 1s, midnight - 1us, midnight]
-  expect moments.map(moment => Now.at(moment).minutes_left) == [60, 59, 0, 1440]
+  times = [0s, 15h, 15h + 1us, 15h + 1m, 17h - 1m, 17h - 1us, 17h, 20h, 24h - 1us, 24h]
+  expect times.map(since => Now.at(midnight + since).minutes_left)
+    == [1020, 120, 119, 119, 1, 0, 0, 0, 0, 1020]
 }

@@ -1,3 +1,4 @@
+import json
 import keys
 import server/scenarios { Reply, day, kill, start, wait }
 import ./workshop {
@@ -85,13 +86,14 @@ test "late in the day, a donor isn't given working hours that have already gone"
     pump = new_part("FP-1", 14)
     simba = new_pump(new_vehicle("Simba"), [pump])
     twiga = new_pump(new_vehicle("Twiga"), [pump], removal_minutes: 480)
-    _ = created(new_trip(twiga, "2027-03-03"))
+    _ = created(new_trip(twiga, "2027-03-04"))
     chain = created(new_failure(simba))
-    _ = created(new_order(pump, simba, "2027-03-01"))
+    _ = created(new_order(pump, simba, "2027-03-02"))
+    wait(20h, jumps: 1)  // until 08:00 on March 2
     expect donors_for(chain) == ["Twiga"]
 
-    // At 11 pm, an hour of today and all of tomorrow are too little for 570 minutes of work.
-    wait(11h, jumps: 1)
+    // At 16:00, an hour of today and all of tomorrow are too little for 570 minutes of work.
+    wait(8h, jumps: 1)
     expect donors_for(chain).is_empty()
   })
 }
@@ -140,5 +142,28 @@ test "a donor is judged by the chain's other orders, while one goes to another g
 
     _ = created(repair(fleet.tembo, fleet.b))
     expect offers_for(1) == ["Twiga 2027-03-03 false"]
+  })
+}
+
+test "a donor isn't given hours when the workshop is closed" {
+  with_server(() => {
+    fleet = mixed_fleet()
+    expect deliver(strand_order(fleet)).status() == 200
+
+    // The scene's clock is just past each minute, so 120 whole ones are left at 14:59.
+    wait(6h + 59m, jumps: 1)
+    expect offers_for(1) == ["Twiga 2027-03-03 false"]
+    wait(2m)
+    expect offers_for(1).is_empty()
+    wait(4h + 59m, jumps: 1)
+    expect offers_for(1).is_empty()
+
+    // At 20:00, all of the removal is left for the days to come.
+    expect manager().delete("/trips/2").status() == 204
+    for (minutes, date) in [(120, "2027-03-04"), (480, "2027-03-04"), (481, "2027-03-05")] {
+      body = json.object().put("removal_minutes", minutes).finish()
+      expect manager().patch("/positions/{fleet.twiga}", body).status() == 200
+      expect offers_for(1) == ["Twiga {date} false"]
+    }
   })
 }

@@ -78,9 +78,10 @@ fn date(day: Int) -> Text {
 
 fn Model.today(self) -> Int { @hours / 24 }
 
-// The clock is always just past the hour, so its first minute isn't whole.
+// The workshop closes at 17:00. The clock is always just past the hour, so its first minute isn't
+// whole.
 fn Model.working_minutes_on(self, day: Int) -> Int {
-  min(8 * 60, ((day + 1) * 24 - @hours) * 60 - 1)
+  ((day * 24 + 17 - @hours) * 60 - 1).clamp(0, 8 * 60)
 }
 
 fn Model.fits(self, kind: Int, spot: Int) -> Bool { @spots[spot].fits.has(kind) }
@@ -478,7 +479,7 @@ fn Model.likely_action(self, edit rng: random.Rng) -> Action {
     20..=21 => :fit(@some_order(edit rng, :delivered) else pick, gap)
     22..=24 => :book(car, offset, days)
     25..=26 => :half_day
-    27..=28 => :wait_until(rng.between(15, 23))
+    27..=28 => :wait_until(rng.between(8, 23))
     29 => :correct(
       spot,
       if rng.chance(0.5) { :both } else { :only(kind) },
