@@ -50,7 +50,7 @@ the first manager. A field in brackets is optional, and a PATCH takes any of its
 
 | Route | Who | Body, or what it's for |
 |-|-|-|
-| `GET /gaps` | | Each empty position and its `order`, soonest trip first. Takes `?nothing_on_order=true` |
+| `GET /gaps` | | Each empty position and its `order`, soonest trip first. `?nothing_on_order=true` lists those with no order, or one that `is_overdue` |
 | `GET /chains/:id/donors` | | Safe donors, best first. One with `needs_order` is safe only if the quickest part that fits it is ordered today |
 | `GET /chains/:id` | | The trail, from the failure to where it `ends_at` |
 | `GET /orders/:id` | | An order. A delivered one with no `goes_to` stays on the shelf |
@@ -81,8 +81,8 @@ function, and stops at its answer, before that's saved or shown.
   neither the number of gaps nor the number of ends that any chain has. It's refused exactly when
   there's no gap, no part or no fit. No borrowing or installation puts a part where it doesn't fit.
 - **A new order's chain** (src/orders.stet) is the best of those that were found for it, by the
-  preferences in NOTES.md. If one of them can use the part and has no order of its own that fits, the
-  order joins such a chain.
+  preferences in NOTES.md. If one of them can use the part and has no order of its own that fits, or
+  only overdue ones, the order joins such a chain.
 - **The board** (src/gaps.stet) has each gap and each waiting order once. Gaps are in order of their
   next trip and then their age, and orders by their date, with overdue ones last.
 - **Directing** (src/supply.stet) sends a part only where it fits, and to at most one gap. No gap
@@ -112,7 +112,7 @@ These aren't proved. The database refuses any commit that would break one (src/d
 ## What's only tested
 - All of the SQL that loads and saves rows. That includes finding a vehicle's next trip, a part's
   lead time, the positions that may lend, the chains that have been through a position, and whether
-  each of those can use a part or has one on order.
+  each of those can use a part or has one that isn't overdue.
 - The day in Tanzania, and how long it is until closing.
 - The code that hands those rows to the proved functions, and turns their answers into replies.
 - That the database's rules let every valid request through.

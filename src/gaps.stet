@@ -125,7 +125,10 @@ fn list_gaps(_: SignedIn<Text>, edit tx: Tx, filter: Filter) -> GapList {
   var items = List<GapView>()
   for index, gap in shown.gaps {
     order = shown.matching.supply_of[index].map(at => coming(shown.orders[at], today))
-    if filter.nothing_on_order and order is not none { continue }
+
+    // An overdue order may be lost, so its gap stays on the storekeeper's list.
+    is_covered = order is some(directed) and not directed.is_overdue
+    if filter.nothing_on_order and is_covered { continue }
     items.push(GapView {
       chain_id: gap.chain_id,
       at: places.at(gap.id),

@@ -1,8 +1,9 @@
 import keys
-import server/scenarios
+import server/scenarios { wait }
 import ./workshop {
-  borrow, column, created, fake_keys, manager, new_failure, new_order, new_part, new_pump, new_trip,
-  new_vehicle, three_vehicles, with_nothing_on_order, with_server,
+  MixedFleet, borrow, column, created, deliver, destination, fake_keys, manager, mixed_fleet,
+  new_failure, new_order, new_part, new_pump, new_trip, new_vehicle, three_vehicles,
+  with_nothing_on_order, with_server,
 }
 
 with scenarios, Keys, keys.KeyChecks = fake_keys()
@@ -54,5 +55,60 @@ test "an overdue order is flagged, and gives way to one that's on time" {
     expect manager().get("/gaps").json_at("items.0.order.is_overdue") == "true"
     on_time = created(new_order(fleet.pump, fleet.simba, "2027-03-01"))
     expect manager().get("/gaps").int_at("items.0.order.id") == on_time
+  })
+}
+
+// ## Overdue orders
+// Both chains have been through Twiga. Chain 1 ends at Chui with no order, and chain 2 ends at
+// Twiga with the order that's returned.
+fn cross_chains(fleet: MixedFleet, expected_on: Str) -> Int {
+  _ = created(new_failure(fleet.twiga))
+  _ = created(borrow(fleet.chui, fleet.twiga))
+  _ = created(new_failure(fleet.simba))
+  order = created(new_order(fleet.a, fleet.simba, expected_on))
+  _ = created(borrow(fleet.twiga, fleet.simba))
+  order
+}
+
+test "a gap whose order is overdue is listed with it, so that it can be chased" {
+  with_server(() => {
+    overdue = cross_chains(mixed_fleet(), "2027-03-01")
+    listed = manager().get("/gaps?nothing_on_order=true")
+    expect column(listed, "at.vehicle") == ["Twiga", "Chui"]
+    expect listed.int_at("items.0.order.id") == overdue
+    expect listed.json_at("items.0.order.is_overdue") == "true"
+    expect not listed.json_at("items.1").contains("order")
+  })
+}
+
+test "an order covers its gap until midnight on its day, and again once it's delivered" {
+  with_server(() => {
+    order = cross_chains(mixed_fleet(), "2027-03-02")
+    expect with_nothing_on_order() == ["Chui"]
+    wait(15h, jumps: 1)
+    expect with_nothing_on_order() == ["Chui"]
+    wait(1h, jumps: 1)
+    expect with_nothing_on_order() == ["Twiga", "Chui"]
+    expect deliver(order).status() == 200
+    expect with_nothing_on_order() == ["Chui"]
+  })
+}
+
+test "a reorder joins the chain whose order is overdue, and that order becomes a spare" {
+  with_server(() => {
+    fleet = mixed_fleet()
+    overdue = cross_chains(fleet, "2027-03-01")
+    reorder = new_order(fleet.a, fleet.twiga)
+    expect reorder.int_at("chain_id") == 2 and reorder.text_at("goes_to.vehicle") == "Twiga"
+    expect destination(overdue) == "Chui" and with_nothing_on_order() == ["Chui"]
+  })
+}
+
+test "a new order passes over a chain whose own is expected today, or was delivered late" {
+  with_server(() => {
+    (fleet, is_delivered) = (mixed_fleet(), each(false, true))
+    order = cross_chains(fleet, if is_delivered { "2027-03-01" } else { "2027-03-02" })
+    if is_delivered { expect deliver(order).status() == 200 }
+    expect new_order(fleet.a, fleet.twiga).int_at("chain_id") == 1
   })
 }

@@ -116,8 +116,11 @@ fn Model.leaves(self, spot: Int) -> Int? {
 // For sorting, this is later than any trip.
 const no_trip = 1_000_000
 
+// Returns the chain's orders that fit a spot, and whose parts are here or can still be expected.
 fn Model.own_orders(self, chain: Int, spot: Int) -> List<ModelOrder> {
-  @orders.filter(order => order.is_waiting() and order.chain == chain and @fits(order.kind, spot))
+  @orders
+    .filter(order => order.is_waiting() and not @is_overdue(order))
+    .filter(order => order.chain == chain and @fits(order.kind, spot))
 }
 
 fn prefer(edit chains: List<Int>, is_better: fn(Int) -> Bool) {
@@ -162,8 +165,7 @@ data ModelDonor { spot: Int, replaced_by: Int, needs_order: Bool }
 // Plays out the loan a day at a time.
 fn Model.loan(self, chain: Int, spot: Int) -> ModelDonor {
   promised = @directed().filter_map((taker, order) => if taker == chain { none } else { order })
-  coming =
-    @own_orders(chain, spot).filter(order => not @is_overdue(order) and not promised.has(order.id))
+  coming = @own_orders(chain, spot).filter(order => not promised.has(order.id))
   var to_remove = @spots[spot].removal, to_install = @spots[spot].install
   var day = @today(), has_part = false
   loop {
@@ -384,8 +386,13 @@ fn Model.compare_gaps(self) {
     }
   }
 
-  expect column(manager().get("/gaps?nothing_on_order=true"), "chain_id")
-    == chains.filter(chain => not order_of.has(chain)).map(chain => "{chain}")
+  on_time = @orders.filter(order => not @is_overdue(order)).map(order => order.id)
+  uncovered = chains.filter(chain => order_of.get(chain) is not some(id) or not on_time.has(id))
+  expect fetch("/gaps?nothing_on_order=true")
+      .at("items")
+      .items()
+      .map(gap => (gap.at("chain_id").int(), gap.at("order").at("id").opt_int()))
+    == uncovered.map(chain => (chain, order_of.get(chain)))
 }
 
 fn Model.compare_donors(self, chain: Int) {

@@ -123,15 +123,22 @@ fn show_new(_: Storekeeper, edit tx: Tx, id: OrderId) -> Created<OrderView>? {
 }
 
 // ## Finding an order's chain
-data Candidate is Row { chain_id: ChainId, end_id: PositionId, part_fits: Bool, has_order: Bool }
+data Candidate is Row {
+  chain_id: ChainId,
+  end_id: PositionId,
+  part_fits: Bool,
+  has_order: Bool,  // one of its own that fits its gap, and isn't overdue
+}
 
 // Returns the open chain that an order for this position is meant for. The gap may have moved on
 // by now, and several chains may have come through, so it prefers one that can use the part.
 fn chain_through(edit tx: Tx, position_id: PositionId, part_id: PartId) -> Candidate? {
+  not_overdue = waiting().where("status = 'delivered' or expected_on >= {calendar.today()}")
+
   // It compares arrays, since for an `exists` Postgres may join every order to every position.
   candidates = tx.all<Candidate>("""
     select gap.chain_id, gap.id as end_id, {part_id} = any(gap.fits) as part_fits,
-      gap.fits && array(select own.part_id from {waiting()} own where own.chain_id = gap.chain_id)
+      gap.fits && array(select own.part_id from {not_overdue} own where own.chain_id = gap.chain_id)
         as has_order
     from {positions.rows()} gap
     where gap.chain_id in (
