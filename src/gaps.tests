@@ -1,3 +1,4 @@
+import json
 import keys
 import server/scenarios { wait }
 import ./workshop {
@@ -110,5 +111,42 @@ test "a new order passes over a chain whose own is expected today, or was delive
     order = cross_chains(fleet, if is_delivered { "2027-03-01" } else { "2027-03-02" })
     if is_delivered { expect deliver(order).status() == 200 }
     expect new_order(fleet.a, fleet.twiga).int_at("chain_id") == 1
+  })
+}
+
+// ## Sharing out the shelf
+fn order_for_stock(part_id: Int, expected_on: Str) -> Int {
+  body =
+    json.object().put("reference", "stock").put("part_id", part_id).put("expected_on", expected_on)
+  created(manager().post("/orders", body.finish()))
+}
+
+test "spares are rearranged to fill the most urgent gaps, once they're on the shelf" {
+  with_server(() => {
+    fleet = mixed_fleet()
+    for position in [fleet.simba, fleet.chui] { _ = created(new_failure(position)) }
+    (a, b) = (order_for_stock(fleet.a, "2027-03-02"), order_for_stock(fleet.b, "2027-03-03"))
+    expect destination(a) == "Simba" and destination(b) is none
+    expect with_nothing_on_order() == ["Chui"]
+
+    expect deliver(a).text_at("goes_to.vehicle") == "Simba"
+    expect deliver(b).text_at("goes_to.vehicle") == "Simba"
+    expect destination(a) == "Chui" and with_nothing_on_order().is_empty()
+    expect column(manager().get("/gaps"), "order.id") == ["{b}", "{a}"]
+
+    _ = created(new_failure(fleet.tembo))
+    expect column(manager().get("/orders"), "goes_to.vehicle") == ["Chui", "Simba"]
+    expect with_nothing_on_order() == ["Tembo"]
+  })
+}
+
+test "a gap keeps its own delivered part, though a swap would fill another" {
+  with_server(() => {
+    fleet = mixed_fleet()
+    for position in [fleet.simba, fleet.chui] { _ = created(new_failure(position)) }
+    (a, b) = (created(new_order(fleet.a, fleet.simba)), order_for_stock(fleet.b, "2027-03-10"))
+    for order in [a, b] { expect deliver(order).status() == 200 }
+    expect destination(a) == "Simba" and destination(b) is none
+    expect with_nothing_on_order() == ["Chui"]
   })
 }

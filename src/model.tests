@@ -1,6 +1,6 @@
 // Runs generated days at the workshop on the server and on a plain model, which is written from
 // SPEC.md and NOTES.md and calls none of the server's code. The model has one answer for
-// everything.
+// everything, except which spare each gap gets when they have to be rearranged.
 import json
 import keys
 import random
@@ -139,24 +139,61 @@ fn Model.by_urgency(self) -> List<Int> {
   @open_chains().sorted_by(chain => @leaves(@end_of(chain)) else no_trip)
 }
 
-// Returns each chain's order. It ranks every pair of a gap and a part, and takes the best first.
-fn Model.directed(self) -> Map<Int, Int> {
+// Adds to each chain's order. It ranks every pair of a gap and a part that's offered to it, and
+// takes the best first.
+fn Model.hand_out(self, edit order_of: Map<Int, Int>, is_offered: fn(ModelOrder, Int) -> Bool) {
   var pairs = List<(List<Int>, Int, Int)>()
   for urgency, chain in @by_urgency() {
     for order in @orders {
-      if not order.is_waiting() or not @fits(order.kind, @end_of(chain)) { continue }
-      drawbacks = [order.state is :on_order, order.chain != chain, @is_overdue(order)].map(
-        has_it => if has_it { 1 } else { 0 }
-      )
+      if not is_offered(order, chain) or not @fits(order.kind, @end_of(chain)) { continue }
+      drawbacks = [order.chain != chain, @is_overdue(order)].map(has_it => Int(has_it))
       pairs.push((drawbacks + [order.due, order.id, urgency], chain, order.id))
     }
   }
 
-  var order_of = Map<Int, Int>()
   for (_, chain, order) in pairs.sorted() {
     if not order_of.has(chain) and not order_of.values().has(order) { order_of[chain] = order }
   }
+}
 
+// Tries every way to give each of these chains one of the spares.
+fn Model.can_serve(self, chains: [Int], spares: [ModelOrder]) -> Bool {
+  chain = chains.first() else return true
+  spares.any(spare => {
+    @fits(spare.kind, @end_of(chain))
+      and @can_serve(chains[1..], spares.filter(other => other.id != spare.id))
+  })
+}
+
+fn Model.share_shelf(self, edit order_of: Map<Int, Int>) {
+  spares =
+    @orders.filter(order => order.state is :delivered and not order_of.values().has(order.id))
+  var served = List<Int>()
+  for chain in @by_urgency() {
+    if not order_of.has(chain) and @can_serve(served + [chain], spares) { served.push(chain) }
+  }
+
+  @hand_out(edit order_of, (order, chain) => order.state is :delivered and served.has(chain))
+  if served.all(chain => order_of.has(chain)) { return }
+
+  // Any arrangement that fits will do, so this checks the server's, and goes on from it.
+  var left = copy spares
+  listed = fetch("/gaps")
+  for gap in listed.at("items").items() {
+    chain = gap.at("chain_id").int()
+    if not served.has(chain) { continue }
+    order_of[chain] = gap.at("order").at("id").int()
+    expect left.any(spare => spare.id == order_of[chain] and @fits(spare.kind, @end_of(chain)))
+    left.retain(spare => spare.id != order_of[chain])
+  }
+}
+
+// Returns each chain's order.
+fn Model.directed(self) -> Map<Int, Int> {
+  var order_of = Map<Int, Int>()
+  @hand_out(edit order_of, (order, chain) => order.state is :delivered and order.chain == chain)
+  @share_shelf(edit order_of)
+  @hand_out(edit order_of, (order, _) => order.state is :on_order)
   order_of
 }
 
@@ -524,4 +561,29 @@ fn run_busy_week(seed: u64) {
 test "the server agrees with the model through busy weeks" {
   set_time_limit(5m)
   run_busy_week(u64(each(0..8)))
+}
+
+// A busy week seldom has enough on the shelf for spares to be rearranged.
+test "the server agrees with the model as gaps compete for a stocked shelf" {
+  set_time_limit(5m)
+  var rng = random.new(u64(each(0..8)))
+  with_server(() => {
+    var model = new_workshop()
+    for at in 0..4 {
+      model.act(:order(1 + at % 2, none, rng.between(-1, 9)))
+      model.act(:arrive(at))
+    }
+
+    // The spots that take either part fail first.
+    for spot in [2, 3, 1, 4, 5] {
+      model.act(:break_down(spot))
+      model.compare()
+    }
+
+    for _ in 0..15 {
+      action = model.likely_action(edit rng)
+      model.act(action)
+      model.compare()
+    }
+  })
 }

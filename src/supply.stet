@@ -65,8 +65,7 @@ fn Matching.play(edit self, round: Round, needs: [Need], supplies: [Supply]) {
   for at, need in needs {
     if @supply_of[at] is not none { continue }
     found = first_offer(round, need, supplies, @need_of) else continue
-    @supply_of[at] = found
-    @need_of[found] = at
+    @give(found, at)
   }
 }
 
@@ -93,6 +92,73 @@ fn first_offer(round: Round, need: Need, supplies: [Supply], need_of: [Size?]) -
   none
 }
 
+// ## Sharing out the shelf
+// The delivered supplies that no need has as its own, by their part.
+type Spares = Map<PartId, List<Size>>
+
+fn Matching.spares(self, supplies: [Supply]) -> Spares {
+  var spares = Map<PartId, List<Size>>()
+  for at, supply in supplies {
+    if supply.has_arrived and @need_of[at] is none {
+      spares.get_or_insert(supply.part_id, []).push(at)
+    }
+  }
+
+  spares
+}
+
+// Each need that has nothing takes the first free spare that fits, or else one that can be freed.
+fn Matching.share_shelf(edit self, needs: [Need], supplies: [Supply]) {
+  spares = @spares(supplies)
+
+  // A part that couldn't be freed once never can be, so no later search tries it.
+  var exhausted = Set<PartId>()
+  for at, need in needs {
+    if @supply_of[at] is not none { continue }
+    var found = first_offer(Round { only_arrived: true, only_own: false }, need, supplies, @need_of)
+    if found is none {
+      var tried = copy exhausted
+      found = @free_spare_for(need, needs, spares, edit tried)
+      if found is none { exhausted = tried }
+    }
+
+    if found is some(spare) { @give(spare, at) }
+  }
+}
+
+// Returns a free spare that fits. To free one, its holder changes to another, which may have to be
+// freed in turn. Each part is tried only once.
+fn Matching.free_spare_for(
+  edit self,
+  need: Need,
+  needs: [Need],
+  spares: Spares,
+  edit tried: Set<PartId>,
+) -> Size? {
+  // allow(may-not-terminate): each level tries a new part, and there are at most 2,000 spares.
+  for part_id in need.fits {
+    if tried.has(part_id) { continue }
+    of_part = spares.get(part_id) else continue
+    tried.add(part_id)
+    for spare in of_part {
+      holder = @need_of[spare] else return spare
+      other = @free_spare_for(needs[holder], needs, spares, edit tried) else continue
+      @give(other, holder)
+      return spare
+    }
+  }
+
+  none
+}
+
+// Gives a free supply to a need, and frees any that it had.
+fn Matching.give(edit self, supply: Size, need: Size) {
+  if @supply_of[need] is some(had) { @need_of[had] = none }
+  @supply_of[need] = supply
+  @need_of[supply] = need
+}
+
+// ## Directing
 // List the most urgent needs first, and the supplies that are due soonest.
 pub fn direct(needs: [Need], supplies: [Supply]) -> Matching {
   claim is_one_to_one(result, needs, supplies)
@@ -149,7 +215,7 @@ pub fn direct(needs: [Need], supplies: [Supply]) -> Matching {
   matching.play(Round { only_arrived: true, only_own: true }, needs, supplies)
 
   // A spare on the shelf gets a vehicle moving sooner than waiting for its own order would.
-  matching.play(Round { only_arrived: true, only_own: false }, needs, supplies)
+  matching.share_shelf(needs, supplies)
   matching.play(Round { only_arrived: false, only_own: true }, needs, supplies)
   matching.play(Round { only_arrived: false, only_own: false }, needs, supplies)
   matching
