@@ -4,12 +4,7 @@
 Postgres plans a statement by what its tables held when they were last analyzed, which lags behind a
 backlog that's entered at once. So the work is timed after each step, before and after an analysis.
 """
-import time
-
-from served import expect, run_sql, running_server
-
-# This is far more than a request needs, so that a slow machine passes.
-MAX_SECONDS = 5
+from served import quickly, run_sql, running_server
 
 TABLES = "part vehicle position fit trip chain borrowing installation purchase_order".split()
 
@@ -49,13 +44,6 @@ STEPS = [
       from chain where origin_id > 100;
     """,
 ]
-
-
-def quickly(status, method, path, body=None):
-    started = time.monotonic()
-    reply = expect(status, method, path, body)
-    assert time.monotonic() - started < MAX_SECONDS, f"{method} {path} was slow"
-    return reply
 
 
 def work_a_day():

@@ -3,6 +3,9 @@ import contextlib, json, os, subprocess, time, urllib.error, urllib.request
 
 TOKEN = "the-admin-token-for-this-script"
 
+# This is far more than a request needs, so that a slow machine passes.
+MAX_SECONDS = 5
+
 
 def call(method, path, body=None):
     request = urllib.request.Request(
@@ -23,6 +26,13 @@ def expect(status, method, path, body=None):
     got, reply = call(method, path, body)
     print(f"{method} {path}: {got} in {time.monotonic() - started:.2f} s")
     assert got == status, reply
+    return reply
+
+
+def quickly(status, method, path, body=None):
+    started = time.monotonic()
+    reply = expect(status, method, path, body)
+    assert time.monotonic() - started < MAX_SECONDS, f"{method} {path} was slow"
     return reply
 
 
