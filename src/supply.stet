@@ -1,6 +1,8 @@
 // Decides which gap each ordered part goes to. Nothing of this is stored, so it can't go stale.
 import ./access { ChainId, PartId }
 
+part shelf, proofs/shelf
+
 // An open chain's empty position.
 pub data Need { chain_id: ChainId, fits: Set<PartId> }
 
@@ -92,65 +94,6 @@ fn first_offer(round: Round, need: Need, supplies: [Supply], need_of: [Size?]) -
   none
 }
 
-// ## Sharing out the shelf
-// The delivered supplies that no need has as its own, by their part.
-type Spares = Map<PartId, List<Size>>
-
-fn Matching.spares(self, supplies: [Supply]) -> Spares {
-  var spares = Map<PartId, List<Size>>()
-  for at, supply in supplies {
-    if supply.has_arrived and @need_of[at] is none {
-      spares.get_or_insert(supply.part_id, []).push(at)
-    }
-  }
-
-  spares
-}
-
-// Each need that has nothing takes the first free spare that fits, or else one that can be freed.
-fn Matching.share_shelf(edit self, needs: [Need], supplies: [Supply]) {
-  spares = @spares(supplies)
-
-  // A part that couldn't be freed once never can be, so no later search tries it.
-  var exhausted = Set<PartId>()
-  for at, need in needs {
-    if @supply_of[at] is not none { continue }
-    var found = first_offer(Round { only_arrived: true, only_own: false }, need, supplies, @need_of)
-    if found is none {
-      var tried = copy exhausted
-      found = @free_spare_for(need, needs, spares, edit tried)
-      if found is none { exhausted = tried }
-    }
-
-    if found is some(spare) { @give(spare, at) }
-  }
-}
-
-// Returns a free spare that fits. To free one, its holder changes to another, which may have to be
-// freed in turn. Each part is tried only once.
-fn Matching.free_spare_for(
-  edit self,
-  need: Need,
-  needs: [Need],
-  spares: Spares,
-  edit tried: Set<PartId>,
-) -> Size? {
-  // allow(may-not-terminate): each level tries a new part, and there are at most 2,000 spares.
-  for part_id in need.fits {
-    if tried.has(part_id) { continue }
-    of_part = spares.get(part_id) else continue
-    tried.add(part_id)
-    for spare in of_part {
-      holder = @need_of[spare] else return spare
-      other = @free_spare_for(needs[holder], needs, spares, edit tried) else continue
-      @give(other, holder)
-      return spare
-    }
-  }
-
-  none
-}
-
 // Gives a free supply to a need, and frees any that it had.
 fn Matching.give(edit self, supply: Size, need: Size) {
   if @supply_of[need] is some(had) { @need_of[had] = none }
@@ -158,7 +101,6 @@ fn Matching.give(edit self, supply: Size, need: Size) {
   @need_of[supply] = need
 }
 
-// ## Directing
 // List the most urgent needs first, and the supplies that are due soonest.
 pub fn direct(needs: [Need], supplies: [Supply]) -> Matching {
   claim is_one_to_one(result, needs, supplies)
@@ -195,17 +137,18 @@ pub fn direct(needs: [Need], supplies: [Supply]) -> Matching {
   }
 
   // Which gap gets which part: one that fits is passed over only if the gap has a better one, or
-  // another gap has more right to it.
+  // another gap has more right to it. The next two claims say how delivered spares are shared out.
   claim every n in 0..needs.size {
     every s in 0..supplies.size {
       if needs[n].fits.has(supplies[s].part_id) {
-        offered = tier(supplies[s], needs[n])
-        (result.supply_of[n] is some(got) and (tier(supplies[got], needs[n]), got) <= (offered, s))
-          or (result.need_of[s] is some(taker)
-            and (tier(supplies[s], needs[taker]), taker) < (offered, n))
+        is_in_turn(result, n, s, needs, supplies)
+          or (tier(supplies[s], needs[n]) == 2 and is_filled(result, n, supplies))
       }
     }
   }
+
+  claim fills_the_most(result, result, needs.size, needs, supplies)
+  claim moves_only_if_needed(result, result, needs.size, needs, supplies)
 
   var matching = Matching {
     supply_of: List.filled(needs.size, none),
@@ -216,9 +159,104 @@ pub fn direct(needs: [Need], supplies: [Supply]) -> Matching {
 
   // A spare on the shelf gets a vehicle moving sooner than waiting for its own order would.
   matching.share_shelf(needs, supplies)
+  spec shared = matching
   matching.play(Round { only_arrived: false, only_own: true }, needs, supplies)
   matching.play(Round { only_arrived: false, only_own: false }, needs, supplies)
+  proof fill_alike(matching, shared, needs.size, supplies)
   matching
+}
+
+// The need has this supply or a better one, or else a need with more right to the supply has it.
+spec fn is_in_turn(matching: Matching, n: Int, s: Int, needs: [Need], supplies: [Supply]) -> Bool {
+  if not (is_one_to_one(matching, needs, supplies)
+      and 0 <= n < needs.size
+      and 0 <= s < supplies.size) {
+    return false
+  }
+
+  offered = tier(supplies[s], needs[n])
+  (matching.supply_of[n] is some(got) and (tier(supplies[got], needs[n]), got) <= (offered, s))
+    or (matching.need_of[s] is some(taker)
+      and (tier(supplies[s], needs[taker]), taker) < (offered, n))
+}
+
+// The harm: no vehicle stays grounded that the shelf could serve. However many of the most urgent
+// needs are counted, no other arrangement fills more of them.
+spec fn fills_the_most(
+  matching: Matching,
+  base: Matching,
+  most: Int,
+  needs: [Need],
+  supplies: [Supply],
+) -> Bool {
+  every other: Matching {
+    if is_arrangement(other, base, needs, supplies) {
+      every count in 0..=most {
+        filled(other, count, supplies) <= filled(matching, count, supplies)
+      }
+    }
+  }
+}
+
+// If the same needs would be filled by each taking the first free spare in turn, that's what they
+// get.
+spec fn moves_only_if_needed(
+  matching: Matching,
+  base: Matching,
+  count: Int,
+  needs: [Need],
+  supplies: [Supply],
+) -> Bool {
+  every plain: Matching {
+    if is_arrangement(plain, base, needs, supplies)
+        and takes_spares_in_turn(plain, needs, supplies)
+        and every n in 0..count {
+          is_filled(plain, n, supplies) == is_filled(matching, n, supplies)
+        } {
+      every n in 0..count {
+        if is_filled(plain, n, supplies) { matching.supply_of.get(n) == plain.supply_of.get(n) }
+      }
+    }
+  }
+}
+
+spec fn takes_spares_in_turn(matching: Matching, needs: [Need], supplies: [Supply]) -> Bool {
+  every n in 0..needs.size {
+    every s in 0..supplies.size {
+      if needs[n].fits.has(supplies[s].part_id) and tier(supplies[s], needs[n]) == 2 {
+        is_in_turn(matching, n, s, needs, supplies)
+      }
+    }
+  }
+}
+
+// Each part goes to at most one need that it fits, and a need keeps any delivered part of its own
+// that it has in `base`.
+spec fn is_arrangement(
+  matching: Matching,
+  base: Matching,
+  needs: [Need],
+  supplies: [Supply],
+) -> Bool {
+  is_one_to_one(matching, needs, supplies)
+    and is_one_to_one(base, needs, supplies)
+    and every n in 0..needs.size {
+      if matching.supply_of[n] is some(s) { needs[n].fits.has(supplies[s].part_id) }
+    }
+    and every n in 0..needs.size {
+      if base.supply_of[n] is some(s) and tier(supplies[s], needs[n]) == 1 {
+        matching.supply_of[n] == s
+      }
+    }
+}
+
+// It gets a part from the shelf.
+spec fn is_filled(matching: Matching, n: Int, supplies: [Supply]) -> Bool {
+  matching.supply_of.get(n) is some(some(s)) and s < supplies.size and supplies[s].has_arrived
+}
+
+spec fn filled(matching: Matching, count: Int, supplies: [Supply]) -> Int {
+  range_list(0, count).count(n => is_filled(matching, n, supplies))
 }
 
 // The lowest is the best: a gap's own delivered part, a delivered spare, its own order, and then a
