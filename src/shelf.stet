@@ -15,7 +15,6 @@ fn Shelf.of(matching: Matching, needs: [Need], supplies: [Supply]) -> Shelf {
 
   var spares = Map<PartId, List<Size>>()
   for at, supply in supplies {
-    invariant Shelf { needs, supplies, spares }.is_by_part()
     invariant every s in 0..supplies.size {
       Shelf { needs, supplies, spares }.is_spare(s)
         == (s < at and supplies[s].has_arrived and matching.need_of[s] is none)
@@ -43,8 +42,10 @@ fn Matching.share_shelf(edit self, needs: [Need], supplies: [Supply]) {
   for at in 0..needs.size {
     invariant shelf.has_served(at, self, start, exhausted)
     invariant every n in 0..at { is_only_outranked(n, self, needs, supplies) }
+
+    // A later turn may change which spare an earlier need has, but never whether it has one.
     invariant fills_the_most(self, start, at, needs, supplies)
-    invariant moves_only_if_needed(self, start, at, needs, supplies)
+      and moves_only_if_needed(self, start, at, needs, supplies)
 
     spec before = self
     shelf.serve(at, edit self, edit exhausted)

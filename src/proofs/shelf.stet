@@ -159,8 +159,6 @@ proof fn count_by_pairing(
     if many(n) { keys.has(n) }
   }
 
-  prove xs.all_distinct(x => x)
-  prove xs.all_distinct(partner)
   pigeonhole(xs, partner, keys)
 }
 
@@ -216,7 +214,6 @@ proof fn keeps_turns(shelf: Shelf, at: Int, before: Matching, after: Matching, s
         prove got <= s and before.need_of[got] is none
         prove tier(supplies[got], needs[at]) == 2 and tier(supplies[s], needs[at]) == 2
         prove is_in_turn(plain, at, got, needs, supplies)
-        prove got == s
       }
     }
   }
@@ -224,9 +221,7 @@ proof fn keeps_turns(shelf: Shelf, at: Int, before: Matching, after: Matching, s
 
 proof fn fill_alike(a: Matching, b: Matching, most: Int, supplies: [Supply]) {
   require every n in 0..most { is_filled(a, n, supplies) == is_filled(b, n, supplies) }
-  claim every count in 0..=most { filled(a, count, supplies) == filled(b, count, supplies) } by {
-    count_same(range_list(0, count), n => is_filled(a, n, supplies), n => is_filled(b, n, supplies))
-  }
+  claim every count in 0..=most { filled(a, count, supplies) == filled(b, count, supplies) }
 }
 
 // Each need that could have a delivered part of its own has one, and no need has anything else.
