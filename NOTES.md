@@ -14,7 +14,7 @@ None.
    whether the position failed or lent its part, and whichever was logged first.
 8. A donor is never recommended on the strength of a part that's going to another gap, or of hours
    when the workshop is closed.
-9. The spares on the shelf fill as many gaps as they can.
+9. The spares on the shelf fill as many gaps as they can, once each gap has kept its own delivered part.
 
 ## Other rules
 - Days are Tanzania's (UTC+3), and a date that's sent has to be in the years 2000 to 2999.
@@ -53,7 +53,7 @@ None.
 - An order is a spare if it has no open chain, doesn't fit its chain's gap, or isn't needed there.
   A gap gets its own delivered part, or else a delivered spare, or else its own order, or else a spare
   that's on order. Within each of those the earliest date goes first, then the oldest order, and
-  overdue orders last.
+  overdue orders last, unless delivered spares have to be rearranged.
 - Spares go first to the vehicle that's due out soonest, and then to the oldest chain.
 - A gap gets a delivered spare whenever the delivered spares can be arranged to serve it together with
   every more urgent gap that gets one. It takes the first that's free, and only if none is do those

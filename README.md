@@ -44,6 +44,13 @@ The order `names` Simba, but it `points_at` Tembo, and that's where its part `go
     api /orders/1/delivery '{}'
     api /installations '{"order_id": 1, "position_id": 3}'
 
+## Two limits for the storekeeper
+- **Log an order that names the donor after the borrowing.** An order never changes chains. When an
+  open chain has been through a position, the log can't tell whether a new order for it is meant for
+  that chain or for a borrowing that's still to come, so the order joins that chain.
+- **A slow order hides a donor,** even if a new one would come in time, since a date from the supplier
+  is better evidence than a lead time. Log the quicker order, and then ask for donors again.
+
 ## Routes
 Everyone who's signed in may read everything, and a manager may do anything. `ADMIN_TOKEN` signs in
 the first manager. A field in brackets is optional, and a PATCH takes any of its fields.
@@ -87,14 +94,18 @@ function, and stops at its answer, before that's saved or shown.
   next trip and then their age, and orders by their date, with overdue ones last.
 - **Directing** (src/supply.stet) sends a part only where it fits, and to at most one gap. No gap
   goes without while a part that fits is left over. A gap prefers its own delivered part, then a
-  delivered spare, then its own order, then a spare on order, and within each the one that's listed
-  first. It misses a better part only if that goes to the part's own chain, or as a spare to a gap
-  that's listed before it. That doesn't always fill as many gaps as could be filled (NOTES.md).
+  delivered spare, then its own order, then a spare on order. Except among delivered spares, it also
+  prefers the one that's listed first. It misses a better part only if that goes to the part's own
+  chain, or as a spare to a gap that's listed before it.
+- **The spares on the shelf** (src/supply.stet) fill as many gaps as they can, once each gap has kept
+  its own delivered part. No other arrangement fills more gaps, or more of any number of the most
+  urgent. If the same gaps would be filled by each taking the first free spare in turn, each gets
+  that spare.
 - **A donor is recommended** (src/advice.stet) exactly when it's another vehicle, its part fits, and
-  from now until its next trip there's time to remove that part, and for a replacement that fits to
-  arrive and be installed. That's one of the chain's orders that isn't overdue or directed to another
-  gap, if it comes on its date and no gap takes it later. `needs_order` is true exactly when none of
-  those fits, and the replacement is then a new one, if it takes its lead time.
+  from now until its next trip there's working time to remove that part, and for a replacement that
+  fits to arrive and be installed. That's one of the chain's orders that isn't overdue or directed to
+  another gap, if it comes on its date and no gap takes it later. `needs_order` is true exactly when
+  none of those fits, and the replacement is then a new one, if it takes its lead time.
   With or without a trip, `replaced_by` is the first day that the working rules in NOTES.md allow.
   Donors are ordered by their next trip, and then by the work of removal.
 
@@ -114,10 +125,13 @@ These aren't proved. The database refuses any commit that would break one (src/d
   lead time, the positions that may lend, the chains that have been through a position, and whether
   each of those can use a part or has one that isn't overdue.
 - The day in Tanzania, and how long it is until closing.
-- The code that hands those rows to the proved functions, and turns their answers into replies.
+- The code that hands those rows to the proved functions, and turns their answers into replies. That
+  includes telling the advice where each order is directed, and which gaps `nothing_on_order` lists.
 - That the database's rules let every valid request through.
 - Roles, retries after crashes, races and quotas.
 
 src/model.tests compares the whole server with a plain model as days pass, and expects exactly the
-same chains, orders, gaps and donors, in the same order. test/largest.py runs the built program at
-its quotas, and test/growing.py times it while the tables grow faster than Postgres analyzes them.
+same chains, orders, gaps and donors, in the same order. Where spares have to be rearranged, it accepts
+any arrangement that serves the right gaps. test/largest.py runs the built program at its quotas,
+test/shelf.py times it as it shares out a full shelf, and test/growing.py times it while the tables
+grow faster than Postgres analyzes them.
