@@ -7,7 +7,8 @@ None.
 1. Every open chain ends at exactly one empty position, and every empty position ends one chain.
 2. Borrowing never changes the total number of gaps.
 3. A part goes only where it fits, whether it's borrowed, directed or installed.
-4. An order follows its chain to the vehicle that now has the gap, whichever vehicle it names.
+4. An order follows its chain to the vehicle that now has the gap, whichever vehicle it names. A
+   reserved order still points there, but its part follows the chain that it's reserved for.
 5. No part is promised to two gaps or installed twice, and a gap with no part coming is reported.
 6. A donor is never recommended if it's due out before its replacement could be installed.
 7. A waiting order (on order or on the shelf) that names an empty position belongs to a chain,
@@ -15,13 +16,21 @@ None.
 8. A donor is never recommended on the strength of a part that's going to another gap, or of hours
    when the workshop is closed.
 9. The spares on the shelf fill as many gaps as they can, once each gap has kept its own delivered part.
+10. Making a reservation never puts at risk a trip that was in time.
+11. A trip is shown as `in_time` only if each gap on its vehicle has a part that fits, is promised to
+    no other gap, and can be installed before it leaves.
 
 ## Other rules
 - Days are Tanzania's (UTC+3), and a date that's sent has to be in the years 2000 to 2999.
 - A working day has eight hours, and every day is one. A removal starts now, so today has only the
-  whole minutes until 17:00, if that's less, and none after that. The date turns at midnight. An
-  installation starts the morning after its part arrives, or the morning after the removal ends if
-  that's later. The donor may leave the day after it ends.
+  whole minutes until 17:00, if that's less, and none after that. The date turns at midnight. A
+  donor's installation starts the morning after its part arrives, or the morning after the removal
+  ends if that's later. The donor may leave the day after it ends.
+- A gap's `ready_by` is the day by whose end its directed part could be installed. A delivered part's
+  installation starts now, as a removal does, and one on order starts the morning after it's
+  expected. A gap with no order, or an overdue one, has none. A vehicle's gaps are worked on at once.
+- A gap is late for a trip unless its `ready_by` is before the day that the trip leaves. So a vehicle
+  that has a gap is always at risk for a trip that leaves today, or has already left.
 - A vehicle is out from the day that a trip leaves through the day that it returns. One that's out
   is never recommended, and nor is one whose `may_lend` is false.
 - Of the donors that are safe, the one that goes out last comes first, and removal work only settles
@@ -50,7 +59,9 @@ None.
   until that position is next emptied. That's the one exception to rule 7.
 - An order's part has to fit the position that it names, or its chain's gap. With no date, it's
   expected after the part's lead time.
-- An order is a spare if it has no open chain, doesn't fit its chain's gap, or isn't needed there.
+- An order is its chain's own, unless it's reserved. It's then the own order of the chain that it's
+  reserved for, and of no other, for directing, for donors and for choosing a new order's chain.
+- An order is a spare if it's no open chain's own, doesn't fit that chain's gap, or isn't needed there.
   A gap gets its own delivered part, or else a delivered spare, or else its own order, or else a spare
   that's on order. Within each of those the earliest date goes first, then the oldest order, and
   overdue orders last, unless delivered spares have to be rearranged.
@@ -63,6 +74,18 @@ None.
   doesn't cover its gap: `nothing_on_order` lists that gap, with the order marked `is_overdue`.
 - A delivered part may be installed in any gap that it fits, even if it was directed elsewhere. It
   can also be canceled, as when it's faulty.
+- A reservation is refused with the first that applies of `wrong_status`, `closed`, `does_not_fit` and
+  `costs_a_trip`. That last is when any trip that's `in_time` would be `at_risk` once all parts were
+  directed afresh, and its message names the vehicle of the first such trip to have been booked. A
+  refusal leaves any earlier reservation as it was.
+- A chain may have several orders reserved for it, and an overdue order may be reserved. Neither is
+  preferred to the chain's other orders.
+- A reservation ends when its chain closes, when the order is installed or canceled, or when it's
+  released. It never blocks other work, and a release is never refused, so either can put a trip at risk.
+- An order is `reservable` for a gap if it's waiting, fits, isn't overdue, and would stop that gap being
+  late for a trip, even one that another gap keeps at risk. Those that go nowhere come first, by
+  `ready_by` and then the oldest, and then the rest by the gap that they go to, least urgent first.
+  Ten are shown, each as `GET /orders/:id` shows it now.
 - The quotas are 20,000 positions, 2,000 open chains, 2,000 orders that are on order or on the shelf,
   and 1,000 borrowings in a chain. Past one, a write gets 409 `over_quota`. A position lists up to 20
   parts that fit, and up to 100 donors are shown.
