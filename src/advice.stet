@@ -1,11 +1,9 @@
 // Decides which positions can safely lend their part to a gap, and which of them is best.
 import time { DayNumber }
 import ./access { ChainId, PartId, PositionId, VehicleId }
-import ./calendar { MinutesLeft }
+import ./calendar { MinutesLeft, minutes_per_working_day }
 import ./parts { LeadDays }
 import ./positions { WorkMinutes }
-
-const minutes_per_working_day = 480
 
 // An order of the gap's own chain, which will follow the gap to the donor.
 pub data OwnOrder {

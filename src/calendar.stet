@@ -10,6 +10,7 @@ fn day_at(moment: Moment) -> Day { time.date(moment + utc_offset) }
 
 pub fn today() -> Day { day_at(Clock.now()) }
 
+pub const minutes_per_working_day = 480
 const closing_time = 17h
 
 // The whole minutes until the workshop closes today. Once it has closed, there are none.

@@ -1,25 +1,37 @@
 // The workshop's board: every empty position, and the part that's coming for it.
 import json { Json }
 import sql { Row }
+import time { Date }
 import server/db { Tx }
 import server/http { SignedIn }
 import server/verbs { Verbs }
 import ./access { ChainId, OrderId, PartId, PositionId }
 import ./calendar { Day }
+import ./forecast
 import ./orders { Order }
-import ./positions { Place }
+import ./positions { Place, WorkMinutes }
 import ./supply { Need, Supply }
 import ./trips
 
 pub fn add_routes(edit router: http.Router<Text>) { router.query("GET /gaps", list_gaps) }
 
-data Gap is Row { id: PositionId, chain_id: ChainId, fits: List<PartId>, due_out_on: Day? }
+pub data Gap is Row {
+  id: PositionId,
+  chain_id: ChainId,
+  fits: List<PartId>,
+  install_minutes: WorkMinutes,
+  due_out_on: Day?,
+}
 
-pub type Board { gaps: List<Gap>, orders: List<Order>, matching: supply.Matching }
+pub type Board {
+  pub readonly gaps: List<Gap>,
+  pub readonly orders: List<Order>,
+  pub readonly matching: supply.Matching,
+}
 
 pub fn board(edit tx: Tx, today: Day) -> Board {
   gaps = tx.all<Gap>("""
-    select gap.id, gap.chain_id, gap.fits, next_trip.due_out_on
+    select gap.id, gap.chain_id, gap.fits, gap.install_minutes, next_trip.due_out_on
     from {positions.rows()} gap left join {trips.due_out(today)} next_trip using (vehicle_id)
     where gap.chain_id is not null
     """)
@@ -113,18 +125,19 @@ data GapView is Json {
   fits: List<PartId>,
   due_out_on: Day?,
   order: Coming?,
+  ready_by: Date?,
 }
 
 data GapList is Json { items: List<GapView> }
 data Filter is http.Query { nothing_on_order: Bool = false }
 
 fn list_gaps(_: SignedIn<Text>, edit tx: Tx, filter: Filter) -> GapList {
-  today = calendar.today()
-  shown = board(edit tx, today)
+  now = calendar.now()
+  shown = board(edit tx, now.today)
   places = positions.places(edit tx, shown.gaps.map(gap => gap.id))
   var items = List<GapView>()
   for index, gap in shown.gaps {
-    order = shown.matching.supply_of[index].map(at => coming(shown.orders[at], today))
+    order = shown.matching.supply_of[index].map(at => coming(shown.orders[at], now.today))
 
     // An overdue order may be lost, so its gap stays on the storekeeper's list.
     is_covered = order is some(directed) and not directed.is_overdue
@@ -135,6 +148,7 @@ fn list_gaps(_: SignedIn<Text>, edit tx: Tx, filter: Filter) -> GapList {
       fits: gap.fits,
       due_out_on: gap.due_out_on,
       order,
+      ready_by: forecast.gap_ready_by(shown, index, now).map(day => Date.from_day_number(day)),
     })
   }
 

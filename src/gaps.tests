@@ -3,8 +3,8 @@ import keys
 import server/scenarios { wait }
 import ./workshop {
   MixedFleet, borrow, column, created, deliver, destination, fake_keys, manager, mixed_fleet,
-  new_failure, new_order, new_part, new_pump, new_trip, new_vehicle, three_vehicles,
-  with_nothing_on_order, with_server,
+  new_failure, new_order, new_part, new_pump, new_trip, new_vehicle, on_day, ready_by, reschedule,
+  safari_fleet, three_vehicles, with_nothing_on_order, with_server,
 }
 
 with scenarios, Keys, keys.KeyChecks = fake_keys()
@@ -148,5 +148,41 @@ test "a gap keeps its own delivered part, though a swap would fill another" {
     for order in [a, b] { expect deliver(order).status() == 200 }
     expect destination(a) == "Simba" and destination(b) is none
     expect with_nothing_on_order() == ["Chui"]
+  })
+}
+
+// ## When a gap will be ready
+test "a gap is ready the day after its order is expected, or today once that's delivered" {
+  with_server(() => {
+    fleet = safari_fleet()
+    chain = created(new_failure(fleet.simba))
+    expect ready_by(chain) is none
+    order = created(new_order(fleet.a, fleet.simba, on_day(3)))
+    expect ready_by(chain) == on_day(4)
+    reschedule(order, on_day(4))
+    expect ready_by(chain) == on_day(5)
+    reschedule(order, on_day(-1))
+    expect ready_by(chain) is none
+
+    expect deliver(order).status() == 200
+    expect ready_by(chain) == on_day(0)
+    wait(7h + 29m, jumps: 1)
+    expect ready_by(chain) == on_day(0)
+    wait(2m)
+    expect ready_by(chain) == on_day(1)
+  })
+}
+
+test "a long installation takes eight hours of each day, even from the last date there may be" {
+  with_server(() => {
+    fleet = safari_fleet()
+    chain = created(new_failure(fleet.simba))
+    order = created(new_order(fleet.a, fleet.simba, "2999-12-31"))
+    (minutes, days) = each((480, 1), (481, 2), (960, 2))
+    body = json.object().put("install_minutes", minutes).finish()
+    expect manager().patch("/positions/{fleet.simba}", body).status() == 200
+    expect ready_by(chain) == "3000-01-0{days}"
+    expect deliver(order).status() == 200
+    expect ready_by(chain) == on_day(days - 1)
   })
 }

@@ -197,6 +197,18 @@ fn Model.directed(self) -> Map<Int, Int> {
   order_of
 }
 
+// Plays out the installation of a chain's part a day at a time.
+fn Model.ready_by(self, chain: Int, order_of: Map<Int, Int>) -> Int? {
+  order = try @orders.first_where(each => each.id == order_of.get(chain))
+  if @is_overdue(order) { return none }
+  var to_install = @spots[@end_of(chain)].install, day = @today()
+  loop {
+    if order.state is :delivered or order.due < day { to_install -= @working_minutes_on(day) }
+    if to_install <= 0 { return day }
+    day += 1
+  }
+}
+
 data ModelDonor { spot: Int, replaced_by: Int, needs_order: Bool }
 
 // Plays out the loan a day at a time.
@@ -417,6 +429,7 @@ fn Model.compare_gaps(self) {
     expect spot_at(shown, "at") == @end_of(chain)
     expect shown.at("due_out_on").opt_text() == @leaves(@end_of(chain)).map(day => date(day))
     expect shown.at("order").at("id").opt_int() == order_of.get(chain)
+    expect shown.at("ready_by").opt_text() == @ready_by(chain, order_of).map(day => date(day))
     if @orders.first_where(each => each.id == order_of.get(chain)) is some(order) {
       expect shown.at("order").at("expected_on").text() == date(order.due)
       expect shown.at("order").at("is_overdue").bool() == @is_overdue(order)

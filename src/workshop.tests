@@ -3,6 +3,7 @@
 import json
 import keys { FakeKeys }
 import sql
+import time { Date }
 import server/db { Schema }
 import server/scenarios { Reply, TestClient, as_user, wait }
 import server/test_db
@@ -108,6 +109,29 @@ pub fn mixed_fleet() -> MixedFleet {
   MixedFleet { a, b, simba, twiga, chui, tembo }
 }
 
+// Four vehicles whose pumps are all part A, which takes 14 days to come.
+pub data SafariFleet { a: Int, simba: Int, twiga: Int, chui: Int, tembo: Int }
+
+// Moves the clock on to 08:00 on day 0, which is March 2. Simba has trip 1, on day 5.
+pub fn safari_fleet() -> SafariFleet {
+  wait(20h, jumps: 1)
+  a = new_part("A", 14)
+  ids = ["Simba", "Twiga", "Chui", "Tembo"].map(
+    name => new_pump(new_vehicle(name), [a], removal_minutes: 120)
+  )
+  _ = day_trip(ids[0], 5)
+  SafariFleet { a, simba: ids[0], twiga: ids[1], chui: ids[2], tembo: ids[3] }
+}
+
+pub fn on_day(day: Int) -> Text {
+  "{Date.from_day_number(Date { year: 2027, month: 3, day: 2 }.day_number() + day)}"
+}
+
+// Books a trip that returns on the day that it leaves, and returns its id.
+pub fn day_trip(vehicle_id: Int, day: Int) -> Int {
+  created(new_trip(vehicle_id, on_day(day), on_day(day)))
+}
+
 pub fn borrow(from: Int, to: Int, by: TestClient = manager()) -> Reply {
   by.post(
     "/borrowings",
@@ -138,6 +162,21 @@ pub fn column(list: Reply, path: Str) -> List<Text> {
 
 pub fn with_nothing_on_order() -> List<Text> {
   column(manager().get("/gaps?nothing_on_order=true"), "at.vehicle")
+}
+
+// Returns when the gap that ends a chain will be ready.
+pub fn ready_by(chain_id: Int) -> Text? {
+  listed = json.parse(manager().get("/gaps").body)
+  for gap in listed.at("items").items() {
+    if gap.at("chain_id").int() == chain_id { return gap.at("ready_by").opt_text() }
+  }
+
+  panic("that chain isn't open")
+}
+
+pub fn reschedule(order_id: Int, expected_on: Str) {
+  body = json.object().put("expected_on", expected_on).finish()
+  expect manager().patch("/orders/{order_id}", body).status() == 200
 }
 
 // Returns the vehicle that an order's part is directed to.
