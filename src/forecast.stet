@@ -1,9 +1,12 @@
-// Works out when each gap on the board will be filled.
+// Works out when each gap on the board will be filled, and so which trips are at risk.
+import json { Json }
 import time { DayNumber }
+import ./access { ChainId, VehicleId }
 import ./calendar { Now, minutes_per_working_day }
 import ./gaps { Board }
 import ./orders { Order }
 import ./positions { WorkMinutes }
+import ./trips { Trip }
 
 // Returns the day by whose end an order's part could be installed. An overdue one may never come.
 fn ready_by(order: Order, install_minutes: WorkMinutes, now: Now) -> DayNumber? {
@@ -19,4 +22,51 @@ fn ready_by(order: Order, install_minutes: WorkMinutes, now: Now) -> DayNumber? 
 // The same for the part that's directed to one of the board's gaps, if any is.
 pub fn gap_ready_by(board: Board, at: Size, now: Now) -> DayNumber? {
   ready_by(board.orders[try board.matching.supply_of[at]], board.gaps[at].install_minutes, now)
+}
+
+fn is_late(ready_on: DayNumber?, trip: Trip) -> Bool {
+  ready_on is not some(day) or day >= trip.leaves_on.day_number()
+}
+
+pub type Forecast {
+  pub readonly board: Board,
+  now: Now,
+  slowest_gap: Map<VehicleId, Size>,  // of each vehicle that has any, the one that's ready last
+}
+
+pub fn Forecast.of(take board: Board, now: Now) -> Forecast {
+  var slowest_gap = Map<VehicleId, Size>()
+  for at, gap in board.gaps {
+    if slowest_gap.get(gap.vehicle_id) is not some(slowest)
+        or is_later(gap_ready_by(board, at, now), gap_ready_by(board, slowest, now)) {
+      slowest_gap[gap.vehicle_id] = at
+    }
+  }
+
+  Forecast { board, now, slowest_gap }
+}
+
+// Having no day is later than any day.
+fn is_later(a: DayNumber?, b: DayNumber?) -> Bool {
+  b is some(second) and (a is not some(first) or first > second)
+}
+
+pub type Outlook = ready | in_time | at_risk
+pub Outlook is Json
+
+// A vehicle's gaps can all be worked on at once, so only its slowest matters.
+pub fn Forecast.outlook(self, trip: Trip) -> Outlook {
+  slowest = @slowest_gap.get(trip.vehicle_id) else return :ready
+  if is_late(gap_ready_by(@board, slowest, @now), trip) { :at_risk } else { :in_time }
+}
+
+pub fn Forecast.late_chains(self, trip: Trip) -> List<ChainId> {
+  var late = List<ChainId>()
+  for at, gap in @board.gaps {
+    if gap.vehicle_id == trip.vehicle_id and is_late(gap_ready_by(@board, at, @now), trip) {
+      late.push(gap.chain_id)
+    }
+  }
+
+  late.sorted_by(chain_id => chain_id.value)
 }

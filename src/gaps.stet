@@ -5,7 +5,7 @@ import time { Date }
 import server/db { Tx }
 import server/http { SignedIn }
 import server/verbs { Verbs }
-import ./access { ChainId, OrderId, PartId, PositionId }
+import ./access { ChainId, OrderId, PartId, PositionId, VehicleId }
 import ./calendar { Day }
 import ./forecast
 import ./orders { Order }
@@ -17,6 +17,7 @@ pub fn add_routes(edit router: http.Router<Text>) { router.query("GET /gaps", li
 
 pub data Gap is Row {
   id: PositionId,
+  vehicle_id: VehicleId,
   chain_id: ChainId,
   fits: List<PartId>,
   install_minutes: WorkMinutes,
@@ -31,7 +32,7 @@ pub type Board {
 
 pub fn board(edit tx: Tx, today: Day) -> Board {
   gaps = tx.all<Gap>("""
-    select gap.id, gap.chain_id, gap.fits, gap.install_minutes, next_trip.due_out_on
+    select gap.id, gap.vehicle_id, gap.chain_id, gap.fits, gap.install_minutes, next_trip.due_out_on
     from {positions.rows()} gap left join {trips.due_out(today)} next_trip using (vehicle_id)
     where gap.chain_id is not null
     """)

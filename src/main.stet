@@ -12,6 +12,7 @@ import ./access { Role }
 import ./accounts
 import ./chains
 import ./database
+import ./departures
 import ./donors
 import ./gaps
 import ./orders
@@ -33,6 +34,7 @@ fn add_routes(edit router: http.Router<Text>) {
     orders.add_routes(edit group)
     gaps.add_routes(edit group)
     donors.add_routes(edit group)
+    departures.add_routes(edit group)
   })
 
   router.health("/healthz", () => true)

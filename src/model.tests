@@ -209,6 +209,19 @@ fn Model.ready_by(self, chain: Int, order_of: Map<Int, Int>) -> Int? {
   }
 }
 
+fn Model.is_late(self, chain: Int, trip: ModelTrip, order_of: Map<Int, Int>) -> Bool {
+  @spots[@end_of(chain)].car == trip.car
+    and not (@ready_by(chain, order_of) is some(day) and day < trip.leaves)
+}
+
+fn Model.outlook(self, trip: ModelTrip, order_of: Map<Int, Int>) -> Text {
+  if not @spots.any((_, spot) => spot.car == trip.car and spot.holds is none) { return "ready" }
+  if @open_chains().any(chain => @is_late(chain, trip, order_of)) { "at_risk" } else { "in_time" }
+}
+
+// The first to have been booked is first.
+fn Model.trips_not_over(self) -> List<ModelTrip> { @trips.filter(trip => trip.returns >= @today()) }
+
 data ModelDonor { spot: Int, replaced_by: Int, needs_order: Bool }
 
 // Plays out the loan a day at a time.
@@ -445,6 +458,25 @@ fn Model.compare_gaps(self) {
     == uncovered.map(chain => (chain, order_of.get(chain)))
 }
 
+fn Model.compare_departures(self) {
+  (trips, order_of) = (@trips_not_over().sorted_by(trip => trip.leaves), @directed())
+  listed = fetch("/departures?limit=100")
+  expect listed.at("items").items().map(trip => trip.at("id").int()) == trips.map(trip => trip.id)
+  for at, trip in trips {
+    shown = listed.at("items").item(at)
+    expect shown.at("vehicle").text() == "Car {trip.car}"
+    expect shown.at("outlook").text() == @outlook(trip, order_of)
+    expect shown.at("late_chain_ids").items().map(id => id.int())
+      == @open_chains().filter(chain => @is_late(chain, trip, order_of))
+  }
+
+  expect fetch("/departures?limit=100&at_risk=true")
+      .at("items")
+      .items()
+      .map(trip => trip.at("id").int())
+    == trips.filter(trip => @outlook(trip, order_of) == "at_risk").map(trip => trip.id)
+}
+
 fn Model.compare_donors(self, chain: Int) {
   (donors, listed) = (@donors(chain), fetch("/chains/{chain}/donors"))
   expect listed.at("items").items().map(donor => donor.at("at").at("position_id").int())
@@ -474,6 +506,7 @@ fn Model.compare(self) {
   expect @open_chains().map(chain => @end_of(chain)).sorted()
     == @spots.keys().filter(spot => @spots[spot].holds is none)
   @compare_gaps()
+  @compare_departures()
   for chain in @open_chains() { @compare_donors(chain) }
   for order in @orders {
     if order.is_waiting() { @compare_order(order, fetch("/orders/{order.id}").root()) }

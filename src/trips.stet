@@ -6,7 +6,7 @@ import server/db { Page, Tx }
 import server/http { Created, SignedIn, Staff }
 import server/row
 import server/verbs { Verbs }
-import ./access { TripId, VehicleId }
+import ./access { TripId, Trips, VehicleId }
 import ./calendar { Day }
 import ./parts { Paging }
 import ./vehicles
@@ -17,7 +17,7 @@ pub fn add_routes(edit router: http.Router<Text>) {
   router.change("DELETE /trips/:id", cancel_trip)
 }
 
-data Trip is Json, Row { id: TripId, vehicle_id: VehicleId, leaves_on: Day, returns_on: Day }
+pub data Trip is Json, Row { id: TripId, vehicle_id: VehicleId, leaves_on: Day, returns_on: Day }
 data NewTrip is Json { leaves_on: Day, returns_on: Day }
 
 pub data DueOut is Row { vehicle_id: VehicleId, due_out_on: Day }
@@ -30,10 +30,21 @@ pub fn due_out(today: Day) -> sql.Rows<DueOut> {
     """
 }
 
-// Lists the trips that aren't over.
+pub fn not_over(today: Day) -> sql.Rows<Trips> {
+  access.trips().where("returns_on >= {today}").read_only()
+}
+
+// No other trip can be at risk. The first to have been booked is first.
+pub fn of_vehicles_with_gaps(edit tx: Tx, today: Day) -> List<Trip> {
+  tx.all<Trip>("""
+    select * from {not_over(today)}
+    where vehicle_id in (select vehicle_id from position where chain_id is not null) order by id
+    """)
+}
+
 fn list_trips(_: SignedIn<Text>, edit tx: Tx, id: VehicleId, paging: Paging) -> Page<Trip> {
   vehicle = vehicles.find(edit tx, id)
-  rows = access.trips().where("vehicle_id = {vehicle.id} and returns_on >= {calendar.today()}")
+  rows = not_over(calendar.today()).where("vehicle_id = {vehicle.id}")
   tx.page<Trip>(rows, "leaves_on, id", paging.page())
 }
 

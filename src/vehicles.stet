@@ -22,6 +22,11 @@ pub fn find(edit tx: Tx, id: VehicleId) -> Vehicle {
   tx.find<Vehicle>(access.vehicles(), id) else fail error.not_found("There's no such vehicle.")
 }
 
+pub fn names(edit tx: Tx, ids: [VehicleId]) -> Map<VehicleId, Text> {
+  found = tx.all<Vehicle>("select * from vehicle where id = any({ids})")
+  Map.of(found, vehicle => (vehicle.id, vehicle.name))
+}
+
 fn list_vehicles(_: SignedIn<Text>, paging: Paging) -> Page<Vehicle> {
   db.page<Vehicle>(access.vehicles(), "id", paging.page())
 }

@@ -174,6 +174,15 @@ pub fn ready_by(chain_id: Int) -> Text? {
   panic("that chain isn't open")
 }
 
+// Returns each departure's vehicle, `outlook` and `late_chain_ids`.
+pub fn outlooks(query: Str = "") -> List<Text> {
+  listed = manager().get("/departures{query}")
+  (vehicles, verdicts) = (column(listed, "vehicle"), column(listed, "outlook"))
+  List.filled_by(vehicles.size, i => {
+    "{vehicles[i]} {verdicts[i]} {listed.json_at("items.{i}.late_chain_ids")}"
+  })
+}
+
 pub fn reschedule(order_id: Int, expected_on: Str) {
   body = json.object().put("expected_on", expected_on).finish()
   expect manager().patch("/orders/{order_id}", body).status() == 200
