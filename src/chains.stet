@@ -10,7 +10,8 @@ import ./access { ChainId, Mechanic, OrderId, PartId, PositionId }
 import ./moves
 import ./orders
 import ./parts { Paging }
-import ./positions { Place }
+import ./positions { Place, Position }
+import ./reservations
 
 pub fn add_routes(edit router: http.Router<Text>) {
   router.read("GET /chains", list_chains)
@@ -37,6 +38,12 @@ pub data Chain is Json, Row {
 
 pub fn find(edit tx: Tx, id: ChainId) -> Chain {
   tx.find<Chain>(access.chains(), id) else fail error.not_found("There's no such chain.")
+}
+
+// Returns the empty position where it ends.
+pub fn Chain.gap(self, edit tx: Tx) -> Position {
+  tx.one<Position>("select * from {positions.rows().where("chain_id = {@id}")}")
+    else fail error.conflict("That chain is closed.", code: "closed")
 }
 
 data Borrowing is Row {
@@ -168,6 +175,7 @@ pub fn close(
     insert into installation (chain_id, position_id, part_id, order_id, logged_by)
     values ({chain_id}, {position_id}, {part_id}, {order_id}, {mechanic.id})
     """)
+  reservations.release_all_for(edit tx, chain_id)
   trail(edit tx, chain_id)
 }
 

@@ -270,5 +270,21 @@ pub Migrations is db.Schema {
     db.step("estimate_fits", "alter table fit alter position_id set (n_distinct = -0.05)"),
     // A chain's gap refers to it, but one transaction could take both away.
     db_rules.on_delete("log_loses_no_failure", "chain", "false"),
+    // A reservation lasts only while its order waits and its chain is open.
+    db.step(
+      "add_reservations",
+      """
+        alter table purchase_order
+          add reserved_for bigint references chain,
+          add constraint reserved_order_waits
+            check (reserved_for is null or status in ('on_order', 'delivered'));
+        create index order_by_reservation on purchase_order (reserved_for) where reserved_for is not null
+        """,
+    ),
+    db_rules.always(
+      "reserved_chain_is_open",
+      "purchase_order",
+      "not exists (select 1 from installation where chain_id = purchase_order.reserved_for)",
+    ),
   ]
 }

@@ -1,5 +1,4 @@
 // Gathers the facts for advice.stet, and shows its recommendations.
-import error
 import json { Json }
 import sql { Row }
 import time { Date }
@@ -12,7 +11,7 @@ import ./calendar { Day }
 import ./chains
 import ./gaps
 import ./parts { LeadDays }
-import ./positions { Place, Position, WorkMinutes }
+import ./positions { Place, WorkMinutes }
 import ./trips
 
 pub fn add_routes(edit router: http.Router<Text>) {
@@ -78,8 +77,7 @@ data Wanted is http.Query { limit: Limit = 100 }
 
 fn list_donors(_: SignedIn<Text>, edit tx: Tx, id: ChainId, wanted: Wanted) -> DonorList {
   chain = chains.find(edit tx, id)
-  gap = tx.one<Position>("select * from {positions.rows().where("chain_id = {chain.id}")}")
-    else fail error.conflict("That chain is closed.", code: "closed")
+  gap = chain.gap(edit tx)
   calendar.Now { today, minutes_left } = calendar.now()
   request = advice.Request {
     chain_id: chain.id,

@@ -55,7 +55,7 @@ fn Board.of(empty: [Gap], waiting: [Order], today: Day) -> Board {
     gaps.map(gap => Need { chain_id: gap.chain_id, fits: Set.of(gap.fits) }),
     soonest.map(order => Supply {
       part_id: order.part_id,
-      chain_id: order.chain_id,
+      chain_id: order.owner(),
       has_arrived: order.status is :delivered,
     }),
   )
@@ -95,11 +95,11 @@ pub fn Board.destination(self, id: OrderId) -> PositionId? {
   @gaps[try @matching.need_of[index]].id
 }
 
-// Returns a chain's waiting orders, each with the chain whose gap it's directed to.
+// Returns a chain's own waiting orders, each with the chain whose gap it's directed to.
 pub fn Board.orders_of(self, chain_id: ChainId) -> List<(Order, ChainId?)> {
   var own = List<(Order, ChainId?)>()
   for index, order in @orders {
-    if order.chain_id != chain_id { continue }
+    if order.owner() != chain_id { continue }
     own.push((order, @matching.need_of[index].map(at => @gaps[at].chain_id)))
   }
 

@@ -3,8 +3,8 @@ import keys
 import server/scenarios { wait }
 import ./workshop {
   MixedFleet, borrow, column, created, deliver, destination, fake_keys, manager, mixed_fleet,
-  new_failure, new_order, new_part, new_pump, new_trip, new_vehicle, on_day, ready_by, reschedule,
-  safari_fleet, three_vehicles, with_nothing_on_order, with_server,
+  new_failure, new_order, new_part, new_pump, new_trip, new_vehicle, on_day, order_for_stock,
+  ready_by, reschedule, safari_fleet, three_vehicles, with_nothing_on_order, with_server,
 }
 
 with scenarios, Keys, keys.KeyChecks = fake_keys()
@@ -115,12 +115,6 @@ test "a new order passes over a chain whose own is expected today, or was delive
 }
 
 // ## Sharing out the shelf
-fn order_for_stock(part_id: Int, expected_on: Str) -> Int {
-  body =
-    json.object().put("reference", "stock").put("part_id", part_id).put("expected_on", expected_on)
-  created(manager().post("/orders", body.finish()))
-}
-
 test "spares are rearranged to fill the most urgent gaps, once they're on the shelf" {
   with_server(() => {
     fleet = mixed_fleet()

@@ -18,6 +18,7 @@ import ./gaps
 import ./orders
 import ./parts
 import ./positions
+import ./reservations
 import ./trips
 import ./vehicles
 
@@ -35,6 +36,7 @@ fn add_routes(edit router: http.Router<Text>) {
     gaps.add_routes(edit group)
     donors.add_routes(edit group)
     departures.add_routes(edit group)
+    reservations.add_routes(edit group)
   })
 
   router.health("/healthz", () => true)

@@ -40,7 +40,8 @@ test "each route is open to its own role and to managers, and never to strangers
         "POST /accounts /accounts/9/token /vehicles /vehicles/9/positions /vehicles/9/trips",
       ),
       ("manager", "PATCH /vehicles/9 /positions/9"),
-      ("manager", "DELETE /trips/9"),
+      ("manager", "POST /orders/9/reservation"),
+      ("manager", "DELETE /trips/9 /orders/9/reservation"),
     ]
     for (role, line) in routes {
       words = line.words().list()

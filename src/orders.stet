@@ -38,9 +38,13 @@ pub data Order is Row {
   part_id: PartId,
   named_position_id: PositionId?,
   chain_id: ChainId?,
+  reserved_for: ChainId?,
   expected_on: Day,
   status: Status,
 }
+
+// The chain whose own order it counts as.
+pub fn Order.owner(self) -> ChainId? { @reserved_for else @chain_id }
 
 // The orders whose parts can still fill a gap.
 pub fn waiting() -> sql.Rows<Order> {
@@ -49,9 +53,15 @@ pub fn waiting() -> sql.Rows<Order> {
 
 fn Order.is_waiting(self) -> Bool { @status is :on_order | :delivered }
 
+pub fn Order.check_waiting(self) {
+  if not @is_waiting() {
+    fail error.conflict("That order is already installed or canceled.", code: "wrong_status")
+  }
+}
+
 pub fn Order.is_overdue(self, today: Day) -> Bool { @status is :on_order and @expected_on < today }
 
-fn find(edit tx: Tx, id: OrderId) -> Order {
+pub fn find(edit tx: Tx, id: OrderId) -> Order {
   tx.find<Order>(access.orders(), id) else fail error.not_found("There's no such order.")
 }
 
@@ -64,6 +74,7 @@ pub data OrderView is Json {
   expected_on: Day,
   names: Place?,
   chain_id: ChainId?,
+  reserved_for: ChainId?,
   points_at: Place?,  // where its chain now ends, while the chain is open and the order waits
   goes_to: Place?,    // where its part should be installed, or none to keep it on the shelf
 }
@@ -88,6 +99,7 @@ fn views(edit tx: Tx, orders: [Order]) -> List<OrderView> {
     expected_on: order.expected_on,
     names: order.named_position_id.map(id => places.at(id)),
     chain_id: order.chain_id,
+    reserved_for: order.reserved_for,
     points_at: ends
       .first_where(end => order.is_waiting() and end.chain_id == order.chain_id)
       .map(end => places.at(end.id)),
@@ -95,7 +107,7 @@ fn views(edit tx: Tx, orders: [Order]) -> List<OrderView> {
   })
 }
 
-fn view(edit tx: Tx, id: OrderId) -> OrderView {
+pub fn view(edit tx: Tx, id: OrderId) -> OrderView {
   order = find(edit tx, id)
   views(edit tx, [order])[0]
 }
@@ -112,9 +124,9 @@ fn list_orders(_: SignedIn<Text>, edit tx: Tx, filter: Filter, paging: Paging) -
 fn show_order(_: SignedIn<Text>, edit tx: Tx, id: OrderId) -> OrderView { view(edit tx, id) }
 
 // What a write leaves for `show_changed` or `show_new` to make its reply from.
-type Changed = http.Noted<db.NoNote, OrderId>
+pub type Changed = http.Noted<db.NoNote, OrderId>
 
-fn changed(id: OrderId) -> Changed { http.Noted { note: (), reply: id } }
+pub fn changed(id: OrderId) -> Changed { http.Noted { note: (), reply: id } }
 
 fn show_changed(_: Storekeeper, edit tx: Tx, id: OrderId) -> OrderView? { view(edit tx, id) }
 
@@ -138,8 +150,10 @@ fn chain_through(edit tx: Tx, position_id: PositionId, part_id: PartId) -> Candi
   // It compares arrays, since for an `exists` Postgres may join every order to every position.
   candidates = tx.all<Candidate>("""
     select gap.chain_id, gap.id as end_id, {part_id} = any(gap.fits) as part_fits,
-      gap.fits && array(select own.part_id from {not_overdue} own where own.chain_id = gap.chain_id)
-        as has_order
+      gap.fits && array(
+        select own.part_id from {not_overdue} own
+        where own.reserved_for = gap.chain_id or (own.reserved_for is null and own.chain_id = gap.chain_id)
+      ) as has_order
     from {positions.rows()} gap
     where gap.chain_id in (
       select chain_id from position where id = {position_id}
@@ -240,11 +254,8 @@ fn change_order(
 // This is also for a part that was delivered, and then lost or found to be faulty.
 fn cancel_order(_: Storekeeper, edit tx: Tx, id: OrderId) -> Changed {
   order = find(edit tx, id)
-  if not order.is_waiting() {
-    fail error.conflict("That order is already installed or canceled.", code: "wrong_status")
-  }
-
-  tx.save(access.orders(), order, Order { ..copy order, status: :canceled })
+  order.check_waiting()
+  tx.save(access.orders(), order, Order { ..copy order, status: :canceled, reserved_for: none })
   changed(id)
 }
 
@@ -273,6 +284,6 @@ fn log_installation(
     fail error.conflict("That order's part isn't on the shelf.", code: "wrong_status")
   }
 
-  tx.save(access.orders(), order, Order { ..copy order, status: :installed })
+  tx.save(access.orders(), order, Order { ..copy order, status: :installed, reserved_for: none })
   Created(chains.close(edit tx, mechanic, new.position_id, order.part_id, order.id))
 }

@@ -155,6 +155,12 @@ pub fn new_order(part_id: Int, position_id: Int, expected_on: Str = "2027-03-10"
   manager().post("/orders", body.finish())
 }
 
+pub fn order_for_stock(part_id: Int, expected_on: Str) -> Int {
+  body =
+    json.object().put("reference", "stock").put("part_id", part_id).put("expected_on", expected_on)
+  created(manager().post("/orders", body.finish()))
+}
+
 // Returns the text at `path` in each of a list's items.
 pub fn column(list: Reply, path: Str) -> List<Text> {
   List.filled_by(list.int_at("items.size"), i => list.text_at("items.{i}.{path}"))
@@ -202,4 +208,12 @@ pub fn install(order_id: Int, position_id: Int) -> Reply {
     "/installations",
     json.object().put("order_id", order_id).put("position_id", position_id).finish(),
   )
+}
+
+pub fn reserve(order_id: Int, chain_id: Int, by: TestClient = manager()) -> Reply {
+  by.post("/orders/{order_id}/reservation", json.object().put("chain_id", chain_id).finish())
+}
+
+pub fn release(order_id: Int, by: TestClient = manager()) -> Reply {
+  by.delete("/orders/{order_id}/reservation")
 }

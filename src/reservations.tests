@@ -1,0 +1,195 @@
+import json
+import keys
+import tasks
+import server/scenarios { Reply }
+import ./workshop {
+  SafariFleet, borrow, column, created, day_trip, deliver, destination, fake_keys, hire, install,
+  manager, new_failure, new_order, new_part, new_pump, new_vehicle, on_day, order_for_stock,
+  outlooks, ready_by, refusal, refused_by, release, repair, reserve, safari_fleet, with_server,
+}
+
+with scenarios, Keys, keys.KeyChecks = fake_keys()
+
+fn reserved_for(order: Int) -> Int? {
+  reply = manager().get("/orders/{order}")
+  expect reply.status() == 200
+  json.parse(reply.body).at("reserved_for").opt_int()
+}
+
+fn everything() -> List<Text> {
+  ["/orders", "/gaps", "/departures", "/chains/1/donors"].map(
+    path => manager().get(path).json_at("items")
+  )
+}
+
+// Simba waits for order 1, on day 14. Orders 2, 3 and 4 are for stock, on days 2, 1 and 4.
+fn slow_own_order() -> SafariFleet {
+  fleet = safari_fleet()
+  _ = created(new_failure(fleet.simba))
+  _ = created(new_order(fleet.a, fleet.simba, on_day(14)))
+  for day in [2, 1, 4] { _ = order_for_stock(fleet.a, on_day(day)) }
+  fleet
+}
+
+// Simba (chain 1) waits for order 1, on day 14. Twiga (chain 2) has trip 2, and order 2 is
+// delivered for it.
+fn twigas_part_is_here(leaves: Int) -> SafariFleet {
+  fleet = safari_fleet()
+  _ = day_trip(fleet.twiga, leaves)
+  for position in [fleet.simba, fleet.twiga] {
+    _ = created(new_failure(position))
+    _ = created(new_order(fleet.a, position, on_day(14)))
+  }
+
+  expect deliver(2).status() == 200
+  fleet
+}
+
+test "a reserved order saves a trip, and releasing it puts everything back" {
+  with_server(() => {
+    _ = slow_own_order()
+    before = everything()
+    expect outlooks("?at_risk=true") == ["Simba at_risk [1]"]
+    expect reserve(2, 1).text_at("goes_to.vehicle") == "Simba"
+    expect destination(1) is none and outlooks("?at_risk=true").is_empty()
+
+    for _ in 0..2 {
+      released = release(2)
+      expect released.status() == 200 and released.int_at("id") == 2
+      expect not released.contains("reserved_for") and everything() == before
+    }
+  })
+}
+
+test "a reserved order keeps its chain, but is the other chain's own until that closes" {
+  with_server(() => {
+    fleet = twigas_part_is_here(leaves: 16)
+    reserved = reserve(2, 1)
+    expect reserved.status() == 200
+    expect (reserved.int_at("reserved_for"), reserved.text_at("goes_to.vehicle")) == (1, "Simba")
+    expect (reserved.int_at("chain_id"), reserved.text_at("points_at.vehicle")) == (2, "Twiga")
+    expect destination(1) == "Twiga" and ready_by(2) == on_day(15)
+    expect outlooks() == ["Simba in_time []", "Twiga in_time []"]
+
+    _ = created(repair(fleet.simba, fleet.a))
+    expect reserved_for(2) is none and destination(2) == "Twiga" and destination(1) is none
+    expect refusal(reserve(2, 1)) == "409 closed"
+    expect manager().post("/orders/1/cancellation", "").status() == 200
+    expect refusal(reserve(1, 1)) == "409 wrong_status"
+  })
+}
+
+test "a reserved order counts for a donor, and follows the borrowing" {
+  with_server(() => {
+    fleet = slow_own_order()
+    _ = day_trip(fleet.tembo, 4)
+    expect column(manager().get("/chains/1/donors"), "at.vehicle") == ["Twiga", "Chui"]
+    expect reserve(2, 1).status() == 200
+    advice = manager().get("/chains/1/donors")
+    expect column(advice, "at.vehicle") == ["Twiga", "Chui", "Tembo"]
+    expect advice.text_at("items.2.replaced_by") == on_day(3)
+    expect advice.json_at("items.2.needs_order") == "false"
+
+    _ = created(borrow(fleet.tembo, fleet.simba))
+    expect destination(2) == "Tembo" and outlooks() == ["Tembo in_time []", "Simba ready []"]
+  })
+}
+
+test "an order that's reserved for another chain doesn't count for its own chain's donors" {
+  with_server(() => {
+    fleet = twigas_part_is_here(leaves: 16)
+    expect deliver(1).status() == 200
+    _ = order_for_stock(fleet.a, on_day(1))
+    expect manager().get("/chains/2/donors").json_at("items.0.needs_order") == "false"
+
+    // Simba doesn't need it, so it comes back to Twiga, but only as a spare.
+    expect reserve(2, 1).text_at("goes_to.vehicle") == "Twiga"
+    expect manager().get("/chains/2/donors").json_at("items.0.needs_order") == "true"
+  })
+}
+
+test "a new order joins the chain whose own is reserved for another" {
+  with_server(() => {
+    fleet = safari_fleet()
+    _ = created(new_failure(fleet.twiga))
+    first = created(new_order(fleet.a, fleet.twiga))
+    _ = created(borrow(fleet.chui, fleet.twiga))
+    _ = created(new_failure(fleet.twiga))
+    expect reserve(first, 2).status() == 200
+    expect new_order(fleet.a, fleet.twiga).int_at("chain_id") == 1
+  })
+}
+
+test "a reserved order is a spare while it doesn't fit its chain's gap" {
+  with_server(() => {
+    (fleet, b) = (safari_fleet(), new_part("B", 14))
+    ids = ["Nyati", "Kifaru"].map(name => new_pump(new_vehicle(name), [fleet.a, b]))
+    for position in ids { _ = created(new_failure(position)) }
+    order = order_for_stock(b, on_day(2))
+    expect reserve(order, 2).text_at("goes_to.vehicle") == "Kifaru"
+    _ = created(borrow(fleet.chui, ids[1]))
+    expect reserved_for(order) == 2 and destination(order) == "Nyati"
+    expect refusal(reserve(order, 2)) == "409 does_not_fit" and reserved_for(order) == 2
+  })
+}
+
+test "a reservation is replaced by the next, and ends if its part is canceled or goes elsewhere" {
+  with_server(() => {
+    fleet = slow_own_order()
+    _ = created(new_failure(fleet.twiga))
+    for order in [2, 3, 4] { expect reserve(order, 2).int_at("reserved_for") == 2 }
+    expect reserve(4, 1).int_at("reserved_for") == 1
+    expect deliver(2).int_at("reserved_for") == 2
+    _ = created(install(2, fleet.simba))
+    expect [2, 3, 4].map(order => reserved_for(order)) == [none, 2, none]
+    expect manager().post("/orders/3/cancellation", "").status() == 200
+    expect reserved_for(3) is none and release(3).status() == 200
+    expect refusal(reserve(2, 2)) == "409 wrong_status"
+  })
+}
+
+test "only a manager reserves or releases, and only a part that fits a known chain" {
+  with_server(() => {
+    fleet = safari_fleet()
+    _ = created(new_failure(fleet.simba))
+    order = order_for_stock(new_part("B", 14), on_day(2))
+    expect refusal(reserve(order, 1)) == "409 does_not_fit"
+    expect [reserve(order, 99), reserve(99, 1), release(99)].all(reply => reply.status() == 404)
+    for role in ["storekeeper", "mechanic"] {
+      person = hire(role, role)
+      expect reserve(order, 1, person).status() == 403 and release(order, person).status() == 403
+    }
+
+    _ = created(repair(fleet.simba, fleet.a))
+    expect refusal(reserve(order, 1)) == "409 closed"
+    expect manager().post("/orders/{order}/cancellation", "").status() == 200
+    expect reserve(order, 99).status() == 404
+  })
+}
+
+test "a reservation that races its chain's repair doesn't outlast it or block it" {
+  with_server(() => {
+    fleet = slow_own_order()
+    replies = simulate(only: [], () => tasks.map_index(2, i => {
+      if i == 0 { reserve(2, 1) } else { repair(fleet.simba, fleet.a) }
+    }))
+
+    expect replies[0].status() == 200 or refusal(replies[0]) == "409 closed"
+    expect replies[1].status() == 201 and reserved_for(2) is none
+  })
+}
+
+test "the database refuses a reservation that should have ended" {
+  with_server(() => {
+    fleet = slow_own_order()
+    expect reserve(2, 1).status() == 200
+    expect refused_by("update purchase_order set status = 'canceled'") == "reserved_order_waits"
+    expect refused_by("""
+      with filled as (update position set part_id = 1, chain_id = null where id = 1)
+      insert into installation (chain_id, position_id, part_id, logged_by) values (1, 1, 1, 1)
+      """)
+      == "reserved_chain_is_open"
+    _ = created(repair(fleet.simba, fleet.a))
+    expect refused_by("update purchase_order set reserved_for = 1") == "reserved_chain_is_open"
+  })
+}
