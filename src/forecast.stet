@@ -1,7 +1,7 @@
 // Works out when each gap on the board will be filled, and so which trips are at risk.
 import json { Json }
 import time { DayNumber }
-import ./access { ChainId, VehicleId }
+import ./access { ChainId, OrderId, VehicleId }
 import ./calendar { Now, minutes_per_working_day }
 import ./gaps { Board }
 import ./orders { Order }
@@ -69,4 +69,10 @@ pub fn Forecast.late_chains(self, trip: Trip) -> List<ChainId> {
   }
 
   late.sorted_by(chain_id => chain_id.value)
+}
+
+// Returns the trips that are in time, and would be at risk if an order were reserved for a chain.
+pub fn Forecast.costs(self, id: OrderId, chain_id: ChainId, booked: [Trip]) -> List<Trip> {
+  after = Forecast.of(@board.with_reservation(id, chain_id, @now.today), @now)
+  booked.filter(trip => @outlook(trip) is :in_time and after.outlook(trip) is :at_risk)
 }

@@ -62,6 +62,16 @@ fn Board.of(empty: [Gap], waiting: [Order], today: Day) -> Board {
   Board { gaps, orders: soonest, matching }
 }
 
+// Directs all of the parts afresh, as if an order were reserved for a chain.
+pub fn Board.with_reservation(self, id: OrderId, chain_id: ChainId, today: Day) -> Board {
+  waiting = @orders.map(order => Order {
+    ..copy order,
+    reserved_for: if order.id == id { chain_id } else { order.reserved_for },
+  })
+
+  Board.of(@gaps, waiting, today)
+}
+
 // The lowest is the most urgent.
 fn Gap.rank(self) -> (Bool, Int, Int) {
   match @due_out_on {

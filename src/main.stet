@@ -2,6 +2,8 @@
 // always hold, and README.md says what keeps each. Any number of copies can share the database.
 
 import cores
+import error
+import json
 import keys
 import settings
 import system
@@ -42,6 +44,13 @@ fn add_routes(edit router: http.Router<Text>) {
   router.health("/healthz", () => true)
 }
 
+// An error's own message is logged, so a vehicle's name comes in its sentence instead.
+fn error_reply(request: http.Request, e: error.Error) -> http.Response {
+  some((sentence, [("vehicle", name)])) = e.sentence() else return http.json_errors(request, e)
+  message = sentence.replace(`{vehicle}`, name)
+  http.json(e.status, json.object().put("error", message).put("code", e.client_code()).finish())
+}
+
 // HOSTS lists the names that the server answers to, and DATABASE_URL names the database.
 pub fn main() {
   system.private_file_modes()  // so that this machine's other users can't read what it saves
@@ -71,7 +80,7 @@ pub fn main() {
         port,
         http_config,
         request => access.sign_in(request, admin_token),
-        http.json_errors,
+        error_reply,
         add_routes,
       )
     }

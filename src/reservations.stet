@@ -5,8 +5,13 @@ import server/db { Tx }
 import server/http { Staff }
 import server/verbs { Verbs }
 import ./access { ChainId, OrderId }
+import ./calendar
 import ./chains
+import ./forecast { Forecast }
+import ./gaps
 import ./orders { Changed, OrderView }
+import ./trips
+import ./vehicles
 
 pub fn add_routes(edit router: http.Router<Text>) {
   router.change_then("POST /orders/:id/reservation", reserve_order, show_changed)
@@ -27,6 +32,17 @@ fn reserve_order(_: Staff<Text>, edit tx: Tx, id: OrderId, new: NewReservation) 
   order.check_waiting()
   if not chain.gap(edit tx).fits.has(order.part_id) {
     fail error.conflict("That part doesn't fit that chain's gap.", code: "does_not_fit")
+  }
+
+  now = calendar.now()
+  expected = Forecast.of(gaps.board(edit tx, now.today), now)
+  costs = expected.costs(order.id, chain.id, trips.of_vehicles_with_gaps(edit tx, now.today))
+  if costs.first() is some(trip) {
+    fail error.with_sentence(
+      error.conflict("That would put a trip at risk.", code: "costs_a_trip"),
+      `That would put a trip of {vehicle} at risk.`,
+      [("vehicle", vehicles.find(edit tx, trip.vehicle_id).name)],
+    )
   }
 
   save(edit tx, order.id, chain.id)

@@ -193,3 +193,78 @@ test "the database refuses a reservation that should have ended" {
     expect refused_by("update purchase_order set reserved_for = 1") == "reserved_chain_is_open"
   })
 }
+
+// ## Reservations that would cost a trip
+// Reserving the order for chain 1 is refused in this vehicle's name, and changes nothing.
+fn expect_to_cost(order: Int, vehicle: Str) {
+  before = everything()
+  refused = reserve(order, 1)
+  expect refusal(refused) == "409 costs_a_trip" and everything() == before
+  expect refused.text_at("error") == "That would put a trip of {vehicle} at risk."
+}
+
+test "a reservation is refused if it would cost a trip, even if that vehicle has lost another" {
+  with_server(() => {
+    fleet = twigas_part_is_here(leaves: 15)
+    if each(false, true) { _ = day_trip(fleet.twiga, 0) }
+    expect_to_cost(2, "Twiga")
+    expect destination(2) == "Twiga"
+
+    expect manager().delete("/trips/2").status() == 204
+    expect reserve(2, 1).status() == 200
+  })
+}
+
+test "a reservation is refused if the gap that loses its part would take a third vehicle's" {
+  with_server(() => {
+    fleet = safari_fleet()
+    (_, chuis_trip) = (day_trip(fleet.twiga, 8), day_trip(fleet.chui, 10))
+    for position in [fleet.simba, fleet.twiga, fleet.chui] { _ = created(new_failure(position)) }
+    _ = created(new_order(fleet.a, fleet.simba, on_day(14)))
+    _ = created(new_order(fleet.a, fleet.twiga, on_day(2)))
+    _ = order_for_stock(fleet.a, on_day(6))
+    expect_to_cost(2, "Chui")
+    expect manager().delete("/trips/{chuis_trip}").status() == 204
+    expect reserve(2, 1).status() == 200
+  })
+}
+
+test "a slow or overdue order can't be reserved in place of a spare that's in time" {
+  with_server(() => {
+    fleet = safari_fleet()
+    _ = created(new_failure(fleet.simba))
+    _ = order_for_stock(fleet.a, on_day(2))
+    expect_to_cost(order_for_stock(fleet.a, on_day(each(4, -1))), "Simba")
+  })
+}
+
+test "a trip that a reservation saved isn't lost to the next, but may be by a release" {
+  with_server(() => {
+    fleet = twigas_part_is_here(leaves: 16)
+    expect reserve(2, 1).status() == 200
+    expect refusal(reserve(2, 2)) == "409 costs_a_trip" and reserved_for(2) == 1
+    expect reserve(2, 1).status() == 200
+    _ = day_trip(fleet.twiga, 1)
+    expect release(2).status() == 200
+    expect outlooks("?at_risk=true") == ["Simba at_risk [1]"]
+  })
+}
+
+test "a refusal names a vehicle exactly, whatever is in its name" {
+  with_server(() => {
+    (fleet, name) = (twigas_part_is_here(leaves: 15), `"Ng'ombe" \ {vehicle} ü`)
+    body = json.object().put("name", name).finish()
+    expect manager().patch("/vehicles/{fleet.twiga}", body).status() == 200
+    expect_to_cost(2, name)
+  })
+}
+
+test "of two reservations that together would cost a trip, one is refused when they race" {
+  with_server(() => {
+    fleet = safari_fleet()
+    for position in [fleet.simba, fleet.twiga, fleet.chui] { _ = created(new_failure(position)) }
+    spares = [1, 2].map(day => order_for_stock(fleet.a, on_day(day)))
+    statuses = simulate(only: [], () => tasks.map_index(2, i => reserve(spares[i], 2 + i).status()))
+    expect statuses.sorted() == [200, 409] and outlooks() == ["Simba in_time []"]
+  })
+}
