@@ -8,7 +8,7 @@ import time { Date }
 import server/scenarios { Reply, kill, start, wait }
 import ./workshop {
   borrow, column, created, deliver, fake_keys, install, manager, new_failure, new_part, new_trip,
-  new_vehicle, repair, with_server,
+  new_vehicle, refusal, release, repair, reserve, with_server,
 }
 
 with scenarios, Keys, keys.KeyChecks = fake_keys()
@@ -30,7 +30,16 @@ data ModelChain {
 }
 
 type State = on_order | delivered | installed | canceled
-data ModelOrder { id: Int, kind: Int, chain: Int?, names: Int?, due: Int, state: State = :on_order }
+
+data ModelOrder {
+  id: Int,
+  kind: Int,
+  chain: Int?,
+  names: Int?,
+  due: Int,
+  state: State = :on_order,
+  reserved_for: Int? = none,
+}
 
 data Model {
   spots: Map<Int, ModelSpot>,
@@ -39,7 +48,8 @@ data Model {
   orders: List<ModelOrder> = [],
   trips: List<ModelTrip> = [],
   may_lend: Map<Int, Bool> = Map(),
-  hours: Int = 12,  // since the first day began in Tanzania
+  hours: Int = 12,            // since the first day began in Tanzania
+  is_supposed: Bool = false,  // It has a reservation that the server doesn't.
 }
 
 // Two cars have two positions each. Fitting isn't transitive, and some jobs take over a day.
@@ -101,6 +111,10 @@ fn Model.chain_at(self, spot: Int?) -> Int? {
 
 fn ModelOrder.is_waiting(self) -> Bool { @state is :on_order | :delivered }
 
+fn ModelOrder.is_own(self, chain: Int) -> Bool {
+  if @reserved_for is none { @chain == chain } else { @reserved_for == chain }
+}
+
 fn Model.is_overdue(self, order: ModelOrder) -> Bool {
   order.state is :on_order and order.due < @today()
 }
@@ -120,7 +134,7 @@ const no_trip = 1_000_000
 fn Model.own_orders(self, chain: Int, spot: Int) -> List<ModelOrder> {
   @orders
     .filter(order => order.is_waiting() and not @is_overdue(order))
-    .filter(order => order.chain == chain and @fits(order.kind, spot))
+    .filter(order => order.is_own(chain) and @fits(order.kind, spot))
 }
 
 fn prefer(edit chains: List<Int>, is_better: fn(Int) -> Bool) {
@@ -146,7 +160,7 @@ fn Model.hand_out(self, edit order_of: Map<Int, Int>, is_offered: fn(ModelOrder,
   for urgency, chain in @by_urgency() {
     for order in @orders {
       if not is_offered(order, chain) or not @fits(order.kind, @end_of(chain)) { continue }
-      drawbacks = [order.chain != chain, @is_overdue(order)].map(has_it => Int(has_it))
+      drawbacks = [not order.is_own(chain), @is_overdue(order)].map(has_it => Int(has_it))
       pairs.push((drawbacks + [order.due, order.id, urgency], chain, order.id))
     }
   }
@@ -176,8 +190,21 @@ fn Model.share_shelf(self, edit order_of: Map<Int, Int>) {
   @hand_out(edit order_of, (order, chain) => order.state is :delivered and served.has(chain))
   if served.all(chain => order_of.has(chain)) { return }
 
-  // Any arrangement that fits will do, so this checks the server's, and goes on from it.
   var left = copy spares
+  if @is_supposed {
+    for at, chain in served {
+      order_of[chain] = left.first_where(spare => {
+        @fits(spare.kind, @end_of(chain))
+          and @can_serve(served[at + 1..], left.filter(other => other.id != spare.id))
+      })?.id else panic("they can all be served")
+
+      left.retain(spare => spare.id != order_of[chain])
+    }
+
+    return
+  }
+
+  // Any arrangement that fits will do, so this checks the server's, and goes on from it.
   listed = fetch("/gaps")
   for gap in listed.at("items").items() {
     chain = gap.at("chain_id").int()
@@ -191,7 +218,7 @@ fn Model.share_shelf(self, edit order_of: Map<Int, Int>) {
 // Returns each chain's order.
 fn Model.directed(self) -> Map<Int, Int> {
   var order_of = Map<Int, Int>()
-  @hand_out(edit order_of, (order, chain) => order.state is :delivered and order.chain == chain)
+  @hand_out(edit order_of, (order, chain) => order.state is :delivered and order.is_own(chain))
   @share_shelf(edit order_of)
   @hand_out(edit order_of, (order, _) => order.state is :on_order)
   order_of
@@ -221,6 +248,22 @@ fn Model.outlook(self, trip: ModelTrip, order_of: Map<Int, Int>) -> Text {
 
 // The first to have been booked is first.
 fn Model.trips_not_over(self) -> List<ModelTrip> { @trips.filter(trip => trip.returns >= @today()) }
+
+fn Model.supposing(self, order_id: Int, chain: Int) -> Model {
+  var supposed = Model { ..copy self, is_supposed: true }
+  for edit order in supposed.orders {
+    if order.id == order_id { order.reserved_for = chain }
+  }
+
+  supposed
+}
+
+fn Model.trips_lost_in(self, supposed: Model) -> List<ModelTrip> {
+  (before, after) = (@directed(), supposed.directed())
+  @trips_not_over().filter(
+    trip => @outlook(trip, before) == "in_time" and supposed.outlook(trip, after) == "at_risk"
+  )
+}
 
 data ModelDonor { spot: Int, replaced_by: Int, needs_order: Bool }
 
@@ -264,7 +307,7 @@ fn Model.donors(self, chain: Int) -> List<ModelDonor> {
 type Offset = Int where -1 <= it <= 9  // from today
 type Days = Int where 0 <= it <= 9
 type Hour = Int where 0 <= it <= 23
-type Pick = Int where 0 <= it <= 99  // one of the orders or the trips
+type Pick = Int where 0 <= it <= 99  // one of the orders, the chains or the trips
 
 table Work | minutes: Int {
   quick    | 60
@@ -284,6 +327,8 @@ type Action =
   | slip(Pick, Offset)
   | fit(Pick, Spot)
   | mend(Kind, Spot)
+  | set_aside(Pick, Pick)
+  | put_back(Pick)
   | book(Car, Offset, Days)
   | unbook(Pick)
   | allow(Car, Bool)
@@ -353,6 +398,24 @@ fn Model.correct(edit self, id: Spot, fitting: Fitting, removal: Work, installat
   @spots[id].install = installation.minutes
 }
 
+fn Model.set_aside(edit self, at: Int, chain: Int) {
+  order = @orders[at]
+  lost = @trips_lost_in(@supposing(order.id, chain))
+  reply = reserve(order.id, chain)
+  if not order.is_waiting() {
+    expect refusal(reply) == "409 wrong_status"
+  } else if not @open_chains().has(chain) {
+    expect refusal(reply) == "409 closed"
+  } else if not @fits(order.kind, @end_of(chain)) {
+    expect refusal(reply) == "409 does_not_fit"
+  } else if lost.first() is some(trip) {
+    expect refusal(reply) == "409 costs_a_trip" and reply.contains("Car {trip.car}")
+  } else {
+    expect reply.status() == 200
+    @orders[at].reserved_for = chain
+  }
+}
+
 fn Model.pass_hours(edit self, hours: Int) {
   wait(1h * hours, jumps: 1)
   @hours += hours
@@ -389,6 +452,13 @@ fn Model.act(edit self, action: Action) {
       }
     }
     :mend(kind, spot) => _ = @fill(spot, kind, repair(spot, kind), true)
+    :set_aside(pick, chain) => if @pick(pick) is some(at) {
+      @set_aside(at, @chains.keys()[chain % @chains.size])
+    }
+    :put_back(pick) => if @pick(pick) is some(at) {
+      expect release(@orders[at].id).status() == 200
+      @orders[at].reserved_for = none
+    }
     :book(car, offset, days) => {
       leaves = @today() + offset
       id = created(new_trip(car, date(leaves), date(leaves + days)))
@@ -420,6 +490,13 @@ fn Model.act(edit self, action: Action) {
   for at in 0..@orders.size {
     if @orders[at].is_waiting() and @orders[at].chain is none {
       @orders[at].chain = @chain_at(@orders[at].names)
+    }
+  }
+
+  open = @open_chains()
+  for edit order in @orders {
+    if not order.is_waiting() or not open.any(chain => chain == order.reserved_for) {
+      order.reserved_for = none
     }
   }
 }
@@ -497,6 +574,7 @@ fn Model.compare_order(self, order: ModelOrder, shown: json.Node) {
   expect shown.at("id").int() == order.id and shown.at("status").text() == order.state.name
   expect shown.at("expected_on").text() == date(order.due)
   expect shown.at("chain_id").opt_int() == order.chain
+  expect shown.at("reserved_for").opt_int() == order.reserved_for
   expect spot_at(shown, "names") == order.names
   expect spot_at(shown, "points_at") == followed.map(chain => @end_of(chain))
   expect spot_at(shown, "goes_to") == served.map(chain => @end_of(chain))
@@ -631,5 +709,35 @@ test "the server agrees with the model as gaps compete for a stocked shelf" {
       model.act(action)
       model.compare()
     }
+  })
+}
+
+// Here most cars have a gap and a trip or two, and there are too few early orders to go round.
+test "the server agrees with the model as a manager moves parts between trips" {
+  set_time_limit(5m)
+  var rng = random.new(u64(each(0..8)))
+  with_server(() => {
+    var model = new_workshop()
+    for spot in [2, 1, 4, 5, 6] {
+      model.act(:break_down(spot))
+      model.act(:book(model.spots[spot].car, rng.between(2, 9), rng.below(3)))
+      model.act(:order(rng.choice(model.spots[spot].fits) else 1, spot, rng.between(-1, 9)))
+    }
+
+    for _ in 0..30 {
+      (pick, kind) = (rng.below(100), rng.between(1, 2))
+      action: Action = match rng.below(10) {
+        0..=3 => :set_aside(pick, rng.below(100))
+        4 => :put_back(pick)
+        5 => :order(kind, none, rng.between(-1, 5))
+        6 => :arrive(pick)
+        else => model.likely_action(edit rng)
+      }
+
+      model.act(action)
+      model.compare()
+    }
+
+    model.compare_log()
   })
 }
