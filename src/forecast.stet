@@ -76,3 +76,39 @@ pub fn Forecast.costs(self, id: OrderId, chain_id: ChainId, booked: [Trip]) -> L
   after = Forecast.of(@board.with_reservation(id, chain_id, @now.today), @now)
   booked.filter(trip => @outlook(trip) is :in_time and after.outlook(trip) is :at_risk)
 }
+
+pub data Offer {
+  order: Order,
+  ready_by: DayNumber,  // if it were reserved for the gap
+  goes_to: Size?,       // the index of the gap that it's directed to for now
+}
+
+// The lowest is the best. The board lists the most urgent gap first.
+fn Offer.rank(self) -> (Bool, Int, Int) {
+  match @goes_to {
+    none => (false, @ready_by, @order.id.value)
+    some(at) => (true, -at, @order.id.value)
+  }
+}
+
+// Returns the orders that would stop one of the board's gaps being late for a trip, best first.
+// Each is quicker than the part that the gap has, so the gap would get it if it were reserved.
+pub fn Forecast.offers(self, at: Size, booked: [Trip]) -> List<Offer> {
+  gap = @board.gaps[at]
+  ready_on = gap_ready_by(@board, at, @now)
+
+  // A part that's in time for any of the trips that it's late for is in time for the last of them.
+  last_missed = booked
+      .filter(trip => trip.vehicle_id == gap.vehicle_id and is_late(ready_on, trip))
+      .max_by(trip => trip.leaves_on.day_number())
+    else return []
+  var offers = List<Offer>()
+  for index, order in @board.orders {
+    day = ready_by(order, gap.install_minutes, @now) else continue
+    if gap.fits.has(order.part_id) and not is_late(day, last_missed) {
+      offers.push(Offer { order, ready_by: day, goes_to: @board.matching.need_of[index] })
+    }
+  }
+
+  offers.sorted_by(offer => offer.rank())
+}

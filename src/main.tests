@@ -31,7 +31,8 @@ test "each route is open to its own role and to managers, and never to strangers
     staff = ["mechanic", "storekeeper", "manager"].map(role => hire(role, role))
     routes = [
       ("anyone", "GET /accounts /parts /vehicles /vehicles/1/positions /vehicles/1/trips"),
-      ("anyone", "GET /chains /chains/1 /chains/1/donors /departures /gaps /orders /orders/1"),
+      ("anyone", "GET /chains /chains/1 /chains/1/donors /chains/1/reservable"),
+      ("anyone", "GET /departures /gaps /orders /orders/1"),
       ("mechanic", "POST /failures /borrowings /repairs /installations"),
       ("storekeeper", "POST /parts /orders /orders/9/delivery /orders/9/cancellation"),
       ("storekeeper", "PATCH /parts/9 /orders/9"),

@@ -265,6 +265,35 @@ fn Model.trips_lost_in(self, supposed: Model) -> List<ModelTrip> {
   )
 }
 
+data ModelOffer { order: Int, ready_by: Int, costs: List<Int> }
+
+// Tries reserving each order, and looks at what comes of it.
+fn Model.offers(self, chain: Int) -> List<ModelOffer> {
+  order_of = @directed()
+  var offers = List<ModelOffer>()
+  for order in @orders {
+    if not order.is_waiting() or @is_overdue(order) or not @fits(order.kind, @end_of(chain)) {
+      continue
+    }
+
+    supposed = @supposing(order.id, chain)
+    after = supposed.directed()
+    helps = @trips_not_over()
+      .any(trip => @is_late(chain, trip, order_of) and not supposed.is_late(chain, trip, after))
+    if not helps { continue }
+    offers.push(ModelOffer {
+      order: order.id,
+      ready_by: supposed.ready_by(chain, after) else panic("it's no longer late"),
+      costs: @trips_lost_in(supposed).map(trip => trip.id),
+    })
+  }
+
+  unused = offers.filter(offer => not order_of.values().has(offer.order))
+  unused.sorted_by(offer => offer.ready_by) + @by_urgency()
+    .reversed()
+    .flat_map(taker => offers.filter(offer => order_of.get(taker) == offer.order))
+}
+
 data ModelDonor { spot: Int, replaced_by: Int, needs_order: Bool }
 
 // Plays out the loan a day at a time.
@@ -567,6 +596,21 @@ fn Model.compare_donors(self, chain: Int) {
   }
 }
 
+fn Model.compare_offers(self, chain: Int) {
+  (offers, listed) = (@offers(chain), fetch("/chains/{chain}/reservable"))
+  shown = listed.at("items")
+    .items()
+    .map(
+      item => (
+        item.at("order").at("id").int(),
+        item.at("ready_by").text(),
+        item.at("costs").items().map(id => id.int()),
+      )
+    )
+  expect shown
+    == offers.first_items(10).map(offer => (offer.order, date(offer.ready_by), offer.costs))
+}
+
 fn Model.compare_order(self, order: ModelOrder, shown: json.Node) {
   (open, order_of) = (@open_chains(), @directed())
   followed = open.first_where(chain => order.is_waiting() and chain == order.chain)
@@ -585,7 +629,11 @@ fn Model.compare(self) {
     == @spots.keys().filter(spot => @spots[spot].holds is none)
   @compare_gaps()
   @compare_departures()
-  for chain in @open_chains() { @compare_donors(chain) }
+  for chain in @open_chains() {
+    @compare_donors(chain)
+    @compare_offers(chain)
+  }
+
   for order in @orders {
     if order.is_waiting() { @compare_order(order, fetch("/orders/{order.id}").root()) }
   }

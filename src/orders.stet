@@ -81,10 +81,9 @@ pub data OrderView is Json {
 
 data ChainEnd is Row { chain_id: ChainId, id: PositionId }
 
-fn views(edit tx: Tx, orders: [Order]) -> List<OrderView> {
+pub fn views(edit tx: Tx, orders: [Order], board: gaps.Board) -> List<OrderView> {
   chain_ids = orders.filter_map(order => order.chain_id)
   ends = tx.all<ChainEnd>("select chain_id, id from position where chain_id = any({chain_ids})")
-  board = gaps.board(edit tx, calendar.today())
   places = positions.places(
     edit tx,
     orders.filter_map(order => order.named_position_id)
@@ -109,7 +108,7 @@ fn views(edit tx: Tx, orders: [Order]) -> List<OrderView> {
 
 pub fn view(edit tx: Tx, id: OrderId) -> OrderView {
   order = find(edit tx, id)
-  views(edit tx, [order])[0]
+  views(edit tx, [order], gaps.board(edit tx, calendar.today()))[0]
 }
 
 data Filter is http.Query { status: Status? = none }
@@ -118,7 +117,8 @@ fn list_orders(_: SignedIn<Text>, edit tx: Tx, filter: Filter, paging: Paging) -
   var rows = access.orders()
   if filter.status is some(status) { rows = rows.where("status = {status}") }
   page = tx.page<Order>(rows, "id", paging.page())
-  Page { items: views(edit tx, page.items), next: page.next }
+  board = gaps.board(edit tx, calendar.today())
+  Page { items: views(edit tx, page.items, board), next: page.next }
 }
 
 fn show_order(_: SignedIn<Text>, edit tx: Tx, id: OrderId) -> OrderView { view(edit tx, id) }

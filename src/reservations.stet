@@ -1,10 +1,11 @@
 // A manager reserves an order for a chain, so that its part counts as that chain's own.
 import error
 import json { Json }
+import time { Date }
 import server/db { Tx }
-import server/http { Staff }
+import server/http { SignedIn, Staff }
 import server/verbs { Verbs }
-import ./access { ChainId, OrderId }
+import ./access { ChainId, OrderId, TripId }
 import ./calendar
 import ./chains
 import ./forecast { Forecast }
@@ -16,6 +17,7 @@ import ./vehicles
 pub fn add_routes(edit router: http.Router<Text>) {
   router.change_then("POST /orders/:id/reservation", reserve_order, show_changed)
   router.change_then("DELETE /orders/:id/reservation", release_order, show_changed)
+  router.query("GET /chains/:id/reservable", list_reservable)
 }
 
 fn show_changed(_: Staff<Text>, edit tx: Tx, id: OrderId) -> OrderView? { orders.view(edit tx, id) }
@@ -55,4 +57,29 @@ fn release_order(_: Staff<Text>, edit tx: Tx, id: OrderId) -> Changed {
 
 pub fn release_all_for(edit tx: Tx, chain_id: ChainId) {
   tx.execute("update purchase_order set reserved_for = null where reserved_for = {chain_id}")
+}
+
+// Each one's costs take a directing of all the parts.
+const max_shown = 10
+
+data Reservable is Json { order: OrderView, ready_by: Date, costs: List<TripId> }
+data ReservableList is Json { items: List<Reservable> }
+
+fn list_reservable(_: SignedIn<Text>, edit tx: Tx, id: ChainId) -> ReservableList {
+  chain = chains.find(edit tx, id)
+  end = chain.gap(edit tx)
+  now = calendar.now()
+  expected = Forecast.of(gaps.board(edit tx, now.today), now)
+  booked = trips.of_vehicles_with_gaps(edit tx, now.today)
+  at = expected.board.gaps.find_where(gap => gap.id == end.id) else panic("the board has every gap")
+  offers = expected.offers(at, booked)
+  best = offers.first_items(max_shown)
+  views = orders.views(edit tx, best.map(offer => offer.order), expected.board)
+  items = List.filled_by(best.size, index => Reservable {
+    order: views[index],
+    ready_by: Date.from_day_number(best[index].ready_by),
+    costs: expected.costs(best[index].order.id, chain.id, booked).map(trip => trip.id),
+  })
+
+  ReservableList { items }
 }

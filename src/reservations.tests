@@ -16,8 +16,15 @@ fn reserved_for(order: Int) -> Int? {
   json.parse(reply.body).at("reserved_for").opt_int()
 }
 
+// Returns each item's order, `ready_by` and `costs`.
+fn reservable(chain: Int) -> List<Text> {
+  listed = manager().get("/chains/{chain}/reservable")
+  (ids, dates) = (column(listed, "order.id"), column(listed, "ready_by"))
+  List.filled_by(ids.size, i => "{ids[i]} {dates[i]} {listed.json_at("items.{i}.costs")}")
+}
+
 fn everything() -> List<Text> {
-  ["/orders", "/gaps", "/departures", "/chains/1/donors"].map(
+  ["/orders", "/gaps", "/departures", "/chains/1/donors", "/chains/1/reservable"].map(
     path => manager().get(path).json_at("items")
   )
 }
@@ -50,8 +57,10 @@ test "a reserved order saves a trip, and releasing it puts everything back" {
     _ = slow_own_order()
     before = everything()
     expect outlooks("?at_risk=true") == ["Simba at_risk [1]"]
+    expect reservable(1) == ["3 {on_day(2)} []", "2 {on_day(3)} []"]
     expect reserve(2, 1).text_at("goes_to.vehicle") == "Simba"
     expect destination(1) is none and outlooks("?at_risk=true").is_empty()
+    expect reservable(1).is_empty()
 
     for _ in 0..2 {
       released = release(2)
@@ -162,6 +171,8 @@ test "only a manager reserves or releases, and only a part that fits a known cha
 
     _ = created(repair(fleet.simba, fleet.a))
     expect refusal(reserve(order, 1)) == "409 closed"
+    expect refusal(manager().get("/chains/1/reservable")) == "409 closed"
+    expect manager().get("/chains/99/reservable").status() == 404
     expect manager().post("/orders/{order}/cancellation", "").status() == 200
     expect reserve(order, 99).status() == 404
   })
@@ -207,6 +218,7 @@ test "a reservation is refused if it would cost a trip, even if that vehicle has
   with_server(() => {
     fleet = twigas_part_is_here(leaves: 15)
     if each(false, true) { _ = day_trip(fleet.twiga, 0) }
+    expect reservable(1) == ["2 {on_day(0)} [2]"]
     expect_to_cost(2, "Twiga")
     expect destination(2) == "Twiga"
 
@@ -223,6 +235,7 @@ test "a reservation is refused if the gap that loses its part would take a third
     _ = created(new_order(fleet.a, fleet.simba, on_day(14)))
     _ = created(new_order(fleet.a, fleet.twiga, on_day(2)))
     _ = order_for_stock(fleet.a, on_day(6))
+    expect reservable(1) == ["2 {on_day(3)} [{chuis_trip}]"]
     expect_to_cost(2, "Chui")
     expect manager().delete("/trips/{chuis_trip}").status() == 204
     expect reserve(2, 1).status() == 200
@@ -266,5 +279,52 @@ test "of two reservations that together would cost a trip, one is refused when t
     spares = [1, 2].map(day => order_for_stock(fleet.a, on_day(day)))
     statuses = simulate(only: [], () => tasks.map_index(2, i => reserve(spares[i], 2 + i).status()))
     expect statuses.sorted() == [200, 409] and outlooks() == ["Simba in_time []"]
+  })
+}
+
+// ## What can be reserved
+test "an order is reservable if it fits, isn't overdue and is in time for any trip that's missed" {
+  with_server(() => {
+    fleet = slow_own_order()
+    _ = order_for_stock(new_part("B", 14), on_day(1))
+    _ = order_for_stock(fleet.a, on_day(-1))
+    expect manager().post("/orders/3/cancellation", "").status() == 200
+    for day in [1, 30] { _ = day_trip(fleet.simba, day) }
+    expect reservable(1) == ["2 {on_day(3)} []"]
+    _ = day_trip(fleet.simba, 6)
+    expect reservable(1) == ["2 {on_day(3)} []", "4 {on_day(5)} []"]
+    expect manager().get("/chains/1/reservable").json_at("items.0.order")
+      == manager().get("/orders").json_at("items.1")
+
+    _ = created(borrow(fleet.twiga, fleet.simba))
+    expect reservable(1).is_empty()
+  })
+}
+
+test "orders that go nowhere come first, then those of the least urgent gap, and ten are shown" {
+  with_server(() => {
+    fleet = safari_fleet()
+    for position in [fleet.simba, fleet.chui, fleet.twiga, fleet.tembo] {
+      _ = created(new_failure(position))
+      _ = created(
+        new_order(fleet.a, position, on_day(if position == fleet.simba { 14 } else { 0 }))
+      )
+    }
+
+    // Orders 2, 3 and 4 go to Chui, Twiga and Tembo, and only Twiga has trips.
+    for day in [9, 2, 1] { _ = day_trip(fleet.twiga, day) }
+    for day in [3, 2, 3] { _ = order_for_stock(fleet.a, on_day(day)) }
+    expect reservable(1) == [
+      "6 {on_day(3)} []",
+      "5 {on_day(4)} []",
+      "7 {on_day(4)} []",
+      "4 {on_day(1)} []",
+      "2 {on_day(1)} []",
+      "3 {on_day(1)} [3]",
+    ]
+
+    for _ in 0..5 { _ = order_for_stock(fleet.a, on_day(1)) }
+    expect column(manager().get("/chains/1/reservable"), "order.id").join(" ")
+      == "8 9 10 11 12 6 5 7 4 2"
   })
 }
