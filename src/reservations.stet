@@ -1,6 +1,7 @@
 // A manager reserves an order for a chain, so that its part counts as that chain's own.
 import error
 import json { Json }
+import tasks
 import time { Date }
 import server/db { Tx }
 import server/http { SignedIn, Staff }
@@ -75,11 +76,15 @@ fn list_reservable(_: SignedIn<Text>, edit tx: Tx, id: ChainId) -> ReservableLis
   offers = expected.offers(at, booked)
   best = offers.first_items(max_shown)
   views = orders.views(edit tx, best.map(offer => offer.order), expected.board)
-  items = List.filled_by(best.size, index => Reservable {
-    order: views[index],
-    ready_by: Date.from_day_number(best[index].ready_by),
-    costs: expected.costs(best[index].order.id, chain.id, booked).map(trip => trip.id),
-  })
+  var items = List<Reservable>()
+  for index, offer in best {
+    _ = tasks.yield_now()  // so that other requests don't wait for all of the directings
+    items.push(Reservable {
+      order: views[index],
+      ready_by: Date.from_day_number(offer.ready_by),
+      costs: expected.costs(offer.order.id, chain.id, booked).map(trip => trip.id),
+    })
+  }
 
   ReservableList { items }
 }

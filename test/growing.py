@@ -55,6 +55,9 @@ def work_a_day():
     quickly(200, "POST", f"/orders/{extra}/cancellation")
     for path in ["/gaps", "/orders", "/chains", "/vehicles/2/positions", "/vehicles/2/trips"]:
         quickly(200, "GET", path)
+    for path in ["/departures", "/departures?at_risk=true", f"/chains/{chain}/reservable"]:
+        quickly(200, "GET", path)
+    quickly(200, "POST", f"/orders/{wanted}/reservation", {"chain_id": chain})
     assert quickly(200, "POST", f"/orders/{wanted}/delivery")["goes_to"]["position_id"] == 2
     quickly(201, "POST", "/installations", {"order_id": wanted, "position_id": 2})
     quickly(200, "PATCH", "/positions/1", {"fits": list(range(1, 21))})

@@ -59,6 +59,9 @@ def use_it():
     assert len(expect(200, "GET", "/chains/1/donors")["items"]) == 100
     for path in ["/orders", "/chains", "/vehicles", "/vehicles/2/positions", "/vehicles/2/trips"]:
         expect(200, "GET", path)
+    for path in ["/departures", "/departures?at_risk=true", "/chains/2/reservable"]:
+        assert expect(200, "GET", path)["items"]
+    assert expect(200, "POST", "/orders/2000/reservation", {"chain_id": 1})["reserved_for"] == 1
     assert expect(200, "POST", "/orders/2000/delivery")["goes_to"]["position_id"] == 1
     expect(201, "POST", "/installations", {"order_id": 2000, "position_id": 1})
 
