@@ -10,6 +10,10 @@ import ./trips { Trip }
 
 // Returns the day by whose end an order's part could be installed. An overdue one may never come.
 fn ready_by(order: Order, install_minutes: WorkMinutes, now: Now) -> DayNumber? {
+  claim every day: Int {
+    can_install_by(order, install_minutes, now, day) == (result is some(first) and first <= day)
+  }
+
   if order.is_overdue(now.today) { return none }
   if order.status is :delivered {
     after_today = install_minutes - min(now.minutes_left, minutes_per_working_day)
@@ -21,6 +25,10 @@ fn ready_by(order: Order, install_minutes: WorkMinutes, now: Now) -> DayNumber? 
 
 // The same for the part that's directed to one of the board's gaps, if any is.
 pub fn gap_ready_by(board: Board, at: Size, now: Now) -> DayNumber? {
+  claim every day: Int {
+    is_ready_by(board, at, now, day) == (result is some(first) and first <= day)
+  }
+
   ready_by(board.orders[try board.matching.supply_of[at]], board.gaps[at].install_minutes, now)
 }
 
@@ -33,10 +41,30 @@ pub type Forecast {
   now: Now,
   slowest_gap: Map<VehicleId, Size>,  // of each vehicle that has any, the one that's ready last
 }
+  claim are_slowest(@slowest_gap, @board, @now, @board.gaps.size)
+
+// Among the board's first gaps, no other on the same vehicle is ready later than one of these.
+spec fn are_slowest(slowest_gap: Map<VehicleId, Size>, board: Board, now: Now, count: Int) -> Bool {
+  0 <= count <= board.gaps.size
+    and every vehicle_id, at in slowest_gap {
+      at < count and board.gaps[at].vehicle_id == vehicle_id
+    }
+    and every at in 0..count {
+      slowest_gap.get(board.gaps[at].vehicle_id) is some(slowest)
+        and slowest < count
+        and every day: Int {
+          if is_ready_by(board, slowest, now, day) { is_ready_by(board, at, now, day) }
+        }
+    }
+}
 
 pub fn Forecast.of(take board: Board, now: Now) -> Forecast {
+  claim identical(result.board, board) and result.now == now
+
   var slowest_gap = Map<VehicleId, Size>()
   for at, gap in board.gaps {
+    invariant are_slowest(slowest_gap, board, now, at)
+
     if slowest_gap.get(gap.vehicle_id) is not some(slowest)
         or is_later(gap_ready_by(board, at, now), gap_ready_by(board, slowest, now)) {
       slowest_gap[gap.vehicle_id] = at
@@ -56,11 +84,41 @@ pub Outlook is Json
 
 // A vehicle's gaps can all be worked on at once, so only its slowest matters.
 pub fn Forecast.outlook(self, trip: Trip) -> Outlook {
+  claim (result is :ready) == not has_gap(@board, trip)
+  claim (result is :at_risk) == not can_leave(@board, @now, trip)
+
+  // The harm: no vehicle is counted on while it waits for a part that it won't have in time.
+  claim if result is not :at_risk {
+    every at in 0..@board.gaps.size {
+      if @board.gaps[at].vehicle_id == trip.vehicle_id {
+        @board.matching.supply_of[at] is some(index)
+          and @board.gaps[at].fits.has(@board.orders[index].part_id)
+          and every other in 0..@board.gaps.size {
+            other == at or @board.matching.supply_of[other] != index
+          }
+          and can_install_by(
+            @board.orders[index],
+            @board.gaps[at].install_minutes,
+            @now,
+            eve_of(trip),
+          )
+      }
+    }
+  }
+
   slowest = @slowest_gap.get(trip.vehicle_id) else return :ready
   if is_late(gap_ready_by(@board, slowest, @now), trip) { :at_risk } else { :in_time }
 }
 
 pub fn Forecast.late_chains(self, trip: Trip) -> List<ChainId> {
+  claim every chain_id: ChainId {
+    result.has(chain_id) == any at in 0..@board.gaps.size {
+      @board.gaps[at].chain_id == chain_id and holds_up(@board, at, @now, trip)
+    }
+  }
+
+  claim every at in 1..result.size { result[at - 1].value <= result[at].value }
+
   var late = List<ChainId>()
   for at, gap in @board.gaps {
     if gap.vehicle_id == trip.vehicle_id and is_late(gap_ready_by(@board, at, @now), trip) {
@@ -73,6 +131,17 @@ pub fn Forecast.late_chains(self, trip: Trip) -> List<ChainId> {
 
 // Returns the trips that are in time, and would be at risk if an order were reserved for a chain.
 pub fn Forecast.costs(self, id: OrderId, chain_id: ChainId, booked: [Trip]) -> List<Trip> {
+  spec reserved = @board.with_reservation(id, chain_id, @now.today)
+
+  claim every trip in result {
+    booked.has(trip) and can_leave(@board, @now, trip) and not can_leave(reserved, @now, trip)
+  }
+
+  // The harm: no trip that could have left is lost without being counted.
+  claim every trip in booked {
+    if can_leave(@board, @now, trip) { result.has(trip) or can_leave(reserved, @now, trip) }
+  }
+
   after = Forecast.of(@board.with_reservation(id, chain_id, @now.today), @now)
   booked.filter(trip => @outlook(trip) is :in_time and after.outlook(trip) is :at_risk)
 }
@@ -111,4 +180,39 @@ pub fn Forecast.offers(self, at: Size, booked: [Trip]) -> List<Offer> {
   }
 
   offers.sorted_by(offer => offer.rank())
+}
+
+// ## The rules of NOTES.md, which call none of the code above
+// By this day's end there has been working time enough, at eight hours a day, since the part came.
+spec fn can_install_by(order: Order, install_minutes: Int, now: Now, day: Int) -> Bool {
+  if order.status is :delivered {
+    min(now.minutes_left, 8 * 60) + (day - now.today.day_number()) * 8 * 60 >= install_minutes
+  } else {
+    not (order.status is :on_order and now.today > order.expected_on)
+      and (day - order.expected_on.day_number()) * 8 * 60 >= install_minutes
+  }
+}
+
+spec fn is_ready_by(board: Board, at: Int, now: Now, day: Int) -> Bool {
+  board.gaps.get(at) is some(gap)
+    and board.matching.supply_of.get(at) is some(some(index))
+    and board.orders.get(index) is some(order)
+    and can_install_by(order, gap.install_minutes, now, day)
+}
+
+spec fn eve_of(trip: Trip) -> Int { trip.leaves_on.day_number() - 1 }
+
+// This gap is on the trip's vehicle, and is late for it.
+spec fn holds_up(board: Board, at: Int, now: Now, trip: Trip) -> Bool {
+  board.gaps.get(at) is some(gap)
+    and gap.vehicle_id == trip.vehicle_id
+    and not is_ready_by(board, at, now, eve_of(trip))
+}
+
+spec fn can_leave(board: Board, now: Now, trip: Trip) -> Bool {
+  every at in 0..board.gaps.size { not holds_up(board, at, now, trip) }
+}
+
+spec fn has_gap(board: Board, trip: Trip) -> Bool {
+  any gap in board.gaps { gap.vehicle_id == trip.vehicle_id }
 }

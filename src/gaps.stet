@@ -29,6 +29,16 @@ pub type Board {
   pub readonly orders: List<Order>,
   pub readonly matching: supply.Matching,
 }
+  claim @matching.supply_of.size == @gaps.size and @matching.need_of.size == @orders.size
+
+  // A gap's part fits it, and goes to no other.
+  claim every at in 0..@gaps.size {
+    if @matching.supply_of[at] is some(index) {
+      index < @orders.size
+        and @gaps[at].fits.has(@orders[index].part_id)
+        and @matching.need_of[index] == at
+    }
+  }
 
 pub fn board(edit tx: Tx, today: Day) -> Board {
   gaps = tx.all<Gap>("""
@@ -64,6 +74,8 @@ fn Board.of(empty: [Gap], waiting: [Order], today: Day) -> Board {
 
 // Directs all of the parts afresh, as if an order were reserved for a chain.
 pub fn Board.with_reservation(self, id: OrderId, chain_id: ChainId, today: Day) -> Board {
+  claim is_permutation(result.gaps, @gaps)
+
   waiting = @orders.map(order => Order {
     ..copy order,
     reserved_for: if order.id == id { chain_id } else { order.reserved_for },

@@ -31,6 +31,13 @@ fn save(edit tx: Tx, id: OrderId, chain_id: ChainId?) -> Changed {
 data NewReservation is Json { chain_id: ChainId }
 
 fn reserve_order(_: Staff<Text>, edit tx: Tx, id: OrderId, new: NewReservation) -> Changed {
+  // Nothing is saved until that same reservation has been found to cost no trip.
+  claim before save(_, saved, reserved_for) {
+    any Forecast.costs(_, tried, tried_for, _) returned lost {
+      tried == saved and tried_for == reserved_for and lost.is_empty()
+    }
+  }
+
   (order, chain) = (orders.find(edit tx, id), chains.find(edit tx, new.chain_id))
   order.check_waiting()
   if not chain.gap(edit tx).fits.has(order.part_id) {
