@@ -163,6 +163,21 @@ fn Offer.rank(self) -> (Bool, Int, Int) {
 // Returns the orders that would stop one of the board's gaps being late for a trip, best first.
 // Each is quicker than the part that the gap has, so the gap would get it if it were reserved.
 pub fn Forecast.offers(self, at: Size, booked: [Trip]) -> List<Offer> {
+  require at < @board.gaps.size
+
+  claim every offer in result {
+    @board.orders.has(offer.order) and would_help(offer.order, @board, at, @now, booked)
+  }
+
+  claim every order in @board.orders {
+    if would_help(order, @board, at, @now, booked) {
+      any offer in result { offer.order == order }
+    }
+  }
+
+  claim every offer in result { is_accurate(offer, @board, at, @now) }
+  claim every index in 1..result.size { may_precede(result[index - 1], result[index]) }
+
   gap = @board.gaps[at]
   ready_on = gap_ready_by(@board, at, @now)
 
@@ -171,8 +186,20 @@ pub fn Forecast.offers(self, at: Size, booked: [Trip]) -> List<Offer> {
       .filter(trip => trip.vehicle_id == gap.vehicle_id and is_late(ready_on, trip))
       .max_by(trip => trip.leaves_on.day_number())
     else return []
+  prove every order in @board.orders {
+    would_help(order, @board, at, @now, booked)
+      == (gap.fits.has(order.part_id)
+        and can_install_by(order, gap.install_minutes, @now, eve_of(last_missed)))
+  }
+
   var offers = List<Offer>()
   for index, order in @board.orders {
+    invariant every seen in 0..index {
+      if would_help(@board.orders[seen], @board, at, @now, booked) {
+        any offer in offers { offer.order == @board.orders[seen] }
+      }
+    }
+
     day = ready_by(order, gap.install_minutes, @now) else continue
     if gap.fits.has(order.part_id) and not is_late(day, last_missed) {
       offers.push(Offer { order, ready_by: day, goes_to: @board.matching.need_of[index] })
@@ -215,4 +242,28 @@ spec fn can_leave(board: Board, now: Now, trip: Trip) -> Bool {
 
 spec fn has_gap(board: Board, trip: Trip) -> Bool {
   any gap in board.gaps { gap.vehicle_id == trip.vehicle_id }
+}
+
+// The order fits the gap, and could be installed in time for a trip that the gap is late for.
+spec fn would_help(order: Order, board: Board, at: Int, now: Now, booked: [Trip]) -> Bool {
+  board.gaps.get(at) is some(gap) and gap.fits.has(order.part_id) and any trip in booked {
+    holds_up(board, at, now, trip) and can_install_by(order, gap.install_minutes, now, eve_of(trip))
+  }
+}
+
+// It has the first day that its part could be installed in the gap, and says where that goes now.
+spec fn is_accurate(offer: Offer, board: Board, at: Int, now: Now) -> Bool {
+  board.gaps.get(at) is some(gap)
+    and can_install_by(offer.order, gap.install_minutes, now, offer.ready_by)
+    and not can_install_by(offer.order, gap.install_minutes, now, offer.ready_by - 1)
+    and any index in 0..board.orders.size {
+      board.orders[index] == offer.order and board.matching.need_of[index] == offer.goes_to
+    }
+}
+
+spec fn may_precede(a: Offer, b: Offer) -> Bool {
+  if a.goes_to is some(first) { return b.goes_to is some(second) and first >= second }
+  b.goes_to is not none
+    or a.ready_by < b.ready_by
+    or (a.ready_by == b.ready_by and a.order.id.value <= b.order.id.value)
 }

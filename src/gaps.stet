@@ -74,7 +74,10 @@ fn Board.of(empty: [Gap], waiting: [Order], today: Day) -> Board {
 
 // Directs all of the parts afresh, as if an order were reserved for a chain.
 pub fn Board.with_reservation(self, id: OrderId, chain_id: ChainId, today: Day) -> Board {
-  claim is_permutation(result.gaps, @gaps)
+  claim is_permutation(result.gaps, @gaps) and result.orders.size == @orders.size
+  claim every order in result.orders {
+    if order.id == id { order.reserved_for == chain_id } else { @orders.has(order) }
+  }
 
   waiting = @orders.map(order => Order {
     ..copy order,
