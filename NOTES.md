@@ -78,10 +78,10 @@ None.
   `costs_a_trip`. That last is when any trip that's `in_time` would be `at_risk` once all parts were
   directed afresh, and its message names the vehicle of the first such trip to have been booked. A
   refusal leaves any earlier reservation as it was.
-- A chain may have several orders reserved for it, and an overdue order may be reserved. Neither is
-  preferred to the chain's other orders.
+- A chain may have several orders reserved for it, and an overdue order may be reserved. A reserved order
+  isn't preferred to the chain's other orders.
 - A reservation ends when its chain closes, when the order is installed or canceled, or when it's
-  released. It never blocks other work, and a release is never refused, so either can put a trip at risk.
+  released. It never blocks other work, and it may be released even if a trip is then at risk.
 - An order is `reservable` for a gap if it's waiting, fits, isn't overdue, and would stop that gap being
   late for a trip, even one that another gap keeps at risk. Those that go nowhere come first, by
   `ready_by` and then the oldest, and then the rest by the gap that they go to, least urgent first.

@@ -4,9 +4,10 @@ An HTTP service, on Postgres, for a workshop that borrows parts between safari v
 
 A *position* is a place on a vehicle that takes one part. When its part fails, it has a *gap*, and a
 *chain* opens. Each borrowing moves that gap to the donor, and the chain's orders follow it. The
-service directs arriving parts, finds gaps with nothing on order, and recommends donors.
+service directs arriving parts, finds gaps with nothing on order, and recommends donors. It also shows
+which trips are at risk, and lets a manager reserve a part to save one.
 
-The workshop closes at 17:00, Tanzania's time. Advice on donors counts no work after that.
+The workshop closes at 17:00, Tanzania's time. No date that the service gives counts work after that.
 
 ## Running it
 Postgres 14 or later has to be installed. This builds the service, and serves it on a development
@@ -44,6 +45,16 @@ The order `names` Simba, but it `points_at` Tembo, and that's where its part `go
     api /orders/1/delivery '{}'
     api /installations '{"order_id": 1, "position_id": 3}'
 
+## Saving a trip
+`GET /departures` gives each trip an `outlook`. It's `ready` if its vehicle has no gap, and `in_time` if
+each gap's `ready_by` is before the day that it leaves. Otherwise it's `at_risk`, and `late_chain_ids`
+says which gaps are to blame.
+
+For one of those, `GET /chains/:id/reservable` lists the orders that would be in time. Each has the
+`costs` of reserving it, which are the trips that it would put at risk. One with none can be reserved,
+and then counts as that chain's own until the chain closes, or the order is installed, canceled or
+released. A later borrowing, trip or delivery can still put a trip at risk, so keep an eye on the list.
+
 ## Two limits for the storekeeper
 - **Log an order that names the donor after the borrowing.** An order never changes chains. When an
   open chain has been through a position, the log can't tell whether a new order for it is meant for
@@ -57,7 +68,9 @@ the first manager. A field in brackets is optional, and a PATCH takes any of its
 
 | Route | Who | Body, or what it's for |
 |-|-|-|
-| `GET /gaps` | | Each empty position and its `order`, soonest trip first. `?nothing_on_order=true` lists those with no order, or one that `is_overdue` |
+| `GET /gaps` | | Each empty position, its `order` and `ready_by`, soonest trip first. `?nothing_on_order=true` lists those with no order, or one that `is_overdue` |
+| `GET /departures` | | Pages of the trips that aren't over, soonest first. `?at_risk=true` lists only those at risk |
+| `GET /chains/:id/reservable` | | Up to ten orders that would stop its gap being late, each as its `order`, `ready_by` and `costs` |
 | `GET /chains/:id/donors` | | Safe donors, best first. One with `needs_order` is safe only if the quickest part that fits it is ordered today |
 | `GET /chains/:id` | | The trail, from the failure to where it `ends_at` |
 | `GET /orders/:id` | | An order. A delivered one with no `goes_to` stays on the shelf |
@@ -70,6 +83,8 @@ the first manager. A field in brackets is optional, and a PATCH takes any of its
 | `POST /orders` | storekeeper | `reference`, `part_id`, [`position_id`], [`expected_on`] |
 | `PATCH /orders/:id` | storekeeper | `reference`, `expected_on` |
 | `POST /orders/:id/delivery`, `/orders/:id/cancellation` | storekeeper | |
+| `POST /orders/:id/reservation` | manager | `chain_id`, which the order then shows as `reserved_for` |
+| `DELETE /orders/:id/reservation` | manager | Releases it, even if that puts a trip at risk |
 | `POST /vehicles`, `PATCH /vehicles/:id` | manager | `name`, [`may_lend`] |
 | `POST /vehicles/:id/positions` | manager | `name`, `part_id`, `fits`, `removal_minutes`, `install_minutes` |
 | `PATCH /positions/:id` | manager | The same, without `part_id` |
@@ -103,11 +118,22 @@ function, and stops at its answer, before that's saved or shown.
   that spare.
 - **A donor is recommended** (src/advice.stet) exactly when it's another vehicle, its part fits, and
   from now until its next trip there's working time to remove that part, and for a replacement that
-  fits to arrive and be installed. That's one of the chain's orders that isn't overdue or directed to
-  another gap, if it comes on its date and no gap takes it later. `needs_order` is true exactly when
+  fits to arrive and be installed. That's one of the chain's own orders that isn't overdue or directed
+  to another gap, if it comes on its date and no gap takes it later. `needs_order` is true exactly when
   none of those fits, and the replacement is then a new one, if it takes its lead time.
   With or without a trip, `replaced_by` is the first day that the working rules in NOTES.md allow.
   Donors are ordered by their next trip, and then by the work of removal.
+- **A gap's `ready_by`** (src/forecast.stet) is the first day that the working rules allow for its
+  directed part. It has none exactly when there's no such part, or that's overdue.
+- **A trip is `in_time`** (src/forecast.stet) only if each gap on its vehicle has a part that fits, is
+  directed to no other gap, and can be installed before the day that it leaves. It's `ready` exactly
+  when there's no gap, and `at_risk` exactly when a gap is late. Its late chains are those gaps', in order.
+- **A reservation's costs** (src/forecast.stet) are exactly the trips that are in time, and wouldn't be
+  once the parts were directed afresh with that reservation. The route saves a reservation only after
+  that has found none (src/reservations.stet).
+- **The reservable orders** (src/forecast.stet) are exactly those that fit a gap, and could be installed
+  in time for a trip that it's late for. They're in the order that NOTES.md gives, and each has the
+  first day that it could be installed.
 
 ## What's checked at run time
 These aren't proved. The database refuses any commit that would break one (src/database.stet).
@@ -118,6 +144,7 @@ These aren't proved. The database refuses any commit that would break one (src/d
 - An order joins only an open chain that has been through the position that it names, and never
   changes chains. Its part and that position never change, and its status never goes back.
 - Emptying a position or logging an order leaves no waiting order for that gap without a chain.
+- An order is reserved only while it's waiting, and only for a chain that's open.
 - No failure, borrowing or installation is edited or deleted, and no order is deleted.
 
 ## What's only tested
@@ -127,11 +154,15 @@ These aren't proved. The database refuses any commit that would break one (src/d
 - The day in Tanzania, and how long it is until closing.
 - The code that hands those rows to the proved functions, and turns their answers into replies. That
   includes telling the advice where each order is directed, and which gaps `nothing_on_order` lists.
+- That a reserved order counts as its new chain's own, and as no other's.
+- That the trips which are weighed for a reservation are all those that it could cost, and that once
+  it's saved, the parts go where they did when it was weighed.
+- That a reservable order, once reserved, goes to that gap and gives it the `ready_by` that was shown.
 - That the database's rules let every valid request through.
 - Roles, retries after crashes, races and quotas.
 
 src/model.tests compares the whole server with a plain model as days pass, and expects exactly the
-same chains, orders, gaps and donors, in the same order. Where spares have to be rearranged, it accepts
-any arrangement that serves the right gaps. test/largest.py runs the built program at its quotas,
-test/shelf.py times it as it shares out a full shelf, and test/growing.py times it while the tables
-grow faster than Postgres analyzes them.
+same chains, orders, gaps, donors, departures and reservable orders, in the same order. Where spares have
+to be rearranged, it accepts any arrangement that serves the right gaps. test/largest.py runs the built
+program at its quotas, test/shelf.py times it as it shares out a full shelf, test/reserving.py as it
+weighs reservations, and test/growing.py while the tables grow faster than Postgres analyzes them.
