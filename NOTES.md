@@ -1,7 +1,11 @@
 # Notes
 
 ## Open questions
-None.
+- **Should a grounded vehicle lend even if it's due out before its replacement could be installed?** Say
+  that Tembo waits for a gearbox until day 60, but still has a trip booked for day 5, and its pump could
+  be replaced by day 6. The ticket on grounded vehicles says to recommend any that holds a part that
+  fits, but SPEC.md and rule 6 forbid this one. Rule 6 is kept, so Tembo isn't listed until that trip is
+  canceled or over. The trip is already at risk, but a borrowed or reserved gearbox could still save it.
 
 ## Rules that must always hold
 1. Every open chain ends at exactly one empty position, and every empty position ends one chain.
@@ -19,6 +23,9 @@ None.
 10. Making a reservation never puts at risk a trip that was in time.
 11. A trip is shown as `in_time` only if each gap on its vehicle has a part that fits, is promised to
     no other gap, and can be installed before it leaves.
+12. A donor is marked `already_grounded` exactly when its vehicle is waiting for another part until at
+    least the day that the borrowed one could be replaced.
+13. No donor that's already grounded is listed after one that isn't.
 
 ## Other rules
 - Days are Tanzania's (UTC+3), and a date that's sent has to be in the years 2000 to 2999.
@@ -33,8 +40,11 @@ None.
   that has a gap is always at risk for a trip that leaves today, or has already left.
 - A vehicle is out from the day that a trip leaves through the day that it returns. One that's out
   is never recommended, and nor is one whose `may_lend` is false.
-- Of the donors that are safe, the one that goes out last comes first, and removal work only settles
-  ties. After that, it's the position that was added first.
+- A donor is `already_grounded` if any gap on its vehicle has a `ready_by`, as `GET /gaps` shows it now,
+  that's on or after the donor's `replaced_by`. A gap with no `ready_by` doesn't count.
+- Of the donors that are safe, those that are already grounded come first. Within each group, the one
+  that goes out last comes first, and removal work only settles ties. After that, it's the position that
+  was added first. A limit cuts the list once it's in that order.
 - An order counts towards a donor's replacement if it's the chain's own, fits the donor, isn't overdue,
   and goes to that chain's gap or nowhere. Another chain's order or a stock one doesn't, since a more
   urgent gap could take it. Nor does one that names the donor and has no chain yet, so `needs_order`
