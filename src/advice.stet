@@ -13,11 +13,15 @@ pub data OwnOrder {
   goes_to: ChainId?,  // the chain whose gap it's directed to for now
 }
 
+// A gap anywhere in the fleet, which keeps its vehicle off the road.
+pub data Grounding { vehicle_id: VehicleId, ready_by: DayNumber? }
+
 pub data Request {
   chain_id: ChainId,
   vehicle_id: VehicleId,
   fits: List<PartId>,
   orders: List<OwnOrder>,
+  groundings: List<Grounding>,
   today: DayNumber,
   minutes_left: MinutesLeft,  // until the workshop closes
 }
@@ -35,8 +39,9 @@ pub data Candidate {
 
 pub data Donor {
   candidate: Candidate,
-  replaced_by: Int,   // the day by whose end its replacement could be installed
-  needs_order: Bool,  // whether that takes a new order today
+  replaced_by: Int,        // the day by whose end its replacement could be installed
+  needs_order: Bool,       // whether that takes a new order today
+  already_grounded: Bool,  // whether its vehicle is waiting for another part until then anyway
 }
 
 // Returns the day that an order's part can be counted on. An overdue one may never come, and one
@@ -75,8 +80,21 @@ fn first_arrivals(request: Request) -> Arrivals {
   arrivals
 }
 
+// For each vehicle, the last day that it's known to be waiting for a part.
+type Waits = Map<VehicleId, DayNumber>
+
+fn longest_waits(request: Request) -> Waits {
+  var waits = Map<VehicleId, DayNumber>()
+  for gap in request.groundings {
+    day = gap.ready_by else continue
+    waits[gap.vehicle_id] = max(day, waits.get(gap.vehicle_id) else day)
+  }
+
+  waits
+}
+
 // A part may come late in the day, so its installation is counted from the next morning.
-fn assess(request: Request, arrivals: Arrivals, candidate: Candidate) -> Donor {
+fn assess(request: Request, arrivals: Arrivals, waits: Waits, candidate: Candidate) -> Donor {
   proved require are_first_arrivals(request, arrivals)
   claim result.candidate == candidate and is_exact(request, result)
   claim if result.is_suitable(request) { is_never_stranded(request, result) }
@@ -88,10 +106,12 @@ fn assess(request: Request, arrivals: Arrivals, candidate: Candidate) -> Donor {
   removed_on = request.today + removal_after_today.ceil_div(minutes_per_working_day)
   install_days = candidate.install_minutes.ceil_div(minutes_per_working_day)
   prove can_start_on(request, candidate, max(arrives_on, removed_on) + 1)
+  replaced_by = max(arrives_on, removed_on) + install_days
   Donor {
     candidate,
-    replaced_by: max(arrives_on, removed_on) + install_days,
+    replaced_by,
     needs_order: ordered is none,
+    already_grounded: waits.get(candidate.vehicle_id) is some(until) and until >= replaced_by,
   }
 }
 
@@ -138,8 +158,9 @@ pub fn recommend(request: Request, candidates: [Candidate]) -> List<Donor> {
   claim every at in 1..result.size { may_precede(result[at - 1].candidate, result[at].candidate) }
 
   arrivals = first_arrivals(request)
+  waits = longest_waits(request)
   candidates
-    .map(candidate => assess(request, arrivals, candidate))
+    .map(candidate => assess(request, arrivals, waits, candidate))
     .filter(donor => donor.is_suitable(request))
     .sorted_by(donor => donor.rank())
 }

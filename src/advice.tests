@@ -7,6 +7,7 @@ fn gap_with(orders: [OwnOrder], minutes_left: MinutesLeft = 12 * 60) -> Request 
     vehicle_id: VehicleId(0),
     fits: [PartId(1)],
     orders,
+    groundings: [],
     today,
     minutes_left,
   }
@@ -98,3 +99,26 @@ test "donors come by their next trip, and then by the work of removal" {
 }
 
 expect recommend(gap_with([]), []).is_empty()
+
+// ## Vehicles that are already grounded
+// A donor's replacement could be installed by day 106, unless it's a long job.
+fn with_gaps(gaps: [(Int, DayNumber?)]) -> Request {
+  groundings = gaps.map(((id, ready_by)) => Grounding { vehicle_id: VehicleId(id), ready_by })
+  Request { ..gap_with([order(105)]), groundings }
+}
+
+fn is_grounded_by(gaps: [(Int, DayNumber?)], install: WorkMinutes = 60) -> Bool {
+  recommend(with_gaps(gaps), [candidate(1, none, install: install)])[0].already_grounded
+}
+
+test "a donor is grounded by a gap on its vehicle that lasts until its own replacement" {
+  expect is_grounded_by([(1, 106)]) and not is_grounded_by([(1, 105)])
+  expect is_grounded_by([(1, 107)], install: 481) and not is_grounded_by([(1, 106)], install: 481)
+  expect not is_grounded_by([]) and not is_grounded_by([(1, none)])
+  expect not is_grounded_by([(0, 200), (2, 200)])
+}
+
+test "one gap is enough to ground a donor, whatever its vehicle's others are" {
+  other: DayNumber? = each(none, some(today), some(400_000))
+  expect is_grounded_by([(1, 106), (1, other)]) and is_grounded_by([(1, other), (1, 106)])
+}

@@ -6,10 +6,11 @@ import server/db { Tx }
 import server/http { SignedIn }
 import server/verbs { Verbs }
 import ./access { ChainId, PartId, PositionId, VehicleId }
-import ./advice { Candidate, OwnOrder }
-import ./calendar { Day }
+import ./advice { Candidate, Grounding, OwnOrder }
+import ./calendar { Day, Now }
 import ./chains
-import ./gaps
+import ./forecast
+import ./gaps { Board }
 import ./parts { LeadDays }
 import ./positions { Place, WorkMinutes }
 import ./trips
@@ -52,12 +53,19 @@ fn candidates(edit tx: Tx, part_ids: [PartId], today: Day) -> List<Candidate> {
   })
 }
 
-fn own_orders(edit tx: Tx, chain_id: ChainId, today: Day) -> List<OwnOrder> {
-  gaps.board(edit tx, today).orders_of(chain_id).map(((order, goes_to)) => OwnOrder {
+fn own_orders(board: Board, chain_id: ChainId) -> List<OwnOrder> {
+  board.orders_of(chain_id).map(((order, goes_to)) => OwnOrder {
     part_id: order.part_id,
     has_arrived: order.status is :delivered,
     expected_on: order.expected_on.day_number(),
     goes_to,
+  })
+}
+
+fn groundings(board: Board, now: Now) -> List<Grounding> {
+  List.filled_by(board.gaps.size, at => Grounding {
+    vehicle_id: board.gaps[at].vehicle_id,
+    ready_by: forecast.gap_ready_by(board, at, now),
   })
 }
 
@@ -68,6 +76,7 @@ data DonorView is Json {
   due_out_on: Date?,
   replaced_by: Date,
   needs_order: Bool,
+  already_grounded: Bool,
 }
 
 data DonorList is Json { items: List<DonorView> }
@@ -78,17 +87,19 @@ data Wanted is http.Query { limit: Limit = 100 }
 fn list_donors(_: SignedIn<Text>, edit tx: Tx, id: ChainId, wanted: Wanted) -> DonorList {
   chain = chains.find(edit tx, id)
   gap = chain.gap(edit tx)
-  calendar.Now { today, minutes_left } = calendar.now()
+  now = calendar.now()
+  board = gaps.board(edit tx, now.today)
   request = advice.Request {
     chain_id: chain.id,
     vehicle_id: gap.vehicle_id,
     fits: gap.fits,
-    orders: own_orders(edit tx, chain.id, today),
-    today: today.day_number(),
-    minutes_left,
+    orders: own_orders(board, chain.id),
+    groundings: groundings(board, now),
+    today: now.today.day_number(),
+    minutes_left: now.minutes_left,
   }
 
-  donors = advice.recommend(request, candidates(edit tx, gap.fits, today))
+  donors = advice.recommend(request, candidates(edit tx, gap.fits, now.today))
   best = donors.first_items(wanted.limit)
   places = positions.places(edit tx, best.map(donor => donor.candidate.position_id))
   DonorList {
@@ -99,6 +110,7 @@ fn list_donors(_: SignedIn<Text>, edit tx: Tx, id: ChainId, wanted: Wanted) -> D
       due_out_on: donor.candidate.due_out_on.map(day => Date.from_day_number(day)),
       replaced_by: Date.from_day_number(donor.replaced_by),
       needs_order: donor.needs_order,
+      already_grounded: donor.already_grounded,
     }),
   }
 }

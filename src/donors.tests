@@ -25,7 +25,7 @@ test "a donor is recommended only while its replacement would come in time" {
     expect advice_for(chain).json_at("items")
       == `[{"at":{"position_id":2,"position":"fuel pump","vehicle_id":2,"vehicle":"Twiga"},`
         + `"part_id":1,"removal_minutes":60,"due_out_on":"2027-03-12","replaced_by":"2027-03-11",`
-        + `"needs_order":false}]`
+        + `"needs_order":false,"already_grounded":false}]`
     expect manager().patch("/orders/{order}", `{"expected_on":"2027-03-11"}`).status() == 200
     expect donors_for(chain).is_empty()
     expect deliver(order).status() == 200

@@ -294,7 +294,15 @@ fn Model.offers(self, chain: Int) -> List<ModelOffer> {
     .flat_map(taker => offers.filter(offer => order_of.get(taker) == offer.order))
 }
 
-data ModelDonor { spot: Int, replaced_by: Int, needs_order: Bool }
+data ModelDonor { spot: Int, replaced_by: Int, needs_order: Bool, is_grounded: Bool }
+
+// Returns whether a spot's car has a gap that's known to last until a day, or longer.
+fn Model.is_grounded_until(self, spot: Int, day: Int) -> Bool {
+  order_of = @directed()
+  @open_chains()
+    .filter(chain => @spots[@end_of(chain)].car == @spots[spot].car)
+    .any(chain => @ready_by(chain, order_of) is some(ready) and ready >= day)
+}
 
 // Plays out the loan a day at a time.
 fn Model.loan(self, chain: Int, spot: Int) -> ModelDonor {
@@ -306,7 +314,8 @@ fn Model.loan(self, chain: Int, spot: Int) -> ModelDonor {
     minutes = @working_minutes_on(day)
     if to_remove > 0 { to_remove -= minutes } else if has_part { to_install -= minutes }
     if to_install <= 0 {
-      return ModelDonor { spot, replaced_by: day, needs_order: coming.is_empty() }
+      is_grounded = @is_grounded_until(spot, day)
+      return ModelDonor { spot, replaced_by: day, needs_order: coming.is_empty(), is_grounded }
     }
 
     has_part = if coming.is_empty() {
@@ -593,6 +602,7 @@ fn Model.compare_donors(self, chain: Int) {
     expect shown.at("due_out_on").opt_text() == @leaves(donor.spot).map(day => date(day))
     expect shown.at("replaced_by").text() == date(donor.replaced_by)
     expect shown.at("needs_order").bool() == donor.needs_order
+    expect shown.at("already_grounded").bool() == donor.is_grounded
   }
 }
 
