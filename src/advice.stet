@@ -121,11 +121,11 @@ fn Donor.is_suitable(self, request: Request) -> Bool {
     and (@candidate.due_out_on is not some(due_out_on) or @replaced_by < due_out_on)
 }
 
-// The lowest is the best: no trip, or else the latest one, and then the least work.
-fn Donor.rank(self) -> (Bool, Int, Int) {
+// The lowest is the best: already grounded, then no trip or else the latest, then the least work.
+fn Donor.rank(self) -> (Bool, Bool, Int, Int) {
   match @candidate.due_out_on {
-    none => (false, 0, @candidate.removal_minutes)
-    some(day) => (true, -day, @candidate.removal_minutes)
+    none => (not @already_grounded, false, 0, @candidate.removal_minutes)
+    some(day) => (not @already_grounded, true, -day, @candidate.removal_minutes)
   }
 }
 
@@ -155,7 +155,7 @@ pub fn recommend(request: Request, candidates: [Candidate]) -> List<Donor> {
   }
 
   claim result.size == candidates.count(candidate => can_lend(request, candidate))
-  claim every at in 1..result.size { may_precede(result[at - 1].candidate, result[at].candidate) }
+  claim every at in 1..result.size { may_precede(result[at - 1], result[at]) }
 
   arrivals = first_arrivals(request)
   waits = longest_waits(request)
@@ -244,7 +244,12 @@ spec fn working_minutes_before(request: Request, day: Int) -> Int {
   min(request.minutes_left, 8 * 60) + working_minutes(request.today + 1, day)
 }
 
-spec fn may_precede(a: Candidate, b: Candidate) -> Bool {
+spec fn may_precede(a: Donor, b: Donor) -> Bool {
+  if a.already_grounded != b.already_grounded { return a.already_grounded }
+  is_as_handy(a.candidate, b.candidate)
+}
+
+spec fn is_as_handy(a: Candidate, b: Candidate) -> Bool {
   if a.due_out_on == b.due_out_on { return a.removal_minutes <= b.removal_minutes }
   a.due_out_on is not some(first) or (b.due_out_on is some(second) and first > second)
 }

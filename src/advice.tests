@@ -122,3 +122,17 @@ test "one gap is enough to ground a donor, whatever its vehicle's others are" {
   other: DayNumber? = each(none, some(today), some(400_000))
   expect is_grounded_by([(1, 106), (1, other)]) and is_grounded_by([(1, other), (1, 106)])
 }
+
+test "grounded donors come first, and each group keeps the usual order" {
+  candidates = [
+    candidate(1, none),
+    candidate(2, 200, removal: 5),
+    candidate(3, 300, removal: 90),
+    candidate(4, 300, removal: 30),
+    candidate(5, 300, removal: 30),
+    candidate(6, none, removal: 600),
+    candidate(7, 300),
+  ]
+  request = with_gaps([(6, 106), (5, 150), (4, 110), (3, 106), (2, 400), (7, 105)])
+  expect ids(recommend(request, candidates)) == [6, 4, 5, 3, 2, 1, 7]
+}

@@ -4,7 +4,7 @@ import server/scenarios { Reply, day, kill, start, wait }
 import ./workshop {
   MixedFleet, borrow, column, created, deliver, destination, fake_keys, manager, mixed_fleet,
   new_failure, new_order, new_part, new_pump, new_trip, new_vehicle, refusal, repair,
-  three_vehicles, with_server,
+  three_vehicles, with_server, day_trip, on_day, order_for_stock, ready_by, reschedule, reserve,
 }
 
 with scenarios, Keys, keys.KeyChecks = fake_keys()
@@ -165,5 +165,138 @@ test "a donor isn't given hours when the workshop is closed" {
       expect manager().patch("/positions/{fleet.twiga}", body).status() == 200
       expect offers_for(1) == ["Twiga {date} false"]
     }
+  })
+}
+
+// ## Vehicles that are already grounded
+data Rig { id: Int, pump: Int, gearbox: Int }
+
+// Each vehicle's pump takes only part A, and its gearbox only B. A takes 5 days to come.
+data Yard { a: Int, b: Int, simba: Rig, twiga: Rig, chui: Rig, tembo: Rig }
+
+fn new_position(vehicle_id: Int, name: Str, part_id: Int, removal_minutes: Int = 60) -> Int {
+  body = json.object()
+    .put("name", name)
+    .put("part_id", part_id)
+    .put("fits", [part_id])
+    .put("removal_minutes", removal_minutes)
+    .put("install_minutes", 90)
+  created(manager().post("/vehicles/{vehicle_id}/positions", body.finish()))
+}
+
+// Moves the clock on to 08:00 on day 0. Simba's pump has failed, which is chain 1.
+fn new_yard() -> Yard {
+  wait(20h, jumps: 1)
+  (a, b) = (new_part("A", 5), new_part("B", 14))
+  rigs = [("Simba", 60), ("Twiga", 30), ("Chui", 60), ("Tembo", 120)].map(((name, removal)) => {
+    id = new_vehicle(name)
+    Rig { id, pump: new_position(id, "pump", a, removal), gearbox: new_position(id, "gearbox", b) }
+  })
+
+  expect created(new_failure(rigs[0].pump)) == 1
+  Yard { a, b, simba: rigs[0], twiga: rigs[1], chui: rigs[2], tembo: rigs[3] }
+}
+
+// Fails a vehicle's gearbox, and returns the order for a new one.
+fn Yard.ground(self, rig: Rig, expected_on: Int) -> Int {
+  _ = created(new_failure(rig.gearbox))
+  created(new_order(@b, rig.gearbox, on_day(expected_on)))
+}
+
+// Returns chain 1's donors, with a star on each that's already grounded.
+fn starred(query: Str = "") -> Text {
+  listed = json.parse(manager().get("/chains/1/donors{query}").body)
+  names = listed.at("items").items().map(donor => {
+    star = if donor.at("already_grounded").bool() { "*" } else { "" }
+    "{donor.at("at").at("vehicle").text()}{star}"
+  })
+
+  names.join(", ")
+}
+
+test "a vehicle lends first while it's known to be waiting until its part could be replaced" {
+  with_server(() => {
+    yard = new_yard()
+    expect starred() == "Twiga, Chui, Tembo"
+    chain = created(new_failure(yard.tembo.gearbox))
+    expect starred() == "Twiga, Chui, Tembo"
+    order = created(new_order(yard.b, yard.tembo.gearbox, on_day(60)))
+    expect starred() == "Tembo*, Twiga, Chui" and starred("?limit=1") == "Tembo*"
+    expect offers_for(1) == ["Tembo", "Twiga", "Chui"].map(name => "{name} {on_day(6)} true")
+
+    reschedule(order, on_day(5))
+    expect ready_by(chain) == on_day(6) and starred() == "Tembo*, Twiga, Chui"
+    reschedule(order, on_day(4))
+    expect starred() == "Twiga, Chui, Tembo"
+    reschedule(order, on_day(-1))
+    expect starred() == "Twiga, Chui, Tembo"
+
+    reschedule(order, on_day(4))
+    _ = created(new_order(yard.a, yard.simba.pump, on_day(3)))
+    expect starred() == "Tembo*, Twiga, Chui"
+    expect offers_for(1) == ["Tembo", "Twiga", "Chui"].map(name => "{name} {on_day(4)} false")
+  })
+}
+
+test "grounded donors come by their next trip and the work of removal, not by their wait" {
+  with_server(() => {
+    yard = new_yard()
+    _ = yard.ground(yard.tembo, 60)
+    _ = yard.ground(yard.chui, 20)
+    expect starred() == "Chui*, Tembo*, Twiga"
+    _ = day_trip(yard.chui.id, 90)
+    expect starred() == "Tembo*, Chui*, Twiga"
+  })
+}
+
+test "a stock order grounds the vehicle that it goes to, even by a reservation" {
+  with_server(() => {
+    yard = new_yard()
+    expect created(new_failure(yard.chui.gearbox)) == 2
+    expect created(new_failure(yard.tembo.gearbox)) == 3
+    order = order_for_stock(yard.b, on_day(30))
+    expect destination(order) == "Chui" and starred() == "Chui*, Twiga, Tembo"
+    expect reserve(order, 3).status() == 200
+    expect starred() == "Tembo*, Twiga, Chui"
+  })
+}
+
+test "a vehicle stays grounded beside a gap that has no date, but lends only if it may" {
+  with_server(() => {
+    yard = new_yard()
+    _ = yard.ground(yard.tembo, 60)
+    _ = created(new_failure(new_position(yard.tembo.id, "radiator", new_part("C", 14))))
+    expect starred() == "Tembo*, Twiga, Chui"
+    expect manager().patch("/vehicles/{yard.tembo.id}", `{"may_lend":false}`).status() == 200
+    expect starred() == "Twiga, Chui"
+  })
+}
+
+test "even a grounded vehicle doesn't lend if it's due out before its part could be replaced" {
+  with_server(() => {
+    yard = new_yard()
+    _ = yard.ground(yard.tembo, 60)
+    _ = day_trip(yard.tembo.id, 7)
+    expect starred() == "Tembo*, Twiga, Chui"
+
+    trip = day_trip(yard.tembo.id, each(0, 5, 6))
+    expect starred() == "Twiga, Chui"
+    expect manager().delete("/trips/{trip}").status() == 204
+    expect starred() == "Tembo*, Twiga, Chui"
+  })
+}
+
+test "a delivered part grounds its vehicle only if it's too late to install it today" {
+  with_server(() => {
+    yard = new_yard()
+    expect deliver(yard.ground(yard.tembo, 60)).status() == 200
+    _ = created(new_order(yard.a, yard.simba.pump, on_day(0)))
+    body = `{"removal_minutes":30}`
+    expect manager().patch("/positions/{yard.tembo.pump}", body).status() == 200
+    expect starred() == "Twiga, Tembo, Chui"
+
+    // At 15:45 there's time to remove a pump, but not to install the gearbox.
+    wait(7h + 45m, jumps: 1)
+    expect starred() == "Tembo*, Twiga, Chui"
   })
 }

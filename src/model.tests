@@ -338,7 +338,8 @@ fn Model.donors(self, chain: Int) -> List<ModelDonor> {
     if donor.replaced_by < (@leaves(id) else no_trip) { donors.push(donor) }
   }
 
-  donors.sorted_by(donor => (-(@leaves(donor.spot) else no_trip), @spots[donor.spot].removal))
+  donors.sort_by(donor => (-(@leaves(donor.spot) else no_trip), @spots[donor.spot].removal))
+  donors.filter(donor => donor.is_grounded) + donors.filter(donor => not donor.is_grounded)
 }
 
 // ## What people do
