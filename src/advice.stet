@@ -83,7 +83,18 @@ fn first_arrivals(request: Request) -> Arrivals {
 // For each vehicle, the last day that it's known to be waiting for a part.
 type Waits = Map<VehicleId, DayNumber>
 
+spec fn are_longest_waits(request: Request, waits: Waits) -> Bool {
+  every vehicle_id, day in waits {
+    any gap in request.groundings { gap.vehicle_id == vehicle_id and gap.ready_by == day }
+  }
+    and every gap in request.groundings {
+      if gap.ready_by is some(day) { waits.get(gap.vehicle_id) is some(last) and last >= day }
+    }
+}
+
 fn longest_waits(request: Request) -> Waits {
+  claim are_longest_waits(request, result)
+
   var waits = Map<VehicleId, DayNumber>()
   for gap in request.groundings {
     day = gap.ready_by else continue
@@ -95,9 +106,10 @@ fn longest_waits(request: Request) -> Waits {
 
 // A part may come late in the day, so its installation is counted from the next morning.
 fn assess(request: Request, arrivals: Arrivals, waits: Waits, candidate: Candidate) -> Donor {
-  proved require are_first_arrivals(request, arrivals)
+  proved require are_first_arrivals(request, arrivals) and are_longest_waits(request, waits)
   claim result.candidate == candidate and is_exact(request, result)
   claim if result.is_suitable(request) { is_never_stranded(request, result) }
+  claim result.already_grounded == is_waiting_until(request, candidate, result.replaced_by)
 
   ordered = candidate.fits.filter_map(part_id => arrivals.get(part_id)).min()
   arrives_on = ordered else (request.today + candidate.lead_days)
@@ -146,6 +158,21 @@ pub fn recommend(request: Request, candidates: [Candidate]) -> List<Donor> {
 
   // With or without a trip, a donor's advice is neither too hopeful nor too cautious.
   claim every donor in result { is_exact(request, donor) }
+
+  claim every donor in result {
+    donor.already_grounded == is_waiting_until(request, donor.candidate, donor.replaced_by)
+  }
+
+  claim every later in 0..result.size {
+    every at in 0..later {
+      result[at].already_grounded or not result[later].already_grounded
+    }
+  }
+
+  // The harm, stated without the mark: the first choice loses no day on the road, if any need not.
+  claim if any donor in result { loses_no_day(request, donor.candidate) } {
+    loses_no_day(request, result[0].candidate)
+  }
 
   // No suitable donor is left out or listed twice, and they're in order.
   claim every candidate in candidates {
@@ -234,6 +261,21 @@ spec fn is_never_stranded(request: Request, donor: Donor) -> Bool {
           }
       }
     }
+}
+
+spec fn is_waiting_until(request: Request, candidate: Candidate, day: Int) -> Bool {
+  any gap in request.groundings {
+    gap.vehicle_id == candidate.vehicle_id and gap.ready_by is some(ready_by) and ready_by >= day
+  }
+}
+
+// There's time to replace its part by the day that another gap on its vehicle is filled.
+spec fn loses_no_day(request: Request, candidate: Candidate) -> Bool {
+  any gap in request.groundings {
+    gap.vehicle_id == candidate.vehicle_id
+      and gap.ready_by is some(day)
+      and can_be_replaced_by(request, candidate, day)
+  }
 }
 
 // From the morning of one day to the morning of another, at eight hours a day.
