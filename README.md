@@ -45,6 +45,12 @@ The order `names` Simba, but it `points_at` Tembo, and that's where its part `go
     api /orders/1/delivery '{}'
     api /installations '{"order_id": 1, "position_id": 3}'
 
+## Borrowing from a grounded vehicle
+A donor is `already_grounded` if its vehicle has a gap whose `ready_by` is on or after the donor's
+`replaced_by`. Borrowing from it costs no days on the road, so those donors come first. A gap with no
+`ready_by` doesn't count. Even a grounded vehicle isn't recommended if it's due out before its
+replacement could be installed, so cancel a trip that it won't make.
+
 ## Saving a trip
 `GET /departures` gives each trip an `outlook`. It's `ready` if its vehicle has no gap, and `in_time` if
 each gap's `ready_by` is before the day that it leaves. Otherwise it's `at_risk`, and `late_chain_ids`
@@ -71,7 +77,7 @@ the first manager. A field in brackets is optional, and a PATCH takes any of its
 | `GET /gaps` | | Each empty position, its `order` and `ready_by`, soonest trip first. `?nothing_on_order=true` lists those with no order, or one that `is_overdue` |
 | `GET /departures` | | Pages of the trips that aren't over, soonest first. `?at_risk=true` lists only those at risk |
 | `GET /chains/:id/reservable` | | Up to ten orders that would stop its gap being late, each as its `order`, `ready_by` and `costs` |
-| `GET /chains/:id/donors` | | Safe donors, best first. One with `needs_order` is safe only if the quickest part that fits it is ordered today |
+| `GET /chains/:id/donors` | | Safe donors, best first, starting with those that are `already_grounded`. One with `needs_order` is safe only if the quickest part that fits it is ordered today |
 | `GET /chains/:id` | | The trail, from the failure to where it `ends_at` |
 | `GET /orders/:id` | | An order. A delivered one with no `goes_to` stays on the shelf |
 | `GET /accounts`, `/parts`, `/vehicles`, `/vehicles/:id/positions`, `/vehicles/:id/trips`, `/chains`, `/orders` | | Pages of up to 100. Pass `next` as `?after=`. Orders take `?status=` |
@@ -122,7 +128,10 @@ function, and stops at its answer, before that's saved or shown.
   to another gap, if it comes on its date and no gap takes it later. `needs_order` is true exactly when
   none of those fits, and the replacement is then a new one, if it takes its lead time.
   With or without a trip, `replaced_by` is the first day that the working rules in NOTES.md allow.
-  Donors are ordered by their next trip, and then by the work of removal.
+- **A donor is `already_grounded`** (src/advice.stet) exactly when a gap on its vehicle has a `ready_by`
+  that's on or after its `replaced_by`. None of those is listed after one that isn't. Within each group,
+  donors are ordered by their next trip, and then by the work of removal. If any donor's part could be
+  replaced by the day that another gap on its vehicle is filled, the first donor is such a one.
 - **A gap's `ready_by`** (src/forecast.stet) is the first day that the working rules allow for its
   directed part. It has none exactly when there's no such part, or that's overdue.
 - **A trip is `in_time`** (src/forecast.stet) only if each gap on its vehicle has a part that fits, is
@@ -153,7 +162,8 @@ These aren't proved. The database refuses any commit that would break one (src/d
   each of those can use a part or has one that isn't overdue.
 - The day in Tanzania, and how long it is until closing.
 - The code that hands those rows to the proved functions, and turns their answers into replies. That
-  includes telling the advice where each order is directed, and which gaps `nothing_on_order` lists.
+  includes telling the advice where each order is directed and each gap's `ready_by`, cutting the list
+  of donors to its limit, and which gaps `nothing_on_order` lists.
 - That a reserved order counts as its new chain's own, and as no other's.
 - That the trips which are weighed for a reservation are all those that it could cost, and that once
   it's saved, the parts go where they did when it was weighed.
@@ -165,4 +175,5 @@ src/model.tests compares the whole server with a plain model as days pass, and e
 same chains, orders, gaps, donors, departures and reservable orders, in the same order. Where spares have
 to be rearranged, it accepts any arrangement that serves the right gaps. test/largest.py runs the built
 program at its quotas, test/shelf.py times it as it shares out a full shelf, test/reserving.py as it
-weighs reservations, and test/growing.py while the tables grow faster than Postgres analyzes them.
+weighs reservations, test/grounded.py as it finds grounded donors, and test/growing.py while the tables
+grow faster than Postgres analyzes them.
