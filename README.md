@@ -47,9 +47,9 @@ The order `names` Simba, but it `points_at` Tembo, and that's where its part `go
 
 ## Borrowing from a grounded vehicle
 A donor is `already_grounded` if its vehicle has a gap whose `ready_by` is on or after the donor's
-`replaced_by`. Borrowing from it costs no days on the road, so those donors come first. A gap with no
-`ready_by` doesn't count. Even a grounded vehicle isn't recommended if it's due out before its
-replacement could be installed, so cancel a trip that it won't make.
+`replaced_by`. Borrowing from it costs no days on the road while both dates hold, so those donors come
+first. A gap with no `ready_by` doesn't count. Even a grounded vehicle isn't recommended if it's due out
+before its replacement could be installed, so cancel a trip that it won't make.
 
 ## Saving a trip
 `GET /departures` gives each trip an `outlook`. It's `ready` if its vehicle has no gap, and `in_time` if
@@ -64,7 +64,8 @@ released. A later borrowing, trip or delivery can still put a trip at risk, so k
 ## Two limits for the storekeeper
 - **Log an order that names the donor after the borrowing.** An order never changes chains. When an
   open chain has been through a position, the log can't tell whether a new order for it is meant for
-  that chain or for a borrowing that's still to come, so the order joins that chain.
+  that chain or for a borrowing that's still to come, so the order joins that chain. It can do so even
+  after the borrowing, so check that the order `goes_to` the donor. If not, a manager can reserve it.
 - **A slow order hides a donor,** even if a new one would come in time, since a date from the supplier
   is better evidence than a lead time. Log the quicker order, and then ask for donors again.
 
@@ -102,47 +103,50 @@ A reply leaves out a field that has no value. A refusal is `{"error": …}`, oft
 an `Idempotency-Key` header with a write to make it safe to retry.
 
 ## What's proved
-Each proof is about a function that decides. It starts from the rows that were loaded for that
-function, and stops at its answer, before that's saved or shown.
+The proofs cover the decisions. Loading the facts for a decision, and saving or showing its answer, are
+only tested.
+
+They also cover just the plan as it stands now, with each part coming on its date. Parts are directed
+afresh after every change. So even a recommended borrowing can take a part from another gap and put a
+trip at risk, including the donor's own. Look at `GET /departures` after each one.
 
 - **Borrowing** (src/moves.stet) swaps the donor's part with the recipient's gap, so it changes
   neither the number of gaps nor the number of ends that any chain has. It's refused exactly when
   there's no gap, no part or no fit. No borrowing or installation puts a part where it doesn't fit.
-- **A new order's chain** (src/orders.stet) is the best of those that were found for it, by the
-  preferences in NOTES.md. If one of them can use the part and has no order of its own that fits, or
-  only overdue ones, the order joins such a chain.
-- **The board** (src/gaps.stet) has each gap and each waiting order once. Gaps are in order of their
-  next trip and then their age, and orders by their date, with overdue ones last.
+- **A new order** (src/orders.stet) joins the best of the chains that have been through the position that
+  it names, by the preferences in NOTES.md. A chain that can use the part, and has no order of its own
+  that fits and isn't overdue, comes first, even if another chain's gap is at that position.
+- **The list of gaps** (src/gaps.stet) has each gap once, with the most urgent first: by the soonest trip,
+  and then the oldest chain. Each waiting order is considered once, by its date, with overdue ones last.
 - **Directing** (src/supply.stet) sends a part only where it fits, and to at most one gap. No gap
   goes without while a part that fits is left over. A gap prefers its own delivered part, then a
-  delivered spare, then its own order, then a spare on order. Except among delivered spares, it also
-  prefers the one that's listed first. It misses a better part only if that goes to the part's own
-  chain, or as a spare to a gap that's listed before it.
+  delivered spare, then its own order even if that's overdue, then a spare on order. Except among
+  delivered spares, it then goes by the orders' dates, as above. It misses a better part only if that
+  goes to the part's own chain, or as a spare to a more urgent gap.
 - **The spares on the shelf** (src/supply.stet) fill as many gaps as they can, once each gap has kept
-  its own delivered part. No other arrangement fills more gaps, or more of any number of the most
-  urgent. If the same gaps would be filled by each taking the first free spare in turn, each gets
-  that spare.
-- **A donor is recommended** (src/advice.stet) exactly when it's another vehicle, its part fits, and
-  from now until its next trip there's working time to remove that part, and for a replacement that
-  fits to arrive and be installed. That's one of the chain's own orders that isn't overdue or directed
-  to another gap, if it comes on its date and no gap takes it later. `needs_order` is true exactly when
-  none of those fits, and the replacement is then a new one, if it takes its lead time.
-  With or without a trip, `replaced_by` is the first day that the working rules in NOTES.md allow.
+  its own delivered part. No other arrangement fills more gaps, or favors the urgent ones more. Each gap
+  takes the first free spare in turn, unless rearranging them changes which gaps are filled.
+- **A donor is recommended** (src/advice.stet) exactly when it's another vehicle, its part fits, and that
+  part can be removed and replaced before its next trip. `replaced_by` is the first day that the working
+  rules in NOTES.md allow. The vehicle's other gaps may still keep it from that trip.
+- **A donor's replacement** (src/advice.stet) is taken to be one of the chain's own orders that fits it,
+  isn't overdue and isn't directed to another gap. `needs_order` is true exactly when there's none, and
+  the advice then assumes a new order today. That the new order will go to the donor isn't proved, and
+  isn't always so (REVIEWS.md).
 - **A donor is `already_grounded`** (src/advice.stet) exactly when a gap on its vehicle has a `ready_by`
-  that's on or after its `replaced_by`. None of those is listed after one that isn't. Within each group,
-  donors are ordered by their next trip, and then by the work of removal. If any donor's part could be
-  replaced by the day that another gap on its vehicle is filled, the first donor is such a one.
+  that's on or after its `replaced_by`. Those donors all come before the rest. Within each group, a donor
+  with no trip or the latest trip comes first, and the least work of removal settles ties.
 - **A gap's `ready_by`** (src/forecast.stet) is the first day that the working rules allow for its
   directed part. It has none exactly when there's no such part, or that's overdue.
 - **A trip is `in_time`** (src/forecast.stet) only if each gap on its vehicle has a part that fits, is
   directed to no other gap, and can be installed before the day that it leaves. It's `ready` exactly
-  when there's no gap, and `at_risk` exactly when a gap is late. Its late chains are those gaps', in order.
-- **A reservation's costs** (src/forecast.stet) are exactly the trips that are in time, and wouldn't be
-  once the parts were directed afresh with that reservation. The route saves a reservation only after
-  that has found none (src/reservations.stet).
+  when there's no gap, and `at_risk` exactly when a gap is late. `late_chain_ids` lists just those gaps.
+- **A reservation's costs** (src/forecast.stet) are exactly the trips that are in time now, and wouldn't
+  be with that reservation. One is saved only after it's found to have none (src/reservations.stet).
+  Working out where the parts would go with it is only tested.
 - **The reservable orders** (src/forecast.stet) are exactly those that fit a gap, and could be installed
   in time for a trip that it's late for. They're in the order that NOTES.md gives, and each has the
-  first day that it could be installed.
+  first day that it could be installed. Only the first ten are shown.
 
 ## What's checked at run time
 These aren't proved. The database refuses any commit that would break one (src/database.stet).
@@ -162,8 +166,8 @@ These aren't proved. The database refuses any commit that would break one (src/d
   each of those can use a part or has one that isn't overdue.
 - The day in Tanzania, and how long it is until closing.
 - The code that hands those rows to the proved functions, and turns their answers into replies. That
-  includes telling the advice where each order is directed and each gap's `ready_by`, cutting the list
-  of donors to its limit, and which gaps `nothing_on_order` lists.
+  includes telling the advice where each order is directed and each gap's `ready_by`, cutting the lists
+  of donors and reservable orders to their limits, and which gaps `nothing_on_order` lists.
 - That a reserved order counts as its new chain's own, and as no other's.
 - That the trips which are weighed for a reservation are all those that it could cost, and that once
   it's saved, the parts go where they did when it was weighed.
