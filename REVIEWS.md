@@ -63,3 +63,62 @@ rearranged, and an order that's logged for a donor before its borrowing can join
   closed chains. No request on its own took over about a second, except `reservable` on a full shelf that
   was built to be hard to share out, which took up to 2.6 s.
 - Not tried: closing time and midnight, since the server ran on the real clock. That code was only read.
+
+## 2027-01-09, of 3856c92
+A second look at the same code, in the places that the review above left out. It found one small bug, and
+has four more questions for the owner. The bug and the questions above are still open. Day 0 is today,
+each removal takes 60 minutes, and each installation 90.
+
+### Bug: logging the quicker order doesn't bring back a donor that a slow order hid
+**Input.** Part A takes 5 days to come, and B takes 30. Simba's pump takes only B. Twiga's takes A or B,
+and holds B. Twiga leaves on day 10.
+
+1. Simba's pump fails (chain 1). Its donor is Twiga, with `needs_order` true and `replaced_by` day 6.
+2. Order B for Simba. Now there's no donor, which is the limit "A slow order hides a donor" in README.md.
+3. Do as that says: "Log the quicker order, and then ask for donors again." The quicker part is A.
+
+**The right answer.** There's some way to log A after which Twiga is listed, with `replaced_by` day 6.
+That's the remedy that came with the limit when the owner accepted it. Twiga really is safe: order A for
+it and borrow anyway, and its gap has `ready_by` day 6, and its trip is `in_time`.
+
+**What it did.** An order of A for Simba gets 409 `does_not_fit`. One for Twiga or for stock is accepted,
+but the list stays empty, and reserving either for chain 1 gets `does_not_fit`. The list is still empty
+once Twiga's A is on the shelf. So Simba waits until day 31 for a pump that it could have had today. Each
+answer follows its own rule in NOTES.md, and no unsafe donor is shown. It takes a quicker part that fits
+the donor and not the gap.
+
+### For the owner to decide
+The first three follow the written rules, but can cost a trip.
+
+1. **Should a part that comes on its date be able to cost a trip?** Simba takes A or B, and leaves on
+   day 10. Chui takes only A, and leaves on day 11. Both fail. Order B for Simba for day 2, and A for
+   stock for day 0. A goes to Chui, and both trips are `in_time`. Log A's delivery, on its date. It now
+   goes to Simba, B goes nowhere, and Chui has nothing on order and is `at_risk`. So `in_time` can fail
+   even though nothing slips and nothing new happens. Reserving A for Chui saves both trips.
+2. **Should a spare go to a vehicle that will miss its trip anyway?** Simba leaves on day 3, and needs a
+   pump and a gearbox, which is expected on day 60. Chui leaves on day 4, and needs only a pump. One is
+   delivered for stock. It goes to Simba, and both trips are `at_risk`. Reserving it for Chui saves Chui's.
+3. **Should the storekeeper's list show a donor that still needs its order?** A takes 5 days, a stock A
+   is expected on day 30, and Twiga leaves on day 10. Simba fails, and Twiga is recommended with
+   `needs_order` true. The mechanic borrows. The stock order now covers Twiga, so `nothing_on_order` is
+   empty, although the advice depended on a new order today. Only `/departures` flags it, as `at_risk`.
+4. **Should the admin's account have two tokens?** Any manager can `POST /accounts/1/token`. README.md
+   says that this "ends the last one", but `ADMIN_TOKEN` still works. The new token logs work as admin. It
+   still works after that manager's own token is replaced, and after a restart with another `ADMIN_TOKEN`,
+   so an owner who does both to shut someone out hasn't done so.
+
+### What else was tried, and held
+- Closing time and midnight, on the simulated clock of a test that isn't committed: ten times from 08:00
+  to two days later, including each side of 17:00, of midnight and of midnight UTC. Donors, `ready_by`,
+  departures, overdue orders and a new order's date were right at each. The rest used the built server.
+- Two copies on one database, with 12 callers making 3,596 random writes while their connections to
+  Postgres were cut, and retrying with keys on either copy. The failures, borrowings, orders and
+  installations that were saved matched the successes in number, and both copies gave the same answers.
+- A dump and restore of that database. Upgrades from the builds of 04ed1c0 and 7aa60d0, which kept the
+  log, the orders and the keys. Left running beside this build, an old one refuses with 400 or 500 the
+  writes that would break a newer rule of the database, such as closing a chain that has a reservation.
+- Each PATCH route, with taken names, nulls, unknown fields, repeated parts and the last date allowed.
+  A key that's reused for another body or order. Paging on from a trip that has just been deleted.
+- 1,990 open chains that had all been through one position, with half of their orders reserved, 20,000
+  positions and 100,000 trips. Six routes were called 20 times each, before and after an analysis, and the
+  slowest call took 1.1 s.
