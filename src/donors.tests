@@ -5,6 +5,7 @@ import ./workshop {
   MixedFleet, borrow, column, created, deliver, destination, fake_keys, manager, mixed_fleet,
   new_failure, new_order, new_part, new_pump, new_trip, new_vehicle, refusal, repair,
   three_vehicles, with_server, day_trip, on_day, order_for_stock, ready_by, reschedule, reserve,
+  outlooks,
 }
 
 with scenarios, Keys, keys.KeyChecks = fake_keys()
@@ -298,5 +299,92 @@ test "a delivered part grounds its vehicle only if it's too late to install it t
     // At 15:45 there's time to remove a pump, but not to install the gearbox.
     wait(7h + 45m, jumps: 1)
     expect starred() == "Tembo*, Twiga, Chui"
+  })
+}
+
+// ## A donor's new order
+// Moves the clock on to 08:00 on day 0, and adds parts A and B, which take 5 and 30 days to come.
+fn quick_and_slow() -> (Int, Int) {
+  wait(20h, jumps: 1)
+  (new_part("A", 5), new_part("B", 30))
+}
+
+// Orders a part with no date, so that it's expected after its lead time.
+fn order_today(part_id: Int, position_id: Int) -> Int {
+  body =
+    json.object().put("reference", "PO-7").put("part_id", part_id).put("position_id", position_id)
+  created(manager().post("/orders", body.finish()))
+}
+
+fn offer(vehicle: Str, replaced_by: Int, needs_order: Bool) -> Text {
+  "{vehicle} {on_day(replaced_by)} {needs_order}"
+}
+
+// Chain 1 has been through Twiga, which leaves on day 10, and ends at Tembo. Chain 2 began at
+// Simba, and ends at Chui, which takes only A. Its order for B, which is order 1, goes to Tembo.
+fn crossed_fleet() -> MixedFleet {
+  (a, b) = quick_and_slow()
+  simba = new_pump(new_vehicle("Simba"), [a, b])
+  twiga = new_pump(new_vehicle("Twiga"), [a, b])
+  chui = new_pump(new_vehicle("Chui"), [a])
+  tembo = new_pump(new_vehicle("Tembo"), [a, b])
+  _ = day_trip(twiga, 10)
+  _ = created(new_failure(twiga))
+  _ = created(borrow(tembo, twiga))
+  _ = created(new_failure(simba))
+  _ = order_today(b, simba)
+  _ = created(borrow(chui, simba))
+  expect destination(1) == "Tembo"
+  MixedFleet { a, b, simba, twiga, chui, tembo }
+}
+
+test "a donor isn't listed while its new order could join another chain" {
+  with_server(() => {
+    fleet = crossed_fleet()
+    expect offers_for(2) == [offer("Simba", 6, true)]
+
+    expect manager().post("/orders/1/cancellation", "").status() == 200
+    expect offers_for(2) == [offer("Simba", 6, true), offer("Twiga", 6, true)]
+    _ = created(borrow(fleet.twiga, fleet.chui))
+    order = order_today(fleet.a, fleet.twiga)
+    expect manager().get("/orders/{order}").int_at("chain_id") == 2
+    expect ready_by(2) == on_day(6) and outlooks() == ["Twiga in_time []"]
+  })
+}
+
+test "that donor is back once it needs no order, or the chain's order is overdue or doesn't fit" {
+  with_server(() => {
+    (fleet, change) = (crossed_fleet(), each("order", "slip", "refit"))
+    match change {
+      "order" => _ = order_today(fleet.a, fleet.chui)
+      "slip" => reschedule(1, on_day(-1))
+      else => expect manager().patch("/positions/{fleet.twiga}", `{"fits":[1]}`).status() == 200
+    }
+
+    expect destination(1) == "Tembo"
+    expect offers_for(2) == ["Simba", "Twiga"].map(name => offer(name, 6, change != "order"))
+  })
+}
+
+test "a chain that has closed doesn't keep a donor off the list" {
+  with_server(() => {
+    fleet = crossed_fleet()
+    _ = created(repair(fleet.tembo, fleet.a))
+    _ = created(new_failure(fleet.tembo))
+    expect destination(1) == "Tembo"
+    expect offers_for(2) == [offer("Simba", 6, true), offer("Twiga", 6, true)]
+  })
+}
+
+test "nor is a grounded donor listed while its new order could join another chain" {
+  with_server(() => {
+    (fleet, c) = (crossed_fleet(), new_part("C", 8))
+    gearbox = new_position(fleet.twiga, "gearbox", c)
+    _ = created(new_failure(gearbox))
+    _ = order_today(c, gearbox)
+    expect donors_for(2) == ["Simba"]
+    expect manager().post("/orders/1/cancellation", "").status() == 200
+    expect donors_for(2) == ["Twiga", "Simba"]
+    expect advice_for(2).json_at("items.0.already_grounded") == "true"
   })
 }
