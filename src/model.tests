@@ -49,7 +49,7 @@ data Model {
   trips: List<ModelTrip> = [],
   may_lend: Map<Int, Bool> = Map(),
   hours: Int = 12,            // since the first day began in Tanzania
-  is_supposed: Bool = false,  // It has a reservation that the server doesn't.
+  is_supposed: Bool = false,  // It has done something that the server hasn't.
 }
 
 // Two cars have two positions each. Fitting isn't transitive, and some jobs take over a day.
@@ -124,6 +124,23 @@ fn Model.leaves(self, spot: Int) -> Int? {
     .filter(trip => trip.car == @spots[spot].car and trip.returns >= @today())
     .map(trip => trip.leaves)
     .min()
+}
+
+fn Model.move_gap(edit self, chain: Int, to: Int) {
+  kind = @spots[to].holds.take() else panic("the donor has a part")
+  filled = @end_of(chain)
+  @spots[filled].holds = kind
+  @chains[chain].spots.push(to)
+  @chains[chain].lent.push(kind)
+}
+
+// However a position came to be empty, the orders that were waiting for that join its chain.
+fn Model.take_up_orders(edit self) {
+  for at in 0..@orders.size {
+    if @orders[at].is_waiting() and @orders[at].chain is none {
+      @orders[at].chain = @chain_at(@orders[at].names)
+    }
+  }
 }
 
 // ## Its decisions
@@ -294,6 +311,25 @@ fn Model.offers(self, chain: Int) -> List<ModelOffer> {
     .flat_map(taker => offers.filter(offer => order_of.get(taker) == offer.order))
 }
 
+// Supposes that a spot lends its part to a chain's gap, and that its quickest part may be ordered.
+fn Model.after_loan(self, chain: Int, spot: Int, with_order: Bool) -> Model {
+  var supposed = Model { ..copy self, is_supposed: true }
+  supposed.move_gap(chain, to: spot)
+  supposed.take_up_orders()
+  if with_order {
+    kind = @spots[spot].fits.min_by(each => @lead_days[each]) else panic("some part fits")
+    supposed.orders.push(ModelOrder {
+      id: (@orders.last()?.id else 0) + 1,
+      kind,
+      chain: supposed.chain_for(kind, spot),
+      names: spot,
+      due: @today() + @lead_days[kind],
+    })
+  }
+
+  supposed
+}
+
 data ModelDonor { spot: Int, replaced_by: Int, needs_order: Bool, is_grounded: Bool }
 
 // Returns whether a spot's car has a gap that's known to last until a day, or longer.
@@ -403,11 +439,7 @@ fn Model.fill(edit self, spot: Spot, kind: Int, reply: Reply, is_here: Bool) -> 
 fn Model.lend(edit self, from: Spot, to: Spot) {
   has_fit = @spots[from].holds is some(held) and @fits(held, to)
   if not agreed(borrow(from, to), has_fit and @spots[to].holds is none) { return }
-  chain = @chain_at(to) else panic("an empty position ends a chain")
-  kind = @spots[from].holds.take() else panic("the donor has a part")
-  @chains[chain].spots.push(from)
-  @chains[chain].lent.push(kind)
-  @spots[to].holds = kind
+  @move_gap(@chain_at(to) else panic("an empty position ends a chain"), to: from)
 }
 
 fn Model.place_order(edit self, kind: Kind, names: Int?, offset: Int?) {
@@ -525,13 +557,7 @@ fn Model.act(edit self, action: Action) {
     }
   }
 
-  // However a position came to be empty, the orders that were waiting for that join its chain.
-  for at in 0..@orders.size {
-    if @orders[at].is_waiting() and @orders[at].chain is none {
-      @orders[at].chain = @chain_at(@orders[at].names)
-    }
-  }
-
+  @take_up_orders()
   open = @open_chains()
   for edit order in @orders {
     if not order.is_waiting() or not open.any(chain => chain == order.reserved_for) {
@@ -593,8 +619,19 @@ fn Model.compare_departures(self) {
     == trips.filter(trip => @outlook(trip, order_of) == "at_risk").map(trip => trip.id)
 }
 
+// Does as the server advises, on a copy of the model, and checks that no harm comes of it. This
+// knows nothing of how donors are chosen.
+fn Model.follow_advice(self, chain: Int, shown: json.Node) {
+  spot = shown.at("at").at("position_id").int()
+  after = @after_loan(chain, spot, with_order: shown.at("needs_order").bool())
+  order_of = after.directed()
+  expect after.ready_by(chain, order_of) is some(day)
+    and date(day) <= shown.at("replaced_by").text()
+}
+
 fn Model.compare_donors(self, chain: Int) {
   (donors, listed) = (@donors(chain), fetch("/chains/{chain}/donors"))
+  for shown in listed.at("items").items() { @follow_advice(chain, shown) }
   expect listed.at("items").items().map(donor => donor.at("at").at("position_id").int())
     == donors.map(donor => donor.spot)
   for at, donor in donors {
@@ -798,5 +835,23 @@ test "the server agrees with the model as a manager moves parts between trips" {
     }
 
     model.compare_log()
+  })
+}
+
+// Here chains cross often, and leave their slow orders behind for other gaps to take.
+test "the server agrees with the model as gaps move from car to car" {
+  set_time_limit(5m)
+  var rng = random.new(u64(each(0..8)))
+  with_server(() => {
+    var model = new_workshop()
+    for spot in [2, 5] { model.act(:break_down(spot)) }
+    model.act(:order(rng.between(1, 2), 5, rng.between(7, 9)))
+    for _ in 0..30 {
+      gap = model.end_of(rng.between(1, 2))
+      donors = model.spots.keys()
+        .filter(id => model.spots[id].holds is some(held) and model.fits(held, gap))
+      model.act(:lend(rng.choice(donors) else gap, gap))
+      model.compare()
+    }
   })
 }
