@@ -26,6 +26,8 @@
 12. A donor is marked `already_grounded` exactly when its vehicle is waiting for another part until at
     least the day that the borrowed one could be replaced.
 13. No donor that's already grounded is listed after one that isn't.
+14. If we borrow from a recommended donor now, and then order its quickest part for it when `needs_order`
+    says so, its gap's `ready_by` is no later than its `replaced_by`.
 
 ## Other rules
 - Days are Tanzania's (UTC+3), and a date that's sent has to be in the years 2000 to 2999.
@@ -51,6 +53,9 @@
   stays true after that's placed.
 - If no order counts, a donor is judged as if the quickest part that fits it were ordered today, and
   the recommendation says so by `needs_order`.
+- A position that needs an order isn't listed, even on a grounded vehicle, if another open chain has been
+  through it, and this chain has an own order that fits it and isn't overdue, but is going to another
+  gap. The new order could join that other chain.
 - A borrowing against the service's advice isn't refused. It has already happened, and a log that
   refused it would point the order at the wrong vehicle. One that can't have happened is refused.
 - A trip that's booked, or an order that slips, after a borrowing isn't refused. The gap shows both

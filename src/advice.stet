@@ -35,6 +35,7 @@ pub data Candidate {
   removal_minutes: WorkMinutes,
   install_minutes: WorkMinutes,
   due_out_on: DayNumber?,
+  is_on_other_chain: Bool,  // whether another open chain has been through it
 }
 
 pub data Donor {
@@ -44,12 +45,19 @@ pub data Donor {
   already_grounded: Bool,  // whether its vehicle is waiting for another part until then anyway
 }
 
-// Returns the day that an order's part can be counted on. An overdue one may never come, and one
-// that's directed to another gap may be installed there.
-fn OwnOrder.available_on(self, request: Request) -> DayNumber? {
-  if @goes_to is some(chain_id) and chain_id != request.chain_id { return none }
-  today = request.today
+// Returns the day that an order's part will be here. An overdue one may never come.
+fn OwnOrder.comes_on(self, today: DayNumber) -> DayNumber? {
   if @has_arrived { today } else if @expected_on >= today { @expected_on } else { none }
+}
+
+fn OwnOrder.is_diverted(self, request: Request) -> Bool {
+  @goes_to is some(chain_id) and chain_id != request.chain_id
+}
+
+// Returns the day that it can be counted on. One that's diverted may be installed in that other
+// gap.
+fn OwnOrder.available_on(self, request: Request) -> DayNumber? {
+  if @is_diverted(request) { none } else { @comes_on(request.today) }
 }
 
 // For each part that the chain has coming, the day that the first of them will be here.
@@ -78,6 +86,26 @@ fn first_arrivals(request: Request) -> Arrivals {
   }
 
   arrivals
+}
+
+// The parts that the chain has coming, but that are directed to other gaps.
+type Diverted = Set<PartId>
+
+fn diverted_parts(request: Request) -> Diverted {
+  claim every part_id: PartId {
+    result.has(part_id) == any order in request.orders {
+      order.part_id == part_id and is_going_elsewhere(order, request)
+    }
+  }
+
+  var diverted = Set<PartId>()
+  for order in request.orders {
+    if order.is_diverted(request) and order.comes_on(request.today) is not none {
+      diverted.add(order.part_id)
+    }
+  }
+
+  diverted
 }
 
 // For each vehicle, the last day that it's known to be waiting for a part.
@@ -133,6 +161,14 @@ fn Donor.is_suitable(self, request: Request) -> Bool {
     and (@candidate.due_out_on is not some(due_out_on) or @replaced_by < due_out_on)
 }
 
+// After the borrowing, a diverted order would fit the chain's gap. A new order would then pass over
+// this chain for another that has been through the donor, and has none.
+fn Donor.may_lose_new_order(self, diverted: Diverted) -> Bool {
+  @needs_order
+    and @candidate.is_on_other_chain
+    and @candidate.fits.any(part_id => diverted.has(part_id))
+}
+
 // The lowest is the best: already grounded, then no trip or else the latest, then the least work.
 fn Donor.rank(self) -> (Bool, Bool, Int, Int) {
   match @candidate.due_out_on {
@@ -155,6 +191,8 @@ pub fn recommend(request: Request, candidates: [Candidate]) -> List<Donor> {
 
   // The harm, stated without `assess`: no donor is left to go out with a hole in it.
   claim every donor in result { is_never_stranded(request, donor) }
+
+  claim every donor in result { not could_miss_new_order(request, donor.candidate) }
 
   // With or without a trip, a donor's advice is neither too hopeful nor too cautious.
   claim every donor in result { is_exact(request, donor) }
@@ -185,10 +223,11 @@ pub fn recommend(request: Request, candidates: [Candidate]) -> List<Donor> {
   claim every at in 1..result.size { may_precede(result[at - 1], result[at]) }
 
   arrivals = first_arrivals(request)
+  diverted = diverted_parts(request)
   waits = longest_waits(request)
   candidates
     .map(candidate => assess(request, arrivals, waits, candidate))
-    .filter(donor => donor.is_suitable(request))
+    .filter(donor => donor.is_suitable(request) and not donor.may_lose_new_order(diverted))
     .sorted_by(donor => donor.rank())
 }
 
@@ -196,9 +235,25 @@ pub fn recommend(request: Request, candidates: [Candidate]) -> List<Donor> {
 spec fn can_lend(request: Request, candidate: Candidate) -> Bool {
   request.fits.has(candidate.part_id)
     and candidate.vehicle_id != request.vehicle_id
+    and not could_miss_new_order(request, candidate)
     and if candidate.due_out_on is some(leaves_on) {
       can_be_replaced_by(request, candidate, leaves_on - 1)
     }
+}
+
+spec fn could_miss_new_order(request: Request, candidate: Candidate) -> Bool {
+  not has_order(request, candidate)
+    and candidate.is_on_other_chain
+    and any order in request.orders {
+      candidate.fits.has(order.part_id) and is_going_elsewhere(order, request)
+    }
+}
+
+// It isn't overdue, but it's going to another gap.
+spec fn is_going_elsewhere(order: OwnOrder, request: Request) -> Bool {
+  (order.has_arrived or order.expected_on >= request.today)
+    and order.goes_to is some(taker)
+    and taker != request.chain_id
 }
 
 // `replaced_by` is the first day that's possible, and an order is asked for only if none will do.

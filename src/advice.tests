@@ -32,6 +32,7 @@ fn candidate(
     removal_minutes: removal,
     install_minutes: install,
     due_out_on,
+    is_on_other_chain: false,
   }
 }
 

@@ -30,8 +30,17 @@ data Holder is Row {
   due_out_on: Day?,
 }
 
+// Returns the positions that every other open chain has moved on from.
+fn passed_by_others(edit tx: Tx, chain_id: ChainId) -> Set<PositionId> {
+  Set.of(tx.all<PositionId>("""
+    select distinct recipient_id from borrowing
+    where chain_id in (select chain_id from position where chain_id <> {chain_id})
+    """))
+}
+
 // Returns the positions that hold one of these parts, on vehicles that may lend.
-fn candidates(edit tx: Tx, part_ids: [PartId], today: Day) -> List<Candidate> {
+fn candidates(edit tx: Tx, chain_id: ChainId, part_ids: [PartId], today: Day) -> List<Candidate> {
+  passed = passed_by_others(edit tx, chain_id)
   holders = tx.all<Holder>("""
     select holder.*, next_trip.due_out_on,
       (select min(lead_days) from fit join part on part.id = fit.part_id where fit.position_id = holder.id) as lead_days
@@ -50,6 +59,7 @@ fn candidates(edit tx: Tx, part_ids: [PartId], today: Day) -> List<Candidate> {
     removal_minutes: holder.removal_minutes,
     install_minutes: holder.install_minutes,
     due_out_on: holder.due_out_on.map(day => day.day_number()),
+    is_on_other_chain: passed.has(holder.id),
   })
 }
 
@@ -99,7 +109,7 @@ fn list_donors(_: SignedIn<Text>, edit tx: Tx, id: ChainId, wanted: Wanted) -> D
     minutes_left: now.minutes_left,
   }
 
-  donors = advice.recommend(request, candidates(edit tx, gap.fits, now.today))
+  donors = advice.recommend(request, candidates(edit tx, chain.id, gap.fits, now.today))
   best = donors.first_items(wanted.limit)
   places = positions.places(edit tx, best.map(donor => donor.candidate.position_id))
   DonorList {

@@ -340,9 +340,13 @@ fn Model.is_grounded_until(self, spot: Int, day: Int) -> Bool {
     .any(chain => @ready_by(chain, order_of) is some(ready) and ready >= day)
 }
 
+fn Model.promised_to_others(self, chain: Int) -> List<Int> {
+  @directed().filter_map((taker, order) => if taker == chain { none } else { order })
+}
+
 // Plays out the loan a day at a time.
 fn Model.loan(self, chain: Int, spot: Int) -> ModelDonor {
-  promised = @directed().filter_map((taker, order) => if taker == chain { none } else { order })
+  promised = @promised_to_others(chain)
   coming = @own_orders(chain, spot).filter(order => not promised.has(order.id))
   var to_remove = @spots[spot].removal, to_install = @spots[spot].install
   var day = @today(), has_part = false
@@ -364,6 +368,13 @@ fn Model.loan(self, chain: Int, spot: Int) -> ModelDonor {
   }
 }
 
+// Returns whether another chain could take a new order for a spot, once that had lent its part.
+fn Model.could_miss_order(self, chain: Int, spot: Int) -> Bool {
+  promised = @promised_to_others(chain)
+  @open_chains().any(other => other != chain and @chains[other].spots.has(spot))
+    and @own_orders(chain, spot).any(order => promised.has(order.id))
+}
+
 fn Model.donors(self, chain: Int) -> List<ModelDonor> {
   gap = @spots[@end_of(chain)]
   var donors = List<ModelDonor>()
@@ -371,6 +382,7 @@ fn Model.donors(self, chain: Int) -> List<ModelDonor> {
     if spot.car == gap.car or not @may_lend[spot.car] { continue }
     if spot.holds is not some(kind) or not gap.fits.has(kind) { continue }
     donor = @loan(chain, id)
+    if donor.needs_order and @could_miss_order(chain, id) { continue }
     if donor.replaced_by < (@leaves(id) else no_trip) { donors.push(donor) }
   }
 
