@@ -175,11 +175,12 @@ data Rig { id: Int, pump: Int, gearbox: Int }
 // Each vehicle's pump takes only part A, and its gearbox only B. A takes 5 days to come.
 data Yard { a: Int, b: Int, simba: Rig, twiga: Rig, chui: Rig, tembo: Rig }
 
-fn new_position(vehicle_id: Int, name: Str, part_id: Int, removal_minutes: Int = 60) -> Int {
+// Adds a position that holds the first of the parts that fit it.
+fn new_position(vehicle_id: Int, name: Str, fits: [Int], removal_minutes: Int = 60) -> Int {
   body = json.object()
     .put("name", name)
-    .put("part_id", part_id)
-    .put("fits", [part_id])
+    .put("part_id", fits[0])
+    .put("fits", fits)
     .put("removal_minutes", removal_minutes)
     .put("install_minutes", 90)
   created(manager().post("/vehicles/{vehicle_id}/positions", body.finish()))
@@ -191,7 +192,11 @@ fn new_yard() -> Yard {
   (a, b) = (new_part("A", 5), new_part("B", 14))
   rigs = [("Simba", 60), ("Twiga", 30), ("Chui", 60), ("Tembo", 120)].map(((name, removal)) => {
     id = new_vehicle(name)
-    Rig { id, pump: new_position(id, "pump", a, removal), gearbox: new_position(id, "gearbox", b) }
+    Rig {
+      id,
+      pump: new_position(id, "pump", [a], removal),
+      gearbox: new_position(id, "gearbox", [b]),
+    }
   })
 
   expect created(new_failure(rigs[0].pump)) == 1
@@ -266,7 +271,7 @@ test "a vehicle stays grounded beside a gap that has no date, but lends only if 
   with_server(() => {
     yard = new_yard()
     _ = yard.ground(yard.tembo, 60)
-    _ = created(new_failure(new_position(yard.tembo.id, "radiator", new_part("C", 14))))
+    _ = created(new_failure(new_position(yard.tembo.id, "radiator", [new_part("C", 14)])))
     expect starred() == "Tembo*, Twiga, Chui"
     expect manager().patch("/vehicles/{yard.tembo.id}", `{"may_lend":false}`).status() == 200
     expect starred() == "Twiga, Chui"
@@ -379,12 +384,84 @@ test "a chain that has closed doesn't keep a donor off the list" {
 test "nor is a grounded donor listed while its new order could join another chain" {
   with_server(() => {
     (fleet, c) = (crossed_fleet(), new_part("C", 8))
-    gearbox = new_position(fleet.twiga, "gearbox", c)
+    gearbox = new_position(fleet.twiga, "gearbox", [c])
     _ = created(new_failure(gearbox))
     _ = order_today(c, gearbox)
     expect donors_for(2) == ["Simba"]
     expect manager().post("/orders/1/cancellation", "").status() == 200
     expect donors_for(2) == ["Twiga", "Simba"]
     expect advice_for(2).json_at("items.0.already_grounded") == "true"
+  })
+}
+
+// ## A donor whose trip depends on a spare
+data TwinPumps { a: Int, b: Int, simba: Int, tembo: Int, left: Int, right: Int, trip: Int }
+
+// Simba's pump takes only B, and ends chain 1, whose order 1 is expected on day 2. Tembo leaves on
+// day 10. Its left pump takes A or B, and its right, which ends chain 2, takes only A. Order 2 is
+// an A for stock, which is expected on day 5.
+fn twin_pumps() -> TwinPumps {
+  (a, b) = quick_and_slow()
+  (simba, tembo) = (new_pump(new_vehicle("Simba"), [b]), new_vehicle("Tembo"))
+  (left, right) = (new_position(tembo, "left", [b, a]), new_position(tembo, "right", [a]))
+  trip = day_trip(tembo, 10)
+  _ = created(new_failure(simba))
+  _ = created(new_order(b, simba, on_day(2)))
+  _ = created(new_failure(right))
+  _ = order_for_stock(a, on_day(5))
+  TwinPumps { a, b, simba, tembo, left, right, trip }
+}
+
+test "a donor isn't listed while its new gap could take the spare that its trip depends on" {
+  with_server(() => {
+    fleet = twin_pumps()
+
+    // While the spare is on order, Tembo would be a grounded donor.
+    if each(true, false) { expect deliver(2).status() == 200 }
+    expect outlooks() == ["Tembo in_time []"] and offers_for(1).is_empty()
+
+    expect reserve(2, 2).status() == 200
+    expect offers_for(1) == [offer("Tembo", 3, false)]
+    _ = created(borrow(fleet.left, fleet.simba))
+    expect outlooks() == ["Tembo in_time []"]
+  })
+}
+
+test "that donor is listed if it has no trip, or the spare doesn't fit it" {
+  with_server(() => {
+    fleet = twin_pumps()
+    expect deliver(2).status() == 200
+    if each(true, false) {
+      expect manager().delete("/trips/{fleet.trip}").status() == 204
+    } else {
+      expect manager().patch("/positions/{fleet.left}", `{"fits":[2]}`).status() == 200
+    }
+
+    expect offers_for(1) == [offer("Tembo", 3, false)]
+  })
+}
+
+test "that donor is listed if its next trip is at risk anyway, whichever gap is late" {
+  with_server(() => {
+    fleet = twin_pumps()
+    if each(true, false) {
+      _ = day_trip(fleet.tembo, 6)
+      expect outlooks() == ["Tembo at_risk [2]", "Tembo in_time []"]
+    } else {
+      _ = created(new_failure(new_position(fleet.tembo, "radiator", [new_part("C", 14)])))
+      expect outlooks() == ["Tembo at_risk [3]"]
+    }
+
+    expect offers_for(1) == [offer("Tembo", 3, false)]
+  })
+}
+
+test "a spare that's going to another vehicle doesn't keep a donor off the list" {
+  with_server(() => {
+    fleet = twin_pumps()
+    _ = order_today(fleet.a, fleet.right)
+    _ = created(new_failure(new_pump(new_vehicle("Chui"), [fleet.a])))
+    expect destination(2) == "Chui" and outlooks() == ["Tembo in_time []"]
+    expect offers_for(1) == [offer("Tembo", 3, false)]
   })
 }
