@@ -105,6 +105,8 @@ fn Model.end_of(self, chain: Int) -> Int {
   @chains[chain].spots.last() else panic("a chain begins with its failure")
 }
 
+fn Model.car_of(self, chain: Int) -> Car { @spots[@end_of(chain)].car }
+
 fn Model.chain_at(self, spot: Int?) -> Int? {
   @open_chains().first_where(chain => @end_of(chain) == spot)
 }
@@ -265,6 +267,10 @@ fn Model.outlook(self, trip: ModelTrip, order_of: Map<Int, Int>) -> Text {
 
 // The first to have been booked is first.
 fn Model.trips_not_over(self) -> List<ModelTrip> { @trips.filter(trip => trip.returns >= @today()) }
+
+fn Model.next_trip(self, car: Car) -> ModelTrip? {
+  @trips_not_over().filter(trip => trip.car == car).min_by(trip => trip.leaves)
+}
 
 fn Model.supposing(self, order_id: Int, chain: Int) -> Model {
   var supposed = Model { ..copy self, is_supposed: true }
@@ -639,6 +645,16 @@ fn Model.follow_advice(self, chain: Int, shown: json.Node) {
   order_of = after.directed()
   expect after.ready_by(chain, order_of) is some(day)
     and date(day) <= shown.at("replaced_by").text()
+
+  // The donor keeps a next trip that was in time, unless another car takes one of its parts.
+  (car, before) = (@spots[spot].car, @directed())
+  trip = @next_trip(car) else return
+  if @outlook(trip, before) != "at_risk" and after.outlook(trip, order_of) == "at_risk" {
+    expect before.any((had, order) => {
+      @car_of(had) == car
+        and order_of.any((has, same) => same == order and after.car_of(has) != car)
+    })
+  }
 }
 
 fn Model.compare_donors(self, chain: Int) {
@@ -863,6 +879,29 @@ test "the server agrees with the model as gaps move from car to car" {
       donors = model.spots.keys()
         .filter(id => model.spots[id].holds is some(held) and model.fits(held, gap))
       model.act(:lend(rng.choice(donors) else gap, gap))
+      model.compare()
+    }
+  })
+}
+
+// Here the cars that have two spots each have a gap and a trip, and depend on orders for stock.
+test "the server agrees with the model as cars that are waiting for spares are asked to lend" {
+  set_time_limit(5m)
+  var rng = random.new(u64(each(0..8)))
+  with_server(() => {
+    var model = new_workshop()
+    for spot in [5, 1, 2] { model.act(:break_down(spot)) }
+    for car in [1, 2] { model.act(:book(car, rng.between(6, 9), rng.below(3))) }
+    for _ in 0..15 {
+      (pick, kind) = (rng.below(100), rng.between(1, 2))
+      action: Action = match rng.below(10) {
+        0..=3 => :order(kind, if rng.chance(0.3) { 5 } else { none }, rng.between(-1, 5))
+        4..=5 => :arrive(pick)
+        6 => :set_aside(pick, rng.below(100))
+        else => model.likely_action(edit rng)
+      }
+
+      model.act(action)
       model.compare()
     }
   })
