@@ -56,6 +56,8 @@
 - A position that needs an order isn't listed, even on a grounded vehicle, if another open chain has been
   through it, and this chain has an own order that fits it and isn't overdue, but is going to another
   gap. The new order could join that other chain.
+- Nor is a position listed while its vehicle's next trip is `in_time`, and one of that vehicle's gaps is
+  getting a spare that fits it too. A spare here is any order that isn't the own order of that gap's chain.
 - A borrowing against the service's advice isn't refused. It has already happened, and a log that
   refused it would point the order at the wrong vehicle. One that can't have happened is refused.
 - A trip that's booked, or an order that slips, after a borrowing isn't refused. The gap shows both

@@ -14,7 +14,12 @@ pub data OwnOrder {
 }
 
 // A gap anywhere in the fleet, which keeps its vehicle off the road.
-pub data Grounding { vehicle_id: VehicleId, ready_by: DayNumber? }
+pub data Grounding {
+  vehicle_id: VehicleId,
+  due_out_on: DayNumber?,
+  ready_by: DayNumber?,
+  spare: PartId?,  // the part that it's getting, unless that's its chain's own
+}
 
 pub data Request {
   chain_id: ChainId,
@@ -132,6 +137,31 @@ fn longest_waits(request: Request) -> Waits {
   waits
 }
 
+// The spares that are going to each vehicle whose next trip is in time.
+type NeededSpares = Set<(VehicleId, PartId)>
+
+fn needed_spares(request: Request) -> NeededSpares {
+  claim every vehicle_id: VehicleId {
+    every part_id: PartId {
+      result.has((vehicle_id, part_id)) == depends_on_spare(request, vehicle_id, part_id)
+    }
+  }
+
+  var not_in_time = Set<VehicleId>()
+  for gap in request.groundings {
+    is_in_time = gap.ready_by is some(day) and gap.due_out_on is some(leaves_on) and day < leaves_on
+    if not is_in_time { not_in_time.add(gap.vehicle_id) }
+  }
+
+  var needed = Set<(VehicleId, PartId)>()
+  for gap in request.groundings {
+    part_id = gap.spare else continue
+    if not not_in_time.has(gap.vehicle_id) { needed.add((gap.vehicle_id, part_id)) }
+  }
+
+  needed
+}
+
 // A part may come late in the day, so its installation is counted from the next morning.
 fn assess(request: Request, arrivals: Arrivals, waits: Waits, candidate: Candidate) -> Donor {
   proved require are_first_arrivals(request, arrivals) and are_longest_waits(request, waits)
@@ -169,6 +199,12 @@ fn Donor.may_lose_new_order(self, diverted: Diverted) -> Bool {
     and @candidate.fits.any(part_id => diverted.has(part_id))
 }
 
+// Its new gap would be as urgent as the others on its vehicle, and could be given a spare of
+// theirs.
+fn Donor.may_take_spare(self, needed: NeededSpares) -> Bool {
+  @candidate.fits.any(part_id => needed.has((@candidate.vehicle_id, part_id)))
+}
+
 // The lowest is the best: already grounded, then no trip or else the latest, then the least work.
 fn Donor.rank(self) -> (Bool, Bool, Int, Int) {
   match @candidate.due_out_on {
@@ -193,6 +229,7 @@ pub fn recommend(request: Request, candidates: [Candidate]) -> List<Donor> {
   claim every donor in result { is_never_stranded(request, donor) }
 
   claim every donor in result { not could_miss_new_order(request, donor.candidate) }
+  claim every donor in result { not could_take_spare(request, donor.candidate) }
 
   // With or without a trip, a donor's advice is neither too hopeful nor too cautious.
   claim every donor in result { is_exact(request, donor) }
@@ -225,9 +262,14 @@ pub fn recommend(request: Request, candidates: [Candidate]) -> List<Donor> {
   arrivals = first_arrivals(request)
   diverted = diverted_parts(request)
   waits = longest_waits(request)
+  needed = needed_spares(request)
   candidates
     .map(candidate => assess(request, arrivals, waits, candidate))
-    .filter(donor => donor.is_suitable(request) and not donor.may_lose_new_order(diverted))
+    .filter(donor => {
+      donor.is_suitable(request)
+        and not donor.may_lose_new_order(diverted)
+        and not donor.may_take_spare(needed)
+    })
     .sorted_by(donor => donor.rank())
 }
 
@@ -236,6 +278,7 @@ spec fn can_lend(request: Request, candidate: Candidate) -> Bool {
   request.fits.has(candidate.part_id)
     and candidate.vehicle_id != request.vehicle_id
     and not could_miss_new_order(request, candidate)
+    and not could_take_spare(request, candidate)
     and if candidate.due_out_on is some(leaves_on) {
       can_be_replaced_by(request, candidate, leaves_on - 1)
     }
@@ -254,6 +297,20 @@ spec fn is_going_elsewhere(order: OwnOrder, request: Request) -> Bool {
   (order.has_arrived or order.expected_on >= request.today)
     and order.goes_to is some(taker)
     and taker != request.chain_id
+}
+
+spec fn could_take_spare(request: Request, candidate: Candidate) -> Bool {
+  any part_id in candidate.fits { depends_on_spare(request, candidate.vehicle_id, part_id) }
+}
+
+// The vehicle's next trip is in time, and one of its gaps is getting this part as a spare.
+spec fn depends_on_spare(request: Request, vehicle_id: VehicleId, part_id: PartId) -> Bool {
+  any gap in request.groundings { gap.vehicle_id == vehicle_id and gap.spare == part_id }
+    and every gap in request.groundings {
+      if gap.vehicle_id == vehicle_id {
+        gap.due_out_on is some(leaves_on) and gap.ready_by is some(day) and day <= leaves_on - 1
+      }
+    }
 }
 
 // `replaced_by` is the first day that's possible, and an order is asked for only if none will do.

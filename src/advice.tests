@@ -104,7 +104,13 @@ expect recommend(gap_with([]), []).is_empty()
 // ## Vehicles that are already grounded
 // A donor's replacement could be installed by day 106, unless it's a long job.
 fn with_gaps(gaps: [(Int, DayNumber?)]) -> Request {
-  groundings = gaps.map(((id, ready_by)) => Grounding { vehicle_id: VehicleId(id), ready_by })
+  groundings = gaps.map(((id, ready_by)) => Grounding {
+    vehicle_id: VehicleId(id),
+    due_out_on: none,
+    ready_by,
+    spare: none,
+  })
+
   Request { ..gap_with([order(105)]), groundings }
 }
 

@@ -75,7 +75,9 @@ fn own_orders(board: Board, chain_id: ChainId) -> List<OwnOrder> {
 fn groundings(board: Board, now: Now) -> List<Grounding> {
   List.filled_by(board.gaps.size, at => Grounding {
     vehicle_id: board.gaps[at].vehicle_id,
+    due_out_on: board.gaps[at].due_out_on.map(day => day.day_number()),
     ready_by: forecast.gap_ready_by(board, at, now),
+    spare: board.spare_for(at),
   })
 }
 

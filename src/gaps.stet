@@ -131,6 +131,12 @@ pub fn Board.orders_of(self, chain_id: ChainId) -> List<(Order, ChainId?)> {
   own
 }
 
+// Returns the part that's directed to one of the gaps, unless that's its chain's own.
+pub fn Board.spare_for(self, at: Size) -> PartId? {
+  order = @orders[try @matching.supply_of[at]]
+  if order.owner() == @gaps[at].chain_id { none } else { order.part_id }
+}
+
 data Coming is Json {
   id: OrderId,
   reference: Text,

@@ -381,6 +381,19 @@ fn Model.could_miss_order(self, chain: Int, spot: Int) -> Bool {
     and @own_orders(chain, spot).any(order => promised.has(order.id))
 }
 
+// Returns whether a spot fits a spare that its car's next trip depends on.
+fn Model.could_take_spare(self, spot: Int) -> Bool {
+  (car, order_of) = (@spots[spot].car, @directed())
+  @next_trip(car) is some(trip)
+    and @outlook(trip, order_of) == "in_time"
+    and order_of.any((chain, id) => {
+      @car_of(chain) == car
+        and @orders.any(
+          order => order.id == id and not order.is_own(chain) and @fits(order.kind, spot)
+        )
+    })
+}
+
 fn Model.donors(self, chain: Int) -> List<ModelDonor> {
   gap = @spots[@end_of(chain)]
   var donors = List<ModelDonor>()
@@ -389,6 +402,7 @@ fn Model.donors(self, chain: Int) -> List<ModelDonor> {
     if spot.holds is not some(kind) or not gap.fits.has(kind) { continue }
     donor = @loan(chain, id)
     if donor.needs_order and @could_miss_order(chain, id) { continue }
+    if @could_take_spare(id) { continue }
     if donor.replaced_by < (@leaves(id) else no_trip) { donors.push(donor) }
   }
 
