@@ -1,8 +1,11 @@
+import sql { Sql }
 import tasks
 import server/scenarios { anonymous }
+import server/test_db
+import ./database
 import ./workshop {
   borrow, column, created, deliver, fake_keys, hire, install, manager, new_failure, new_order,
-  three_vehicles, with_server,
+  refusal, three_vehicles, with_server, with_token,
 }
 
 with scenarios, Keys, KeyChecks = fake_keys()
@@ -14,6 +17,33 @@ test "only a manager hands out tokens, and a new token ends the last one" {
     expect neema.post("/accounts/2/token", "").status() == 403
     expect manager().post("/accounts/2/token", "").status() == 201
     expect neema.post("/accounts/2/token", "").status() == 401
+  })
+}
+
+test "nobody is given a token for the admin's account" {
+  with_server(() => {
+    for caller in [manager(), hire("asha", "manager")] {
+      reply = caller.post("/accounts/1/token", "")
+      expect reply.status() == 409 and refusal(reply) == "409 admin_account"
+      expect manager().get("/accounts").status() == 200 and caller.get("/accounts").status() == 200
+    }
+
+    expect hire("juma", "mechanic").post("/accounts/1/token", "").status() == 403
+    expect manager().post("/accounts/9/token", "").status() == 404
+  })
+}
+
+const older_tokens: Sql = """
+  insert into account (name, role) values ('asha', 'manager');
+  update account set token_hash = sha256(convert_to('an older token for ' || name, 'utf8'))
+  """
+
+test "a token that an older build gave for the admin's account no longer works, but others do" {
+  older_steps = database.Migrations.steps[..34]  // up to reserved_chain_is_open
+  test_db.run(main, older_steps, inserts: [older_tokens], () => {
+    expect with_token("asha", "an older token for asha").get("/accounts").status() == 200
+    expect with_token("intruder", "an older token for admin").get("/accounts").status() == 401
+    expect manager().get("/accounts").status() == 200
   })
 }
 
