@@ -286,5 +286,13 @@ pub Migrations is db.Schema {
       "purchase_order",
       "not exists (select 1 from installation where chain_id = purchase_order.reserved_for)",
     ),
+    // Only ADMIN_TOKEN signs in as account 1, so that changing it shuts out everyone who knew it.
+    db.step(
+      "admin_has_no_token",
+      """
+        update account set token_hash = null where id = 1;
+        alter table account add constraint admin_has_no_token check (id <> 1 or token_hash is null)
+        """,
+    ),
   ]
 }

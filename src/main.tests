@@ -5,7 +5,7 @@ import server/test_db
 import ./database
 import ./workshop {
   borrow, column, created, deliver, fake_keys, hire, install, manager, new_failure, new_order,
-  refusal, three_vehicles, with_server, with_token,
+  refusal, refused_by, three_vehicles, with_server, with_token,
 }
 
 with scenarios, Keys, KeyChecks = fake_keys()
@@ -30,6 +30,13 @@ test "nobody is given a token for the admin's account" {
 
     expect hire("juma", "mechanic").post("/accounts/1/token", "").status() == 403
     expect manager().post("/accounts/9/token", "").status() == 404
+  })
+}
+
+test "the database refuses a token for the admin's account" {
+  with_server(() => {
+    expect refused_by("update account set token_hash = sha256('x') where id = 1")
+      == "admin_has_no_token"
   })
 }
 
