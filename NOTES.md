@@ -28,6 +28,7 @@
 13. No donor that's already grounded is listed after one that isn't.
 14. If we borrow from a recommended donor now, and then order its quickest part for it when `needs_order`
     says so, its gap's `ready_by` is no later than its `replaced_by`.
+15. Only `ADMIN_TOKEN` signs in as account 1.
 
 ## Other rules
 - Days are Tanzania's (UTC+3), and a date that's sent has to be in the years 2000 to 2999.

@@ -71,7 +71,8 @@ released. A later borrowing, trip or delivery can still put a trip at risk, so k
 
 ## Routes
 Everyone who's signed in may read everything, and a manager may do anything. `ADMIN_TOKEN` signs in
-the first manager. A field in brackets is optional, and a PATCH takes any of its fields.
+the first manager, which is account 1, and nothing else does. A field in brackets is optional, and a
+PATCH takes any of its fields.
 
 | Route | Who | Body, or what it's for |
 |-|-|-|
@@ -97,7 +98,7 @@ the first manager. A field in brackets is optional, and a PATCH takes any of its
 | `PATCH /positions/:id` | manager | The same, without `part_id` |
 | `POST /vehicles/:id/trips`, `DELETE /trips/:id` | manager | `leaves_on`, `returns_on`, as in `2027-03-01` |
 | `POST /accounts` | manager | `name`, `role` |
-| `POST /accounts/:id/token` | manager | Gives a new token, and ends the last one |
+| `POST /accounts/:id/token` | manager | Gives a new token, and ends the last one. For account 1, it's 409 `admin_account` |
 
 A reply leaves out a field that has no value. A refusal is `{"error": …}`, often with a `code`. Send
 an `Idempotency-Key` header with a write to make it safe to retry.
@@ -159,6 +160,7 @@ These aren't proved. The database refuses any commit that would break one (src/d
 - Emptying a position or logging an order leaves no waiting order for that gap without a chain.
 - An order is reserved only while it's waiting, and only for a chain that's open.
 - No failure, borrowing or installation is edited or deleted, and no order is deleted.
+- Account 1 has no stored token.
 
 ## What's only tested
 - All of the SQL that loads and saves rows. That includes finding a vehicle's next trip, a part's
