@@ -4,7 +4,8 @@ import server/scenarios { wait }
 import ./workshop {
   MixedFleet, borrow, column, created, deliver, destination, fake_keys, manager, mixed_fleet,
   new_failure, new_order, new_part, new_pump, new_trip, new_vehicle, on_day, order_for_stock,
-  ready_by, reschedule, safari_fleet, three_vehicles, with_nothing_on_order, with_server,
+  day_trip, outlooks, ready_by, reschedule, safari_fleet, three_vehicles, with_nothing_on_order,
+  with_server,
 }
 
 with scenarios, Keys, keys.KeyChecks = fake_keys()
@@ -111,6 +112,38 @@ test "a new order passes over a chain whose own is expected today, or was delive
     order = cross_chains(fleet, if is_delivered { "2027-03-01" } else { "2027-03-02" })
     if is_delivered { expect deliver(order).status() == 200 }
     expect new_order(fleet.a, fleet.twiga).int_at("chain_id") == 1
+  })
+}
+
+test "a gap whose own order is overdue gets a spare that's still expected" {
+  with_server(() => {
+    wait(20h, jumps: 1)
+    a = new_part("A", 5)
+    (simba, twiga) = (new_pump(new_vehicle("Simba"), [a]), new_pump(new_vehicle("Twiga"), [a]))
+    _ = day_trip(simba, 10)
+    chain = created(new_failure(simba))
+    (overdue, stock) = (created(new_order(a, simba, on_day(-1))), order_for_stock(a, on_day(1)))
+    expect destination(stock) == "Simba" and destination(overdue) is none
+    expect ready_by(chain) == on_day(2) and outlooks() == ["Simba in_time []"]
+    expect with_nothing_on_order().is_empty()
+
+    _ = created(new_failure(twiga))
+    expect destination(overdue) == "Twiga" and with_nothing_on_order() == ["Twiga"]
+    _ = day_trip(twiga, 5)
+    expect destination(stock) == "Twiga" and destination(overdue) == "Simba"
+  })
+}
+
+test "an overdue order goes to its own gap before a more urgent one, and before an older spare" {
+  with_server(() => {
+    fleet = safari_fleet()
+    for position in [fleet.simba, fleet.twiga] { _ = created(new_failure(position)) }
+    own = created(new_order(fleet.a, fleet.twiga, on_day(-1)))
+    expect destination(own) == "Twiga"
+    stock = order_for_stock(fleet.a, on_day(-3))
+    expect destination(own) == "Twiga" and destination(stock) == "Simba"
+    _ = order_for_stock(fleet.a, on_day(30))
+    expect destination(own) == "Twiga" and destination(stock) is none
   })
 }
 
