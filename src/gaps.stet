@@ -59,6 +59,17 @@ fn Board.of(empty: [Gap], waiting: [Order], today: Day) -> Board {
     is_as_soon(result.orders[at - 1], result.orders[at], today)
   }
 
+  // The harm: no gap waits on an order that may be lost, while one that's coming goes to waste.
+  claim every at in 0..result.gaps.size {
+    every index in 0..result.orders.size {
+      if result.matching.need_of[index] is none
+          and result.gaps[at].fits.has(result.orders[index].part_id)
+          and not is_late(result.orders[index], today) {
+        result.matching.supply_of[at] is some(got) and not is_late(result.orders[got], today)
+      }
+    }
+  }
+
   gaps = empty.sorted_by(gap => gap.rank())
   soonest = waiting.sorted_by(order => (order.is_overdue(today), order.expected_on, order.id.value))
   matching = supply.direct(
