@@ -29,6 +29,7 @@
 14. If we borrow from a recommended donor now, and then order its quickest part for it when `needs_order`
     says so, its gap's `ready_by` is no later than its `replaced_by`.
 15. Only `ADMIN_TOKEN` signs in as account 1.
+16. No gap is left with an overdue order while one that fits it, and isn't overdue, goes nowhere.
 
 ## Other rules
 - Days are Tanzania's (UTC+3), and a date that's sent has to be in the years 2000 to 2999.
@@ -80,9 +81,10 @@
 - An order is its chain's own, unless it's reserved. It's then the own order of the chain that it's
   reserved for, and of no other, for directing, for donors and for choosing a new order's chain.
 - An order is a spare if it's no open chain's own, doesn't fit that chain's gap, or isn't needed there.
-  A gap gets its own delivered part, or else a delivered spare, or else its own order, or else a spare
-  that's on order. Within each of those the earliest date goes first, then the oldest order, and
-  overdue orders last, unless delivered spares have to be rearranged.
+  A gap gets its own delivered part, or else a delivered spare, or else its own order that isn't overdue,
+  or else a spare on order that isn't overdue, or else its own overdue order, or else an overdue spare.
+  Within each of those the earliest date goes first, and then the oldest order, unless delivered spares
+  have to be rearranged.
 - Spares go first to the vehicle that's due out soonest, and then to the oldest chain.
 - A gap gets a delivered spare whenever the delivered spares can be arranged to serve it together with
   every more urgent gap that gets one. It takes the first that's free, and only if none is do those

@@ -120,10 +120,11 @@ trip at risk, including the donor's own. Look at `GET /departures` after each on
 - **The list of gaps** (src/gaps.stet) has each gap once, with the most urgent first: by the soonest trip,
   and then the oldest chain. Each waiting order is considered once, by its date, with overdue ones last.
 - **Directing** (src/supply.stet) sends a part only where it fits, and to at most one gap. No gap
-  goes without while a part that fits is left over. A gap prefers its own delivered part, then a
-  delivered spare, then its own order even if that's overdue, then a spare on order. Except among
-  delivered spares, it then goes by the orders' dates, as above. It misses a better part only if that
-  goes to the part's own chain, or as a spare to a more urgent gap.
+  goes without while a part that fits is left over, or is left with an overdue order while one that fits
+  and isn't overdue goes nowhere. A gap prefers a delivered part, then an order that isn't overdue, then
+  an overdue one, and of each kind its own before a spare. Except among delivered spares, it then goes by
+  the orders' dates, as above. It misses a better part only if that goes to the part's own chain, or as a
+  spare to a more urgent gap.
 - **The spares on the shelf** (src/supply.stet) fill as many gaps as they can, once each gap has kept
   its own delivered part. No other arrangement fills more gaps, or favors the urgent ones more. Each gap
   takes the first free spare in turn, unless rearranging them changes which gaps are filled.

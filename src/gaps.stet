@@ -10,7 +10,7 @@ import ./calendar { Day }
 import ./forecast
 import ./orders { Order }
 import ./positions { Place, WorkMinutes }
-import ./supply { Need, Supply }
+import ./supply { Need, Stage, Supply }
 import ./trips
 
 pub fn add_routes(edit router: http.Router<Text>) { router.query("GET /gaps", list_gaps) }
@@ -77,10 +77,15 @@ fn Board.of(empty: [Gap], waiting: [Order], today: Day) -> Board {
     soonest.map(order => Supply {
       part_id: order.part_id,
       chain_id: order.owner(),
-      has_arrived: order.status is :delivered,
+      stage: stage_of(order, today),
     }),
   )
   Board { gaps, orders: soonest, matching }
+}
+
+fn stage_of(order: Order, today: Day) -> Stage {
+  if order.status is :delivered { return :arrived }
+  if order.is_overdue(today) { :overdue } else { :expected }
 }
 
 // Directs all of the parts afresh, as if an order were reserved for a chain.

@@ -179,7 +179,7 @@ fn Model.hand_out(self, edit order_of: Map<Int, Int>, is_offered: fn(ModelOrder,
   for urgency, chain in @by_urgency() {
     for order in @orders {
       if not is_offered(order, chain) or not @fits(order.kind, @end_of(chain)) { continue }
-      drawbacks = [not order.is_own(chain), @is_overdue(order)].map(has_it => Int(has_it))
+      drawbacks = [@is_overdue(order), not order.is_own(chain)].map(has_it => Int(has_it))
       pairs.push((drawbacks + [order.due, order.id, urgency], chain, order.id))
     }
   }

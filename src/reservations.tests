@@ -242,12 +242,16 @@ test "a reservation is refused if the gap that loses its part would take a third
   })
 }
 
-test "a slow or overdue order can't be reserved in place of a spare that's in time" {
+test "a slow order can't be reserved in place of a spare that's in time, and an overdue one waits" {
   with_server(() => {
     fleet = safari_fleet()
     _ = created(new_failure(fleet.simba))
-    _ = order_for_stock(fleet.a, on_day(2))
-    expect_to_cost(order_for_stock(fleet.a, on_day(each(4, -1))), "Simba")
+    spare = order_for_stock(fleet.a, on_day(2))
+    expect_to_cost(order_for_stock(fleet.a, on_day(4)), "Simba")
+
+    overdue = order_for_stock(fleet.a, on_day(-1))
+    expect reserve(overdue, 1).status() == 200 and destination(overdue) is none
+    expect destination(spare) == "Simba" and outlooks() == ["Simba in_time []"]
   })
 }
 

@@ -17,10 +17,10 @@ fn Shelf.of(matching: Matching, needs: [Need], supplies: [Supply]) -> Shelf {
   for at, supply in supplies {
     invariant every s in 0..supplies.size {
       Shelf { needs, supplies, spares }.is_spare(s)
-        == (s < at and supplies[s].has_arrived and matching.need_of[s] is none)
+        == (s < at and supplies[s].has_arrived() and matching.need_of[s] is none)
     }
 
-    if supply.has_arrived and matching.need_of[at] is none {
+    if supply.has_arrived() and matching.need_of[at] is none {
       spares.get_or_insert(supply.part_id, []).push(at)
     }
   }
@@ -62,7 +62,7 @@ fn Shelf.serve(self, at: Size, edit matching: Matching, edit exhausted: Set<Part
   proved require at < @needs.size and @is_by_part() and is_one_to_one(matching, @needs, @supplies)
   proved require @are_tied_up(exhausted, matching)
   proved require every s in 0..@supplies.size {
-    if @supplies[s].has_arrived and matching.need_of[s] is none { @is_spare(s) }
+    if @supplies[s].has_arrived() and matching.need_of[s] is none { @is_spare(s) }
   }
 
   claim is_one_to_one(matching, @needs, @supplies)
@@ -83,7 +83,7 @@ fn Shelf.serve(self, at: Size, edit matching: Matching, edit exhausted: Set<Part
   claim @takes_first_free(at, old matching, matching)
 
   if matching.supply_of[at] is not none { return }
-  on_shelf = Round { only_arrived: true, only_own: false }
+  on_shelf = Round { stage: :arrived, only_own: false }
   if first_offer(on_shelf, @needs[at], @supplies, matching.need_of) is some(free) {
     return matching.give(free, at)
   }

@@ -6,14 +6,18 @@ part shelf, proofs/shelf
 // An open chain's empty position.
 pub data Need { chain_id: ChainId, fits: Set<PartId> }
 
+pub type Stage = arrived | expected | overdue
+
 // The part of an order that's neither installed nor canceled.
-pub data Supply { part_id: PartId, chain_id: ChainId?, has_arrived: Bool }
+pub data Supply { part_id: PartId, chain_id: ChainId?, stage: Stage }
+
+fn Supply.has_arrived(self) -> Bool { @stage is :arrived }
 
 // In each round, every need that has nothing yet takes the first free supply that the round offers.
-data Round { only_arrived: Bool, only_own: Bool }
+data Round { stage: Stage, only_own: Bool }
 
 fn Round.offers(self, supply: Supply, need: Need) -> Bool {
-  (supply.has_arrived or not @only_arrived)
+  supply.stage == @stage
     and (supply.chain_id == need.chain_id or not @only_own)
     and need.fits.has(supply.part_id)
 }
@@ -110,27 +114,28 @@ pub fn direct(needs: [Need], supplies: [Supply]) -> Matching {
     if result.supply_of[n] is some(s) { needs[n].fits.has(supplies[s].part_id) }
   }
 
-  // No gap goes without while a part that fits it is left over.
+  // While a part that fits it is left over, a gap gets one that's at least as sure to come.
   claim every n in 0..needs.size {
     every s in 0..supplies.size {
       if result.need_of[s] is none and needs[n].fits.has(supplies[s].part_id) {
         result.supply_of[n] is some(got)
-          and (supplies[got].has_arrived or not supplies[s].has_arrived)
+          and (supplies[got].has_arrived() or not supplies[s].has_arrived())
+          and (supplies[got].stage is not :overdue or supplies[s].stage is :overdue)
       }
     }
   }
 
   // A gap whose own order fits gets a part: one that's here, or else one that was ordered for it.
+  // Only an overdue order gives way to a spare that's still expected.
   claim if ends_once(needs) {
     every n in 0..needs.size {
       every s in 0..supplies.size {
         if is_own(supplies[s], needs[n]) {
-          result.supply_of[n] is some(got)
-            and if supplies[s].has_arrived {
-              supplies[got].has_arrived and is_own(supplies[got], needs[n])
-            } else {
-              supplies[got].has_arrived or is_own(supplies[got], needs[n])
-            }
+          result.supply_of[n] is some(got) and match supplies[s].stage {
+            :arrived => supplies[got].has_arrived() and is_own(supplies[got], needs[n])
+            :expected => supplies[got].has_arrived() or is_own(supplies[got], needs[n])
+            :overdue => supplies[got].stage is not :overdue or is_own(supplies[got], needs[n])
+          }
         }
       }
     }
@@ -155,13 +160,17 @@ pub fn direct(needs: [Need], supplies: [Supply]) -> Matching {
     need_of: List.filled(supplies.size, none),
   }
 
-  matching.play(Round { only_arrived: true, only_own: true }, needs, supplies)
+  matching.play(Round { stage: :arrived, only_own: true }, needs, supplies)
 
   // A spare on the shelf gets a vehicle moving sooner than waiting for its own order would.
   matching.share_shelf(needs, supplies)
   spec shared = matching
-  matching.play(Round { only_arrived: false, only_own: true }, needs, supplies)
-  matching.play(Round { only_arrived: false, only_own: false }, needs, supplies)
+  matching.play(Round { stage: :expected, only_own: true }, needs, supplies)
+  matching.play(Round { stage: :expected, only_own: false }, needs, supplies)
+
+  // An overdue order may never come, so it's only for a gap that could get nothing else.
+  matching.play(Round { stage: :overdue, only_own: true }, needs, supplies)
+  matching.play(Round { stage: :overdue, only_own: false }, needs, supplies)
   proof fill_alike(matching, shared, needs.size, supplies)
   matching
 }
@@ -252,21 +261,23 @@ spec fn is_arrangement(
 
 // It gets a part from the shelf.
 spec fn is_filled(matching: Matching, n: Int, supplies: [Supply]) -> Bool {
-  matching.supply_of.get(n) is some(some(s)) and s < supplies.size and supplies[s].has_arrived
+  matching.supply_of.get(n) is some(some(s)) and s < supplies.size and supplies[s].has_arrived()
 }
 
 spec fn filled(matching: Matching, count: Int, supplies: [Supply]) -> Int {
   range_list(0, count).count(n => is_filled(matching, n, supplies))
 }
 
-// The lowest is the best: a gap's own delivered part, a delivered spare, its own order, and then a
-// spare that's on order.
+// The lowest is the best: delivered parts, then those that are still expected, and then overdue
+// ones. Of each kind, a gap's own comes before a spare.
 spec fn tier(supply: Supply, need: Need) -> Int {
-  match (supply.has_arrived, supply.chain_id == need.chain_id) {
-    (true, true) => 1
-    (true, false) => 2
-    (false, true) => 3
-    (false, false) => 4
+  match (supply.stage, supply.chain_id == need.chain_id) {
+    (:arrived, true) => 1
+    (:arrived, false) => 2
+    (:expected, true) => 3
+    (:expected, false) => 4
+    (:overdue, true) => 5
+    (:overdue, false) => 6
   }
 }
 

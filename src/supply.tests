@@ -5,11 +5,15 @@ fn need(chain: Int, fits: [Int]) -> Need {
 }
 
 fn on_order(part: Int, chain: Int? = none) -> Supply {
-  Supply { part_id: PartId(part), chain_id: chain.map(id => ChainId(id)), has_arrived: false }
+  Supply { part_id: PartId(part), chain_id: chain.map(id => ChainId(id)), stage: :expected }
 }
 
 fn on_shelf(part: Int, chain: Int? = none) -> Supply {
-  Supply { ..on_order(part, chain), has_arrived: true }
+  Supply { ..on_order(part, chain), stage: :arrived }
+}
+
+fn overdue(part: Int, chain: Int? = none) -> Supply {
+  Supply { ..on_order(part, chain), stage: :overdue }
 }
 
 test "a more urgent gap doesn't take another's part" {
@@ -32,6 +36,19 @@ test "a gap that takes a spare from the shelf frees its own order for another" {
 
 test "of a gap's two orders, it gets the one that's due first" {
   expect direct([need(1, [7])], [on_order(7, 1), on_order(7, 1)]).need_of == [0, none]
+}
+
+test "a gap prefers a part that's here to one that's expected, and that to an overdue one" {
+  worst_first = [
+    overdue(7),
+    overdue(7, 1),
+    on_order(7),
+    on_order(7, 1),
+    on_shelf(7),
+    on_shelf(7, 1),
+  ]
+  last = each(0..6)
+  expect direct([need(1, [7])], worst_first[..last + 1]).supply_of == [last]
 }
 
 expect direct([], [on_shelf(7)]).need_of == [none]

@@ -15,7 +15,7 @@ spec fn Shelf.is_spare(self, s: Int) -> Bool {
 
 spec fn Shelf.is_left_by(self, start: Matching) -> Bool {
   start.need_of.size == @supplies.size and every s in 0..@supplies.size {
-    @is_spare(s) == (@supplies[s].has_arrived and start.need_of[s] is none)
+    @is_spare(s) == (@supplies[s].has_arrived() and start.need_of[s] is none)
   }
 }
 
@@ -70,7 +70,7 @@ spec fn Shelf.takes_first_free(self, at: Int, before: Matching, after: Matching)
       if before.supply_of[at] is none
           and before.need_of[s] is none
           and @is_among(s, @needs[at].fits)
-          and @supplies[s].has_arrived {
+          and @supplies[s].has_arrived() {
         after.supply_of[at] is some(got)
           and got <= s
           and before.need_of[got] is none
@@ -228,10 +228,10 @@ proof fn fill_alike(a: Matching, b: Matching, most: Int, supplies: [Supply]) {
 spec fn has_just_own_parts(matching: Matching, needs: [Need], supplies: [Supply]) -> Bool {
   is_one_to_one(matching, needs, supplies) and every n in 0..needs.size {
     if matching.supply_of[n] is some(s) {
-      supplies[s].has_arrived and is_own(supplies[s], needs[n])
+      supplies[s].has_arrived() and is_own(supplies[s], needs[n])
     } else {
       every s in 0..supplies.size {
-        if supplies[s].has_arrived and is_own(supplies[s], needs[n]) {
+        if supplies[s].has_arrived() and is_own(supplies[s], needs[n]) {
           matching.need_of[s] is not none
         }
       }
@@ -243,7 +243,7 @@ spec fn has_just_own_parts(matching: Matching, needs: [Need], supplies: [Supply]
 spec fn is_only_outranked(n: Int, matching: Matching, needs: [Need], supplies: [Supply]) -> Bool {
   0 <= n < needs.size and is_one_to_one(matching, needs, supplies) and every s in 0..supplies.size {
     if matching.supply_of[n] is none
-        and supplies[s].has_arrived
+        and supplies[s].has_arrived()
         and needs[n].fits.has(supplies[s].part_id) {
       matching.need_of[s] is some(taker) and (taker < n or tier(supplies[s], needs[taker]) == 1)
     }
