@@ -465,3 +465,76 @@ test "a spare that's going to another vehicle doesn't keep a donor off the list"
     expect offers_for(1) == [offer("Tembo", 3, false)]
   })
 }
+
+// ## An order that's placed for a donor before it lends
+// Simba's pump takes only B, and ends chain 1, whose order 1 is for B. Chui's takes only A. Twiga's
+// and Tembo's take either, and both leave on day 10.
+fn slowly_supplied_fleet() -> MixedFleet {
+  (a, b) = quick_and_slow()
+  simba = new_pump(new_vehicle("Simba"), [b])
+  twiga = new_pump(new_vehicle("Twiga"), [b, a])
+  chui = new_pump(new_vehicle("Chui"), [a])
+  tembo = new_pump(new_vehicle("Tembo"), [b, a])
+  for id in [twiga, tembo] { _ = day_trip(id, 10) }
+  _ = created(new_failure(simba))
+  _ = order_today(b, simba)
+  expect offers_for(1).is_empty()
+  MixedFleet { a, b, simba, twiga, chui, tembo }
+}
+
+test "a quicker order for a donor brings it back, unless that's going to another gap" {
+  with_server(() => {
+    fleet = slowly_supplied_fleet()
+    order = order_today(fleet.a, fleet.twiga)
+    expect offers_for(1) == [offer("Twiga", 6, false)]
+    expect deliver(order).status() == 200
+    expect offers_for(1) == [offer("Twiga", 1, false)]
+
+    _ = created(new_failure(fleet.chui))
+    expect destination(order) == "Chui" and offers_for(1).is_empty()
+    _ = created(repair(fleet.chui, fleet.a))
+    expect offers_for(1) == [offer("Twiga", 1, false)]
+    _ = created(borrow(fleet.twiga, fleet.simba))
+    expect manager().get("/orders/{order}").int_at("chain_id") == 1
+    expect destination(order) == "Twiga" and ready_by(1) == on_day(0)
+  })
+}
+
+test "the earliest order that counts gives a donor's date, and a slow one of its own hides it" {
+  with_server(() => {
+    fleet = slowly_supplied_fleet()
+    order = order_today(fleet.a, fleet.twiga)
+    reschedule(1, on_day(7))
+    expect offers_for(1) == [offer("Twiga", 6, false), offer("Tembo", 8, false)]
+    reschedule(1, on_day(2))
+    expect offers_for(1) == [offer("Twiga", 3, false), offer("Tembo", 3, false)]
+
+    expect manager().post("/orders/1/cancellation", "").status() == 200
+    reschedule(order, on_day(9))
+    expect offers_for(1) == [offer("Tembo", 6, true)]
+  })
+}
+
+test "an order doesn't count if it's for stock, overdue, reserved elsewhere or has had a chain" {
+  with_server(() => {
+    fleet = slowly_supplied_fleet()
+    order = match each("stock", "overdue", "reserved", "chained") {
+      "stock" => order_for_stock(fleet.a, on_day(5))
+      "overdue" => created(new_order(fleet.a, fleet.twiga, on_day(-1)))
+      "reserved" => {
+        early = order_today(fleet.a, fleet.twiga)
+        expect reserve(early, created(new_failure(fleet.chui))).status() == 200
+        _ = created(new_order(fleet.a, fleet.chui, on_day(1)))
+        early
+      }
+      else => {
+        _ = created(new_failure(fleet.twiga))
+        chained = order_today(fleet.a, fleet.twiga)
+        _ = created(repair(fleet.twiga, fleet.b))
+        chained
+      }
+    }
+
+    expect destination(order) is none and offers_for(1).is_empty()
+  })
+}

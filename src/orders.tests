@@ -362,6 +362,16 @@ test "an order that an older build left without a chain still works, as a spare"
   })
 }
 
+test "a donor isn't listed if such an order would send its new one to another chain" {
+  older_steps = database.Migrations.steps[..15]
+  test_db.run(main.main, older_steps, inserts: [order_without_chain], () => {
+    _ = created(borrow(new_pump(new_vehicle("Tembo"), [1]), 2))
+    chain = created(new_failure(new_pump(new_vehicle("Chui"), [1])))
+    expect chain_of(1) is none and goes_to(1) == "Tembo"
+    expect column(manager().get("/chains/{chain}/donors"), "at.vehicle") == ["Simba"]
+  })
+}
+
 // ## Races
 test "two orders that are logged at once, where two chains came through, take one each" {
   with_server(() => {
