@@ -350,10 +350,13 @@ fn Model.promised_to_others(self, chain: Int) -> List<Int> {
   @directed().filter_map((taker, order) => if taker == chain { none } else { order })
 }
 
-// Plays out the loan a day at a time.
+// Plays out the loan a day at a time. It can count on whichever orders the chain then has, unless
+// they're promised to other gaps now.
 fn Model.loan(self, chain: Int, spot: Int) -> ModelDonor {
   promised = @promised_to_others(chain)
-  coming = @own_orders(chain, spot).filter(order => not promised.has(order.id))
+  coming = @after_loan(chain, spot, with_order: false)
+    .own_orders(chain, spot)
+    .filter(order => not promised.has(order.id))
   var to_remove = @spots[spot].removal, to_install = @spots[spot].install
   var day = @today(), has_part = false
   loop {
