@@ -50,14 +50,15 @@
   that goes out last comes first, and removal work only settles ties. After that, it's the position that
   was added first. A limit cuts the list once it's in that order.
 - An order counts towards a donor's replacement if it's the chain's own, fits the donor, isn't overdue,
-  and goes to that chain's gap or nowhere. Another chain's order or a stock one doesn't, since a more
-  urgent gap could take it. Nor does one that names the donor and has no chain yet, so `needs_order`
-  stays true after that's placed.
+  and goes to that chain's gap or nowhere. On the same terms, a waiting order that has no chain and isn't
+  reserved counts for the position that it names, and no other. The earliest that counts gives
+  `replaced_by`. Another chain's order or a stock one doesn't count, since a more urgent gap could take it.
 - If no order counts, a donor is judged as if the quickest part that fits it were ordered today, and
   the recommendation says so by `needs_order`.
 - A position that needs an order isn't listed, even on a grounded vehicle, if another open chain has been
   through it, and this chain has an own order that fits it and isn't overdue, but is going to another
-  gap. The new order could join that other chain.
+  gap. The new order could join that other chain. To keep rule 14, an unreserved order that an older build
+  left without a chain is taken as this chain's own there, if it names that position.
 - Nor is a position listed while its vehicle's next trip is `in_time`, and one of that vehicle's gaps is
   getting a spare that fits it too. A spare here is any order that isn't the own order of that gap's chain.
 - A borrowing against the service's advice isn't refused. It has already happened, and a log that

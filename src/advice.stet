@@ -5,12 +5,14 @@ import ./calendar { MinutesLeft, minutes_per_working_day }
 import ./parts { LeadDays }
 import ./positions { WorkMinutes }
 
-// An order of the gap's own chain, which will follow the gap to the donor.
+// An order that would be the chain's own once the gap had moved to a donor. Either it is already,
+// and will follow the gap to any donor, or it has no chain, and will join at the one that it names.
 pub data OwnOrder {
   part_id: PartId,
   has_arrived: Bool,
   expected_on: DayNumber,
-  goes_to: ChainId?,  // the chain whose gap it's directed to for now
+  goes_to: ChainId?,      // the chain whose gap it's directed to for now
+  joins_at: PositionId?,  // none if it's the chain's own already
 }
 
 // A gap anywhere in the fleet, which keeps its vehicle off the road.
@@ -65,18 +67,29 @@ fn OwnOrder.available_on(self, request: Request) -> DayNumber? {
   if @is_diverted(request) { none } else { @comes_on(request.today) }
 }
 
-// For each part that the chain has coming, the day that the first of them will be here.
-type Arrivals = Map<PartId, DayNumber>
+// Orders of one kind have the same part and the same `joins_at`, so they suit the same donors.
+data OrderKind { part_id: PartId, joins_at: PositionId? }
+
+fn OwnOrder.kind(self) -> OrderKind { OrderKind { part_id: @part_id, joins_at: @joins_at } }
+
+// Returns the kinds of order that could replace its part.
+fn Candidate.kinds(self) -> List<OrderKind> {
+  claim every kind: OrderKind { result.has(kind) == suits(kind.part_id, kind.joins_at, self) }
+
+  @fits.map(part_id => OrderKind { part_id, joins_at: none })
+    + @fits.map(part_id => OrderKind { part_id, joins_at: @position_id })
+}
+
+// For each kind of order that can be counted on, the day that the first of them will be here.
+type Arrivals = Map<OrderKind, DayNumber>
 
 spec fn are_first_arrivals(request: Request, arrivals: Arrivals) -> Bool {
-  every part_id, day in arrivals {
-    any order in request.orders {
-      order.part_id == part_id and order.available_on(request) == day
-    }
+  every kind, day in arrivals {
+    any order in request.orders { order.kind() == kind and order.available_on(request) == day }
   }
     and every order in request.orders {
       if order.available_on(request) is some(day) {
-        arrivals.get(order.part_id) is some(first) and first <= day
+        arrivals.get(order.kind()) is some(first) and first <= day
       }
     }
 }
@@ -84,29 +97,28 @@ spec fn are_first_arrivals(request: Request, arrivals: Arrivals) -> Bool {
 fn first_arrivals(request: Request) -> Arrivals {
   claim are_first_arrivals(request, result)
 
-  var arrivals = Map<PartId, DayNumber>()
+  var arrivals = Map<OrderKind, DayNumber>()
   for order in request.orders {
     day = order.available_on(request) else continue
-    arrivals[order.part_id] = min(day, arrivals.get(order.part_id) else day)
+    arrivals[order.kind()] = min(day, arrivals.get(order.kind()) else day)
   }
 
   arrivals
 }
 
-// The parts that the chain has coming, but that are directed to other gaps.
-type Diverted = Set<PartId>
+// The kinds of order that are coming, but are directed to other gaps.
+type Diverted = Set<OrderKind>
 
-fn diverted_parts(request: Request) -> Diverted {
-  claim every part_id: PartId {
-    result.has(part_id) == any order in request.orders {
-      order.part_id == part_id and is_going_elsewhere(order, request)
-    }
+fn diverted_kinds(request: Request) -> Diverted {
+  claim every kind: OrderKind {
+    result.has(kind)
+      == any order in request.orders { order.kind() == kind and is_going_elsewhere(order, request) }
   }
 
-  var diverted = Set<PartId>()
+  var diverted = Set<OrderKind>()
   for order in request.orders {
     if order.is_diverted(request) and order.comes_on(request.today) is not none {
-      diverted.add(order.part_id)
+      diverted.add(order.kind())
     }
   }
 
@@ -169,7 +181,7 @@ fn assess(request: Request, arrivals: Arrivals, waits: Waits, candidate: Candida
   claim if result.is_suitable(request) { is_never_stranded(request, result) }
   claim result.already_grounded == is_waiting_until(request, candidate, result.replaced_by)
 
-  ordered = candidate.fits.filter_map(part_id => arrivals.get(part_id)).min()
+  ordered = candidate.kinds().filter_map(kind => arrivals.get(kind)).min()
   arrives_on = ordered else (request.today + candidate.lead_days)
   removal_after_today =
     candidate.removal_minutes - min(request.minutes_left, minutes_per_working_day)
@@ -196,7 +208,7 @@ fn Donor.is_suitable(self, request: Request) -> Bool {
 fn Donor.may_lose_new_order(self, diverted: Diverted) -> Bool {
   @needs_order
     and @candidate.is_on_other_chain
-    and @candidate.fits.any(part_id => diverted.has(part_id))
+    and @candidate.kinds().any(kind => diverted.has(kind))
 }
 
 // Its new gap would be as urgent as the others on its vehicle, and could be given a spare of
@@ -260,7 +272,7 @@ pub fn recommend(request: Request, candidates: [Candidate]) -> List<Donor> {
   claim every at in 1..result.size { may_precede(result[at - 1], result[at]) }
 
   arrivals = first_arrivals(request)
-  diverted = diverted_parts(request)
+  diverted = diverted_kinds(request)
   waits = longest_waits(request)
   needed = needed_spares(request)
   candidates
@@ -288,7 +300,7 @@ spec fn could_miss_new_order(request: Request, candidate: Candidate) -> Bool {
   not has_order(request, candidate)
     and candidate.is_on_other_chain
     and any order in request.orders {
-      candidate.fits.has(order.part_id) and is_going_elsewhere(order, request)
+      suits(order.part_id, order.joins_at, candidate) and is_going_elsewhere(order, request)
     }
 }
 
@@ -344,10 +356,15 @@ spec fn has_order(request: Request, candidate: Candidate) -> Bool {
   any order in request.orders { counts(order, request, candidate) }
 }
 
-// An order counts towards a replacement if its part fits the donor, it isn't overdue, and it goes
-// to its own gap or nowhere.
+// An order's part fits the donor, and it isn't waiting for some other position to be emptied.
+spec fn suits(part_id: PartId, joins_at: PositionId?, candidate: Candidate) -> Bool {
+  candidate.fits.has(part_id) and (joins_at is none or joins_at == candidate.position_id)
+}
+
+// An order counts towards a replacement if it suits the donor, it isn't overdue, and it goes to
+// this chain's gap or nowhere.
 spec fn counts(order: OwnOrder, request: Request, candidate: Candidate) -> Bool {
-  candidate.fits.has(order.part_id)
+  suits(order.part_id, order.joins_at, candidate)
     and (order.has_arrived or order.expected_on >= request.today)
     and (order.goes_to is none or order.goes_to == request.chain_id)
 }
@@ -364,6 +381,7 @@ spec fn is_never_stranded(request: Request, donor: Donor) -> Bool {
     } else {
       any order in request.orders {
         fits.has(order.part_id)
+          and not (order.joins_at is some(named) and named != donor.candidate.position_id)
           and not (order.goes_to is some(taker) and taker != request.chain_id)
           and if order.has_arrived {
             working_minutes(request.today + 1, leaves_on) >= install_minutes

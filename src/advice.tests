@@ -14,7 +14,7 @@ fn gap_with(orders: [OwnOrder], minutes_left: MinutesLeft = 12 * 60) -> Request 
 }
 
 fn order(expected_on: DayNumber, part: Int = 1, has_arrived: Bool = false) -> OwnOrder {
-  OwnOrder { part_id: PartId(part), has_arrived, expected_on, goes_to: none }
+  OwnOrder { part_id: PartId(part), has_arrived, expected_on, goes_to: none, joins_at: none }
 }
 
 fn candidate(
@@ -55,6 +55,15 @@ test "a replacement is the chain's first order that fits, or else a new order" {
   expect replaced_by([]) == (115, true)
   expect replaced_by([order(today - 1)]) == (115, true)
   expect replaced_by([order(105, part: 2)]) == (115, true)
+}
+
+test "an order with no chain counts for the position that it names, and no other" {
+  early = OwnOrder { ..order(105), joins_at: PositionId(1) }
+  expect replaced_by([early]) == (106, false) and replaced_by([order(130), early]) == (106, false)
+  expect replaced_by([OwnOrder { ..early, joins_at: PositionId(2) }]) == (115, true)
+  expect replaced_by([OwnOrder { ..early, part_id: PartId(2) }]) == (115, true)
+  expect replaced_by([OwnOrder { ..early, goes_to: ChainId(1) }]) == (106, false)
+  expect replaced_by([OwnOrder { ..early, goes_to: ChainId(2) }]) == (115, true)
 }
 
 test "long jobs take more days" {

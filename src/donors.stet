@@ -64,12 +64,20 @@ fn candidates(edit tx: Tx, chain_id: ChainId, part_ids: [PartId], today: Day) ->
 }
 
 fn own_orders(board: Board, chain_id: ChainId) -> List<OwnOrder> {
-  board.orders_of(chain_id).map(((order, goes_to)) => OwnOrder {
-    part_id: order.part_id,
-    has_arrived: order.status is :delivered,
-    expected_on: order.expected_on.day_number(),
-    goes_to,
-  })
+  var own = List<OwnOrder>()
+  for (order, goes_to) in board.directed_orders() {
+    joins_at = if order.owner() is none { order.named_position_id } else { none }
+    if order.owner() != chain_id and joins_at is none { continue }
+    own.push(OwnOrder {
+      part_id: order.part_id,
+      has_arrived: order.status is :delivered,
+      expected_on: order.expected_on.day_number(),
+      goes_to,
+      joins_at,
+    })
+  }
+
+  own
 }
 
 fn groundings(board: Board, now: Now) -> List<Grounding> {

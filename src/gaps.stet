@@ -136,15 +136,12 @@ pub fn Board.destination(self, id: OrderId) -> PositionId? {
   @gaps[try @matching.need_of[index]].id
 }
 
-// Returns a chain's own waiting orders, each with the chain whose gap it's directed to.
-pub fn Board.orders_of(self, chain_id: ChainId) -> List<(Order, ChainId?)> {
-  var own = List<(Order, ChainId?)>()
-  for index, order in @orders {
-    if order.owner() != chain_id { continue }
-    own.push((order, @matching.need_of[index].map(at => @gaps[at].chain_id)))
-  }
-
-  own
+// Returns the waiting orders, each with the chain whose gap it's directed to.
+pub fn Board.directed_orders(self) -> List<(Order, ChainId?)> {
+  List.filled_by(
+    @orders.size,
+    index => (@orders[index], @matching.need_of[index].map(at => @gaps[at].chain_id)),
+  )
 }
 
 // Returns the part that's directed to one of the gaps, unless that's its chain's own.
