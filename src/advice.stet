@@ -161,12 +161,26 @@ fn needed_spares(request: Request) -> NeededSpares {
 
   var not_in_time = Set<VehicleId>()
   for gap in request.groundings {
-    is_in_time = gap.ready_by is some(day) and gap.due_out_on is some(leaves_on) and day < leaves_on
-    if not is_in_time { not_in_time.add(gap.vehicle_id) }
+    is_ready = gap.ready_by is some(day) and gap.due_out_on is some(leaves_on) and day < leaves_on
+    if not is_ready { not_in_time.add(gap.vehicle_id) }
+  }
+
+  prove every vehicle_id: VehicleId {
+    not_in_time.has(vehicle_id) == not is_in_time(request, vehicle_id)
   }
 
   var needed = Set<(VehicleId, PartId)>()
-  for gap in request.groundings {
+  for at, gap in request.groundings {
+    invariant every vehicle_id: VehicleId {
+      every part_id: PartId {
+        needed.has((vehicle_id, part_id))
+          == (not not_in_time.has(vehicle_id) and any seen in 0..at {
+            request.groundings[seen].vehicle_id == vehicle_id
+              and request.groundings[seen].spare == part_id
+          })
+      }
+    }
+
     part_id = gap.spare else continue
     if not not_in_time.has(gap.vehicle_id) { needed.add((gap.vehicle_id, part_id)) }
   }
@@ -317,12 +331,16 @@ spec fn could_take_spare(request: Request, candidate: Candidate) -> Bool {
 
 // The vehicle's next trip is in time, and one of its gaps is getting this part as a spare.
 spec fn depends_on_spare(request: Request, vehicle_id: VehicleId, part_id: PartId) -> Bool {
-  any gap in request.groundings { gap.vehicle_id == vehicle_id and gap.spare == part_id }
-    and every gap in request.groundings {
-      if gap.vehicle_id == vehicle_id {
-        gap.due_out_on is some(leaves_on) and gap.ready_by is some(day) and day <= leaves_on - 1
-      }
+  is_in_time(request, vehicle_id)
+    and any gap in request.groundings { gap.vehicle_id == vehicle_id and gap.spare == part_id }
+}
+
+spec fn is_in_time(request: Request, vehicle_id: VehicleId) -> Bool {
+  every gap in request.groundings {
+    if gap.vehicle_id == vehicle_id {
+      gap.due_out_on is some(leaves_on) and gap.ready_by is some(day) and day <= leaves_on - 1
     }
+  }
 }
 
 // `replaced_by` is the first day that's possible, and an order is asked for only if none will do.
