@@ -61,8 +61,7 @@ fn OwnOrder.is_diverted(self, request: Request) -> Bool {
   @goes_to is some(chain_id) and chain_id != request.chain_id
 }
 
-// Returns the day that it can be counted on. One that's diverted may be installed in that other
-// gap.
+// Returns the day that it can be counted on. A diverted one may be installed in that other gap.
 fn OwnOrder.available_on(self, request: Request) -> DayNumber? {
   if @is_diverted(request) { none } else { @comes_on(request.today) }
 }
@@ -225,8 +224,7 @@ fn Donor.may_lose_new_order(self, diverted: Diverted) -> Bool {
     and @candidate.kinds().any(kind => diverted.has(kind))
 }
 
-// Its new gap would be as urgent as the others on its vehicle, and could be given a spare of
-// theirs.
+// Its new gap would be due out with the others on its vehicle, and could get a spare of theirs.
 fn Donor.may_take_spare(self, needed: NeededSpares) -> Bool {
   @candidate.fits.any(part_id => needed.has((@candidate.vehicle_id, part_id)))
 }
@@ -254,6 +252,7 @@ pub fn recommend(request: Request, candidates: [Candidate]) -> List<Donor> {
   // The harm, stated without `assess`: no donor is left to go out with a hole in it.
   claim every donor in result { is_never_stranded(request, donor) }
 
+  // No donor could lose its new order to another chain, or take a spare that its trip depends on.
   claim every donor in result { not could_miss_new_order(request, donor.candidate) }
   claim every donor in result { not could_take_spare(request, donor.candidate) }
 

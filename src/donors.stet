@@ -30,7 +30,7 @@ data Holder is Row {
   due_out_on: Day?,
 }
 
-// Returns the positions that every other open chain has moved on from.
+// Returns the positions that any other open chain has moved on from.
 fn passed_by_others(edit tx: Tx, chain_id: ChainId) -> Set<PositionId> {
   Set.of(tx.all<PositionId>("""
     select distinct recipient_id from borrowing
