@@ -1,11 +1,7 @@
 # Notes
 
 ## Open questions
-- **Should a grounded vehicle lend even if it's due out before its replacement could be installed?** Say
-  that Tembo waits for a gearbox until day 60, but still has a trip booked for day 5, and its pump could
-  be replaced by day 6. The ticket on grounded vehicles says to recommend any that holds a part that
-  fits, but SPEC.md and rule 6 forbid this one. Rule 6 is kept, so Tembo isn't listed until that trip is
-  canceled or over. The trip is already at risk, but a borrowed or reserved gearbox could still save it.
+None.
 
 ## Rules that must always hold
 1. Every open chain ends at exactly one empty position, and every empty position ends one chain.
@@ -45,7 +41,8 @@
 - A vehicle is out from the day that a trip leaves through the day that it returns. One that's out
   is never recommended, and nor is one whose `may_lend` is false.
 - A donor is `already_grounded` if any gap on its vehicle has a `ready_by`, as `GET /gaps` shows it now,
-  that's on or after the donor's `replaced_by`. A gap with no `ready_by` doesn't count.
+  that's on or after the donor's `replaced_by`. A gap with no `ready_by` doesn't count. Even a grounded
+  vehicle isn't listed if it's out, or due out on or before its `replaced_by`.
 - Of the donors that are safe, those that are already grounded come first. Within each group, the one
   that goes out last comes first, and removal work only settles ties. After that, it's the position that
   was added first. A limit cuts the list once it's in that order.
@@ -86,7 +83,8 @@
   or else a spare on order that isn't overdue, or else its own overdue order, or else an overdue spare.
   Within each of those the earliest date goes first, and then the oldest order, unless delivered spares
   have to be rearranged.
-- Spares go first to the vehicle that's due out soonest, and then to the oldest chain.
+- Spares go first to the vehicle that's due out soonest, and then to the oldest chain. That's so even if
+  its trip has already left, or it will miss that trip anyway.
 - A gap gets a delivered spare whenever the delivered spares can be arranged to serve it together with
   every more urgent gap that gets one. It takes the first that's free, and only if none is do those
   gaps change to other spares, to free one. A gap's own delivered part and parts on order are never

@@ -61,13 +61,28 @@ For one of those, `GET /chains/:id/reservable` lists the orders that would be in
 and then counts as that chain's own until the chain closes, or the order is installed, canceled or
 released. A later borrowing, trip or delivery can still put a trip at risk, so keep an eye on the list.
 
-## Two limits for the storekeeper
-- **Log an order that names the donor after the borrowing.** An order never changes chains. When an
-  open chain has been through a position, the log can't tell whether a new order for it is meant for
-  that chain or for a borrowing that's still to come, so the order joins that chain. It can do so even
-  after the borrowing, so check that the order `goes_to` the donor. If not, a manager can reserve it.
-- **A slow order hides a donor,** even if a new one would come in time, since a date from the supplier
-  is better evidence than a lead time. Log the quicker order, and then ask for donors again.
+## Limits on donors
+Borrow from a recommended donor now, and then order its quickest part for it if `needs_order` says so.
+Its gap's `ready_by` will be no later than its `replaced_by`. These keep a position off the list, even on
+a grounded vehicle:
+
+- **Its new order could join another chain.** That's when it needs an order, another open chain has been
+  through it, and this chain has an own order that fits it and isn't overdue, but is going to another gap.
+- **It could take a spare that its own trip depends on.** That's when its vehicle's next trip is `in_time`,
+  and one of that vehicle's gaps is getting a spare that fits this position too. Reserve the spare for
+  that gap's chain, and the donor comes back.
+- **A slow order hides it,** even if a new one would come in time, since a date from the supplier is
+  better evidence than a lead time. Log a quicker order for the donor's position, and ask again. With no
+  chain and no reservation, it counts for that position alone, unless it's overdue or going to another
+  gap. A stock order doesn't count.
+
+If another open chain has been through the donor, **log its order after the borrowing.** The log can't
+tell that an earlier order is meant for a borrowing that's still to come, so the order may join that
+other chain, and it never changes chains. If one ends up going to the wrong gap, a manager can reserve it.
+
+**A borrowing, or even a punctual delivery, can still redirect a part and put a trip at risk,** since parts
+are directed afresh after every change. That goes for a recommended borrowing too, and for the donor's
+own trips. Look at `GET /departures` after each one.
 
 ## Routes
 Everyone who's signed in may read everything, and a manager may do anything. `ADMIN_TOKEN` signs in
@@ -107,9 +122,8 @@ an `Idempotency-Key` header with a write to make it safe to retry.
 The proofs cover the decisions. Loading the facts for a decision, and saving or showing its answer, are
 only tested.
 
-They also cover just the plan as it stands now, with each part coming on its date. Parts are directed
-afresh after every change. So even a recommended borrowing can take a part from another gap and put a
-trip at risk, including the donor's own. Look at `GET /departures` after each one.
+They also cover just the plan as it stands now, and not where parts will go after the next borrowing or
+delivery.
 
 - **Borrowing** (src/moves.stet) swaps the donor's part with the recipient's gap, so it changes
   neither the number of gaps nor the number of ends that any chain has. It's refused exactly when
@@ -128,13 +142,14 @@ trip at risk, including the donor's own. Look at `GET /departures` after each on
 - **The spares on the shelf** (src/supply.stet) fill as many gaps as they can, once each gap has kept
   its own delivered part. No other arrangement fills more gaps, or favors the urgent ones more. Each gap
   takes the first free spare in turn, unless rearranging them changes which gaps are filled.
-- **A donor is recommended** (src/advice.stet) exactly when it's another vehicle, its part fits, and that
-  part can be removed and replaced before its next trip. `replaced_by` is the first day that the working
-  rules in NOTES.md allow. The vehicle's other gaps may still keep it from that trip.
-- **A donor's replacement** (src/advice.stet) is taken to be one of the chain's own orders that fits it,
-  isn't overdue and isn't directed to another gap. `needs_order` is true exactly when there's none, and
-  the advice then assumes a new order today. That the new order will go to the donor isn't proved, and
-  isn't always so (REVIEWS.md).
+- **A donor is recommended** (src/advice.stet) exactly when it's another vehicle, its part fits, that part
+  can be removed before its next trip and replaced as below, and neither of the first two limits on donors
+  applies. `replaced_by` is the first day that the working rules in NOTES.md allow. The vehicle's other
+  gaps may still keep it from that trip.
+- **A donor's replacement** (src/advice.stet) is taken to be the earliest order that fits it, isn't overdue
+  and isn't directed to another gap, among the chain's own and those that are waiting to join it at that
+  position. `needs_order` is true exactly when there's none, and the advice then assumes a new order today.
+  That the gap is then ready by `replaced_by` is only tested.
 - **A donor is `already_grounded`** (src/advice.stet) exactly when a gap on its vehicle has a `ready_by`
   that's on or after its `replaced_by`. Those donors all come before the rest. Within each group, a donor
   with no trip or the latest trip comes first, and the least work of removal settles ties.
@@ -169,18 +184,23 @@ These aren't proved. The database refuses any commit that would break one (src/d
   each of those can use a part or has one that isn't overdue.
 - The day in Tanzania, and how long it is until closing.
 - The code that hands those rows to the proved functions, and turns their answers into replies. That
-  includes telling the advice where each order is directed and each gap's `ready_by`, cutting the lists
-  of donors and reservable orders to their limits, and which gaps `nothing_on_order` lists.
+  includes telling the advice which orders are the chain's own or waiting to join it, where each is
+  directed, and each gap's `ready_by` and spare. It also includes cutting the lists of donors and
+  reservable orders to their limits, and which gaps `nothing_on_order` lists.
+- That once the advice is followed, the donor's gap is ready by its `replaced_by`, and its next trip isn't
+  put at risk unless another vehicle takes one of its parts.
 - That a reserved order counts as its new chain's own, and as no other's.
 - That the trips which are weighed for a reservation are all those that it could cost, and that once
   it's saved, the parts go where they did when it was weighed.
 - That a reservable order, once reserved, goes to that gap and gives it the `ready_by` that was shown.
 - That the database's rules let every valid request through.
-- Roles, retries after crashes, races and quotas.
+- Signing in, roles, retries after crashes, races and quotas.
 
 src/model.tests compares the whole server with a plain model as days pass, and expects exactly the
 same chains, orders, gaps, donors, departures and reservable orders, in the same order. Where spares have
-to be rearranged, it accepts any arrangement that serves the right gaps. test/largest.py runs the built
-program at its quotas, test/shelf.py times it as it shares out a full shelf, test/reserving.py as it
-weighs reservations, test/grounded.py as it finds grounded donors, and test/growing.py while the tables
-grow faster than Postgres analyzes them.
+to be rearranged, it accepts any arrangement that serves the right gaps. It also tries each recommended
+borrowing on a copy of the model. test/largest.py runs the built program at its quotas, test/shelf.py
+times it as it shares out a full shelf, test/reserving.py as it weighs reservations, test/grounded.py as
+it finds grounded donors, test/lending.py as it applies the limits on donors, and test/growing.py while
+the tables grow faster than Postgres analyzes them. slow/longest_chains.sh, which is run by hand, finds
+donors with every open chain as long as it may be.

@@ -1,4 +1,6 @@
 # Reviews
+Both bugs below have been fixed, and the owner has answered all of the questions. NOTES.md has the rules
+as they are now.
 
 ## 2027-01-09, of 786ec71
 One bug was found, and there are six questions for the owner. Everything here was seen on the running
