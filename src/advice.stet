@@ -288,8 +288,20 @@ pub fn recommend(request: Request, candidates: [Candidate]) -> List<Donor> {
   diverted = diverted_kinds(request)
   waits = longest_waits(request)
   needed = needed_spares(request)
-  candidates
-    .map(candidate => assess(request, arrivals, waits, candidate))
+  donors = candidates.map(candidate => assess(request, arrivals, waits, candidate))
+  prove every donor in donors {
+    donor.may_lose_new_order(diverted) == could_miss_new_order(request, donor.candidate)
+      and donor.may_take_spare(needed) == could_take_spare(request, donor.candidate)
+  }
+
+  prove every at in 0..donors.size {
+    can_lend(request, candidates[at])
+      == (donors[at].is_suitable(request)
+        and not donors[at].may_lose_new_order(diverted)
+        and not donors[at].may_take_spare(needed))
+  }
+
+  donors
     .filter(donor => {
       donor.is_suitable(request)
         and not donor.may_lose_new_order(diverted)
