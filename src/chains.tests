@@ -3,8 +3,8 @@ import tasks
 import server/scenarios
 import server/test_db
 import ./workshop {
-  borrow, created, fake_keys, hire, manager, new_failure, new_part, new_pump, new_vehicle, refusal,
-  refused_by, repair, three_vehicles, with_server,
+  borrow, created, fake_keys, hire, manager, new_failure, new_part, new_position, new_vehicle,
+  refusal, refused_by, repair, three_vehicles, with_server,
 }
 
 with scenarios, Keys, keys.KeyChecks = fake_keys()
@@ -51,7 +51,7 @@ test "a chain follows its gap from vehicle to vehicle, and even back" {
 test "a borrowing that can't have happened is refused" {
   with_server(() => {
     fleet = three_vehicles()
-    chui = new_pump(new_vehicle("Chui"), [new_part("FP-2", 3), fleet.pump])
+    chui = new_position(new_vehicle("Chui"), [new_part("FP-2", 3), fleet.pump])
     for position in [fleet.simba, fleet.twiga] { _ = created(new_failure(position)) }
     expect refusal(borrow(chui, fleet.simba)) == "409 does_not_fit"
     expect refusal(borrow(fleet.twiga, fleet.simba)) == "409 donor_empty"

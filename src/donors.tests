@@ -2,10 +2,10 @@ import json
 import keys
 import server/scenarios { Reply, day, kill, start, wait }
 import ./workshop {
-  MixedFleet, borrow, column, created, deliver, destination, fake_keys, manager, mixed_fleet,
-  new_failure, new_order, new_part, new_pump, new_trip, new_vehicle, refusal, repair,
-  three_vehicles, with_server, day_trip, on_day, order_for_stock, ready_by, reschedule, reserve,
-  outlooks,
+  MixedFleet, after_lead_time, borrow, cancel, column, created, day_trip, deliver, destination,
+  fake_keys, for_stock, manager, mixed_fleet, new_failure, new_order, new_part, new_position,
+  new_trip, new_vehicle, on_day, outlooks, ready_by, refusal, repair, reschedule, reserve,
+  three_vehicles, wait_for_day_0, with_server,
 }
 
 with scenarios, Keys, keys.KeyChecks = fake_keys()
@@ -31,7 +31,7 @@ test "a donor is recommended only while its replacement would come in time" {
     expect donors_for(chain).is_empty()
     expect deliver(order).status() == 200
     expect donors_for(chain) == ["Twiga"]
-    expect manager().post("/orders/{order}/cancellation", "").status() == 200
+    expect cancel(order).status() == 200
     expect donors_for(chain).is_empty()
   })
 }
@@ -67,8 +67,8 @@ test "another chain's order doesn't make a donor safe" {
 test "donors are found for the chain's end, among the vehicles that may lend" {
   with_server(() => {
     (fleet, quick) = (three_vehicles(), new_part("FP-2", 3))
-    _ = new_pump(new_vehicle("Chui"), [fleet.pump, quick], removal_minutes: 20)
-    _ = new_pump(new_vehicle("Nyati"), [quick, fleet.pump], removal_minutes: 10)
+    _ = new_position(new_vehicle("Chui"), [fleet.pump, quick], removal_minutes: 20)
+    _ = new_position(new_vehicle("Nyati"), [quick, fleet.pump], removal_minutes: 10)
     chain = created(new_failure(fleet.simba))
     expect donors_for(chain) == ["Chui", "Twiga", "Tembo"]
     expect column(advice_for(chain), "replaced_by") == ["2027-03-05", "2027-03-16", "2027-03-16"]
@@ -85,12 +85,12 @@ test "donors are found for the chain's end, among the vehicles that may lend" {
 test "late in the day, a donor isn't given working hours that have already gone" {
   with_server(() => {
     pump = new_part("FP-1", 14)
-    simba = new_pump(new_vehicle("Simba"), [pump])
-    twiga = new_pump(new_vehicle("Twiga"), [pump], removal_minutes: 480)
+    simba = new_position(new_vehicle("Simba"), [pump])
+    twiga = new_position(new_vehicle("Twiga"), [pump], removal_minutes: 480)
     _ = created(new_trip(twiga, "2027-03-04"))
     chain = created(new_failure(simba))
     _ = created(new_order(pump, simba, "2027-03-02"))
-    wait(20h, jumps: 1)  // until 08:00 on March 2
+    wait_for_day_0()
     expect donors_for(chain) == ["Twiga"]
 
     // At 16:00, an hour of today and all of tomorrow are too little for 570 minutes of work.
@@ -175,27 +175,16 @@ data Rig { id: Int, pump: Int, gearbox: Int }
 // Each vehicle's pump takes only part A, and its gearbox only B. A takes 5 days to come.
 data Yard { a: Int, b: Int, simba: Rig, twiga: Rig, chui: Rig, tembo: Rig }
 
-// Adds a position that holds the first of the parts that fit it.
-fn new_position(vehicle_id: Int, name: Str, fits: [Int], removal_minutes: Int = 60) -> Int {
-  body = json.object()
-    .put("name", name)
-    .put("part_id", fits[0])
-    .put("fits", fits)
-    .put("removal_minutes", removal_minutes)
-    .put("install_minutes", 90)
-  created(manager().post("/vehicles/{vehicle_id}/positions", body.finish()))
-}
-
 // Moves the clock on to 08:00 on day 0. Simba's pump has failed, which is chain 1.
 fn new_yard() -> Yard {
-  wait(20h, jumps: 1)
+  wait_for_day_0()
   (a, b) = (new_part("A", 5), new_part("B", 14))
   rigs = [("Simba", 60), ("Twiga", 30), ("Chui", 60), ("Tembo", 120)].map(((name, removal)) => {
     id = new_vehicle(name)
     Rig {
       id,
-      pump: new_position(id, "pump", [a], removal),
-      gearbox: new_position(id, "gearbox", [b]),
+      pump: new_position(id, [a], "pump", removal),
+      gearbox: new_position(id, [b], "gearbox"),
     }
   })
 
@@ -260,7 +249,7 @@ test "a stock order grounds the vehicle that it goes to, even by a reservation" 
     yard = new_yard()
     expect created(new_failure(yard.chui.gearbox)) == 2
     expect created(new_failure(yard.tembo.gearbox)) == 3
-    order = order_for_stock(yard.b, on_day(30))
+    order = created(new_order(yard.b, for_stock, on_day(30)))
     expect destination(order) == "Chui" and starred() == "Chui*, Twiga, Tembo"
     expect reserve(order, 3).status() == 200
     expect starred() == "Tembo*, Twiga, Chui"
@@ -271,7 +260,7 @@ test "a vehicle stays grounded beside a gap that has no date, but lends only if 
   with_server(() => {
     yard = new_yard()
     _ = yard.ground(yard.tembo, 60)
-    _ = created(new_failure(new_position(yard.tembo.id, "radiator", [new_part("C", 14)])))
+    _ = created(new_failure(new_position(yard.tembo.id, [new_part("C", 14)], "radiator")))
     expect starred() == "Tembo*, Twiga, Chui"
     expect manager().patch("/vehicles/{yard.tembo.id}", `{"may_lend":false}`).status() == 200
     expect starred() == "Twiga, Chui"
@@ -310,15 +299,8 @@ test "a delivered part grounds its vehicle only if it's too late to install it t
 // ## A donor's new order
 // Moves the clock on to 08:00 on day 0, and adds parts A and B, which take 5 and 30 days to come.
 fn quick_and_slow() -> (Int, Int) {
-  wait(20h, jumps: 1)
+  wait_for_day_0()
   (new_part("A", 5), new_part("B", 30))
-}
-
-// Orders a part with no date, so that it's expected after its lead time.
-fn order_today(part_id: Int, position_id: Int) -> Int {
-  body =
-    json.object().put("reference", "PO-7").put("part_id", part_id).put("position_id", position_id)
-  created(manager().post("/orders", body.finish()))
 }
 
 fn offer(vehicle: Str, replaced_by: Int, needs_order: Bool) -> Text {
@@ -329,15 +311,15 @@ fn offer(vehicle: Str, replaced_by: Int, needs_order: Bool) -> Text {
 // Simba, and ends at Chui, which takes only A. Its order for B, which is order 1, goes to Tembo.
 fn crossed_fleet() -> MixedFleet {
   (a, b) = quick_and_slow()
-  simba = new_pump(new_vehicle("Simba"), [a, b])
-  twiga = new_pump(new_vehicle("Twiga"), [a, b])
-  chui = new_pump(new_vehicle("Chui"), [a])
-  tembo = new_pump(new_vehicle("Tembo"), [a, b])
+  simba = new_position(new_vehicle("Simba"), [a, b])
+  twiga = new_position(new_vehicle("Twiga"), [a, b])
+  chui = new_position(new_vehicle("Chui"), [a])
+  tembo = new_position(new_vehicle("Tembo"), [a, b])
   _ = day_trip(twiga, 10)
   _ = created(new_failure(twiga))
   _ = created(borrow(tembo, twiga))
   _ = created(new_failure(simba))
-  _ = order_today(b, simba)
+  _ = created(new_order(b, simba, after_lead_time))
   _ = created(borrow(chui, simba))
   expect destination(1) == "Tembo"
   MixedFleet { a, b, simba, twiga, chui, tembo }
@@ -348,10 +330,10 @@ test "a donor isn't listed while its new order could join another chain" {
     fleet = crossed_fleet()
     expect offers_for(2) == [offer("Simba", 6, true)]
 
-    expect manager().post("/orders/1/cancellation", "").status() == 200
+    expect cancel(1).status() == 200
     expect offers_for(2) == [offer("Simba", 6, true), offer("Twiga", 6, true)]
     _ = created(borrow(fleet.twiga, fleet.chui))
-    order = order_today(fleet.a, fleet.twiga)
+    order = created(new_order(fleet.a, fleet.twiga, after_lead_time))
     expect manager().get("/orders/{order}").int_at("chain_id") == 2
     expect ready_by(2) == on_day(6) and outlooks() == ["Twiga in_time []"]
   })
@@ -361,7 +343,7 @@ test "that donor is back once it needs no order, or the chain's order is overdue
   with_server(() => {
     (fleet, change) = (crossed_fleet(), each("order", "slip", "refit"))
     match change {
-      "order" => _ = order_today(fleet.a, fleet.chui)
+      "order" => _ = created(new_order(fleet.a, fleet.chui, after_lead_time))
       "slip" => reschedule(1, on_day(-1))
       else => expect manager().patch("/positions/{fleet.twiga}", `{"fits":[1]}`).status() == 200
     }
@@ -384,11 +366,11 @@ test "a chain that has closed doesn't keep a donor off the list" {
 test "nor is a grounded donor listed while its new order could join another chain" {
   with_server(() => {
     (fleet, c) = (crossed_fleet(), new_part("C", 8))
-    gearbox = new_position(fleet.twiga, "gearbox", [c])
+    gearbox = new_position(fleet.twiga, [c], "gearbox")
     _ = created(new_failure(gearbox))
-    _ = order_today(c, gearbox)
+    _ = created(new_order(c, gearbox, after_lead_time))
     expect donors_for(2) == ["Simba"]
-    expect manager().post("/orders/1/cancellation", "").status() == 200
+    expect cancel(1).status() == 200
     expect donors_for(2) == ["Twiga", "Simba"]
     expect advice_for(2).json_at("items.0.already_grounded") == "true"
   })
@@ -402,13 +384,13 @@ data TwinPumps { a: Int, b: Int, simba: Int, tembo: Int, left: Int, right: Int, 
 // an A for stock, which is expected on day 5.
 fn twin_pumps() -> TwinPumps {
   (a, b) = quick_and_slow()
-  (simba, tembo) = (new_pump(new_vehicle("Simba"), [b]), new_vehicle("Tembo"))
-  (left, right) = (new_position(tembo, "left", [b, a]), new_position(tembo, "right", [a]))
+  (simba, tembo) = (new_position(new_vehicle("Simba"), [b]), new_vehicle("Tembo"))
+  (left, right) = (new_position(tembo, [b, a], "left"), new_position(tembo, [a], "right"))
   trip = day_trip(tembo, 10)
   _ = created(new_failure(simba))
   _ = created(new_order(b, simba, on_day(2)))
   _ = created(new_failure(right))
-  _ = order_for_stock(a, on_day(5))
+  _ = created(new_order(a, for_stock, on_day(5)))
   TwinPumps { a, b, simba, tembo, left, right, trip }
 }
 
@@ -448,7 +430,7 @@ test "that donor is listed if its next trip is at risk anyway, whichever gap is 
       _ = day_trip(fleet.tembo, 6)
       expect outlooks() == ["Tembo at_risk [2]", "Tembo in_time []"]
     } else {
-      _ = created(new_failure(new_position(fleet.tembo, "radiator", [new_part("C", 14)])))
+      _ = created(new_failure(new_position(fleet.tembo, [new_part("C", 14)], "radiator")))
       expect outlooks() == ["Tembo at_risk [3]"]
     }
 
@@ -459,8 +441,8 @@ test "that donor is listed if its next trip is at risk anyway, whichever gap is 
 test "a spare that's going to another vehicle doesn't keep a donor off the list" {
   with_server(() => {
     fleet = twin_pumps()
-    _ = order_today(fleet.a, fleet.right)
-    _ = created(new_failure(new_pump(new_vehicle("Chui"), [fleet.a])))
+    _ = created(new_order(fleet.a, fleet.right, after_lead_time))
+    _ = created(new_failure(new_position(new_vehicle("Chui"), [fleet.a])))
     expect destination(2) == "Chui" and outlooks() == ["Tembo in_time []"]
     expect offers_for(1) == [offer("Tembo", 3, false)]
   })
@@ -471,13 +453,13 @@ test "a spare that's going to another vehicle doesn't keep a donor off the list"
 // and Tembo's take either, and both leave on day 10.
 fn slowly_supplied_fleet() -> MixedFleet {
   (a, b) = quick_and_slow()
-  simba = new_pump(new_vehicle("Simba"), [b])
-  twiga = new_pump(new_vehicle("Twiga"), [b, a])
-  chui = new_pump(new_vehicle("Chui"), [a])
-  tembo = new_pump(new_vehicle("Tembo"), [b, a])
+  simba = new_position(new_vehicle("Simba"), [b])
+  twiga = new_position(new_vehicle("Twiga"), [b, a])
+  chui = new_position(new_vehicle("Chui"), [a])
+  tembo = new_position(new_vehicle("Tembo"), [b, a])
   for id in [twiga, tembo] { _ = day_trip(id, 10) }
   _ = created(new_failure(simba))
-  _ = order_today(b, simba)
+  _ = created(new_order(b, simba, after_lead_time))
   expect offers_for(1).is_empty()
   MixedFleet { a, b, simba, twiga, chui, tembo }
 }
@@ -485,7 +467,7 @@ fn slowly_supplied_fleet() -> MixedFleet {
 test "a quicker order for a donor brings it back, unless that's going to another gap" {
   with_server(() => {
     fleet = slowly_supplied_fleet()
-    order = order_today(fleet.a, fleet.twiga)
+    order = created(new_order(fleet.a, fleet.twiga, after_lead_time))
     expect offers_for(1) == [offer("Twiga", 6, false)]
     expect deliver(order).status() == 200
     expect offers_for(1) == [offer("Twiga", 1, false)]
@@ -503,13 +485,13 @@ test "a quicker order for a donor brings it back, unless that's going to another
 test "the earliest order that counts gives a donor's date, and a slow one of its own hides it" {
   with_server(() => {
     fleet = slowly_supplied_fleet()
-    order = order_today(fleet.a, fleet.twiga)
+    order = created(new_order(fleet.a, fleet.twiga, after_lead_time))
     reschedule(1, on_day(7))
     expect offers_for(1) == [offer("Twiga", 6, false), offer("Tembo", 8, false)]
     reschedule(1, on_day(2))
     expect offers_for(1) == [offer("Twiga", 3, false), offer("Tembo", 3, false)]
 
-    expect manager().post("/orders/1/cancellation", "").status() == 200
+    expect cancel(1).status() == 200
     reschedule(order, on_day(9))
     expect offers_for(1) == [offer("Tembo", 6, true)]
   })
@@ -519,17 +501,17 @@ test "an order doesn't count if it's for stock, overdue, reserved elsewhere or h
   with_server(() => {
     fleet = slowly_supplied_fleet()
     order = match each("stock", "overdue", "reserved", "chained") {
-      "stock" => order_for_stock(fleet.a, on_day(5))
+      "stock" => created(new_order(fleet.a, for_stock, on_day(5)))
       "overdue" => created(new_order(fleet.a, fleet.twiga, on_day(-1)))
       "reserved" => {
-        early = order_today(fleet.a, fleet.twiga)
+        early = created(new_order(fleet.a, fleet.twiga, after_lead_time))
         expect reserve(early, created(new_failure(fleet.chui))).status() == 200
         _ = created(new_order(fleet.a, fleet.chui, on_day(1)))
         early
       }
       else => {
         _ = created(new_failure(fleet.twiga))
-        chained = order_today(fleet.a, fleet.twiga)
+        chained = created(new_order(fleet.a, fleet.twiga, after_lead_time))
         _ = created(repair(fleet.twiga, fleet.b))
         chained
       }

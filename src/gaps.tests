@@ -2,10 +2,10 @@ import json
 import keys
 import server/scenarios { wait }
 import ./workshop {
-  MixedFleet, borrow, column, created, deliver, destination, fake_keys, manager, mixed_fleet,
-  new_failure, new_order, new_part, new_pump, new_trip, new_vehicle, on_day, order_for_stock,
-  day_trip, outlooks, ready_by, reschedule, safari_fleet, three_vehicles, with_nothing_on_order,
-  with_server,
+  MixedFleet, borrow, cancel, column, created, day_trip, deliver, destination, fake_keys, for_stock,
+  manager, mixed_fleet, new_failure, new_order, new_part, new_position, new_trip, new_vehicle,
+  on_day, outlooks, ready_by, reschedule, safari_fleet, three_vehicles, wait_for_day_0,
+  with_nothing_on_order, with_server,
 }
 
 with scenarios, Keys, keys.KeyChecks = fake_keys()
@@ -19,7 +19,7 @@ test "a gap has nothing on order until a part is ordered, and again if that's ca
     _ = created(borrow(fleet.twiga, fleet.simba))
     expect with_nothing_on_order().is_empty()
     expect manager().get("/gaps").int_at("items.0.order.id") == order
-    expect manager().post("/orders/{order}/cancellation", "").status() == 200
+    expect cancel(order).status() == 200
     expect with_nothing_on_order() == ["Twiga"]
   })
 }
@@ -27,7 +27,7 @@ test "a gap has nothing on order until a part is ordered, and again if that's ca
 test "an order doesn't count once the gap has moved to where its part won't fit" {
   with_server(() => {
     (fleet, other) = (three_vehicles(), new_part("FP-2", 3))
-    chui = new_pump(new_vehicle("Chui"), [other, fleet.pump])
+    chui = new_position(new_vehicle("Chui"), [other, fleet.pump])
     _ = created(new_failure(chui))
     _ = created(new_order(other, chui))
     _ = created(borrow(fleet.simba, chui))
@@ -117,12 +117,14 @@ test "a new order passes over a chain whose own is expected today, or was delive
 
 test "a gap whose own order is overdue gets a spare that's still expected" {
   with_server(() => {
-    wait(20h, jumps: 1)
+    wait_for_day_0()
     a = new_part("A", 5)
-    (simba, twiga) = (new_pump(new_vehicle("Simba"), [a]), new_pump(new_vehicle("Twiga"), [a]))
+    (simba, twiga) =
+      (new_position(new_vehicle("Simba"), [a]), new_position(new_vehicle("Twiga"), [a]))
     _ = day_trip(simba, 10)
     chain = created(new_failure(simba))
-    (overdue, stock) = (created(new_order(a, simba, on_day(-1))), order_for_stock(a, on_day(1)))
+    (overdue, stock) =
+      (created(new_order(a, simba, on_day(-1))), created(new_order(a, for_stock, on_day(1))))
     expect destination(stock) == "Simba" and destination(overdue) is none
     expect ready_by(chain) == on_day(2) and outlooks() == ["Simba in_time []"]
     expect with_nothing_on_order().is_empty()
@@ -140,9 +142,9 @@ test "an overdue order goes to its own gap before a more urgent one, and before 
     for position in [fleet.simba, fleet.twiga] { _ = created(new_failure(position)) }
     own = created(new_order(fleet.a, fleet.twiga, on_day(-1)))
     expect destination(own) == "Twiga"
-    stock = order_for_stock(fleet.a, on_day(-3))
+    stock = created(new_order(fleet.a, for_stock, on_day(-3)))
     expect destination(own) == "Twiga" and destination(stock) == "Simba"
-    _ = order_for_stock(fleet.a, on_day(30))
+    _ = created(new_order(fleet.a, for_stock, on_day(30)))
     expect destination(own) == "Twiga" and destination(stock) is none
   })
 }
@@ -152,7 +154,10 @@ test "spares are rearranged to fill the most urgent gaps, once they're on the sh
   with_server(() => {
     fleet = mixed_fleet()
     for position in [fleet.simba, fleet.chui] { _ = created(new_failure(position)) }
-    (a, b) = (order_for_stock(fleet.a, "2027-03-02"), order_for_stock(fleet.b, "2027-03-03"))
+    (a, b) = (
+      created(new_order(fleet.a, for_stock, "2027-03-02")),
+      created(new_order(fleet.b, for_stock, "2027-03-03")),
+    )
     expect destination(a) == "Simba" and destination(b) is none
     expect with_nothing_on_order() == ["Chui"]
 
@@ -171,7 +176,10 @@ test "a gap keeps its own delivered part, though a swap would fill another" {
   with_server(() => {
     fleet = mixed_fleet()
     for position in [fleet.simba, fleet.chui] { _ = created(new_failure(position)) }
-    (a, b) = (created(new_order(fleet.a, fleet.simba)), order_for_stock(fleet.b, "2027-03-10"))
+    (a, b) = (
+      created(new_order(fleet.a, fleet.simba)),
+      created(new_order(fleet.b, for_stock, "2027-03-10")),
+    )
     for order in [a, b] { expect deliver(order).status() == 200 }
     expect destination(a) == "Simba" and destination(b) is none
     expect with_nothing_on_order() == ["Chui"]

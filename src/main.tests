@@ -1,11 +1,9 @@
 import sql { Sql }
 import tasks
 import server/scenarios { anonymous }
-import server/test_db
-import ./database
 import ./workshop {
   borrow, column, created, deliver, fake_keys, hire, install, manager, new_failure, new_order,
-  refusal, refused_by, three_vehicles, with_server, with_token,
+  refusal, refused_by, three_vehicles, with_server, with_token, with_upgraded_server,
 }
 
 with scenarios, Keys, KeyChecks = fake_keys()
@@ -46,8 +44,7 @@ const older_tokens: Sql = """
   """
 
 test "a token that an older build gave for the admin's account no longer works, but others do" {
-  older_steps = database.Migrations.steps[..34]  // up to reserved_chain_is_open
-  test_db.run(main, older_steps, inserts: [older_tokens], () => {
+  with_upgraded_server(lacking: "admin_has_no_token", rows: older_tokens, () => {
     expect with_token("asha", "an older token for asha").get("/accounts").status() == 200
     expect with_token("intruder", "an older token for admin").get("/accounts").status() == 401
     expect manager().get("/accounts").status() == 200

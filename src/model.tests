@@ -7,7 +7,7 @@ import random
 import time { Date }
 import server/scenarios { Reply, kill, start, wait }
 import ./workshop {
-  borrow, column, created, deliver, fake_keys, install, manager, new_failure, new_part, new_trip,
+  borrow, cancel, created, deliver, fake_keys, install, manager, new_failure, new_part, new_trip,
   new_vehicle, refusal, release, repair, reserve, with_server,
 }
 
@@ -543,7 +543,7 @@ fn Model.act(edit self, action: Action) {
     }
     :cancel(pick) => if @pick(pick) is some(at) {
       edit order = @orders[at]
-      reply = manager().post("/orders/{order.id}/cancellation", "")
+      reply = cancel(order.id)
       if agreed(reply, order.is_waiting()) { order.state = :canceled }
     }
     :slip(pick, offset) => if @pick(pick) is some(at) {

@@ -2,13 +2,10 @@ import json
 import keys
 import tasks
 import server/scenarios
-import server/test_db
-import ./database
-import ./main
 import ./workshop {
-  borrow, column, created, deliver, fake_keys, hire, install, manager, new_failure, new_order,
-  new_part, new_pump, new_trip, new_vehicle, refusal, refused_by, repair, three_vehicles,
-  with_nothing_on_order, with_server,
+  borrow, cancel, column, created, deliver, destination, fake_keys, for_stock, hire, install,
+  manager, new_failure, new_order, new_part, new_position, new_trip, new_vehicle, refusal,
+  refused_by, repair, three_vehicles, with_nothing_on_order, with_server, with_upgraded_server,
 }
 
 with scenarios, Keys, keys.KeyChecks = fake_keys()
@@ -53,7 +50,7 @@ test "where two chains came through one position, each gets an order" {
 test "an order's part has to fit the position that it names, or that position's gap" {
   with_server(() => {
     (fleet, other) = (three_vehicles(), new_part("FP-2", 3))
-    chui = new_pump(new_vehicle("Chui"), [fleet.pump, other])
+    chui = new_position(new_vehicle("Chui"), [fleet.pump, other])
     _ = created(new_failure(fleet.simba))
     expect refusal(new_order(other, fleet.simba)) == "409 does_not_fit"
     _ = created(borrow(chui, fleet.simba))
@@ -94,7 +91,7 @@ test "an arriving part is directed to the end of its chain, and closes it there"
     closed = install(order, fleet.tembo)
     expect created(closed) == chain and closed.int_at("closed_by.order_id") == order
     expect manager().get("/gaps").int_at("items.size") == 0
-    expect refusal(manager().post("/orders/{order}/cancellation", "")) == "409 wrong_status"
+    expect refusal(cancel(order)) == "409 wrong_status"
     expect refused_by("update purchase_order set status = 'delivered'")
       == "installed_order_has_installation"
   })
@@ -103,7 +100,7 @@ test "an arriving part is directed to the end of its chain, and closes it there"
 test "a part that doesn't fit its chain's end waits until a borrowing brings the gap back" {
   with_server(() => {
     (fleet, other) = (three_vehicles(), new_part("FP-2", 3))
-    chui = new_pump(new_vehicle("Chui"), [other, fleet.pump])
+    chui = new_position(new_vehicle("Chui"), [other, fleet.pump])
     _ = created(new_failure(chui))
     order = created(new_order(other, chui))
     _ = created(borrow(fleet.simba, chui))
@@ -148,7 +145,7 @@ data TwoGaps { pump: Int, simba: Int, twiga: Int, tembo: Int, chui: Int }
 // three days and Twiga in eight. Chui has no trip.
 fn two_gaps() -> TwoGaps {
   pump = new_part("FP-1", 5)
-  ids = ["Simba", "Twiga", "Tembo", "Chui"].map(name => new_pump(new_vehicle(name), [pump]))
+  ids = ["Simba", "Twiga", "Tembo", "Chui"].map(name => new_position(new_vehicle(name), [pump]))
   fleet = TwoGaps { pump, simba: ids[0], twiga: ids[1], tembo: ids[2], chui: ids[3] }
   _ = created(new_trip(fleet.simba, "2027-03-02"))
   _ = created(new_trip(fleet.tembo, "2027-03-04"))
@@ -170,15 +167,13 @@ fn chain_of(order: Int) -> Int? {
 
 fn names(order: Int) -> Text { manager().get("/orders/{order}").text_at("names.vehicle") }
 
-fn goes_to(order: Int) -> Text { manager().get("/orders/{order}").text_at("goes_to.vehicle") }
-
 test "an order for the donor joins the borrowing's chain, and is then that chain's own" {
   with_server(() => {
     fleet = two_gaps()
     order = fleet.order_for(fleet.twiga)
     _ = created(borrow(fleet.twiga, fleet.simba))
     expect chain_of(order) == 1
-    expect (names(order), points_at(order), goes_to(order)) == ("Twiga", "Twiga", "Twiga")
+    expect (names(order), points_at(order), destination(order)) == ("Twiga", "Twiga", "Twiga")
     expect with_nothing_on_order() == ["Tembo"]
 
     advice = manager().get("/chains/1/donors")
@@ -187,7 +182,7 @@ test "an order for the donor joins the borrowing's chain, and is then that chain
     expect advice.text_at("items.0.replaced_by") == "2027-03-06"
 
     _ = created(borrow(fleet.chui, fleet.twiga))
-    expect (names(order), points_at(order), goes_to(order)) == ("Twiga", "Chui", "Chui")
+    expect (names(order), points_at(order), destination(order)) == ("Twiga", "Chui", "Chui")
   })
 }
 
@@ -213,9 +208,9 @@ test "a part on the shelf for the donor is a spare until the donor lends" {
     fleet = two_gaps()
     order = fleet.order_for(fleet.twiga)
     expect deliver(order).status() == 200
-    expect chain_of(order) is none and goes_to(order) == "Simba"
+    expect chain_of(order) is none and destination(order) == "Simba"
     _ = created(borrow(fleet.twiga, fleet.simba))
-    expect chain_of(order) == 1 and goes_to(order) == "Twiga"
+    expect chain_of(order) == 1 and destination(order) == "Twiga"
   })
 }
 
@@ -226,7 +221,7 @@ test "a refused borrowing leaves the donor's order to join a later chain" {
     expect refusal(borrow(fleet.twiga, fleet.chui)) == "409 not_empty"
     expect chain_of(order) is none
     _ = created(new_failure(fleet.twiga))
-    expect chain_of(order) == 3 and goes_to(order) == "Twiga"
+    expect chain_of(order) == 3 and destination(order) == "Twiga"
   })
 }
 
@@ -234,10 +229,8 @@ test "a borrowing takes no order that's canceled, for stock or for another posit
   with_server(() => {
     fleet = two_gaps()
     canceled = fleet.order_for(fleet.twiga)
-    expect manager().post("/orders/{canceled}/cancellation", "").status() == 200
-    stock = created(
-      manager().post("/orders", `{"reference":"stock","part_id":1,"expected_on":"2027-03-05"}`)
-    )
+    expect cancel(canceled).status() == 200
+    stock = created(new_order(fleet.pump, for_stock, "2027-03-05"))
     for_chui = fleet.order_for(fleet.chui)
     _ = created(borrow(fleet.twiga, fleet.simba))
     for order in [canceled, stock, for_chui] { expect chain_of(order) is none }
@@ -251,7 +244,7 @@ test "a borrowing takes no order from another open chain" {
     order = fleet.order_for(fleet.twiga)
     _ = created(borrow(fleet.chui, fleet.twiga))
     _ = created(borrow(fleet.twiga, fleet.simba))
-    expect chain_of(order) == 3 and (points_at(order), goes_to(order)) == ("Chui", "Chui")
+    expect chain_of(order) == 3 and (points_at(order), destination(order)) == ("Chui", "Chui")
     expect with_nothing_on_order() == ["Tembo", "Twiga"]
   })
 }
@@ -311,7 +304,7 @@ test "the database refuses to rewrite an order, delete it or bring it back" {
     expect refused_by("delete from purchase_order") == "log_loses_no_order"
     expect deliver(order).status() == 200
     expect refused_by("update purchase_order set status = 'on_order'") == "order_moves_forward"
-    expect manager().post("/orders/{order}/cancellation", "").status() == 200
+    expect cancel(order).status() == 200
     expect refused_by("update purchase_order set status = 'delivered'") == "order_moves_forward"
   })
 }
@@ -321,7 +314,7 @@ test "the database refuses to give an order a chain that it wasn't placed for" {
     fleet = two_gaps()
     order = fleet.order_for(fleet.twiga)
     expect refused_by("update purchase_order set chain_id = 1") == "order_joins_gap_that_it_names"
-    expect manager().post("/orders/{order}/cancellation", "").status() == 200
+    expect cancel(order).status() == 200
     _ = created(borrow(fleet.twiga, fleet.simba))
     expect refused_by("update purchase_order set chain_id = 1") == "order_joins_gap_that_it_names"
 
@@ -353,21 +346,19 @@ const order_without_chain: Sql = """
   """
 
 test "an order that an older build left without a chain still works, as a spare" {
-  older_steps = database.Migrations.steps[..15]  // up to installed_order_has_installation
-  test_db.run(main.main, older_steps, inserts: [order_without_chain], () => {
+  with_upgraded_server(lacking: "order_by_position", rows: order_without_chain, () => {
     expect manager().patch("/positions/2", `{"install_minutes":45}`).status() == 200
     expect deliver(1).status() == 200
-    expect chain_of(1) is none and goes_to(1) == "Twiga"
+    expect chain_of(1) is none and destination(1) == "Twiga"
     _ = created(install(1, 2))
   })
 }
 
 test "a donor isn't listed if such an order would send its new one to another chain" {
-  older_steps = database.Migrations.steps[..15]
-  test_db.run(main.main, older_steps, inserts: [order_without_chain], () => {
-    _ = created(borrow(new_pump(new_vehicle("Tembo"), [1]), 2))
-    chain = created(new_failure(new_pump(new_vehicle("Chui"), [1])))
-    expect chain_of(1) is none and goes_to(1) == "Tembo"
+  with_upgraded_server(lacking: "order_by_position", rows: order_without_chain, () => {
+    _ = created(borrow(new_position(new_vehicle("Tembo"), [1]), 2))
+    chain = created(new_failure(new_position(new_vehicle("Chui"), [1])))
+    expect chain_of(1) is none and destination(1) == "Tembo"
     expect column(manager().get("/chains/{chain}/donors"), "at.vehicle") == ["Simba"]
   })
 }
@@ -394,11 +385,7 @@ test "a part is installed or canceled, and not both, when the two race" {
     order = created(new_order(fleet.pump, fleet.simba))
     expect deliver(order).status() == 200
     statuses = simulate(only: [], () => tasks.map_index(2, i => {
-      if i == 0 {
-        install(order, fleet.simba).status()
-      } else {
-        manager().post("/orders/{order}/cancellation", "").status()
-      }
+      if i == 0 { install(order, fleet.simba).status() } else { cancel(order).status() }
     }))
 
     status = manager().get("/orders/{order}").text_at("status")

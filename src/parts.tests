@@ -1,6 +1,6 @@
 import keys
 import server/scenarios
-import ./workshop { new_part, fake_keys, hire, manager, refusal, with_server }
+import ./workshop { fake_keys, hire, manager, new_part, refusal, with_server }
 
 with scenarios, Keys, keys.KeyChecks = fake_keys()
 

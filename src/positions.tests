@@ -1,7 +1,7 @@
 import keys
 import server/scenarios
 import ./workshop {
-  fake_keys, manager, new_part, new_pump, new_vehicle, refusal, refused_by, with_server,
+  fake_keys, manager, new_part, new_position, new_vehicle, refusal, refused_by, with_server,
 }
 
 with scenarios, Keys, keys.KeyChecks = fake_keys()
@@ -22,7 +22,7 @@ test "a position lists the parts that fit it, and holds one of them" {
 
 test "what fits can be corrected, but not to leave out the part that's installed" {
   with_server(() => {
-    id = new_pump(new_vehicle("Simba"), [new_part("FP-1", 14), new_part("FP-2", 3)])
+    id = new_position(new_vehicle("Simba"), [new_part("FP-1", 14), new_part("FP-2", 3)])
     expect refusal(manager().patch("/positions/{id}", `{"fits":[2]}`)) == "409 does_not_fit"
     expect manager().patch("/positions/{id}", `{"part_id":2}`).status() == 400
     changed = manager().patch("/positions/{id}", `{"fits":[1],"removal_minutes":5}`)

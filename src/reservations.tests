@@ -3,9 +3,10 @@ import keys
 import tasks
 import server/scenarios { Reply }
 import ./workshop {
-  SafariFleet, borrow, column, created, day_trip, deliver, destination, fake_keys, hire, install,
-  manager, new_failure, new_order, new_part, new_pump, new_vehicle, on_day, order_for_stock,
-  outlooks, ready_by, refusal, refused_by, release, repair, reserve, safari_fleet, with_server,
+  SafariFleet, borrow, cancel, column, created, day_trip, deliver, destination, fake_keys,
+  for_stock, hire, install, manager, new_failure, new_order, new_part, new_position, new_vehicle,
+  on_day, outlooks, ready_by, refusal, refused_by, release, repair, reserve, safari_fleet,
+  with_server,
 }
 
 with scenarios, Keys, keys.KeyChecks = fake_keys()
@@ -34,7 +35,7 @@ fn slow_own_order() -> SafariFleet {
   fleet = safari_fleet()
   _ = created(new_failure(fleet.simba))
   _ = created(new_order(fleet.a, fleet.simba, on_day(14)))
-  for day in [2, 1, 4] { _ = order_for_stock(fleet.a, on_day(day)) }
+  for day in [2, 1, 4] { _ = created(new_order(fleet.a, for_stock, on_day(day))) }
   fleet
 }
 
@@ -83,7 +84,7 @@ test "a reserved order keeps its chain, but is the other chain's own until that 
     _ = created(repair(fleet.simba, fleet.a))
     expect reserved_for(2) is none and destination(2) == "Twiga" and destination(1) is none
     expect refusal(reserve(2, 1)) == "409 closed"
-    expect manager().post("/orders/1/cancellation", "").status() == 200
+    expect cancel(1).status() == 200
     expect refusal(reserve(1, 1)) == "409 wrong_status"
   })
 }
@@ -108,7 +109,7 @@ test "an order that's reserved for another chain doesn't count for its own chain
   with_server(() => {
     fleet = twigas_part_is_here(leaves: 16)
     expect deliver(1).status() == 200
-    _ = order_for_stock(fleet.a, on_day(1))
+    _ = created(new_order(fleet.a, for_stock, on_day(1)))
     expect manager().get("/chains/2/donors").json_at("items.0.needs_order") == "false"
 
     // Simba doesn't need it, so it comes back to Twiga, but only as a spare.
@@ -132,9 +133,9 @@ test "a new order joins the chain whose own is reserved for another" {
 test "a reserved order is a spare while it doesn't fit its chain's gap" {
   with_server(() => {
     (fleet, b) = (safari_fleet(), new_part("B", 14))
-    ids = ["Nyati", "Kifaru"].map(name => new_pump(new_vehicle(name), [fleet.a, b]))
+    ids = ["Nyati", "Kifaru"].map(name => new_position(new_vehicle(name), [fleet.a, b]))
     for position in ids { _ = created(new_failure(position)) }
-    order = order_for_stock(b, on_day(2))
+    order = created(new_order(b, for_stock, on_day(2)))
     expect reserve(order, 2).text_at("goes_to.vehicle") == "Kifaru"
     _ = created(borrow(fleet.chui, ids[1]))
     expect reserved_for(order) == 2 and destination(order) == "Nyati"
@@ -151,7 +152,7 @@ test "a reservation is replaced by the next, and ends if its part is canceled or
     expect deliver(2).int_at("reserved_for") == 2
     _ = created(install(2, fleet.simba))
     expect [2, 3, 4].map(order => reserved_for(order)) == [none, 2, none]
-    expect manager().post("/orders/3/cancellation", "").status() == 200
+    expect cancel(3).status() == 200
     expect reserved_for(3) is none and release(3).status() == 200
     expect refusal(reserve(2, 2)) == "409 wrong_status"
   })
@@ -161,7 +162,7 @@ test "only a manager reserves or releases, and only a part that fits a known cha
   with_server(() => {
     fleet = safari_fleet()
     _ = created(new_failure(fleet.simba))
-    order = order_for_stock(new_part("B", 14), on_day(2))
+    order = created(new_order(new_part("B", 14), for_stock, on_day(2)))
     expect refusal(reserve(order, 1)) == "409 does_not_fit"
     expect [reserve(order, 99), reserve(99, 1), release(99)].all(reply => reply.status() == 404)
     for role in ["storekeeper", "mechanic"] {
@@ -173,7 +174,7 @@ test "only a manager reserves or releases, and only a part that fits a known cha
     expect refusal(reserve(order, 1)) == "409 closed"
     expect refusal(manager().get("/chains/1/reservable")) == "409 closed"
     expect manager().get("/chains/99/reservable").status() == 404
-    expect manager().post("/orders/{order}/cancellation", "").status() == 200
+    expect cancel(order).status() == 200
     expect reserve(order, 99).status() == 404
   })
 }
@@ -234,7 +235,7 @@ test "a reservation is refused if the gap that loses its part would take a third
     for position in [fleet.simba, fleet.twiga, fleet.chui] { _ = created(new_failure(position)) }
     _ = created(new_order(fleet.a, fleet.simba, on_day(14)))
     _ = created(new_order(fleet.a, fleet.twiga, on_day(2)))
-    _ = order_for_stock(fleet.a, on_day(6))
+    _ = created(new_order(fleet.a, for_stock, on_day(6)))
     expect reservable(1) == ["2 {on_day(3)} [{chuis_trip}]"]
     expect_to_cost(2, "Chui")
     expect manager().delete("/trips/{chuis_trip}").status() == 204
@@ -246,10 +247,10 @@ test "a slow order can't be reserved in place of a spare that's in time, and an 
   with_server(() => {
     fleet = safari_fleet()
     _ = created(new_failure(fleet.simba))
-    spare = order_for_stock(fleet.a, on_day(2))
-    expect_to_cost(order_for_stock(fleet.a, on_day(4)), "Simba")
+    spare = created(new_order(fleet.a, for_stock, on_day(2)))
+    expect_to_cost(created(new_order(fleet.a, for_stock, on_day(4))), "Simba")
 
-    overdue = order_for_stock(fleet.a, on_day(-1))
+    overdue = created(new_order(fleet.a, for_stock, on_day(-1)))
     expect reserve(overdue, 1).status() == 200 and destination(overdue) is none
     expect destination(spare) == "Simba" and outlooks() == ["Simba in_time []"]
   })
@@ -280,7 +281,7 @@ test "of two reservations that together would cost a trip, one is refused when t
   with_server(() => {
     fleet = safari_fleet()
     for position in [fleet.simba, fleet.twiga, fleet.chui] { _ = created(new_failure(position)) }
-    spares = [1, 2].map(day => order_for_stock(fleet.a, on_day(day)))
+    spares = [1, 2].map(day => created(new_order(fleet.a, for_stock, on_day(day))))
     statuses = simulate(only: [], () => tasks.map_index(2, i => reserve(spares[i], 2 + i).status()))
     expect statuses.sorted() == [200, 409] and outlooks() == ["Simba in_time []"]
   })
@@ -290,9 +291,9 @@ test "of two reservations that together would cost a trip, one is refused when t
 test "an order is reservable if it fits, isn't overdue and is in time for any trip that's missed" {
   with_server(() => {
     fleet = slow_own_order()
-    _ = order_for_stock(new_part("B", 14), on_day(1))
-    _ = order_for_stock(fleet.a, on_day(-1))
-    expect manager().post("/orders/3/cancellation", "").status() == 200
+    _ = created(new_order(new_part("B", 14), for_stock, on_day(1)))
+    _ = created(new_order(fleet.a, for_stock, on_day(-1)))
+    expect cancel(3).status() == 200
     for day in [1, 30] { _ = day_trip(fleet.simba, day) }
     expect reservable(1) == ["2 {on_day(3)} []"]
     _ = day_trip(fleet.simba, 6)
@@ -317,7 +318,7 @@ test "orders that go nowhere come first, then those of the least urgent gap, and
 
     // Orders 2, 3 and 4 go to Chui, Twiga and Tembo, and only Twiga has trips.
     for day in [9, 2, 1] { _ = day_trip(fleet.twiga, day) }
-    for day in [3, 2, 3] { _ = order_for_stock(fleet.a, on_day(day)) }
+    for day in [3, 2, 3] { _ = created(new_order(fleet.a, for_stock, on_day(day))) }
     expect reservable(1) == [
       "6 {on_day(3)} []",
       "5 {on_day(4)} []",
@@ -327,7 +328,7 @@ test "orders that go nowhere come first, then those of the least urgent gap, and
       "3 {on_day(1)} [3]",
     ]
 
-    for _ in 0..5 { _ = order_for_stock(fleet.a, on_day(1)) }
+    for _ in 0..5 { _ = created(new_order(fleet.a, for_stock, on_day(1))) }
     expect column(manager().get("/chains/1/reservable"), "order.id").join(" ")
       == "8 9 10 11 12 6 5 7 4 2"
   })

@@ -2,7 +2,7 @@
 // and clock. The clock starts on 2027-03-01, at noon in Tanzania.
 import json
 import keys { FakeKeys }
-import sql
+import sql { Sql }
 import time { Date }
 import server/db { Schema }
 import server/scenarios { Reply, TestClient, as_user, wait }
@@ -18,6 +18,15 @@ pub fn fake_keys() -> FakeKeys {
 }
 
 pub fn with_server(scene: fn()) { test_db.run(main.main, database.Migrations.steps, scene) }
+
+// Starts the server on a database that an older build wrote these rows in. That build had only the
+// migrations before the first one that mentions `lacking`.
+pub fn with_upgraded_server(lacking: Str, rows: Sql, scene: fn()) {
+  steps = database.Migrations.steps
+  count = steps.find_where(step => step.statement().with_placeholders().contains(lacking))
+    else panic("no migration mentions that")
+  test_db.run(main.main, steps[..count], inserts: [rows], scene)
+}
 
 pub fn with_token(name: Str, token: Str) -> TestClient {
   as_user(name).with_header("authorization", "Bearer {token}")
@@ -50,9 +59,14 @@ pub fn new_vehicle(name: Str) -> Int {
 }
 
 // Adds a position that holds the first of the parts that fit it.
-pub fn new_pump(vehicle_id: Int, fits: [Int], removal_minutes: Int = 60) -> Int {
+pub fn new_position(
+  vehicle_id: Int,
+  fits: [Int],
+  name: Str = "fuel pump",
+  removal_minutes: Int = 60,
+) -> Int {
   body = json.object()
-    .put("name", "fuel pump")
+    .put("name", name)
     .put("part_id", fits[0])
     .put("fits", fits)
     .put("removal_minutes", removal_minutes)
@@ -89,7 +103,7 @@ pub data Fleet { pump: Int, simba: Int, twiga: Int, tembo: Int }
 // Each vehicle has the same id as its pump's position.
 pub fn three_vehicles() -> Fleet {
   pump = new_part("FP-1", 14)
-  ids = ["Simba", "Twiga", "Tembo"].map(name => new_pump(new_vehicle(name), [pump]))
+  ids = ["Simba", "Twiga", "Tembo"].map(name => new_position(new_vehicle(name), [pump]))
   Fleet { pump, simba: ids[0], twiga: ids[1], tembo: ids[2] }
 }
 
@@ -98,12 +112,12 @@ pub data MixedFleet { a: Int, b: Int, simba: Int, twiga: Int, chui: Int, tembo: 
 
 // Moves the clock on to 08:00 on March 2. Simba leaves on March 3, and Twiga on March 4.
 pub fn mixed_fleet() -> MixedFleet {
-  wait(20h, jumps: 1)
+  wait_for_day_0()
   (a, b) = (new_part("A", 14), new_part("B", 14))
-  simba = new_pump(new_vehicle("Simba"), [a, b], removal_minutes: 120)
-  twiga = new_pump(new_vehicle("Twiga"), [a, b], removal_minutes: 120)
-  chui = new_pump(new_vehicle("Chui"), [a], removal_minutes: 120)
-  tembo = new_pump(new_vehicle("Tembo"), [b], removal_minutes: 120)
+  simba = new_position(new_vehicle("Simba"), [a, b], removal_minutes: 120)
+  twiga = new_position(new_vehicle("Twiga"), [a, b], removal_minutes: 120)
+  chui = new_position(new_vehicle("Chui"), [a], removal_minutes: 120)
+  tembo = new_position(new_vehicle("Tembo"), [b], removal_minutes: 120)
   _ = created(new_trip(simba, "2027-03-03"))
   _ = created(new_trip(twiga, "2027-03-04"))
   MixedFleet { a, b, simba, twiga, chui, tembo }
@@ -114,14 +128,17 @@ pub data SafariFleet { a: Int, simba: Int, twiga: Int, chui: Int, tembo: Int }
 
 // Moves the clock on to 08:00 on day 0, which is March 2. Simba has trip 1, on day 5.
 pub fn safari_fleet() -> SafariFleet {
-  wait(20h, jumps: 1)
+  wait_for_day_0()
   a = new_part("A", 14)
   ids = ["Simba", "Twiga", "Chui", "Tembo"].map(
-    name => new_pump(new_vehicle(name), [a], removal_minutes: 120)
+    name => new_position(new_vehicle(name), [a], removal_minutes: 120)
   )
   _ = day_trip(ids[0], 5)
   SafariFleet { a, simba: ids[0], twiga: ids[1], chui: ids[2], tembo: ids[3] }
 }
+
+// Moves the clock on to 08:00 on March 2, so that there's a whole working day ahead.
+pub fn wait_for_day_0() { wait(20h, jumps: 1) }
 
 pub fn on_day(day: Int) -> Text {
   "{Date.from_day_number(Date { year: 2027, month: 3, day: 2 }.day_number() + day)}"
@@ -146,7 +163,11 @@ pub fn repair(position_id: Int, part_id: Int) -> Reply {
   )
 }
 
-pub fn new_order(part_id: Int, position_id: Int, expected_on: Str = "2027-03-10") -> Reply {
+// For `new_order`, these stand for no position and no date.
+pub const for_stock: Int? = none
+pub const after_lead_time: Str? = none
+
+pub fn new_order(part_id: Int, position_id: Int?, expected_on: Str? = "2027-03-10") -> Reply {
   body = json.object()
     .put("reference", "PO-7")
     .put("part_id", part_id)
@@ -155,11 +176,7 @@ pub fn new_order(part_id: Int, position_id: Int, expected_on: Str = "2027-03-10"
   manager().post("/orders", body.finish())
 }
 
-pub fn order_for_stock(part_id: Int, expected_on: Str) -> Int {
-  body =
-    json.object().put("reference", "stock").put("part_id", part_id).put("expected_on", expected_on)
-  created(manager().post("/orders", body.finish()))
-}
+pub fn cancel(order_id: Int) -> Reply { manager().post("/orders/{order_id}/cancellation", "") }
 
 // Returns the text at `path` in each of a list's items.
 pub fn column(list: Reply, path: Str) -> List<Text> {
