@@ -2,10 +2,10 @@ import json
 import keys
 import server/scenarios { Reply, day, kill, start, wait }
 import ./workshop {
-  MixedFleet, after_lead_time, borrow, cancel, column, created, day_trip, deliver, destination,
-  fake_keys, for_stock, manager, mixed_fleet, new_failure, new_order, new_part, new_position,
-  new_trip, new_vehicle, on_day, outlooks, ready_by, refusal, repair, reschedule, reserve,
-  three_vehicles, wait_for_day_0, with_server,
+  add_part, add_vehicle, after_lead_time, borrow, cancel, chui, column, created, day_trip, deliver,
+  destination, fake_keys, for_stock, manager, mixed_fleet, new_failure, new_order, new_part,
+  new_position, new_trip, new_vehicle, on_day, outlooks, part_a, part_b, ready_by, refusal, repair,
+  reschedule, reserve, simba, tembo, three_vehicles, twiga, wait_for_day_0, with_server,
 }
 
 with scenarios, Keys, keys.KeyChecks = fake_keys()
@@ -16,13 +16,13 @@ fn donors_for(chain: Int) -> List<Text> { column(advice_for(chain), "at.vehicle"
 
 test "a donor is recommended only while its replacement would come in time" {
   with_server(() => {
-    fleet = three_vehicles()
-    _ = created(new_trip(fleet.twiga, "2027-03-12"))
-    _ = created(new_trip(fleet.tembo, "2027-02-25", "2027-03-01"))
-    chain = created(new_failure(fleet.simba))
+    three_vehicles()
+    _ = created(new_trip(twiga, "2027-03-12"))
+    _ = created(new_trip(tembo, "2027-02-25", "2027-03-01"))
+    chain = created(new_failure(simba))
     expect donors_for(chain).is_empty()
 
-    order = created(new_order(fleet.pump, fleet.simba, "2027-03-10"))
+    order = created(new_order(part_a, simba, "2027-03-10"))
     expect advice_for(chain).json_at("items")
       == `[{"at":{"position_id":2,"position":"fuel pump","vehicle_id":2,"vehicle":"Twiga"},`
         + `"part_id":1,"removal_minutes":60,"due_out_on":"2027-03-12","replaced_by":"2027-03-11",`
@@ -38,11 +38,11 @@ test "a donor is recommended only while its replacement would come in time" {
 
 test "as days pass, a vehicle comes home and an order falls overdue" {
   with_server(() => {
-    fleet = three_vehicles()
-    _ = created(new_trip(fleet.twiga, "2027-03-12"))
-    _ = created(new_trip(fleet.tembo, "2027-02-25", "2027-03-01"))
-    chain = created(new_failure(fleet.simba))
-    _ = created(new_order(fleet.pump, fleet.simba, "2027-03-01"))
+    three_vehicles()
+    _ = created(new_trip(twiga, "2027-03-12"))
+    _ = created(new_trip(tembo, "2027-02-25", "2027-03-01"))
+    chain = created(new_failure(simba))
+    _ = created(new_order(part_a, simba, "2027-03-01"))
     expect donors_for(chain) == ["Twiga"]
 
     kill()
@@ -56,40 +56,41 @@ test "as days pass, a vehicle comes home and an order falls overdue" {
 
 test "another chain's order doesn't make a donor safe" {
   with_server(() => {
-    fleet = three_vehicles()
-    _ = created(new_trip(fleet.tembo, "2027-03-12"))
-    (first, second) = (created(new_failure(fleet.simba)), created(new_failure(fleet.twiga)))
-    _ = created(new_order(fleet.pump, fleet.simba, "2027-03-05"))
+    three_vehicles()
+    _ = created(new_trip(tembo, "2027-03-12"))
+    (first, second) = (created(new_failure(simba)), created(new_failure(twiga)))
+    _ = created(new_order(part_a, simba, "2027-03-05"))
     expect donors_for(first) == ["Tembo"] and donors_for(second).is_empty()
   })
 }
 
 test "donors are found for the chain's end, among the vehicles that may lend" {
   with_server(() => {
-    (fleet, quick) = (three_vehicles(), new_part("FP-2", 3))
-    _ = new_position(new_vehicle("Chui"), [fleet.pump, quick], removal_minutes: 20)
-    _ = new_position(new_vehicle("Nyati"), [quick, fleet.pump], removal_minutes: 10)
-    chain = created(new_failure(fleet.simba))
+    three_vehicles()
+    add_part(part_b, lead_days: 3)
+    add_vehicle(chui, [part_a, part_b], removal_minutes: 20)
+    _ = new_position(new_vehicle("Nyati"), [part_b, part_a], removal_minutes: 10)
+    chain = created(new_failure(simba))
     expect donors_for(chain) == ["Chui", "Twiga", "Tembo"]
     expect column(advice_for(chain), "replaced_by") == ["2027-03-05", "2027-03-16", "2027-03-16"]
     expect manager().get("/chains/{chain}/donors?limit=1").int_at("items.size") == 1
 
-    _ = created(borrow(fleet.twiga, fleet.simba))
-    expect manager().patch("/vehicles/{fleet.tembo}", `{"may_lend":false}`).status() == 200
+    _ = created(borrow(twiga, simba))
+    expect manager().patch("/vehicles/{tembo}", `{"may_lend":false}`).status() == 200
     expect donors_for(chain) == ["Chui", "Simba"]
-    _ = created(repair(fleet.twiga, fleet.pump))
+    _ = created(repair(twiga, part_a))
     expect refusal(advice_for(chain)) == "409 closed" and advice_for(9).status() == 404
   })
 }
 
 test "late in the day, a donor isn't given working hours that have already gone" {
   with_server(() => {
-    pump = new_part("FP-1", 14)
-    simba = new_position(new_vehicle("Simba"), [pump])
-    twiga = new_position(new_vehicle("Twiga"), [pump], removal_minutes: 480)
+    add_part(part_a, lead_days: 14)
+    add_vehicle(simba, [part_a])
+    add_vehicle(twiga, [part_a], removal_minutes: 480)
     _ = created(new_trip(twiga, "2027-03-04"))
     chain = created(new_failure(simba))
-    _ = created(new_order(pump, simba, "2027-03-02"))
+    _ = created(new_order(part_a, simba, "2027-03-02"))
     wait_for_day_0()
     expect donors_for(chain) == ["Twiga"]
 
@@ -110,46 +111,46 @@ fn offers_for(chain: Int) -> List<Text> {
 }
 
 // Chain 1 has an order for B, and ends at Chui, which doesn't take B. Returns that order.
-fn strand_order(fleet: MixedFleet) -> Int {
-  _ = created(new_failure(fleet.simba))
-  order = created(new_order(fleet.b, fleet.simba, "2027-03-02"))
-  _ = created(borrow(fleet.chui, fleet.simba))
+fn strand_order() -> Int {
+  _ = created(new_failure(simba))
+  order = created(new_order(part_b, simba, "2027-03-02"))
+  _ = created(borrow(chui, simba))
   order
 }
 
 test "a donor counts on its chain's part only until that's directed to another gap" {
   with_server(() => {
-    fleet = mixed_fleet()
-    order = strand_order(fleet)
+    mixed_fleet()
+    order = strand_order()
     if each(true, false) { expect deliver(order).status() == 200 }
     expect destination(order) is none and offers_for(1) == ["Twiga 2027-03-03 false"]
 
-    _ = created(new_failure(fleet.tembo))
+    _ = created(new_failure(tembo))
     expect destination(order) == "Tembo" and offers_for(1).is_empty()
-    expect manager().patch("/parts/{fleet.a}", `{"lead_days":0}`).status() == 200
+    expect manager().patch("/parts/{part_a}", `{"lead_days":0}`).status() == 200
     expect offers_for(1) == ["Twiga 2027-03-03 true"]
   })
 }
 
 test "a donor is judged by the chain's other orders, while one goes to another gap" {
   with_server(() => {
-    fleet = mixed_fleet()
+    mixed_fleet()
     expect manager().delete("/trips/2").status() == 204
-    first = strand_order(fleet)
-    second = created(new_order(fleet.b, fleet.simba, "2027-03-06"))
-    _ = created(new_failure(fleet.tembo))
+    first = strand_order()
+    second = created(new_order(part_b, simba, "2027-03-06"))
+    _ = created(new_failure(tembo))
     expect destination(first) == "Tembo" and destination(second) is none
     expect offers_for(1) == ["Twiga 2027-03-07 false"]
 
-    _ = created(repair(fleet.tembo, fleet.b))
+    _ = created(repair(tembo, part_b))
     expect offers_for(1) == ["Twiga 2027-03-03 false"]
   })
 }
 
 test "a donor isn't given hours when the workshop is closed" {
   with_server(() => {
-    fleet = mixed_fleet()
-    expect deliver(strand_order(fleet)).status() == 200
+    mixed_fleet()
+    expect deliver(strand_order()).status() == 200
 
     // The scene's clock is just past each minute, so 120 whole ones are left at 14:59.
     wait(6h + 59m, jumps: 1)
@@ -163,39 +164,36 @@ test "a donor isn't given hours when the workshop is closed" {
     expect manager().delete("/trips/2").status() == 204
     for (minutes, date) in [(120, "2027-03-04"), (480, "2027-03-04"), (481, "2027-03-05")] {
       body = json.object().put("removal_minutes", minutes).finish()
-      expect manager().patch("/positions/{fleet.twiga}", body).status() == 200
+      expect manager().patch("/positions/{twiga}", body).status() == 200
       expect offers_for(1) == ["Twiga {date} false"]
     }
   })
 }
 
 // ## Vehicles that are already grounded
-data Rig { id: Int, pump: Int, gearbox: Int }
+fn gearbox_of(vehicle: Int) -> Int { 4 + vehicle }
 
-// Each vehicle's pump takes only part A, and its gearbox only B. A takes 5 days to come.
-data Yard { a: Int, b: Int, simba: Rig, twiga: Rig, chui: Rig, tembo: Rig }
-
-// Moves the clock on to 08:00 on day 0. Simba's pump has failed, which is chain 1.
-fn new_yard() -> Yard {
+// It's day 0, and Simba's pump has failed (chain 1). Each vehicle's pump takes only A, which takes
+// 5 days to come, and its gearbox takes only B.
+fn fleet_with_gearboxes() {
   wait_for_day_0()
-  (a, b) = (new_part("A", 5), new_part("B", 14))
-  rigs = [("Simba", 60), ("Twiga", 30), ("Chui", 60), ("Tembo", 120)].map(((name, removal)) => {
-    id = new_vehicle(name)
-    Rig {
-      id,
-      pump: new_position(id, [a], "pump", removal),
-      gearbox: new_position(id, [b], "gearbox"),
-    }
-  })
+  add_part(part_a, lead_days: 5)
+  add_part(part_b, lead_days: 14)
+  for (id, removal_minutes) in [(simba, 60), (twiga, 30), (tembo, 120), (chui, 60)] {
+    add_vehicle(id, [part_a], removal_minutes)
+  }
 
-  expect created(new_failure(rigs[0].pump)) == 1
-  Yard { a, b, simba: rigs[0], twiga: rigs[1], chui: rigs[2], tembo: rigs[3] }
+  for id in simba..=chui {
+    expect new_position(id, [part_b], "gearbox") == gearbox_of(id)
+  }
+
+  expect created(new_failure(simba)) == 1
 }
 
 // Fails a vehicle's gearbox, and returns the order for a new one.
-fn Yard.ground(self, rig: Rig, expected_on: Int) -> Int {
-  _ = created(new_failure(rig.gearbox))
-  created(new_order(@b, rig.gearbox, on_day(expected_on)))
+fn ground(vehicle: Int, expected_on: Int) -> Int {
+  _ = created(new_failure(gearbox_of(vehicle)))
+  created(new_order(part_b, gearbox_of(vehicle), on_day(expected_on)))
 }
 
 // Returns chain 1's donors, with a star on each that's already grounded.
@@ -211,11 +209,11 @@ fn starred(query: Str = "") -> Text {
 
 test "a vehicle lends first while it's known to be waiting until its part could be replaced" {
   with_server(() => {
-    yard = new_yard()
+    fleet_with_gearboxes()
     expect starred() == "Twiga, Chui, Tembo"
-    chain = created(new_failure(yard.tembo.gearbox))
+    chain = created(new_failure(gearbox_of(tembo)))
     expect starred() == "Twiga, Chui, Tembo"
-    order = created(new_order(yard.b, yard.tembo.gearbox, on_day(60)))
+    order = created(new_order(part_b, gearbox_of(tembo), on_day(60)))
     expect starred() == "Tembo*, Twiga, Chui" and starred("?limit=1") == "Tembo*"
     expect offers_for(1) == ["Tembo", "Twiga", "Chui"].map(name => "{name} {on_day(6)} true")
 
@@ -227,7 +225,7 @@ test "a vehicle lends first while it's known to be waiting until its part could 
     expect starred() == "Twiga, Chui, Tembo"
 
     reschedule(order, on_day(4))
-    _ = created(new_order(yard.a, yard.simba.pump, on_day(3)))
+    _ = created(new_order(part_a, simba, on_day(3)))
     expect starred() == "Tembo*, Twiga, Chui"
     expect offers_for(1) == ["Tembo", "Twiga", "Chui"].map(name => "{name} {on_day(4)} false")
   })
@@ -235,21 +233,21 @@ test "a vehicle lends first while it's known to be waiting until its part could 
 
 test "grounded donors come by their next trip and the work of removal, not by their wait" {
   with_server(() => {
-    yard = new_yard()
-    _ = yard.ground(yard.tembo, 60)
-    _ = yard.ground(yard.chui, 20)
+    fleet_with_gearboxes()
+    _ = ground(tembo, 60)
+    _ = ground(chui, 20)
     expect starred() == "Chui*, Tembo*, Twiga"
-    _ = day_trip(yard.chui.id, 90)
+    _ = day_trip(chui, 90)
     expect starred() == "Tembo*, Chui*, Twiga"
   })
 }
 
 test "a stock order grounds the vehicle that it goes to, even by a reservation" {
   with_server(() => {
-    yard = new_yard()
-    expect created(new_failure(yard.chui.gearbox)) == 2
-    expect created(new_failure(yard.tembo.gearbox)) == 3
-    order = created(new_order(yard.b, for_stock, on_day(30)))
+    fleet_with_gearboxes()
+    expect created(new_failure(gearbox_of(chui))) == 2
+    expect created(new_failure(gearbox_of(tembo))) == 3
+    order = created(new_order(part_b, for_stock, on_day(30)))
     expect destination(order) == "Chui" and starred() == "Chui*, Twiga, Tembo"
     expect reserve(order, 3).status() == 200
     expect starred() == "Tembo*, Twiga, Chui"
@@ -258,23 +256,23 @@ test "a stock order grounds the vehicle that it goes to, even by a reservation" 
 
 test "a vehicle stays grounded beside a gap that has no date, but lends only if it may" {
   with_server(() => {
-    yard = new_yard()
-    _ = yard.ground(yard.tembo, 60)
-    _ = created(new_failure(new_position(yard.tembo.id, [new_part("C", 14)], "radiator")))
+    fleet_with_gearboxes()
+    _ = ground(tembo, 60)
+    _ = created(new_failure(new_position(tembo, [new_part("C", 14)], "radiator")))
     expect starred() == "Tembo*, Twiga, Chui"
-    expect manager().patch("/vehicles/{yard.tembo.id}", `{"may_lend":false}`).status() == 200
+    expect manager().patch("/vehicles/{tembo}", `{"may_lend":false}`).status() == 200
     expect starred() == "Twiga, Chui"
   })
 }
 
 test "even a grounded vehicle doesn't lend if it's due out before its part could be replaced" {
   with_server(() => {
-    yard = new_yard()
-    _ = yard.ground(yard.tembo, 60)
-    _ = day_trip(yard.tembo.id, 7)
+    fleet_with_gearboxes()
+    _ = ground(tembo, 60)
+    _ = day_trip(tembo, 7)
     expect starred() == "Tembo*, Twiga, Chui"
 
-    trip = day_trip(yard.tembo.id, each(0, 5, 6))
+    trip = day_trip(tembo, each(0, 5, 6))
     expect starred() == "Twiga, Chui"
     expect manager().delete("/trips/{trip}").status() == 204
     expect starred() == "Tembo*, Twiga, Chui"
@@ -283,11 +281,11 @@ test "even a grounded vehicle doesn't lend if it's due out before its part could
 
 test "a delivered part grounds its vehicle only if it's too late to install it today" {
   with_server(() => {
-    yard = new_yard()
-    expect deliver(yard.ground(yard.tembo, 60)).status() == 200
-    _ = created(new_order(yard.a, yard.simba.pump, on_day(0)))
+    fleet_with_gearboxes()
+    expect deliver(ground(tembo, 60)).status() == 200
+    _ = created(new_order(part_a, simba, on_day(0)))
     body = `{"removal_minutes":30}`
-    expect manager().patch("/positions/{yard.tembo.pump}", body).status() == 200
+    expect manager().patch("/positions/{tembo}", body).status() == 200
     expect starred() == "Twiga, Tembo, Chui"
 
     // At 15:45 there's time to remove a pump, but not to install the gearbox.
@@ -297,10 +295,11 @@ test "a delivered part grounds its vehicle only if it's too late to install it t
 }
 
 // ## A donor's new order
-// Moves the clock on to 08:00 on day 0, and adds parts A and B, which take 5 and 30 days to come.
-fn quick_and_slow() -> (Int, Int) {
+// It's day 0, and parts A and B take 5 and 30 days to come.
+fn quick_and_slow() {
   wait_for_day_0()
-  (new_part("A", 5), new_part("B", 30))
+  add_part(part_a, lead_days: 5)
+  add_part(part_b, lead_days: 30)
 }
 
 fn offer(vehicle: Str, replaced_by: Int, needs_order: Bool) -> Text {
@@ -309,31 +308,28 @@ fn offer(vehicle: Str, replaced_by: Int, needs_order: Bool) -> Text {
 
 // Chain 1 has been through Twiga, which leaves on day 10, and ends at Tembo. Chain 2 began at
 // Simba, and ends at Chui, which takes only A. Its order for B, which is order 1, goes to Tembo.
-fn crossed_fleet() -> MixedFleet {
-  (a, b) = quick_and_slow()
-  simba = new_position(new_vehicle("Simba"), [a, b])
-  twiga = new_position(new_vehicle("Twiga"), [a, b])
-  chui = new_position(new_vehicle("Chui"), [a])
-  tembo = new_position(new_vehicle("Tembo"), [a, b])
+fn crossed_fleet() {
+  quick_and_slow()
+  for id in [simba, twiga, tembo] { add_vehicle(id, [part_a, part_b]) }
+  add_vehicle(chui, [part_a])
   _ = day_trip(twiga, 10)
   _ = created(new_failure(twiga))
   _ = created(borrow(tembo, twiga))
   _ = created(new_failure(simba))
-  _ = created(new_order(b, simba, after_lead_time))
+  _ = created(new_order(part_b, simba, after_lead_time))
   _ = created(borrow(chui, simba))
   expect destination(1) == "Tembo"
-  MixedFleet { a, b, simba, twiga, chui, tembo }
 }
 
 test "a donor isn't listed while its new order could join another chain" {
   with_server(() => {
-    fleet = crossed_fleet()
+    crossed_fleet()
     expect offers_for(2) == [offer("Simba", 6, true)]
 
     expect cancel(1).status() == 200
     expect offers_for(2) == [offer("Simba", 6, true), offer("Twiga", 6, true)]
-    _ = created(borrow(fleet.twiga, fleet.chui))
-    order = created(new_order(fleet.a, fleet.twiga, after_lead_time))
+    _ = created(borrow(twiga, chui))
+    order = created(new_order(part_a, twiga, after_lead_time))
     expect manager().get("/orders/{order}").int_at("chain_id") == 2
     expect ready_by(2) == on_day(6) and outlooks() == ["Twiga in_time []"]
   })
@@ -341,11 +337,12 @@ test "a donor isn't listed while its new order could join another chain" {
 
 test "that donor is back once it needs no order, or the chain's order is overdue or doesn't fit" {
   with_server(() => {
-    (fleet, change) = (crossed_fleet(), each("order", "slip", "refit"))
+    crossed_fleet()
+    change = each("order", "slip", "refit")
     match change {
-      "order" => _ = created(new_order(fleet.a, fleet.chui, after_lead_time))
+      "order" => _ = created(new_order(part_a, chui, after_lead_time))
       "slip" => reschedule(1, on_day(-1))
-      else => expect manager().patch("/positions/{fleet.twiga}", `{"fits":[1]}`).status() == 200
+      else => expect manager().patch("/positions/{twiga}", `{"fits":[1]}`).status() == 200
     }
 
     expect destination(1) == "Tembo"
@@ -355,9 +352,9 @@ test "that donor is back once it needs no order, or the chain's order is overdue
 
 test "a chain that has closed doesn't keep a donor off the list" {
   with_server(() => {
-    fleet = crossed_fleet()
-    _ = created(repair(fleet.tembo, fleet.a))
-    _ = created(new_failure(fleet.tembo))
+    crossed_fleet()
+    _ = created(repair(tembo, part_a))
+    _ = created(new_failure(tembo))
     expect destination(1) == "Tembo"
     expect offers_for(2) == [offer("Simba", 6, true), offer("Twiga", 6, true)]
   })
@@ -365,8 +362,9 @@ test "a chain that has closed doesn't keep a donor off the list" {
 
 test "nor is a grounded donor listed while its new order could join another chain" {
   with_server(() => {
-    (fleet, c) = (crossed_fleet(), new_part("C", 8))
-    gearbox = new_position(fleet.twiga, [c], "gearbox")
+    crossed_fleet()
+    c = new_part("C", 8)
+    gearbox = new_position(twiga, [c], "gearbox")
     _ = created(new_failure(gearbox))
     _ = created(new_order(c, gearbox, after_lead_time))
     expect donors_for(2) == ["Simba"]
@@ -377,26 +375,28 @@ test "nor is a grounded donor listed while its new order could join another chai
 }
 
 // ## A donor whose trip depends on a spare
-data TwinPumps { a: Int, b: Int, simba: Int, tembo: Int, left: Int, right: Int, trip: Int }
+const tembos_second_pump = 5
 
-// Simba's pump takes only B, and ends chain 1, whose order 1 is expected on day 2. Tembo leaves on
-// day 10. Its left pump takes A or B, and its right, which ends chain 2, takes only A. Order 2 is
-// an A for stock, which is expected on day 5.
-fn twin_pumps() -> TwinPumps {
-  (a, b) = quick_and_slow()
-  (simba, tembo) = (new_position(new_vehicle("Simba"), [b]), new_vehicle("Tembo"))
-  (left, right) = (new_position(tembo, [b, a], "left"), new_position(tembo, [a], "right"))
-  trip = day_trip(tembo, 10)
+// Simba's pump takes only B, and ends chain 1, whose order 1 is expected on day 2. Tembo has trip
+// 1, on day 10. Its first pump takes A or B, and its second, which ends chain 2, takes only A.
+// Order 2 is an A for stock, which is expected on day 5. The other pumps take only A.
+fn twin_pumps() {
+  quick_and_slow()
+  add_vehicle(simba, [part_b])
+  add_vehicle(twiga, [part_a])
+  add_vehicle(tembo, [part_b, part_a])
+  add_vehicle(chui, [part_a])
+  expect new_position(tembo, [part_a], "second pump") == tembos_second_pump
+  _ = day_trip(tembo, 10)
   _ = created(new_failure(simba))
-  _ = created(new_order(b, simba, on_day(2)))
-  _ = created(new_failure(right))
-  _ = created(new_order(a, for_stock, on_day(5)))
-  TwinPumps { a, b, simba, tembo, left, right, trip }
+  _ = created(new_order(part_b, simba, on_day(2)))
+  _ = created(new_failure(tembos_second_pump))
+  _ = created(new_order(part_a, for_stock, on_day(5)))
 }
 
 test "a donor isn't listed while its new gap could take the spare that its trip depends on" {
   with_server(() => {
-    fleet = twin_pumps()
+    twin_pumps()
 
     // While the spare is on order, Tembo would be a grounded donor.
     if each(true, false) { expect deliver(2).status() == 200 }
@@ -404,19 +404,19 @@ test "a donor isn't listed while its new gap could take the spare that its trip 
 
     expect reserve(2, 2).status() == 200
     expect offers_for(1) == [offer("Tembo", 3, false)]
-    _ = created(borrow(fleet.left, fleet.simba))
+    _ = created(borrow(tembo, simba))
     expect outlooks() == ["Tembo in_time []"]
   })
 }
 
 test "that donor is listed if it has no trip, or the spare doesn't fit it" {
   with_server(() => {
-    fleet = twin_pumps()
+    twin_pumps()
     expect deliver(2).status() == 200
     if each(true, false) {
-      expect manager().delete("/trips/{fleet.trip}").status() == 204
+      expect manager().delete("/trips/1").status() == 204
     } else {
-      expect manager().patch("/positions/{fleet.left}", `{"fits":[2]}`).status() == 200
+      expect manager().patch("/positions/{tembo}", `{"fits":[2]}`).status() == 200
     }
 
     expect offers_for(1) == [offer("Tembo", 3, false)]
@@ -425,12 +425,12 @@ test "that donor is listed if it has no trip, or the spare doesn't fit it" {
 
 test "that donor is listed if its next trip is at risk anyway, whichever gap is late" {
   with_server(() => {
-    fleet = twin_pumps()
+    twin_pumps()
     if each(true, false) {
-      _ = day_trip(fleet.tembo, 6)
+      _ = day_trip(tembo, 6)
       expect outlooks() == ["Tembo at_risk [2]", "Tembo in_time []"]
     } else {
-      _ = created(new_failure(new_position(fleet.tembo, [new_part("C", 14)], "radiator")))
+      _ = created(new_failure(new_position(tembo, [new_part("C", 14)], "radiator")))
       expect outlooks() == ["Tembo at_risk [3]"]
     }
 
@@ -440,9 +440,9 @@ test "that donor is listed if its next trip is at risk anyway, whichever gap is 
 
 test "a spare that's going to another vehicle doesn't keep a donor off the list" {
   with_server(() => {
-    fleet = twin_pumps()
-    _ = created(new_order(fleet.a, fleet.right, after_lead_time))
-    _ = created(new_failure(new_position(new_vehicle("Chui"), [fleet.a])))
+    twin_pumps()
+    _ = created(new_order(part_a, tembos_second_pump, after_lead_time))
+    _ = created(new_failure(chui))
     expect destination(2) == "Chui" and outlooks() == ["Tembo in_time []"]
     expect offers_for(1) == [offer("Tembo", 3, false)]
   })
@@ -451,32 +451,30 @@ test "a spare that's going to another vehicle doesn't keep a donor off the list"
 // ## An order that's placed for a donor before it lends
 // Simba's pump takes only B, and ends chain 1, whose order 1 is for B. Chui's takes only A. Twiga's
 // and Tembo's take either, and both leave on day 10.
-fn slowly_supplied_fleet() -> MixedFleet {
-  (a, b) = quick_and_slow()
-  simba = new_position(new_vehicle("Simba"), [b])
-  twiga = new_position(new_vehicle("Twiga"), [b, a])
-  chui = new_position(new_vehicle("Chui"), [a])
-  tembo = new_position(new_vehicle("Tembo"), [b, a])
+fn slowly_supplied_fleet() {
+  quick_and_slow()
+  add_vehicle(simba, [part_b])
+  for id in [twiga, tembo] { add_vehicle(id, [part_b, part_a]) }
+  add_vehicle(chui, [part_a])
   for id in [twiga, tembo] { _ = day_trip(id, 10) }
   _ = created(new_failure(simba))
-  _ = created(new_order(b, simba, after_lead_time))
+  _ = created(new_order(part_b, simba, after_lead_time))
   expect offers_for(1).is_empty()
-  MixedFleet { a, b, simba, twiga, chui, tembo }
 }
 
 test "a quicker order for a donor brings it back, unless that's going to another gap" {
   with_server(() => {
-    fleet = slowly_supplied_fleet()
-    order = created(new_order(fleet.a, fleet.twiga, after_lead_time))
+    slowly_supplied_fleet()
+    order = created(new_order(part_a, twiga, after_lead_time))
     expect offers_for(1) == [offer("Twiga", 6, false)]
     expect deliver(order).status() == 200
     expect offers_for(1) == [offer("Twiga", 1, false)]
 
-    _ = created(new_failure(fleet.chui))
+    _ = created(new_failure(chui))
     expect destination(order) == "Chui" and offers_for(1).is_empty()
-    _ = created(repair(fleet.chui, fleet.a))
+    _ = created(repair(chui, part_a))
     expect offers_for(1) == [offer("Twiga", 1, false)]
-    _ = created(borrow(fleet.twiga, fleet.simba))
+    _ = created(borrow(twiga, simba))
     expect manager().get("/orders/{order}").int_at("chain_id") == 1
     expect destination(order) == "Twiga" and ready_by(1) == on_day(0)
   })
@@ -484,8 +482,8 @@ test "a quicker order for a donor brings it back, unless that's going to another
 
 test "the earliest order that counts gives a donor's date, and a slow one of its own hides it" {
   with_server(() => {
-    fleet = slowly_supplied_fleet()
-    order = created(new_order(fleet.a, fleet.twiga, after_lead_time))
+    slowly_supplied_fleet()
+    order = created(new_order(part_a, twiga, after_lead_time))
     reschedule(1, on_day(7))
     expect offers_for(1) == [offer("Twiga", 6, false), offer("Tembo", 8, false)]
     reschedule(1, on_day(2))
@@ -499,20 +497,20 @@ test "the earliest order that counts gives a donor's date, and a slow one of its
 
 test "an order doesn't count if it's for stock, overdue, reserved elsewhere or has had a chain" {
   with_server(() => {
-    fleet = slowly_supplied_fleet()
+    slowly_supplied_fleet()
     order = match each("stock", "overdue", "reserved", "chained") {
-      "stock" => created(new_order(fleet.a, for_stock, on_day(5)))
-      "overdue" => created(new_order(fleet.a, fleet.twiga, on_day(-1)))
+      "stock" => created(new_order(part_a, for_stock, on_day(5)))
+      "overdue" => created(new_order(part_a, twiga, on_day(-1)))
       "reserved" => {
-        early = created(new_order(fleet.a, fleet.twiga, after_lead_time))
-        expect reserve(early, created(new_failure(fleet.chui))).status() == 200
-        _ = created(new_order(fleet.a, fleet.chui, on_day(1)))
+        early = created(new_order(part_a, twiga, after_lead_time))
+        expect reserve(early, created(new_failure(chui))).status() == 200
+        _ = created(new_order(part_a, chui, on_day(1)))
         early
       }
       else => {
-        _ = created(new_failure(fleet.twiga))
-        chained = created(new_order(fleet.a, fleet.twiga, after_lead_time))
-        _ = created(repair(fleet.twiga, fleet.b))
+        _ = created(new_failure(twiga))
+        chained = created(new_order(part_a, twiga, after_lead_time))
+        _ = created(repair(twiga, part_b))
         chained
       }
     }

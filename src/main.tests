@@ -3,7 +3,8 @@ import tasks
 import server/scenarios { anonymous }
 import ./workshop {
   borrow, column, created, deliver, fake_keys, hire, install, manager, new_failure, new_order,
-  refusal, refused_by, three_vehicles, with_server, with_token, with_upgraded_server,
+  part_a, refusal, refused_by, simba, three_vehicles, twiga, with_server, with_token,
+  with_upgraded_server,
 }
 
 with scenarios, Keys, KeyChecks = fake_keys()
@@ -60,8 +61,9 @@ test "everyone can see who their colleagues are, and no more" {
 
 test "each route is open to its own role and to managers, and never to strangers" {
   with_server(() => {
-    _ = created(new_order(three_vehicles().pump, 1))
-    _ = created(new_failure(1))
+    three_vehicles()
+    _ = created(new_order(part_a, simba))
+    _ = created(new_failure(simba))
     staff = ["mechanic", "storekeeper", "manager"].map(role => hire(role, role))
     routes = [
       ("anyone", "GET /accounts /parts /vehicles /vehicles/1/positions /vehicles/1/trips"),
@@ -95,21 +97,17 @@ test "each route is open to its own role and to managers, and never to strangers
 test "whatever fails, a retry logs nothing twice and the chain keeps one end" {
   set_time_limit(5m)
   with_server(() => {
-    fleet = three_vehicles()
-    chain = created(new_failure(fleet.simba))
+    three_vehicles()
+    chain = created(new_failure(simba))
     keyed = ["a", "b"].map(key => manager().with_header("idempotency-key", key))
     order = `{"reference":"PO-1","part_id":1,"position_id":1}`
     simulate(() => {
       _ = tasks.map_index(2, i => {
-        if i == 0 {
-          borrow(fleet.twiga, fleet.simba, keyed[0])
-        } else {
-          keyed[1].post("/orders", order)
-        }
+        if i == 0 { borrow(twiga, simba, keyed[0]) } else { keyed[1].post("/orders", order) }
       })
     })
 
-    expect created(borrow(fleet.twiga, fleet.simba, keyed[0])) == chain
+    expect created(borrow(twiga, simba, keyed[0])) == chain
     _ = created(keyed[1].post("/orders", order))
     expect manager().get("/chains/{chain}").int_at("borrowings.size") == 1
     expect column(manager().get("/orders"), "points_at.vehicle") == ["Twiga"]
@@ -119,16 +117,12 @@ test "whatever fails, a retry logs nothing twice and the chain keeps one end" {
 
 test "a gap is filled once when a borrowing races an installation" {
   with_server(() => {
-    fleet = three_vehicles()
-    _ = created(new_failure(fleet.simba))
-    order = created(new_order(fleet.pump, fleet.simba))
+    three_vehicles()
+    _ = created(new_failure(simba))
+    order = created(new_order(part_a, simba))
     expect deliver(order).status() == 200
     statuses = tasks.map_index(2, i => {
-      if i == 0 {
-        borrow(fleet.twiga, fleet.simba).status()
-      } else {
-        install(order, fleet.simba).status()
-      }
+      if i == 0 { borrow(twiga, simba).status() } else { install(order, simba).status() }
     })
 
     expect statuses.sorted() == [201, 409]

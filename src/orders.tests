@@ -3,9 +3,10 @@ import keys
 import tasks
 import server/scenarios
 import ./workshop {
-  borrow, cancel, column, created, deliver, destination, fake_keys, for_stock, hire, install,
-  manager, new_failure, new_order, new_part, new_position, new_trip, new_vehicle, refusal,
-  refused_by, repair, three_vehicles, with_nothing_on_order, with_server, with_upgraded_server,
+  add_part, add_vehicle, borrow, cancel, chui, column, created, deliver, destination, fake_keys,
+  for_stock, hire, install, manager, new_failure, new_order, new_part, new_trip, part_a, part_b,
+  refusal, refused_by, repair, simba, tembo, three_vehicles, twiga, with_nothing_on_order,
+  with_server, with_upgraded_server,
 }
 
 with scenarios, Keys, keys.KeyChecks = fake_keys()
@@ -16,45 +17,46 @@ fn points_at(order: Int) -> Text {
 
 test "an order follows its chain, whether it's logged before or after the borrowings" {
   with_server(() => {
-    fleet = three_vehicles()
-    before_failure = created(new_order(fleet.pump, fleet.simba))
-    _ = created(new_failure(fleet.simba))
-    before_borrowing = created(new_order(fleet.pump, fleet.simba))
-    _ = created(borrow(fleet.twiga, fleet.simba))
+    three_vehicles()
+    before_failure = created(new_order(part_a, simba))
+    _ = created(new_failure(simba))
+    before_borrowing = created(new_order(part_a, simba))
+    _ = created(borrow(twiga, simba))
     expect points_at(before_borrowing) == "Twiga"
 
-    _ = created(borrow(fleet.tembo, fleet.twiga))
-    late = [fleet.simba, fleet.twiga].map(named => created(new_order(fleet.pump, named)))
+    _ = created(borrow(tembo, twiga))
+    late = [simba, twiga].map(named => created(new_order(part_a, named)))
     for order in [before_failure, before_borrowing, late[0], late[1]] {
       expect points_at(order) == "Tembo"
     }
 
     expect manager().get("/orders/{late[0]}").text_at("names.vehicle") == "Simba"
 
-    _ = created(repair(fleet.tembo, fleet.pump))
+    _ = created(repair(tembo, part_a))
     expect not manager().get("/orders").contains("points_at")
   })
 }
 
 test "where two chains came through one position, each gets an order" {
   with_server(() => {
-    fleet = three_vehicles()
-    _ = created(new_failure(fleet.simba))
-    _ = created(borrow(fleet.twiga, fleet.simba))
-    _ = created(new_failure(fleet.simba))
-    expect points_at(created(new_order(fleet.pump, fleet.simba))) == "Simba"
-    expect points_at(created(new_order(fleet.pump, fleet.simba))) == "Twiga"
+    three_vehicles()
+    _ = created(new_failure(simba))
+    _ = created(borrow(twiga, simba))
+    _ = created(new_failure(simba))
+    expect points_at(created(new_order(part_a, simba))) == "Simba"
+    expect points_at(created(new_order(part_a, simba))) == "Twiga"
   })
 }
 
 test "an order's part has to fit the position that it names, or that position's gap" {
   with_server(() => {
-    (fleet, other) = (three_vehicles(), new_part("FP-2", 3))
-    chui = new_position(new_vehicle("Chui"), [fleet.pump, other])
-    _ = created(new_failure(fleet.simba))
-    expect refusal(new_order(other, fleet.simba)) == "409 does_not_fit"
-    _ = created(borrow(chui, fleet.simba))
-    expect new_order(other, fleet.simba).text_at("points_at.vehicle") == "Chui"
+    three_vehicles()
+    add_part(part_b, lead_days: 3)
+    add_vehicle(chui, [part_a, part_b])
+    _ = created(new_failure(simba))
+    expect refusal(new_order(part_b, simba)) == "409 does_not_fit"
+    _ = created(borrow(chui, simba))
+    expect new_order(part_b, simba).text_at("points_at.vehicle") == "Chui"
   })
 }
 
@@ -76,19 +78,19 @@ test "the storekeeper orders for stock, moves the date and cancels" {
 
 test "an arriving part is directed to the end of its chain, and closes it there" {
   with_server(() => {
-    fleet = three_vehicles()
-    chain = created(new_failure(fleet.simba))
-    order = created(new_order(fleet.pump, fleet.simba))
-    _ = created(borrow(fleet.twiga, fleet.simba))
-    expect refusal(install(order, fleet.twiga)) == "409 wrong_status"
+    three_vehicles()
+    chain = created(new_failure(simba))
+    order = created(new_order(part_a, simba))
+    _ = created(borrow(twiga, simba))
+    expect refusal(install(order, twiga)) == "409 wrong_status"
     expect deliver(order).text_at("goes_to.vehicle") == "Twiga"
     expect refusal(deliver(order)) == "409 wrong_status"
 
     // The gap moves on while the part is on the shelf.
-    _ = created(borrow(fleet.tembo, fleet.twiga))
-    expect refusal(install(order, fleet.twiga)) == "409 not_empty"
+    _ = created(borrow(tembo, twiga))
+    expect refusal(install(order, twiga)) == "409 not_empty"
     expect manager().get("/orders/{order}").text_at("goes_to.vehicle") == "Tembo"
-    closed = install(order, fleet.tembo)
+    closed = install(order, tembo)
     expect created(closed) == chain and closed.int_at("closed_by.order_id") == order
     expect manager().get("/gaps").int_at("items.size") == 0
     expect refusal(cancel(order)) == "409 wrong_status"
@@ -99,16 +101,17 @@ test "an arriving part is directed to the end of its chain, and closes it there"
 
 test "a part that doesn't fit its chain's end waits until a borrowing brings the gap back" {
   with_server(() => {
-    (fleet, other) = (three_vehicles(), new_part("FP-2", 3))
-    chui = new_position(new_vehicle("Chui"), [other, fleet.pump])
+    three_vehicles()
+    add_part(part_b, lead_days: 3)
+    add_vehicle(chui, [part_b, part_a])
     _ = created(new_failure(chui))
-    order = created(new_order(other, chui))
-    _ = created(borrow(fleet.simba, chui))
+    order = created(new_order(part_b, chui))
+    _ = created(borrow(simba, chui))
     arrived = deliver(order)
     expect arrived.text_at("points_at.vehicle") == "Simba" and not arrived.contains("goes_to")
-    expect refusal(install(order, fleet.simba)) == "409 does_not_fit"
+    expect refusal(install(order, simba)) == "409 does_not_fit"
 
-    _ = created(borrow(chui, fleet.simba))
+    _ = created(borrow(chui, simba))
     expect manager().get("/orders/{order}").text_at("goes_to.vehicle") == "Chui"
     _ = created(install(order, chui))
   })
@@ -116,22 +119,22 @@ test "a part that doesn't fit its chain's end waits until a borrowing brings the
 
 test "a part whose chain has closed waits on the shelf for the next gap" {
   with_server(() => {
-    fleet = three_vehicles()
-    _ = created(new_failure(fleet.simba))
-    order = created(new_order(fleet.pump, fleet.simba))
-    _ = created(repair(fleet.simba, fleet.pump))
+    three_vehicles()
+    _ = created(new_failure(simba))
+    order = created(new_order(part_a, simba))
+    _ = created(repair(simba, part_a))
     expect not deliver(order).contains("goes_to")
-    _ = created(new_failure(fleet.tembo))
+    _ = created(new_failure(tembo))
     expect manager().get("/orders/{order}").text_at("goes_to.vehicle") == "Tembo"
   })
 }
 
 test "one part isn't installed in two vehicles at once" {
   with_server(() => {
-    fleet = three_vehicles()
-    broken = [fleet.simba, fleet.twiga]
+    three_vehicles()
+    broken = [simba, twiga]
     for position in broken { _ = created(new_failure(position)) }
-    order = created(new_order(fleet.pump, fleet.simba))
+    order = created(new_order(part_a, simba))
     expect deliver(order).status() == 200
     expect tasks.map_index(2, i => install(order, broken[i]).status()).sorted() == [201, 409]
     expect manager().get("/gaps").int_at("items.size") == 1
@@ -139,25 +142,19 @@ test "one part isn't installed in two vehicles at once" {
 }
 
 // ## Orders for a donor
-data TwoGaps { pump: Int, simba: Int, twiga: Int, tembo: Int, chui: Int }
-
 // Simba's pump has failed (chain 1), and then Tembo's (chain 2). Simba leaves tomorrow, Tembo in
 // three days and Twiga in eight. Chui has no trip.
-fn two_gaps() -> TwoGaps {
-  pump = new_part("FP-1", 5)
-  ids = ["Simba", "Twiga", "Tembo", "Chui"].map(name => new_position(new_vehicle(name), [pump]))
-  fleet = TwoGaps { pump, simba: ids[0], twiga: ids[1], tembo: ids[2], chui: ids[3] }
-  _ = created(new_trip(fleet.simba, "2027-03-02"))
-  _ = created(new_trip(fleet.tembo, "2027-03-04"))
-  _ = created(new_trip(fleet.twiga, "2027-03-09"))
-  for position in [fleet.simba, fleet.tembo] { _ = created(new_failure(position)) }
-  fleet
+fn two_gaps() {
+  three_vehicles(lead_days: 5)
+  add_vehicle(chui, [part_a])
+  _ = created(new_trip(simba, "2027-03-02"))
+  _ = created(new_trip(tembo, "2027-03-04"))
+  _ = created(new_trip(twiga, "2027-03-09"))
+  for position in [simba, tembo] { _ = created(new_failure(position)) }
 }
 
 // The pump is expected in four days.
-fn TwoGaps.order_for(self, position: Int) -> Int {
-  created(new_order(@pump, position, "2027-03-05"))
-}
+fn order_for(position: Int) -> Int { created(new_order(part_a, position, "2027-03-05")) }
 
 fn chain_of(order: Int) -> Int? {
   reply = manager().get("/orders/{order}")
@@ -169,9 +166,9 @@ fn names(order: Int) -> Text { manager().get("/orders/{order}").text_at("names.v
 
 test "an order for the donor joins the borrowing's chain, and is then that chain's own" {
   with_server(() => {
-    fleet = two_gaps()
-    order = fleet.order_for(fleet.twiga)
-    _ = created(borrow(fleet.twiga, fleet.simba))
+    two_gaps()
+    order = order_for(twiga)
+    _ = created(borrow(twiga, simba))
     expect chain_of(order) == 1
     expect (names(order), points_at(order), destination(order)) == ("Twiga", "Twiga", "Twiga")
     expect with_nothing_on_order() == ["Tembo"]
@@ -181,21 +178,17 @@ test "an order for the donor joins the borrowing's chain, and is then that chain
     expect advice.json_at("items.0.needs_order") == "false"
     expect advice.text_at("items.0.replaced_by") == "2027-03-06"
 
-    _ = created(borrow(fleet.chui, fleet.twiga))
+    _ = created(borrow(chui, twiga))
     expect (names(order), points_at(order), destination(order)) == ("Twiga", "Chui", "Chui")
   })
 }
 
 test "orders for the donor join the chain when they race the borrowing" {
   with_server(() => {
-    fleet = two_gaps()
+    two_gaps()
     simulate(only: [], () => {
       _ = tasks.map_index(3, i => {
-        if i == 1 {
-          created(borrow(fleet.twiga, fleet.simba))
-        } else {
-          fleet.order_for(fleet.twiga)
-        }
+        if i == 1 { created(borrow(twiga, simba)) } else { order_for(twiga) }
       })
     })
 
@@ -205,45 +198,45 @@ test "orders for the donor join the chain when they race the borrowing" {
 
 test "a part on the shelf for the donor is a spare until the donor lends" {
   with_server(() => {
-    fleet = two_gaps()
-    order = fleet.order_for(fleet.twiga)
+    two_gaps()
+    order = order_for(twiga)
     expect deliver(order).status() == 200
     expect chain_of(order) is none and destination(order) == "Simba"
-    _ = created(borrow(fleet.twiga, fleet.simba))
+    _ = created(borrow(twiga, simba))
     expect chain_of(order) == 1 and destination(order) == "Twiga"
   })
 }
 
 test "a refused borrowing leaves the donor's order to join a later chain" {
   with_server(() => {
-    fleet = two_gaps()
-    order = fleet.order_for(fleet.twiga)
-    expect refusal(borrow(fleet.twiga, fleet.chui)) == "409 not_empty"
+    two_gaps()
+    order = order_for(twiga)
+    expect refusal(borrow(twiga, chui)) == "409 not_empty"
     expect chain_of(order) is none
-    _ = created(new_failure(fleet.twiga))
+    _ = created(new_failure(twiga))
     expect chain_of(order) == 3 and destination(order) == "Twiga"
   })
 }
 
 test "a borrowing takes no order that's canceled, for stock or for another position" {
   with_server(() => {
-    fleet = two_gaps()
-    canceled = fleet.order_for(fleet.twiga)
+    two_gaps()
+    canceled = order_for(twiga)
     expect cancel(canceled).status() == 200
-    stock = created(new_order(fleet.pump, for_stock, "2027-03-05"))
-    for_chui = fleet.order_for(fleet.chui)
-    _ = created(borrow(fleet.twiga, fleet.simba))
+    stock = created(new_order(part_a, for_stock, "2027-03-05"))
+    for_chui = order_for(chui)
+    _ = created(borrow(twiga, simba))
     for order in [canceled, stock, for_chui] { expect chain_of(order) is none }
   })
 }
 
 test "a borrowing takes no order from another open chain" {
   with_server(() => {
-    fleet = two_gaps()
-    _ = created(new_failure(fleet.twiga))
-    order = fleet.order_for(fleet.twiga)
-    _ = created(borrow(fleet.chui, fleet.twiga))
-    _ = created(borrow(fleet.twiga, fleet.simba))
+    two_gaps()
+    _ = created(new_failure(twiga))
+    order = order_for(twiga)
+    _ = created(borrow(chui, twiga))
+    _ = created(borrow(twiga, simba))
     expect chain_of(order) == 3 and (points_at(order), destination(order)) == ("Chui", "Chui")
     expect with_nothing_on_order() == ["Tembo", "Twiga"]
   })
@@ -251,22 +244,22 @@ test "a borrowing takes no order from another open chain" {
 
 test "a borrowing takes no order that's installed, or whose chain has closed" {
   with_server(() => {
-    fleet = two_gaps()
-    installed = fleet.order_for(fleet.twiga)
+    two_gaps()
+    installed = order_for(twiga)
     expect deliver(installed).status() == 200
-    _ = created(install(installed, fleet.tembo))
-    _ = created(new_failure(fleet.twiga))
-    left_over = fleet.order_for(fleet.twiga)
-    _ = created(repair(fleet.twiga, fleet.pump))
-    _ = created(borrow(fleet.twiga, fleet.simba))
+    _ = created(install(installed, tembo))
+    _ = created(new_failure(twiga))
+    left_over = order_for(twiga)
+    _ = created(repair(twiga, part_a))
+    _ = created(borrow(twiga, simba))
     expect chain_of(installed) is none and chain_of(left_over) == 3
   })
 }
 
 test "the database refuses to leave an order for an empty position without a chain" {
   with_server(() => {
-    fleet = two_gaps()
-    _ = fleet.order_for(fleet.twiga)
+    two_gaps()
+    _ = order_for(twiga)
     expect refused_by("""
       with opened as (
         insert into chain (origin_id, failed_part_id, note, logged_by) values (2, 1, '', 1) returning id)
@@ -283,12 +276,12 @@ test "the database refuses to leave an order for an empty position without a cha
 
 test "the database keeps an order on its chain, even once that has closed" {
   with_server(() => {
-    fleet = two_gaps()
-    order = fleet.order_for(fleet.simba)
+    two_gaps()
+    order = order_for(simba)
     expect refused_by("update purchase_order set chain_id = 2") == "order_keeps_its_chain"
-    _ = created(repair(fleet.simba, fleet.pump))
+    _ = created(repair(simba, part_a))
     expect refused_by("update purchase_order set chain_id = null") == "order_keeps_its_chain"
-    expect created(new_failure(fleet.simba)) == 3
+    expect created(new_failure(simba)) == 3
     expect refused_by("update purchase_order set chain_id = 3") == "order_keeps_its_chain"
     expect chain_of(order) == 1
   })
@@ -296,8 +289,9 @@ test "the database keeps an order on its chain, even once that has closed" {
 
 test "the database refuses to rewrite an order, delete it or bring it back" {
   with_server(() => {
-    (fleet, _) = (two_gaps(), new_part("FP-2", 3))
-    order = fleet.order_for(fleet.simba)
+    two_gaps()
+    add_part(part_b, lead_days: 3)
+    order = order_for(simba)
     expect refused_by("update purchase_order set part_id = 2") == "order_keeps_its_purpose"
     expect refused_by("update purchase_order set named_position_id = null")
       == "order_keeps_its_purpose"
@@ -311,19 +305,19 @@ test "the database refuses to rewrite an order, delete it or bring it back" {
 
 test "the database refuses to give an order a chain that it wasn't placed for" {
   with_server(() => {
-    fleet = two_gaps()
-    order = fleet.order_for(fleet.twiga)
+    two_gaps()
+    order = order_for(twiga)
     expect refused_by("update purchase_order set chain_id = 1") == "order_joins_gap_that_it_names"
     expect cancel(order).status() == 200
-    _ = created(borrow(fleet.twiga, fleet.simba))
+    _ = created(borrow(twiga, simba))
     expect refused_by("update purchase_order set chain_id = 1") == "order_joins_gap_that_it_names"
 
     // Chain 1 has never been to Tembo, and chain 2 has closed there.
-    _ = created(repair(fleet.tembo, fleet.pump))
+    _ = created(repair(tembo, part_a))
     for chain in [1, 2] {
       expect refused_by("""
         insert into purchase_order (reference, part_id, named_position_id, chain_id, expected_on, status, logged_by)
-        values ('PO-8', 1, {fleet.tembo}, {chain}, '2027-03-05', 'on_order', 1)
+        values ('PO-8', 1, {tembo}, {chain}, '2027-03-05', 'on_order', 1)
         """)
         == "new_order_is_on_its_chain"
     }
@@ -356,8 +350,9 @@ test "an order that an older build left without a chain still works, as a spare"
 
 test "a donor isn't listed if such an order would send its new one to another chain" {
   with_upgraded_server(lacking: "order_by_position", rows: order_without_chain, () => {
-    _ = created(borrow(new_position(new_vehicle("Tembo"), [1]), 2))
-    chain = created(new_failure(new_position(new_vehicle("Chui"), [1])))
+    for id in [tembo, chui] { add_vehicle(id, [part_a]) }
+    _ = created(borrow(tembo, twiga))
+    chain = created(new_failure(chui))
     expect chain_of(1) is none and destination(1) == "Tembo"
     expect column(manager().get("/chains/{chain}/donors"), "at.vehicle") == ["Simba"]
   })
@@ -366,12 +361,12 @@ test "a donor isn't listed if such an order would send its new one to another ch
 // ## Races
 test "two orders that are logged at once, where two chains came through, take one each" {
   with_server(() => {
-    fleet = three_vehicles()
-    _ = created(new_failure(fleet.simba))
-    _ = created(borrow(fleet.twiga, fleet.simba))
-    _ = created(new_failure(fleet.simba))
+    three_vehicles()
+    _ = created(new_failure(simba))
+    _ = created(borrow(twiga, simba))
+    _ = created(new_failure(simba))
     simulate(only: [], () => {
-      _ = tasks.map_index(2, _ => created(new_order(fleet.pump, fleet.simba)))
+      _ = tasks.map_index(2, _ => created(new_order(part_a, simba)))
     })
 
     expect column(manager().get("/orders"), "chain_id").sorted() == ["1", "2"]
@@ -380,12 +375,12 @@ test "two orders that are logged at once, where two chains came through, take on
 
 test "a part is installed or canceled, and not both, when the two race" {
   with_server(() => {
-    fleet = three_vehicles()
-    _ = created(new_failure(fleet.simba))
-    order = created(new_order(fleet.pump, fleet.simba))
+    three_vehicles()
+    _ = created(new_failure(simba))
+    order = created(new_order(part_a, simba))
     expect deliver(order).status() == 200
     statuses = simulate(only: [], () => tasks.map_index(2, i => {
-      if i == 0 { install(order, fleet.simba).status() } else { cancel(order).status() }
+      if i == 0 { install(order, simba).status() } else { cancel(order).status() }
     }))
 
     status = manager().get("/orders/{order}").text_at("status")

@@ -3,10 +3,10 @@ import keys
 import tasks
 import server/scenarios { Reply }
 import ./workshop {
-  SafariFleet, borrow, cancel, column, created, day_trip, deliver, destination, fake_keys,
+  add_part, borrow, cancel, chui, column, created, day_trip, deliver, destination, fake_keys,
   for_stock, hire, install, manager, new_failure, new_order, new_part, new_position, new_vehicle,
-  on_day, outlooks, ready_by, refusal, refused_by, release, repair, reserve, safari_fleet,
-  with_server,
+  on_day, outlooks, part_a, part_b, ready_by, refusal, refused_by, release, repair, reserve,
+  safari_fleet, simba, tembo, twiga, with_server,
 }
 
 with scenarios, Keys, keys.KeyChecks = fake_keys()
@@ -31,31 +31,29 @@ fn everything() -> List<Text> {
 }
 
 // Simba waits for order 1, on day 14. Orders 2, 3 and 4 are for stock, on days 2, 1 and 4.
-fn slow_own_order() -> SafariFleet {
-  fleet = safari_fleet()
-  _ = created(new_failure(fleet.simba))
-  _ = created(new_order(fleet.a, fleet.simba, on_day(14)))
-  for day in [2, 1, 4] { _ = created(new_order(fleet.a, for_stock, on_day(day))) }
-  fleet
+fn slow_own_order() {
+  safari_fleet()
+  _ = created(new_failure(simba))
+  _ = created(new_order(part_a, simba, on_day(14)))
+  for day in [2, 1, 4] { _ = created(new_order(part_a, for_stock, on_day(day))) }
 }
 
 // Simba (chain 1) waits for order 1, on day 14. Twiga (chain 2) has trip 2, and order 2 is
 // delivered for it.
-fn twigas_part_is_here(leaves: Int) -> SafariFleet {
-  fleet = safari_fleet()
-  _ = day_trip(fleet.twiga, leaves)
-  for position in [fleet.simba, fleet.twiga] {
+fn twigas_part_is_here(leaves: Int) {
+  safari_fleet()
+  _ = day_trip(twiga, leaves)
+  for position in [simba, twiga] {
     _ = created(new_failure(position))
-    _ = created(new_order(fleet.a, position, on_day(14)))
+    _ = created(new_order(part_a, position, on_day(14)))
   }
 
   expect deliver(2).status() == 200
-  fleet
 }
 
 test "a reserved order saves a trip, and releasing it puts everything back" {
   with_server(() => {
-    _ = slow_own_order()
+    slow_own_order()
     before = everything()
     expect outlooks("?at_risk=true") == ["Simba at_risk [1]"]
     expect reservable(1) == ["3 {on_day(2)} []", "2 {on_day(3)} []"]
@@ -73,7 +71,7 @@ test "a reserved order saves a trip, and releasing it puts everything back" {
 
 test "a reserved order keeps its chain, but is the other chain's own until that closes" {
   with_server(() => {
-    fleet = twigas_part_is_here(leaves: 16)
+    twigas_part_is_here(leaves: 16)
     reserved = reserve(2, 1)
     expect reserved.status() == 200
     expect (reserved.int_at("reserved_for"), reserved.text_at("goes_to.vehicle")) == (1, "Simba")
@@ -81,7 +79,7 @@ test "a reserved order keeps its chain, but is the other chain's own until that 
     expect destination(1) == "Twiga" and ready_by(2) == on_day(15)
     expect outlooks() == ["Simba in_time []", "Twiga in_time []"]
 
-    _ = created(repair(fleet.simba, fleet.a))
+    _ = created(repair(simba, part_a))
     expect reserved_for(2) is none and destination(2) == "Twiga" and destination(1) is none
     expect refusal(reserve(2, 1)) == "409 closed"
     expect cancel(1).status() == 200
@@ -91,8 +89,8 @@ test "a reserved order keeps its chain, but is the other chain's own until that 
 
 test "a reserved order counts for a donor, and follows the borrowing" {
   with_server(() => {
-    fleet = slow_own_order()
-    _ = day_trip(fleet.tembo, 4)
+    slow_own_order()
+    _ = day_trip(tembo, 4)
     expect column(manager().get("/chains/1/donors"), "at.vehicle") == ["Twiga", "Chui"]
     expect reserve(2, 1).status() == 200
     advice = manager().get("/chains/1/donors")
@@ -100,16 +98,16 @@ test "a reserved order counts for a donor, and follows the borrowing" {
     expect advice.text_at("items.2.replaced_by") == on_day(3)
     expect advice.json_at("items.2.needs_order") == "false"
 
-    _ = created(borrow(fleet.tembo, fleet.simba))
+    _ = created(borrow(tembo, simba))
     expect destination(2) == "Tembo" and outlooks() == ["Tembo in_time []", "Simba ready []"]
   })
 }
 
 test "an order that's reserved for another chain doesn't count for its own chain's donors" {
   with_server(() => {
-    fleet = twigas_part_is_here(leaves: 16)
+    twigas_part_is_here(leaves: 16)
     expect deliver(1).status() == 200
-    _ = created(new_order(fleet.a, for_stock, on_day(1)))
+    _ = created(new_order(part_a, for_stock, on_day(1)))
     expect manager().get("/chains/2/donors").json_at("items.0.needs_order") == "false"
 
     // Simba doesn't need it, so it comes back to Twiga, but only as a spare.
@@ -120,24 +118,25 @@ test "an order that's reserved for another chain doesn't count for its own chain
 
 test "a new order joins the chain whose own is reserved for another" {
   with_server(() => {
-    fleet = safari_fleet()
-    _ = created(new_failure(fleet.twiga))
-    first = created(new_order(fleet.a, fleet.twiga))
-    _ = created(borrow(fleet.chui, fleet.twiga))
-    _ = created(new_failure(fleet.twiga))
+    safari_fleet()
+    _ = created(new_failure(twiga))
+    first = created(new_order(part_a, twiga))
+    _ = created(borrow(chui, twiga))
+    _ = created(new_failure(twiga))
     expect reserve(first, 2).status() == 200
-    expect new_order(fleet.a, fleet.twiga).int_at("chain_id") == 1
+    expect new_order(part_a, twiga).int_at("chain_id") == 1
   })
 }
 
 test "a reserved order is a spare while it doesn't fit its chain's gap" {
   with_server(() => {
-    (fleet, b) = (safari_fleet(), new_part("B", 14))
-    ids = ["Nyati", "Kifaru"].map(name => new_position(new_vehicle(name), [fleet.a, b]))
+    safari_fleet()
+    add_part(part_b, lead_days: 14)
+    ids = ["Nyati", "Kifaru"].map(name => new_position(new_vehicle(name), [part_a, part_b]))
     for position in ids { _ = created(new_failure(position)) }
-    order = created(new_order(b, for_stock, on_day(2)))
+    order = created(new_order(part_b, for_stock, on_day(2)))
     expect reserve(order, 2).text_at("goes_to.vehicle") == "Kifaru"
-    _ = created(borrow(fleet.chui, ids[1]))
+    _ = created(borrow(chui, ids[1]))
     expect reserved_for(order) == 2 and destination(order) == "Nyati"
     expect refusal(reserve(order, 2)) == "409 does_not_fit" and reserved_for(order) == 2
   })
@@ -145,12 +144,12 @@ test "a reserved order is a spare while it doesn't fit its chain's gap" {
 
 test "a reservation is replaced by the next, and ends if its part is canceled or goes elsewhere" {
   with_server(() => {
-    fleet = slow_own_order()
-    _ = created(new_failure(fleet.twiga))
+    slow_own_order()
+    _ = created(new_failure(twiga))
     for order in [2, 3, 4] { expect reserve(order, 2).int_at("reserved_for") == 2 }
     expect reserve(4, 1).int_at("reserved_for") == 1
     expect deliver(2).int_at("reserved_for") == 2
-    _ = created(install(2, fleet.simba))
+    _ = created(install(2, simba))
     expect [2, 3, 4].map(order => reserved_for(order)) == [none, 2, none]
     expect cancel(3).status() == 200
     expect reserved_for(3) is none and release(3).status() == 200
@@ -160,8 +159,8 @@ test "a reservation is replaced by the next, and ends if its part is canceled or
 
 test "only a manager reserves or releases, and only a part that fits a known chain" {
   with_server(() => {
-    fleet = safari_fleet()
-    _ = created(new_failure(fleet.simba))
+    safari_fleet()
+    _ = created(new_failure(simba))
     order = created(new_order(new_part("B", 14), for_stock, on_day(2)))
     expect refusal(reserve(order, 1)) == "409 does_not_fit"
     expect [reserve(order, 99), reserve(99, 1), release(99)].all(reply => reply.status() == 404)
@@ -170,7 +169,7 @@ test "only a manager reserves or releases, and only a part that fits a known cha
       expect reserve(order, 1, person).status() == 403 and release(order, person).status() == 403
     }
 
-    _ = created(repair(fleet.simba, fleet.a))
+    _ = created(repair(simba, part_a))
     expect refusal(reserve(order, 1)) == "409 closed"
     expect refusal(manager().get("/chains/1/reservable")) == "409 closed"
     expect manager().get("/chains/99/reservable").status() == 404
@@ -181,9 +180,9 @@ test "only a manager reserves or releases, and only a part that fits a known cha
 
 test "a reservation that races its chain's repair doesn't outlast it or block it" {
   with_server(() => {
-    fleet = slow_own_order()
+    slow_own_order()
     replies = simulate(only: [], () => tasks.map_index(2, i => {
-      if i == 0 { reserve(2, 1) } else { repair(fleet.simba, fleet.a) }
+      if i == 0 { reserve(2, 1) } else { repair(simba, part_a) }
     }))
 
     expect replies[0].status() == 200 or refusal(replies[0]) == "409 closed"
@@ -193,7 +192,7 @@ test "a reservation that races its chain's repair doesn't outlast it or block it
 
 test "the database refuses a reservation that should have ended" {
   with_server(() => {
-    fleet = slow_own_order()
+    slow_own_order()
     expect reserve(2, 1).status() == 200
     expect refused_by("update purchase_order set status = 'canceled'") == "reserved_order_waits"
     expect refused_by("""
@@ -201,7 +200,7 @@ test "the database refuses a reservation that should have ended" {
       insert into installation (chain_id, position_id, part_id, logged_by) values (1, 1, 1, 1)
       """)
       == "reserved_chain_is_open"
-    _ = created(repair(fleet.simba, fleet.a))
+    _ = created(repair(simba, part_a))
     expect refused_by("update purchase_order set reserved_for = 1") == "reserved_chain_is_open"
   })
 }
@@ -217,8 +216,8 @@ fn expect_to_cost(order: Int, vehicle: Str) {
 
 test "a reservation is refused if it would cost a trip, even if that vehicle has lost another" {
   with_server(() => {
-    fleet = twigas_part_is_here(leaves: 15)
-    if each(false, true) { _ = day_trip(fleet.twiga, 0) }
+    twigas_part_is_here(leaves: 15)
+    if each(false, true) { _ = day_trip(twiga, 0) }
     expect reservable(1) == ["2 {on_day(0)} [2]"]
     expect_to_cost(2, "Twiga")
     expect destination(2) == "Twiga"
@@ -230,12 +229,12 @@ test "a reservation is refused if it would cost a trip, even if that vehicle has
 
 test "a reservation is refused if the gap that loses its part would take a third vehicle's" {
   with_server(() => {
-    fleet = safari_fleet()
-    (_, chuis_trip) = (day_trip(fleet.twiga, 8), day_trip(fleet.chui, 10))
-    for position in [fleet.simba, fleet.twiga, fleet.chui] { _ = created(new_failure(position)) }
-    _ = created(new_order(fleet.a, fleet.simba, on_day(14)))
-    _ = created(new_order(fleet.a, fleet.twiga, on_day(2)))
-    _ = created(new_order(fleet.a, for_stock, on_day(6)))
+    safari_fleet()
+    (_, chuis_trip) = (day_trip(twiga, 8), day_trip(chui, 10))
+    for position in [simba, twiga, chui] { _ = created(new_failure(position)) }
+    _ = created(new_order(part_a, simba, on_day(14)))
+    _ = created(new_order(part_a, twiga, on_day(2)))
+    _ = created(new_order(part_a, for_stock, on_day(6)))
     expect reservable(1) == ["2 {on_day(3)} [{chuis_trip}]"]
     expect_to_cost(2, "Chui")
     expect manager().delete("/trips/{chuis_trip}").status() == 204
@@ -245,12 +244,12 @@ test "a reservation is refused if the gap that loses its part would take a third
 
 test "a slow order can't be reserved in place of a spare that's in time, and an overdue one waits" {
   with_server(() => {
-    fleet = safari_fleet()
-    _ = created(new_failure(fleet.simba))
-    spare = created(new_order(fleet.a, for_stock, on_day(2)))
-    expect_to_cost(created(new_order(fleet.a, for_stock, on_day(4))), "Simba")
+    safari_fleet()
+    _ = created(new_failure(simba))
+    spare = created(new_order(part_a, for_stock, on_day(2)))
+    expect_to_cost(created(new_order(part_a, for_stock, on_day(4))), "Simba")
 
-    overdue = created(new_order(fleet.a, for_stock, on_day(-1)))
+    overdue = created(new_order(part_a, for_stock, on_day(-1)))
     expect reserve(overdue, 1).status() == 200 and destination(overdue) is none
     expect destination(spare) == "Simba" and outlooks() == ["Simba in_time []"]
   })
@@ -258,11 +257,11 @@ test "a slow order can't be reserved in place of a spare that's in time, and an 
 
 test "a trip that a reservation saved isn't lost to the next, but may be by a release" {
   with_server(() => {
-    fleet = twigas_part_is_here(leaves: 16)
+    twigas_part_is_here(leaves: 16)
     expect reserve(2, 1).status() == 200
     expect refusal(reserve(2, 2)) == "409 costs_a_trip" and reserved_for(2) == 1
     expect reserve(2, 1).status() == 200
-    _ = day_trip(fleet.twiga, 1)
+    _ = day_trip(twiga, 1)
     expect release(2).status() == 200
     expect outlooks("?at_risk=true") == ["Simba at_risk [1]"]
   })
@@ -270,18 +269,19 @@ test "a trip that a reservation saved isn't lost to the next, but may be by a re
 
 test "a refusal names a vehicle exactly, whatever is in its name" {
   with_server(() => {
-    (fleet, name) = (twigas_part_is_here(leaves: 15), `"Ng'ombe" \ {vehicle} ü`)
+    twigas_part_is_here(leaves: 15)
+    name = `"Ng'ombe" \ {vehicle} ü`
     body = json.object().put("name", name).finish()
-    expect manager().patch("/vehicles/{fleet.twiga}", body).status() == 200
+    expect manager().patch("/vehicles/{twiga}", body).status() == 200
     expect_to_cost(2, name)
   })
 }
 
 test "of two reservations that together would cost a trip, one is refused when they race" {
   with_server(() => {
-    fleet = safari_fleet()
-    for position in [fleet.simba, fleet.twiga, fleet.chui] { _ = created(new_failure(position)) }
-    spares = [1, 2].map(day => created(new_order(fleet.a, for_stock, on_day(day))))
+    safari_fleet()
+    for position in [simba, twiga, chui] { _ = created(new_failure(position)) }
+    spares = [1, 2].map(day => created(new_order(part_a, for_stock, on_day(day))))
     statuses = simulate(only: [], () => tasks.map_index(2, i => reserve(spares[i], 2 + i).status()))
     expect statuses.sorted() == [200, 409] and outlooks() == ["Simba in_time []"]
   })
@@ -290,35 +290,33 @@ test "of two reservations that together would cost a trip, one is refused when t
 // ## What can be reserved
 test "an order is reservable if it fits, isn't overdue and is in time for any trip that's missed" {
   with_server(() => {
-    fleet = slow_own_order()
+    slow_own_order()
     _ = created(new_order(new_part("B", 14), for_stock, on_day(1)))
-    _ = created(new_order(fleet.a, for_stock, on_day(-1)))
+    _ = created(new_order(part_a, for_stock, on_day(-1)))
     expect cancel(3).status() == 200
-    for day in [1, 30] { _ = day_trip(fleet.simba, day) }
+    for day in [1, 30] { _ = day_trip(simba, day) }
     expect reservable(1) == ["2 {on_day(3)} []"]
-    _ = day_trip(fleet.simba, 6)
+    _ = day_trip(simba, 6)
     expect reservable(1) == ["2 {on_day(3)} []", "4 {on_day(5)} []"]
     expect manager().get("/chains/1/reservable").json_at("items.0.order")
       == manager().get("/orders").json_at("items.1")
 
-    _ = created(borrow(fleet.twiga, fleet.simba))
+    _ = created(borrow(twiga, simba))
     expect reservable(1).is_empty()
   })
 }
 
 test "orders that go nowhere come first, then those of the least urgent gap, and ten are shown" {
   with_server(() => {
-    fleet = safari_fleet()
-    for position in [fleet.simba, fleet.chui, fleet.twiga, fleet.tembo] {
+    safari_fleet()
+    for position in [simba, chui, twiga, tembo] {
       _ = created(new_failure(position))
-      _ = created(
-        new_order(fleet.a, position, on_day(if position == fleet.simba { 14 } else { 0 }))
-      )
+      _ = created(new_order(part_a, position, on_day(if position == simba { 14 } else { 0 })))
     }
 
     // Orders 2, 3 and 4 go to Chui, Twiga and Tembo, and only Twiga has trips.
-    for day in [9, 2, 1] { _ = day_trip(fleet.twiga, day) }
-    for day in [3, 2, 3] { _ = created(new_order(fleet.a, for_stock, on_day(day))) }
+    for day in [9, 2, 1] { _ = day_trip(twiga, day) }
+    for day in [3, 2, 3] { _ = created(new_order(part_a, for_stock, on_day(day))) }
     expect reservable(1) == [
       "6 {on_day(3)} []",
       "5 {on_day(4)} []",
@@ -328,7 +326,7 @@ test "orders that go nowhere come first, then those of the least urgent gap, and
       "3 {on_day(1)} [3]",
     ]
 
-    for _ in 0..5 { _ = created(new_order(fleet.a, for_stock, on_day(1))) }
+    for _ in 0..5 { _ = created(new_order(part_a, for_stock, on_day(1))) }
     expect column(manager().get("/chains/1/reservable"), "order.id").join(" ")
       == "8 9 10 11 12 6 5 7 4 2"
   })

@@ -97,46 +97,6 @@ pub fn new_failure(position_id: Int, by: TestClient = manager()) -> Reply {
   by.post("/failures", json.object().put("position_id", position_id).finish())
 }
 
-// Three vehicles whose pumps are all of one kind, which takes 14 days to come.
-pub data Fleet { pump: Int, simba: Int, twiga: Int, tembo: Int }
-
-// Each vehicle has the same id as its pump's position.
-pub fn three_vehicles() -> Fleet {
-  pump = new_part("FP-1", 14)
-  ids = ["Simba", "Twiga", "Tembo"].map(name => new_position(new_vehicle(name), [pump]))
-  Fleet { pump, simba: ids[0], twiga: ids[1], tembo: ids[2] }
-}
-
-// Simba and Twiga take part A or B, Chui only A, and Tembo only B. Both parts take 14 days to come.
-pub data MixedFleet { a: Int, b: Int, simba: Int, twiga: Int, chui: Int, tembo: Int }
-
-// Moves the clock on to 08:00 on March 2. Simba leaves on March 3, and Twiga on March 4.
-pub fn mixed_fleet() -> MixedFleet {
-  wait_for_day_0()
-  (a, b) = (new_part("A", 14), new_part("B", 14))
-  simba = new_position(new_vehicle("Simba"), [a, b], removal_minutes: 120)
-  twiga = new_position(new_vehicle("Twiga"), [a, b], removal_minutes: 120)
-  chui = new_position(new_vehicle("Chui"), [a], removal_minutes: 120)
-  tembo = new_position(new_vehicle("Tembo"), [b], removal_minutes: 120)
-  _ = created(new_trip(simba, "2027-03-03"))
-  _ = created(new_trip(twiga, "2027-03-04"))
-  MixedFleet { a, b, simba, twiga, chui, tembo }
-}
-
-// Four vehicles whose pumps are all part A, which takes 14 days to come.
-pub data SafariFleet { a: Int, simba: Int, twiga: Int, chui: Int, tembo: Int }
-
-// Moves the clock on to 08:00 on day 0, which is March 2. Simba has trip 1, on day 5.
-pub fn safari_fleet() -> SafariFleet {
-  wait_for_day_0()
-  a = new_part("A", 14)
-  ids = ["Simba", "Twiga", "Chui", "Tembo"].map(
-    name => new_position(new_vehicle(name), [a], removal_minutes: 120)
-  )
-  _ = day_trip(ids[0], 5)
-  SafariFleet { a, simba: ids[0], twiga: ids[1], chui: ids[2], tembo: ids[3] }
-}
-
 // Moves the clock on to 08:00 on March 2, so that there's a whole working day ahead.
 pub fn wait_for_day_0() { wait(20h, jumps: 1) }
 
@@ -233,4 +193,50 @@ pub fn reserve(order_id: Int, chain_id: Int, by: TestClient = manager()) -> Repl
 
 pub fn release(order_id: Int, by: TestClient = manager()) -> Reply {
   by.delete("/orders/{order_id}/reservation")
+}
+
+// ## The fleet
+// Each scene has a new database, and adds these in the same order, so their ids are known. A
+// vehicle has the same id as its pump's position.
+pub const part_a = 1
+pub const part_b = 2
+
+pub const simba = 1
+pub const twiga = 2
+pub const tembo = 3
+pub const chui = 4
+
+pub fn add_part(id: Int, lead_days: Int) { expect new_part(["A", "B"][id - 1], lead_days) == id }
+
+// Adds a vehicle whose pump takes these parts, and holds the first.
+pub fn add_vehicle(id: Int, fits: [Int], removal_minutes: Int = 60) {
+  expect new_vehicle(["Simba", "Twiga", "Tembo", "Chui"][id - 1]) == id
+  expect new_position(id, fits, removal_minutes: removal_minutes) == id
+}
+
+// Simba, Twiga and Tembo each have a pump that takes only A.
+pub fn three_vehicles(lead_days: Int = 14) {
+  add_part(part_a, lead_days)
+  for id in [simba, twiga, tembo] { add_vehicle(id, [part_a]) }
+}
+
+// It's day 0, and all four pumps take only A, which takes 14 days to come. Simba has trip 1, on
+// day 5.
+pub fn safari_fleet() {
+  wait_for_day_0()
+  add_part(part_a, lead_days: 14)
+  for id in [simba, twiga, tembo, chui] { add_vehicle(id, [part_a], removal_minutes: 120) }
+  _ = day_trip(simba, 5)
+}
+
+// It's day 0. Simba's and Twiga's pumps take A or B, Tembo's only B, and Chui's only A. Both parts
+// take 14 days to come. Simba leaves on March 3, and Twiga on March 4.
+pub fn mixed_fleet() {
+  wait_for_day_0()
+  for id in [part_a, part_b] { add_part(id, lead_days: 14) }
+  for id in [simba, twiga] { add_vehicle(id, [part_a, part_b], removal_minutes: 120) }
+  add_vehicle(tembo, [part_b], removal_minutes: 120)
+  add_vehicle(chui, [part_a], removal_minutes: 120)
+  _ = created(new_trip(simba, "2027-03-03"))
+  _ = created(new_trip(twiga, "2027-03-04"))
 }
