@@ -3,16 +3,28 @@ import keys
 import server/scenarios { Reply, day, kill, start, wait }
 import ./workshop {
   add_part, add_vehicle, after_lead_time, borrow, cancel, chui, column, created, day_trip, deliver,
-  destination, fake_keys, for_stock, manager, mixed_fleet, new_failure, new_order, new_part,
-  new_position, new_trip, new_vehicle, on_day, outlooks, part_a, part_b, ready_by, refusal, repair,
-  reschedule, reserve, simba, tembo, three_vehicles, twiga, wait_for_day_0, with_server,
+  destination, donors_for, fake_keys, for_stock, manager, mixed_fleet, new_failure, new_order,
+  new_part, new_position, new_trip, new_vehicle, on_day, outlooks, part_a, part_b, ready_by,
+  refusal, repair, reschedule, reserve, simba, tembo, three_vehicles, twiga, wait_for_day_0,
+  with_server,
 }
 
 with scenarios, Keys, keys.KeyChecks = fake_keys()
 
 fn advice_for(chain: Int) -> Reply { manager().get("/chains/{chain}/donors") }
 
-fn donors_for(chain: Int) -> List<Text> { column(advice_for(chain), "at.vehicle") }
+// Returns each donor's vehicle, `replaced_by` and `needs_order`, as `terms` writes them.
+fn donor_terms(chain: Int) -> List<Text> {
+  advice = advice_for(chain)
+  (vehicles, dates) = (column(advice, "at.vehicle"), column(advice, "replaced_by"))
+  List.filled_by(vehicles.size, i => {
+    "{vehicles[i]} {dates[i]} {advice.json_at("items.{i}.needs_order")}"
+  })
+}
+
+fn terms(vehicle: Str, replaced_by: Int, needs_order: Bool) -> Text {
+  "{vehicle} {on_day(replaced_by)} {needs_order}"
+}
 
 test "a donor is recommended only while its replacement would come in time" {
   with_server(() => {
@@ -101,15 +113,6 @@ test "late in the day, a donor isn't given working hours that have already gone"
 }
 
 // ## A part that doesn't fit its chain's gap
-// Returns each donor's vehicle, `replaced_by` and `needs_order`.
-fn offers_for(chain: Int) -> List<Text> {
-  advice = advice_for(chain)
-  (vehicles, dates) = (column(advice, "at.vehicle"), column(advice, "replaced_by"))
-  List.filled_by(vehicles.size, i => {
-    "{vehicles[i]} {dates[i]} {advice.json_at("items.{i}.needs_order")}"
-  })
-}
-
 // Chain 1 has an order for B, and ends at Chui, which doesn't take B. Returns that order.
 fn strand_order() -> Int {
   _ = created(new_failure(simba))
@@ -123,12 +126,12 @@ test "a donor counts on its chain's part only until that's directed to another g
     mixed_fleet()
     order = strand_order()
     if each(true, false) { expect deliver(order).status() == 200 }
-    expect destination(order) is none and offers_for(1) == ["Twiga 2027-03-03 false"]
+    expect destination(order) is none and donor_terms(1) == [terms("Twiga", 1, false)]
 
     _ = created(new_failure(tembo))
-    expect destination(order) == "Tembo" and offers_for(1).is_empty()
+    expect destination(order) == "Tembo" and donor_terms(1).is_empty()
     expect manager().patch("/parts/{part_a}", `{"lead_days":0}`).status() == 200
-    expect offers_for(1) == ["Twiga 2027-03-03 true"]
+    expect donor_terms(1) == [terms("Twiga", 1, true)]
   })
 }
 
@@ -140,10 +143,10 @@ test "a donor is judged by the chain's other orders, while one goes to another g
     second = created(new_order(part_b, simba, "2027-03-06"))
     _ = created(new_failure(tembo))
     expect destination(first) == "Tembo" and destination(second) is none
-    expect offers_for(1) == ["Twiga 2027-03-07 false"]
+    expect donor_terms(1) == [terms("Twiga", 5, false)]
 
     _ = created(repair(tembo, part_b))
-    expect offers_for(1) == ["Twiga 2027-03-03 false"]
+    expect donor_terms(1) == [terms("Twiga", 1, false)]
   })
 }
 
@@ -154,18 +157,18 @@ test "a donor isn't given hours when the workshop is closed" {
 
     // The scene's clock is just past each minute, so 120 whole ones are left at 14:59.
     wait(6h + 59m, jumps: 1)
-    expect offers_for(1) == ["Twiga 2027-03-03 false"]
+    expect donor_terms(1) == [terms("Twiga", 1, false)]
     wait(2m)
-    expect offers_for(1).is_empty()
+    expect donor_terms(1).is_empty()
     wait(4h + 59m, jumps: 1)
-    expect offers_for(1).is_empty()
+    expect donor_terms(1).is_empty()
 
     // At 20:00, all of the removal is left for the days to come.
     expect manager().delete("/trips/2").status() == 204
-    for (minutes, date) in [(120, "2027-03-04"), (480, "2027-03-04"), (481, "2027-03-05")] {
+    for (minutes, replaced_by) in [(120, 2), (480, 2), (481, 3)] {
       body = json.object().put("removal_minutes", minutes).finish()
       expect manager().patch("/positions/{twiga}", body).status() == 200
-      expect offers_for(1) == ["Twiga {date} false"]
+      expect donor_terms(1) == [terms("Twiga", replaced_by, false)]
     }
   })
 }
@@ -215,7 +218,7 @@ test "a vehicle lends first while it's known to be waiting until its part could 
     expect starred() == "Twiga, Chui, Tembo"
     order = created(new_order(part_b, gearbox_of(tembo), on_day(60)))
     expect starred() == "Tembo*, Twiga, Chui" and starred("?limit=1") == "Tembo*"
-    expect offers_for(1) == ["Tembo", "Twiga", "Chui"].map(name => "{name} {on_day(6)} true")
+    expect donor_terms(1) == ["Tembo", "Twiga", "Chui"].map(name => terms(name, 6, true))
 
     reschedule(order, on_day(5))
     expect ready_by(chain) == on_day(6) and starred() == "Tembo*, Twiga, Chui"
@@ -227,7 +230,7 @@ test "a vehicle lends first while it's known to be waiting until its part could 
     reschedule(order, on_day(4))
     _ = created(new_order(part_a, simba, on_day(3)))
     expect starred() == "Tembo*, Twiga, Chui"
-    expect offers_for(1) == ["Tembo", "Twiga", "Chui"].map(name => "{name} {on_day(4)} false")
+    expect donor_terms(1) == ["Tembo", "Twiga", "Chui"].map(name => terms(name, 4, false))
   })
 }
 
@@ -302,10 +305,6 @@ fn quick_and_slow() {
   add_part(part_b, lead_days: 30)
 }
 
-fn offer(vehicle: Str, replaced_by: Int, needs_order: Bool) -> Text {
-  "{vehicle} {on_day(replaced_by)} {needs_order}"
-}
-
 // Chain 1 has been through Twiga, which leaves on day 10, and ends at Tembo. Chain 2 began at
 // Simba, and ends at Chui, which takes only A. Its order for B, which is order 1, goes to Tembo.
 fn crossed_fleet() {
@@ -324,10 +323,10 @@ fn crossed_fleet() {
 test "a donor isn't listed while its new order could join another chain" {
   with_server(() => {
     crossed_fleet()
-    expect offers_for(2) == [offer("Simba", 6, true)]
+    expect donor_terms(2) == [terms("Simba", 6, true)]
 
     expect cancel(1).status() == 200
-    expect offers_for(2) == [offer("Simba", 6, true), offer("Twiga", 6, true)]
+    expect donor_terms(2) == [terms("Simba", 6, true), terms("Twiga", 6, true)]
     _ = created(borrow(twiga, chui))
     order = created(new_order(part_a, twiga, after_lead_time))
     expect manager().get("/orders/{order}").int_at("chain_id") == 2
@@ -335,7 +334,7 @@ test "a donor isn't listed while its new order could join another chain" {
   })
 }
 
-test "that donor is back once it needs no order, or the chain's order is overdue or doesn't fit" {
+test "a donor on two chains is listed if it needs no order, or no diverted one could serve it" {
   with_server(() => {
     crossed_fleet()
     change = each("order", "slip", "refit")
@@ -346,7 +345,7 @@ test "that donor is back once it needs no order, or the chain's order is overdue
     }
 
     expect destination(1) == "Tembo"
-    expect offers_for(2) == ["Simba", "Twiga"].map(name => offer(name, 6, change != "order"))
+    expect donor_terms(2) == ["Simba", "Twiga"].map(name => terms(name, 6, change != "order"))
   })
 }
 
@@ -356,11 +355,11 @@ test "a chain that has closed doesn't keep a donor off the list" {
     _ = created(repair(tembo, part_a))
     _ = created(new_failure(tembo))
     expect destination(1) == "Tembo"
-    expect offers_for(2) == [offer("Simba", 6, true), offer("Twiga", 6, true)]
+    expect donor_terms(2) == [terms("Simba", 6, true), terms("Twiga", 6, true)]
   })
 }
 
-test "nor is a grounded donor listed while its new order could join another chain" {
+test "even a grounded donor isn't listed while its new order could join another chain" {
   with_server(() => {
     crossed_fleet()
     c = new_part("C", 8)
@@ -400,16 +399,16 @@ test "a donor isn't listed while its new gap could take the spare that its trip 
 
     // While the spare is on order, Tembo would be a grounded donor.
     if each(true, false) { expect deliver(2).status() == 200 }
-    expect outlooks() == ["Tembo in_time []"] and offers_for(1).is_empty()
+    expect outlooks() == ["Tembo in_time []"] and donor_terms(1).is_empty()
 
     expect reserve(2, 2).status() == 200
-    expect offers_for(1) == [offer("Tembo", 3, false)]
+    expect donor_terms(1) == [terms("Tembo", 3, false)]
     _ = created(borrow(tembo, simba))
     expect outlooks() == ["Tembo in_time []"]
   })
 }
 
-test "that donor is listed if it has no trip, or the spare doesn't fit it" {
+test "a donor that's waiting for a spare is listed if it has no trip, or the spare doesn't fit it" {
   with_server(() => {
     twin_pumps()
     expect deliver(2).status() == 200
@@ -419,11 +418,11 @@ test "that donor is listed if it has no trip, or the spare doesn't fit it" {
       expect manager().patch("/positions/{tembo}", `{"fits":[2]}`).status() == 200
     }
 
-    expect offers_for(1) == [offer("Tembo", 3, false)]
+    expect donor_terms(1) == [terms("Tembo", 3, false)]
   })
 }
 
-test "that donor is listed if its next trip is at risk anyway, whichever gap is late" {
+test "a donor that's waiting for a spare is listed if any gap puts its next trip at risk anyway" {
   with_server(() => {
     twin_pumps()
     if each(true, false) {
@@ -434,7 +433,7 @@ test "that donor is listed if its next trip is at risk anyway, whichever gap is 
       expect outlooks() == ["Tembo at_risk [3]"]
     }
 
-    expect offers_for(1) == [offer("Tembo", 3, false)]
+    expect donor_terms(1) == [terms("Tembo", 3, false)]
   })
 }
 
@@ -444,7 +443,7 @@ test "a spare that's going to another vehicle doesn't keep a donor off the list"
     _ = created(new_order(part_a, tembos_second_pump, after_lead_time))
     _ = created(new_failure(chui))
     expect destination(2) == "Chui" and outlooks() == ["Tembo in_time []"]
-    expect offers_for(1) == [offer("Tembo", 3, false)]
+    expect donor_terms(1) == [terms("Tembo", 3, false)]
   })
 }
 
@@ -459,21 +458,21 @@ fn slowly_supplied_fleet() {
   for id in [twiga, tembo] { _ = day_trip(id, 10) }
   _ = created(new_failure(simba))
   _ = created(new_order(part_b, simba, after_lead_time))
-  expect offers_for(1).is_empty()
+  expect donor_terms(1).is_empty()
 }
 
 test "a quicker order for a donor brings it back, unless that's going to another gap" {
   with_server(() => {
     slowly_supplied_fleet()
     order = created(new_order(part_a, twiga, after_lead_time))
-    expect offers_for(1) == [offer("Twiga", 6, false)]
+    expect donor_terms(1) == [terms("Twiga", 6, false)]
     expect deliver(order).status() == 200
-    expect offers_for(1) == [offer("Twiga", 1, false)]
+    expect donor_terms(1) == [terms("Twiga", 1, false)]
 
     _ = created(new_failure(chui))
-    expect destination(order) == "Chui" and offers_for(1).is_empty()
+    expect destination(order) == "Chui" and donor_terms(1).is_empty()
     _ = created(repair(chui, part_a))
-    expect offers_for(1) == [offer("Twiga", 1, false)]
+    expect donor_terms(1) == [terms("Twiga", 1, false)]
     _ = created(borrow(twiga, simba))
     expect manager().get("/orders/{order}").int_at("chain_id") == 1
     expect destination(order) == "Twiga" and ready_by(1) == on_day(0)
@@ -485,13 +484,13 @@ test "the earliest order that counts gives a donor's date, and a slow one of its
     slowly_supplied_fleet()
     order = created(new_order(part_a, twiga, after_lead_time))
     reschedule(1, on_day(7))
-    expect offers_for(1) == [offer("Twiga", 6, false), offer("Tembo", 8, false)]
+    expect donor_terms(1) == [terms("Twiga", 6, false), terms("Tembo", 8, false)]
     reschedule(1, on_day(2))
-    expect offers_for(1) == [offer("Twiga", 3, false), offer("Tembo", 3, false)]
+    expect donor_terms(1) == [terms("Twiga", 3, false), terms("Tembo", 3, false)]
 
     expect cancel(1).status() == 200
     reschedule(order, on_day(9))
-    expect offers_for(1) == [offer("Tembo", 6, true)]
+    expect donor_terms(1) == [terms("Tembo", 6, true)]
   })
 }
 
@@ -515,6 +514,6 @@ test "an order doesn't count if it's for stock, overdue, reserved elsewhere or h
       }
     }
 
-    expect destination(order) is none and offers_for(1).is_empty()
+    expect destination(order) is none and donor_terms(1).is_empty()
   })
 }

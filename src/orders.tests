@@ -3,9 +3,9 @@ import keys
 import tasks
 import server/scenarios
 import ./workshop {
-  add_part, add_vehicle, borrow, cancel, chui, column, created, deliver, destination, fake_keys,
-  for_stock, hire, install, manager, new_failure, new_order, new_part, new_trip, part_a, part_b,
-  refusal, refused_by, repair, simba, tembo, three_vehicles, twiga, with_nothing_on_order,
+  add_part, add_vehicle, borrow, cancel, chui, column, created, deliver, destination, donors_for,
+  fake_keys, for_stock, hire, install, manager, new_failure, new_order, new_part, new_trip, part_a,
+  part_b, refusal, refused_by, repair, simba, tembo, three_vehicles, twiga, with_nothing_on_order,
   with_server, with_upgraded_server,
 }
 
@@ -348,13 +348,13 @@ test "an order that an older build left without a chain still works, as a spare"
   })
 }
 
-test "a donor isn't listed if such an order would send its new one to another chain" {
+test "a donor isn't listed if an older build's chainless order would send its new one elsewhere" {
   with_upgraded_server(lacking: "order_by_position", rows: order_without_chain, () => {
     for id in [tembo, chui] { add_vehicle(id, [part_a]) }
     _ = created(borrow(tembo, twiga))
     chain = created(new_failure(chui))
     expect chain_of(1) is none and destination(1) == "Tembo"
-    expect column(manager().get("/chains/{chain}/donors"), "at.vehicle") == ["Simba"]
+    expect donors_for(chain) == ["Simba"]
   })
 }
 

@@ -3,10 +3,10 @@ import keys
 import tasks
 import server/scenarios { Reply }
 import ./workshop {
-  add_part, borrow, cancel, chui, column, created, day_trip, deliver, destination, fake_keys,
-  for_stock, hire, install, manager, new_failure, new_order, new_part, new_position, new_vehicle,
-  on_day, outlooks, part_a, part_b, ready_by, refusal, refused_by, release, repair, reserve,
-  safari_fleet, simba, tembo, twiga, with_server,
+  add_part, borrow, cancel, chui, column, created, day_trip, deliver, destination, donors_for,
+  fake_keys, for_stock, hire, install, manager, new_failure, new_order, new_part, new_position,
+  new_vehicle, on_day, outlooks, part_a, part_b, ready_by, refusal, refused_by, release, repair,
+  reserve, safari_fleet, simba, tembo, twiga, with_server,
 }
 
 with scenarios, Keys, keys.KeyChecks = fake_keys()
@@ -91,7 +91,7 @@ test "a reserved order counts for a donor, and follows the borrowing" {
   with_server(() => {
     slow_own_order()
     _ = day_trip(tembo, 4)
-    expect column(manager().get("/chains/1/donors"), "at.vehicle") == ["Twiga", "Chui"]
+    expect donors_for(1) == ["Twiga", "Chui"]
     expect reserve(2, 1).status() == 200
     advice = manager().get("/chains/1/donors")
     expect column(advice, "at.vehicle") == ["Twiga", "Chui", "Tembo"]

@@ -147,6 +147,10 @@ pub fn with_nothing_on_order() -> List<Text> {
   column(manager().get("/gaps?nothing_on_order=true"), "at.vehicle")
 }
 
+pub fn donors_for(chain_id: Int) -> List<Text> {
+  column(manager().get("/chains/{chain_id}/donors"), "at.vehicle")
+}
+
 // Returns when the gap that ends a chain will be ready.
 pub fn ready_by(chain_id: Int) -> Text? {
   listed = json.parse(manager().get("/gaps").body)
