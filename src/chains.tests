@@ -3,8 +3,9 @@ import tasks
 import server/scenarios
 import server/test_db
 import ./workshop {
-  add_part, add_vehicle, borrow, chui, created, fake_keys, hire, manager, new_failure, new_part,
-  part_a, part_b, refusal, refused_by, repair, simba, tembo, three_vehicles, twiga, with_server,
+  add_part, add_vehicle, borrow, chui, column, created, fake_keys, hire, manager, new_failure,
+  new_part, part_a, part_b, plain_fleet, refusal, refused_by, repair, simba, tembo, three_vehicles,
+  twiga, with_server,
 }
 
 with scenarios, Keys, keys.KeyChecks = fake_keys()
@@ -94,6 +95,20 @@ test "a repair closes the chain at its end, with a part that fits" {
     expect not manager().get("/chains/{chain}").contains("closed_by")
     expect repair(twiga, part_a).int_at("closed_by.part_id") == part_a
     expect empty_positions().is_empty()
+  })
+}
+
+test "the newest chain is listed first, and a trail has each vehicle's name as it is now" {
+  with_server(() => {
+    plain_fleet()
+    _ = created(new_failure(simba))
+    _ = created(borrow(twiga, simba))
+    _ = created(repair(twiga, part_a))
+    _ = created(new_failure(tembo))
+    expect column(manager().get("/chains"), "id") == ["2", "1"]
+    expect manager().patch("/vehicles/{twiga}", `{"name":"Simba"}`).status() == 409
+    expect manager().patch("/vehicles/{twiga}", `{"name":"Chui"}`).status() == 200
+    expect manager().get("/chains/1").text_at("borrowings.0.from.vehicle") == "Chui"
   })
 }
 

@@ -4,9 +4,9 @@ import server/scenarios { Reply, day, kill, start, wait }
 import ./workshop {
   add_part, add_vehicle, after_lead_time, borrow, cancel, chui, column, created, day_trip, deliver,
   destination, donors_for, fake_keys, for_stock, manager, mixed_fleet, new_failure, new_order,
-  new_part, new_position, new_trip, new_vehicle, on_day, outlooks, part_a, part_b, ready_by,
-  refusal, repair, reschedule, reserve, simba, tembo, three_vehicles, twiga, wait_for_day_0,
-  with_server,
+  new_part, new_position, new_trip, new_vehicle, on_day, outlooks, part_a, part_b, plain_fleet,
+  ready_by, refusal, repair, reschedule, reserve, simba, tembo, three_vehicles, twiga,
+  wait_for_day_0, with_server,
 }
 
 with scenarios, Keys, keys.KeyChecks = fake_keys()
@@ -92,6 +92,31 @@ test "donors are found for the chain's end, among the vehicles that may lend" {
     expect donors_for(chain) == ["Chui", "Simba"]
     _ = created(repair(twiga, part_a))
     expect refusal(advice_for(chain)) == "409 closed" and advice_for(9).status() == 404
+  })
+}
+
+test "a part may be moved within a vehicle, though that's never recommended" {
+  with_server(() => {
+    plain_fleet()
+    second = new_position(simba, [part_a], "second pump")
+    chain = created(new_failure(simba))
+    expect donors_for(chain) == ["Twiga", "Tembo"]
+    moved = borrow(second, simba)
+    expect created(moved) == chain and moved.int_at("ends_at.position_id") == second
+    expect [0, 101, 100].map(limit => manager().get("/chains/1/donors?limit={limit}").status())
+      == [400, 400, 200]
+  })
+}
+
+test "a vehicle that's out, or may not lend, isn't recommended, but its borrowing is logged" {
+  with_server(() => {
+    plain_fleet()
+    _ = created(new_trip(twiga, on_day(-1), on_day(3)))
+    expect manager().patch("/vehicles/{tembo}", `{"may_lend":false}`).status() == 200
+    expect donors_for(created(new_failure(simba))).is_empty()
+    _ = created(borrow(twiga, simba))
+    _ = created(borrow(tembo, twiga))
+    expect column(manager().get("/gaps"), "at.vehicle") == ["Tembo"]
   })
 }
 

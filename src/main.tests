@@ -1,13 +1,29 @@
+import keys { FakeKeys }
 import sql { Sql }
 import tasks
-import server/scenarios { anonymous }
+import server/scenarios { anonymous, becomes_true, run_command, start }
+import server/test_db
 import ./workshop {
   borrow, column, created, deliver, fake_keys, hire, install, manager, new_failure, new_order,
-  part_a, refusal, refused_by, simba, three_vehicles, twiga, with_server, with_token,
+  part_a, refusal, refused_by, simba, three_vehicles, twiga, with_key, with_server, with_token,
   with_upgraded_server,
 }
 
 with scenarios, Keys, KeyChecks = fake_keys()
+
+test "the service doesn't start without an ADMIN_TOKEN of at least 16 bytes"
+    with scenarios, Keys, KeyChecks = FakeKeys.with_keys([("DATABASE_URL", "".bytes)]) {
+  test_db.run(main, database.Migrations.steps, autostart: false, () => {
+    if each(false, true) { Keys.put("ADMIN_TOKEN", "x".repeat(15)) }
+    ended = run_command("")
+    expect ended.exit_code == 2 and ended.stderr.contains("ADMIN_TOKEN")
+
+    Keys.put("ADMIN_TOKEN", "x".repeat(16))
+    start([])
+    admin = with_token("admin", "x".repeat(16))
+    expect becomes_true(5s, () => admin.get("/accounts").end is :status(200))
+  })
+}
 
 test "only a manager hands out tokens, and a new token ends the last one" {
   with_server(() => {
@@ -99,7 +115,7 @@ test "whatever fails, a retry logs nothing twice and the chain keeps one end" {
   with_server(() => {
     three_vehicles()
     chain = created(new_failure(simba))
-    keyed = ["a", "b"].map(key => manager().with_header("idempotency-key", key))
+    keyed = ["a", "b"].map(key => with_key(key))
     order = `{"reference":"PO-1","part_id":1,"position_id":1}`
     simulate(() => {
       _ = tasks.map_index(2, i => {

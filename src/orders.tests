@@ -3,10 +3,10 @@ import keys
 import tasks
 import server/scenarios
 import ./workshop {
-  add_part, add_vehicle, borrow, cancel, chui, column, created, deliver, destination, donors_for,
-  fake_keys, for_stock, hire, install, manager, new_failure, new_order, new_part, new_trip, part_a,
-  part_b, refusal, refused_by, repair, simba, tembo, three_vehicles, twiga, with_nothing_on_order,
-  with_server, with_upgraded_server,
+  add_part, add_vehicle, after_lead_time, borrow, cancel, chui, column, created, deliver,
+  destination, donors_for, fake_keys, for_stock, hire, install, manager, new_failure, new_order,
+  new_part, new_trip, on_day, part_a, part_b, plain_fleet, refusal, refused_by, repair, simba,
+  tembo, three_vehicles, twiga, with_key, with_nothing_on_order, with_server, with_upgraded_server,
 }
 
 with scenarios, Keys, keys.KeyChecks = fake_keys()
@@ -141,6 +141,38 @@ test "one part isn't installed in two vehicles at once" {
   })
 }
 
+test "an order with no date keeps the lead time that its part had when it was logged" {
+  with_server(() => {
+    plain_fleet()
+    _ = created(new_order(part_a, for_stock, after_lead_time))
+    expect manager().patch("/parts/{part_a}", `{"lead_days":9}`).status() == 200
+    _ = created(new_order(part_a, for_stock, after_lead_time))
+    expect column(manager().get("/orders"), "expected_on") == [on_day(5), on_day(9)]
+  })
+}
+
+test "a retry with its key logs nothing, and shows the order as it is now" {
+  with_server(() => {
+    plain_fleet()
+    _ = created(new_failure(simba))
+    body = `{"reference":"PO-7","part_id":1,"position_id":1}`
+    order = created(with_key("order").post("/orders", body))
+    path = "/orders/{order}/delivery"
+    expect with_key("delivery").post(path, "").text_at("goes_to.vehicle") == "Simba"
+
+    _ = created(borrow(twiga, simba))
+    retries = [with_key("order").post("/orders", body), with_key("delivery").post(path, "")]
+    expect retries.map(reply => reply.status()) == [201, 200]
+    for reply in retries {
+      expect reply.int_at("id") == order and reply.text_at("status") == "delivered"
+      expect reply.text_at("goes_to.vehicle") == "Twiga"
+    }
+
+    expect with_key("order").post("/orders", body.replace("PO-7", "PO-8")).status() == 409
+    expect manager().get("/orders").int_at("items.size") == 1
+  })
+}
+
 // ## Orders for a donor
 // Simba's pump has failed (chain 1), and then Tembo's (chain 2). Simba leaves tomorrow, Tembo in
 // three days and Twiga in eight. Chui has no trip.
@@ -204,6 +236,18 @@ test "a part on the shelf for the donor is a spare until the donor lends" {
     expect chain_of(order) is none and destination(order) == "Simba"
     _ = created(borrow(twiga, simba))
     expect chain_of(order) == 1 and destination(order) == "Twiga"
+  })
+}
+
+test "an order that joined a chain by a wrong borrowing stays in it once that's undone" {
+  with_server(() => {
+    plain_fleet()
+    order = created(new_order(part_a, twiga, after_lead_time))
+    _ = created(new_failure(simba))
+    _ = created(borrow(twiga, simba))
+    expect borrow(simba, twiga).int_at("borrowings.size") == 2
+    expect chain_of(order) == 1
+    expect (names(order), points_at(order), destination(order)) == ("Twiga", "Simba", "Simba")
   })
 }
 

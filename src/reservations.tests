@@ -5,8 +5,8 @@ import server/scenarios { Reply }
 import ./workshop {
   add_part, borrow, cancel, chui, column, created, day_trip, deliver, destination, donors_for,
   fake_keys, for_stock, hire, install, manager, new_failure, new_order, new_part, new_position,
-  new_vehicle, on_day, outlooks, part_a, part_b, ready_by, refusal, refused_by, release, repair,
-  reserve, safari_fleet, simba, tembo, twiga, with_server,
+  new_vehicle, on_day, outlooks, part_a, part_b, plain_fleet, ready_by, refusal, refused_by,
+  release, repair, reserve, safari_fleet, simba, tembo, twiga, with_server,
 }
 
 with scenarios, Keys, keys.KeyChecks = fake_keys()
@@ -239,6 +239,19 @@ test "a reservation is refused if the gap that loses its part would take a third
     expect_to_cost(2, "Chui")
     expect manager().delete("/trips/{chuis_trip}").status() == 204
     expect reserve(2, 1).status() == 200
+  })
+}
+
+test "of several trips that a reservation would cost, its refusal names the first to be booked" {
+  with_server(() => {
+    plain_fleet()
+    for (vehicle, day) in [(tembo, 10), (twiga, 5), (simba, 4)] { _ = day_trip(vehicle, day) }
+    for position in [simba, twiga, tembo] { _ = created(new_failure(position)) }
+    _ = created(new_order(part_a, simba, on_day(14)))
+    _ = created(new_order(part_a, twiga, on_day(2)))
+    _ = created(new_order(part_a, for_stock, on_day(6)))
+    expect reservable(1) == ["2 {on_day(3)} [1,2]"]
+    expect_to_cost(2, "Tembo")
   })
 }
 

@@ -34,6 +34,8 @@ pub fn with_token(name: Str, token: Str) -> TestClient {
 
 pub fn manager() -> TestClient { with_token("admin", admin_token) }
 
+pub fn with_key(key: Str) -> TestClient { manager().with_header("idempotency-key", key) }
+
 pub fn hire(name: Str, role: Str) -> TestClient {
   id = created(
     manager().post("/accounts", json.object().put("name", name).put("role", role).finish())
@@ -222,6 +224,12 @@ pub fn add_vehicle(id: Int, fits: [Int], removal_minutes: Int = 60) {
 pub fn three_vehicles(lead_days: Int = 14) {
   add_part(part_a, lead_days)
   for id in [simba, twiga, tembo] { add_vehicle(id, [part_a]) }
+}
+
+// The same on day 0, when A takes 5 days to come.
+pub fn plain_fleet() {
+  wait_for_day_0()
+  three_vehicles(lead_days: 5)
 }
 
 // It's day 0, and all four pumps take only A, which takes 14 days to come. Simba has trip 1, on
