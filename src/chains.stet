@@ -7,9 +7,9 @@ import server/http { Created, SignedIn }
 import server/row
 import server/verbs { Verbs }
 import ./access { ChainId, Mechanic, OrderId, PartId, PositionId }
+import ./inputs { Paging }
 import ./moves
 import ./orders
-import ./parts { Paging }
 import ./positions { Place, Position }
 import ./reservations
 

@@ -7,7 +7,7 @@ import ./access { ChainId, TripId, VehicleId }
 import ./calendar { Day }
 import ./forecast { Forecast, Outlook }
 import ./gaps
-import ./parts { Paging }
+import ./inputs { Paging }
 import ./trips { Trip }
 import ./vehicles
 

@@ -10,7 +10,8 @@ import ./access { ChainId, Mechanic, OrderId, PartId, PositionId, Storekeeper }
 import ./calendar { Day }
 import ./chains
 import ./gaps
-import ./parts { Name, Paging }
+import ./inputs { Name, Paging }
+import ./parts
 import ./positions { Place }
 
 pub fn add_routes(edit router: http.Router<Text>) {

@@ -4,18 +4,15 @@ import json { Json }
 import sql { Row }
 import server/db { Page, Tx }
 import server/http { Created, SignedIn }
-import server/owned
 import server/verbs { Verbs }
 import ./access { PartId, Storekeeper }
+import ./inputs { Name, Paging }
 
 pub fn add_routes(edit router: http.Router<Text>) {
   router.read("GET /parts", list_parts)
   router.change("POST /parts", add_part)
   router.change("PATCH /parts/:id", change_part)
 }
-
-pub type Name = Text
-  where it.char_count() <= 100 and not it.is_blank(), "must be 1 to 100 characters, and not blank"
 
 // How long the supplier takes to get a part to the workshop.
 pub type LeadDays = Int where 0 <= it <= 1000
@@ -26,9 +23,6 @@ pub data Part is Json, Row { id: PartId, number: Name, name: Name, lead_days: Le
 pub fn find(edit tx: Tx, id: PartId) -> Part {
   tx.find<Part>(access.parts(), id) else fail error.not_found("There's no such part.")
 }
-
-// Reads a list's `after` and `limit` from the query string.
-pub type Paging = owned.Wanted<100>
 
 fn list_parts(_: SignedIn<Text>, paging: Paging) -> Page<Part> {
   db.page<Part>(access.parts(), "id", paging.page())

@@ -8,8 +8,9 @@ import server/http { Created, SignedIn, Staff }
 import server/row
 import server/verbs { Verbs }
 import ./access { ChainId, PartId, PositionId, VehicleId }
+import ./inputs { Name, Paging }
 import ./moves { Slot }
-import ./parts { Name, Paging }
+import ./parts
 import ./vehicles
 
 pub fn add_routes(edit router: http.Router<Text>) {

@@ -8,7 +8,7 @@ import server/row
 import server/verbs { Verbs }
 import ./access { TripId, Trips, VehicleId }
 import ./calendar { Day }
-import ./parts { Paging }
+import ./inputs { Paging }
 import ./vehicles
 
 pub fn add_routes(edit router: http.Router<Text>) {

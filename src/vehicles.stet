@@ -6,7 +6,7 @@ import server/db { Page, Tx }
 import server/http { Created, SignedIn, Staff }
 import server/verbs { Verbs }
 import ./access { VehicleId }
-import ./parts { Name, Paging }
+import ./inputs { Name, Paging }
 
 pub fn add_routes(edit router: http.Router<Text>) {
   router.read("GET /vehicles", list_vehicles)
