@@ -4,9 +4,9 @@ import server/db { Page, Tx }
 import server/http { SignedIn }
 import server/verbs { Verbs }
 import ./access { ChainId, TripId, VehicleId }
+import ./board { Board }
 import ./calendar { Day }
 import ./forecast { Forecast, Outlook }
-import ./gaps
 import ./inputs { Paging }
 import ./trips { Trip }
 import ./vehicles
@@ -34,7 +34,7 @@ fn list_departures(
   paging: Paging,
 ) -> Page<Departure> {
   now = calendar.now()
-  expected = Forecast.of(gaps.board(edit tx, now.today), now)
+  expected = Forecast.of(Board.load(edit tx, now.today), now)
   var rows = trips.not_over(now.today)
   if filter.at_risk {
     ids = trips.of_vehicles_with_gaps(edit tx, now.today)

@@ -7,10 +7,10 @@ import server/http { SignedIn }
 import server/verbs { Verbs }
 import ./access { ChainId, PartId, PositionId, VehicleId }
 import ./advice { Candidate, Grounding, OwnOrder }
+import ./board { Board }
 import ./calendar { Day, Now }
 import ./chains
 import ./forecast
-import ./gaps { Board }
 import ./parts { LeadDays }
 import ./positions { Place, WorkMinutes }
 import ./trips
@@ -108,7 +108,7 @@ fn list_donors(_: SignedIn<Text>, edit tx: Tx, id: ChainId, wanted: Wanted) -> D
   chain = chains.find(edit tx, id)
   gap = chain.gap(edit tx)
   now = calendar.now()
-  board = gaps.board(edit tx, now.today)
+  board = Board.load(edit tx, now.today)
   request = advice.Request {
     chain_id: chain.id,
     vehicle_id: gap.vehicle_id,

@@ -2,8 +2,8 @@
 import json { Json }
 import time { DayNumber }
 import ./access { ChainId, OrderId, VehicleId }
+import ./board { Board }
 import ./calendar { Now, minutes_per_working_day }
-import ./gaps { Board }
 import ./orders { Order }
 import ./positions { WorkMinutes }
 import ./trips { Trip }

@@ -7,9 +7,9 @@ import server/http { Created, SignedIn }
 import server/row
 import server/verbs { Verbs }
 import ./access { ChainId, Mechanic, OrderId, PartId, PositionId, Storekeeper }
+import ./board { Board }
 import ./calendar { Day }
 import ./chains
-import ./gaps
 import ./inputs { Name, Paging }
 import ./parts
 import ./positions { Place }
@@ -82,7 +82,7 @@ pub data OrderView is Json {
 
 data ChainEnd is Row { chain_id: ChainId, id: PositionId }
 
-pub fn views(edit tx: Tx, orders: [Order], board: gaps.Board) -> List<OrderView> {
+pub fn views(edit tx: Tx, orders: [Order], board: Board) -> List<OrderView> {
   chain_ids = orders.filter_map(order => order.chain_id)
   ends = tx.all<ChainEnd>("select chain_id, id from position where chain_id = any({chain_ids})")
   places = positions.places(
@@ -109,7 +109,7 @@ pub fn views(edit tx: Tx, orders: [Order], board: gaps.Board) -> List<OrderView>
 
 pub fn view(edit tx: Tx, id: OrderId) -> OrderView {
   order = find(edit tx, id)
-  views(edit tx, [order], gaps.board(edit tx, calendar.today()))[0]
+  views(edit tx, [order], Board.load(edit tx, calendar.today()))[0]
 }
 
 data Filter is http.Query { status: Status? = none }
@@ -118,7 +118,7 @@ fn list_orders(_: SignedIn<Text>, edit tx: Tx, filter: Filter, paging: Paging) -
   var rows = access.orders()
   if filter.status is some(status) { rows = rows.where("status = {status}") }
   page = tx.page<Order>(rows, "id", paging.page())
-  board = gaps.board(edit tx, calendar.today())
+  board = Board.load(edit tx, calendar.today())
   Page { items: views(edit tx, page.items, board), next: page.next }
 }
 

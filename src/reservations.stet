@@ -7,10 +7,10 @@ import server/db { Tx }
 import server/http { SignedIn, Staff }
 import server/verbs { Verbs }
 import ./access { ChainId, OrderId, TripId }
+import ./board { Board }
 import ./calendar
 import ./chains
 import ./forecast { Forecast }
-import ./gaps
 import ./orders { Changed, OrderView }
 import ./trips
 import ./vehicles
@@ -45,7 +45,7 @@ fn reserve_order(_: Staff<Text>, edit tx: Tx, id: OrderId, new: NewReservation) 
   }
 
   now = calendar.now()
-  expected = Forecast.of(gaps.board(edit tx, now.today), now)
+  expected = Forecast.of(Board.load(edit tx, now.today), now)
   costs = expected.costs(order.id, chain.id, trips.of_vehicles_with_gaps(edit tx, now.today))
   if costs.first() is some(trip) {
     fail error.with_sentence(
@@ -77,7 +77,7 @@ fn list_reservable(_: SignedIn<Text>, edit tx: Tx, id: ChainId) -> ReservableLis
   chain = chains.find(edit tx, id)
   end = chain.gap(edit tx)
   now = calendar.now()
-  expected = Forecast.of(gaps.board(edit tx, now.today), now)
+  expected = Forecast.of(Board.load(edit tx, now.today), now)
   booked = trips.of_vehicles_with_gaps(edit tx, now.today)
   at = expected.board.gaps.find_where(gap => gap.id == end.id) else panic("the board has every gap")
   offers = expected.offers(at, booked)
