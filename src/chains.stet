@@ -9,9 +9,9 @@ import server/verbs { Verbs }
 import ./access { ChainId, Mechanic, OrderId, PartId, PositionId }
 import ./inputs { Paging }
 import ./moves
-import ./orders
+import ./order_chains
+import ./orders { Order }
 import ./positions { Place, Position }
-import ./reservations
 
 pub fn add_routes(edit router: http.Router<Text>) {
   router.read("GET /chains", list_chains)
@@ -19,6 +19,11 @@ pub fn add_routes(edit router: http.Router<Text>) {
   router.change("POST /failures", log_failure)
   router.change("POST /borrowings", log_borrowing)
   router.change("POST /repairs", log_repair)
+
+  // This has the same limit as the other routes that change an order, in main.stet.
+  router.with(http.Options { cpu: 2s }, group => {
+    group.change("POST /installations", log_installation)
+  })
 }
 
 // Directing parts looks at all of them at once.
@@ -76,7 +81,7 @@ pub data Trail is Json {
   closed_by: Installation?,  // none while the chain is open
 }
 
-pub fn trail(edit tx: Tx, id: ChainId) -> Trail {
+fn trail(edit tx: Tx, id: ChainId) -> Trail {
   chain = find(edit tx, id)
   borrowings = tx.all<Borrowing>("select * from borrowing where chain_id = {id} order by id")
   end_id = borrowings.last()?.donor_id else chain.origin_id
@@ -125,7 +130,7 @@ fn log_failure(mechanic: Mechanic, edit tx: Tx, new: NewFailure) -> Created<Trai
     """))
   slot.vacate(chain_id)
   positions.save(edit tx, slot)
-  orders.attach_early_orders(edit tx, slot.id, chain_id)
+  order_chains.attach_early_orders(edit tx, slot.id, chain_id)
   Created(trail(edit tx, chain_id))
 }
 
@@ -155,13 +160,13 @@ fn log_borrowing(mechanic: Mechanic, edit tx: Tx, new: NewBorrowing) -> Created<
     insert into borrowing (chain_id, part_id, donor_id, recipient_id, logged_by)
     values ({chain_id}, {part_id}, {donor.id}, {recipient.id}, {mechanic.id})
     """)
-  orders.attach_early_orders(edit tx, donor.id, chain_id)
+  order_chains.attach_early_orders(edit tx, donor.id, chain_id)
   Created(trail(edit tx, chain_id))
 }
 
 // Puts a part from outside the fleet into an empty position, which closes the chain that ends
 // there.
-pub fn close(
+fn close(
   edit tx: Tx,
   mechanic: Mechanic,
   position_id: PositionId,
@@ -175,8 +180,21 @@ pub fn close(
     insert into installation (chain_id, position_id, part_id, order_id, logged_by)
     values ({chain_id}, {position_id}, {part_id}, {order_id}, {mechanic.id})
     """)
-  reservations.release_all_for(edit tx, chain_id)
+  orders.end_reservations_for(edit tx, chain_id)
   trail(edit tx, chain_id)
+}
+
+// The mechanic says where the part went, since the gap may have moved since they were directed.
+data NewInstallation is Json { order_id: OrderId, position_id: PositionId }
+
+fn log_installation(mechanic: Mechanic, edit tx: Tx, new: NewInstallation) -> Created<Trail> {
+  order = orders.find(edit tx, new.order_id)
+  if order.status is not :delivered {
+    fail error.conflict("That order's part isn't on the shelf.", code: "wrong_status")
+  }
+
+  tx.save(access.orders(), order, Order { ..copy order, status: :installed, reserved_for: none })
+  Created(close(edit tx, mechanic, new.position_id, order.part_id, order.id))
 }
 
 // For a part that came from no order, such as the failed one once it's mended.

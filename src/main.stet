@@ -17,7 +17,8 @@ import ./database
 import ./departures
 import ./donors
 import ./gaps
-import ./orders
+import ./order_log
+import ./order_views
 import ./parts
 import ./positions
 import ./reservations
@@ -34,7 +35,8 @@ fn add_routes(edit router: http.Router<Text>) {
 
   // These weigh every gap against every order, or every position against one gap.
   router.with(http.Options { cpu: 2s }, group => {
-    orders.add_routes(edit group)
+    order_views.add_routes(edit group)
+    order_log.add_routes(edit group)
     gaps.add_routes(edit group)
     donors.add_routes(edit group)
     departures.add_routes(edit group)

@@ -11,7 +11,8 @@ import ./board { Board }
 import ./calendar
 import ./chains
 import ./forecast { Forecast }
-import ./orders { Changed, OrderView }
+import ./order_views { Changed, OrderView }
+import ./orders
 import ./trips
 import ./vehicles
 
@@ -21,11 +22,13 @@ pub fn add_routes(edit router: http.Router<Text>) {
   router.query("GET /chains/:id/reservable", list_reservable)
 }
 
-fn show_changed(_: Staff<Text>, edit tx: Tx, id: OrderId) -> OrderView? { orders.view(edit tx, id) }
+fn show_changed(_: Staff<Text>, edit tx: Tx, id: OrderId) -> OrderView? {
+  order_views.view(edit tx, id)
+}
 
 fn save(edit tx: Tx, id: OrderId, chain_id: ChainId?) -> Changed {
   tx.must_change("update purchase_order set reserved_for = {chain_id} where id = {id}")
-  orders.changed(id)
+  order_views.changed(id)
 }
 
 data NewReservation is Json { chain_id: ChainId }
@@ -63,10 +66,6 @@ fn release_order(_: Staff<Text>, edit tx: Tx, id: OrderId) -> Changed {
   save(edit tx, order.id, none)
 }
 
-pub fn release_all_for(edit tx: Tx, chain_id: ChainId) {
-  tx.execute("update purchase_order set reserved_for = null where reserved_for = {chain_id}")
-}
-
 // Each one's costs take a directing of all the parts.
 const max_shown = 10
 
@@ -82,7 +81,7 @@ fn list_reservable(_: SignedIn<Text>, edit tx: Tx, id: ChainId) -> ReservableLis
   at = expected.board.gaps.find_where(gap => gap.id == end.id) else panic("the board has every gap")
   offers = expected.offers(at, booked)
   best = offers.first_items(max_shown)
-  views = orders.views(edit tx, best.map(offer => offer.order), expected.board)
+  views = order_views.views(edit tx, best.map(offer => offer.order), expected.board)
   var items = List<Reservable>()
   for index, offer in best {
     _ = tasks.yield_now()  // so that other requests don't wait for all of the directings
