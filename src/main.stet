@@ -3,7 +3,6 @@
 
 import cores
 import error
-import json
 import keys
 import settings
 import system
@@ -46,11 +45,8 @@ fn add_routes(edit router: http.Router<Text>) {
   router.health("/healthz", () => true)
 }
 
-// An error's own message is logged, so a vehicle's name comes in its sentence instead.
 fn error_reply(request: http.Request, e: error.Error) -> http.Response {
-  some((sentence, [("vehicle", name)])) = e.sentence() else return http.json_errors(request, e)
-  message = sentence.replace(`{vehicle}`, name)
-  http.json(e.status, json.object().put("error", message).put("code", e.client_code()).finish())
+  reservations.reply_naming_vehicle(e) else http.json_errors(request, e)
 }
 
 // HOSTS lists the names that the server answers to, and DATABASE_URL names the database.

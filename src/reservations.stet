@@ -51,14 +51,26 @@ fn reserve_order(_: Staff<Text>, edit tx: Tx, id: OrderId, new: NewReservation) 
   expected = Forecast.of(Board.load(edit tx, now.today), now)
   costs = expected.costs(order.id, chain.id, trips.of_vehicles_with_gaps(edit tx, now.today))
   if costs.first() is some(trip) {
-    fail error.with_sentence(
-      error.conflict("That would put a trip at risk.", code: "costs_a_trip"),
-      `That would put a trip of {vehicle} at risk.`,
-      [("vehicle", vehicles.find(edit tx, trip.vehicle_id).name)],
-    )
+    fail costs_a_trip(vehicles.find(edit tx, trip.vehicle_id).name)
   }
 
   save(edit tx, order.id, chain.id)
+}
+
+// An error's own message is logged, so the vehicle's name goes in its sentence instead.
+fn costs_a_trip(vehicle: Str) -> error.Error {
+  error.with_sentence(
+    error.conflict("That would put a trip at risk.", code: "costs_a_trip"),
+    `That would put a trip of {vehicle} at risk.`,
+    [("vehicle", vehicle)],
+  )
+}
+
+// Returns the reply to an error from `costs_a_trip`, and none for any other.
+pub fn reply_naming_vehicle(e: error.Error) -> http.Response? {
+  some((sentence, [("vehicle", name)])) = e.sentence() else return none
+  message = sentence.replace(`{vehicle}`, name)
+  http.json(e.status, json.object().put("error", message).put("code", e.client_code()).finish())
 }
 
 fn release_order(_: Staff<Text>, edit tx: Tx, id: OrderId) -> Changed {
