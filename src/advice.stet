@@ -1,9 +1,8 @@
 // Decides which positions can safely lend their part to a gap, and which of them is best.
 import time { DayNumber }
 import ./access { ChainId, PartId, PositionId, VehicleId }
-import ./calendar { MinutesLeft, minutes_per_working_day }
+import ./calendar { Now, WorkMinutes }
 import ./parts { LeadDays }
-import ./positions { WorkMinutes }
 
 // An order that would be the chain's own once the gap had moved to a donor. Either it is already,
 // and will follow the gap to any donor, or it has no chain, and will join at the one that it names.
@@ -29,9 +28,10 @@ pub data Request {
   fits: List<PartId>,
   orders: List<OwnOrder>,
   groundings: List<Grounding>,
-  today: DayNumber,
-  minutes_left: MinutesLeft,  // until the workshop closes
+  now: Now,
 }
+
+fn Request.today(self) -> DayNumber { @now.today.day_number() }
 
 pub data Candidate {
   position_id: PositionId,
@@ -63,7 +63,7 @@ fn OwnOrder.is_diverted(self, request: Request) -> Bool {
 
 // Returns the day that it can be counted on. A diverted one may be installed in that other gap.
 fn OwnOrder.available_on(self, request: Request) -> DayNumber? {
-  if @is_diverted(request) { none } else { @comes_on(request.today) }
+  if @is_diverted(request) { none } else { @comes_on(request.today()) }
 }
 
 // Orders of one kind have the same part and the same `joins_at`, so they suit the same donors.
@@ -116,7 +116,7 @@ fn diverted_kinds(request: Request) -> Diverted {
 
   var diverted = Set<OrderKind>()
   for order in request.orders {
-    if order.is_diverted(request) and order.comes_on(request.today) is not none {
+    if order.is_diverted(request) and order.comes_on(request.today()) is not none {
       diverted.add(order.kind())
     }
   }
@@ -195,13 +195,11 @@ fn assess(request: Request, arrivals: Arrivals, waits: Waits, candidate: Candida
   claim result.already_grounded == is_waiting_until(request, candidate, result.replaced_by)
 
   ordered = candidate.kinds().filter_map(kind => arrivals.get(kind)).min()
-  arrives_on = ordered else (request.today + candidate.lead_days)
-  removal_after_today =
-    candidate.removal_minutes - min(request.minutes_left, minutes_per_working_day)
-  removed_on = request.today + removal_after_today.ceil_div(minutes_per_working_day)
-  install_days = candidate.install_minutes.ceil_div(minutes_per_working_day)
-  prove can_start_on(request, candidate, max(arrives_on, removed_on) + 1)
-  replaced_by = max(arrives_on, removed_on) + install_days
+  arrives_on = ordered else (request.today() + candidate.lead_days)
+  removed_on = request.now.job_ends_on(candidate.removal_minutes)
+  can_start_after = max(arrives_on, removed_on)
+  prove can_start_on(request, candidate, can_start_after + 1)
+  replaced_by = calendar.job_ends_on(after: can_start_after, minutes: candidate.install_minutes)
   Donor {
     candidate,
     replaced_by,
@@ -331,7 +329,7 @@ spec fn could_miss_new_order(request: Request, candidate: Candidate) -> Bool {
 
 // It isn't overdue, but it's going to another gap.
 spec fn is_going_elsewhere(order: OwnOrder, request: Request) -> Bool {
-  (order.has_arrived or order.expected_on >= request.today)
+  (order.has_arrived or order.expected_on >= today_in(request))
     and order.goes_to is some(taker)
     and taker != request.chain_id
 }
@@ -375,8 +373,8 @@ spec fn can_start_on(request: Request, candidate: Candidate, day: Int) -> Bool {
 }
 
 spec fn has_part_by(request: Request, candidate: Candidate, day: Int) -> Bool {
-  if not has_order(request, candidate) { return day >= request.today + candidate.lead_days }
-  day >= request.today and any order in request.orders {
+  if not has_order(request, candidate) { return day >= today_in(request) + candidate.lead_days }
+  day >= today_in(request) and any order in request.orders {
     counts(order, request, candidate) and (order.has_arrived or order.expected_on <= day)
   }
 }
@@ -394,7 +392,7 @@ spec fn suits(part_id: PartId, joins_at: PositionId?, candidate: Candidate) -> B
 // this chain's gap or nowhere.
 spec fn counts(order: OwnOrder, request: Request, candidate: Candidate) -> Bool {
   suits(order.part_id, order.joins_at, candidate)
-    and (order.has_arrived or order.expected_on >= request.today)
+    and (order.has_arrived or order.expected_on >= today_in(request))
     and (order.goes_to is none or order.goes_to == request.chain_id)
 }
 
@@ -406,16 +404,16 @@ spec fn is_never_stranded(request: Request, donor: Donor) -> Bool {
   leaves_on = due_out_on else return true
   working_minutes_before(request, leaves_on) >= removal_minutes + install_minutes
     and if donor.needs_order {
-      working_minutes(request.today + lead_days + 1, leaves_on) >= install_minutes
+      working_minutes(today_in(request) + lead_days + 1, leaves_on) >= install_minutes
     } else {
       any order in request.orders {
         fits.has(order.part_id)
           and not (order.joins_at is some(named) and named != donor.candidate.position_id)
           and not (order.goes_to is some(taker) and taker != request.chain_id)
           and if order.has_arrived {
-            working_minutes(request.today + 1, leaves_on) >= install_minutes
+            working_minutes(today_in(request) + 1, leaves_on) >= install_minutes
           } else {
-            order.expected_on >= request.today
+            order.expected_on >= today_in(request)
               and working_minutes(order.expected_on + 1, leaves_on) >= install_minutes
           }
       }
@@ -437,12 +435,14 @@ spec fn loses_no_day(request: Request, candidate: Candidate) -> Bool {
   }
 }
 
+spec fn today_in(request: Request) -> Int { request.now.today.day_number() }
+
 // From the morning of one day to the morning of another, at eight hours a day.
 spec fn working_minutes(from: Int, to: Int) -> Int { (to - from) * 8 * 60 }
 
 // From now to a day's morning. No work is done in hours that have gone, or after closing.
 spec fn working_minutes_before(request: Request, day: Int) -> Int {
-  min(request.minutes_left, 8 * 60) + working_minutes(request.today + 1, day)
+  min(request.now.minutes_left, 8 * 60) + working_minutes(today_in(request) + 1, day)
 }
 
 spec fn may_precede(a: Donor, b: Donor) -> Bool {

@@ -1,3 +1,8 @@
+import time { Date }
+import ./calendar { MinutesLeft }
+
+// These tests count days from this one, which is in 2024.
+const day_0 = 20_000
 const today = 100
 
 // The gap ends chain 1 on vehicle 0, and part 1 fits it.
@@ -8,13 +13,18 @@ fn gap_with(orders: [OwnOrder], minutes_left: MinutesLeft = 12 * 60) -> Request 
     fits: [PartId(1)],
     orders,
     groundings: [],
-    today,
-    minutes_left,
+    now: Now { today: Date.from_day_number(day_0 + today), minutes_left },
   }
 }
 
 fn order(expected_on: DayNumber, part: Int = 1, has_arrived: Bool = false) -> OwnOrder {
-  OwnOrder { part_id: PartId(part), has_arrived, expected_on, goes_to: none, joins_at: none }
+  OwnOrder {
+    part_id: PartId(part),
+    has_arrived,
+    expected_on: day_0 + expected_on,
+    goes_to: none,
+    joins_at: none,
+  }
 }
 
 fn candidate(
@@ -31,7 +41,7 @@ fn candidate(
     lead_days: 14,
     removal_minutes: removal,
     install_minutes: install,
-    due_out_on,
+    due_out_on: due_out_on.map(day => day_0 + day),
     is_on_other_chain: false,
   }
 }
@@ -44,7 +54,7 @@ fn replaced_by(
   install: WorkMinutes = 60,
 ) -> (Int, Bool) {
   donor = recommend(gap_with(orders), [candidate(1, none, removal, install)])[0]
-  (donor.replaced_by, donor.needs_order)
+  (donor.replaced_by - day_0, donor.needs_order)
 }
 
 test "a replacement is the chain's first order that fits, or else a new order" {
@@ -82,7 +92,7 @@ test "a removal that just fills its last day doesn't run into the next" {
 test "a removal that can't end by closing time runs into tomorrow" {
   late = gap_with([order(today)], minutes_left: 60)
   candidates = [60, 61, 540, 541].map(removal => candidate(1, none, removal))
-  expect recommend(late, candidates).map(donor => donor.replaced_by) == [101, 102, 102, 103]
+  expect recommend(late, candidates).map(donor => donor.replaced_by - day_0) == [101, 102, 102, 103]
 }
 
 test "a removal may end just as the workshop closes" {
@@ -116,7 +126,7 @@ fn with_gaps(gaps: [(Int, DayNumber?)]) -> Request {
   groundings = gaps.map(((id, ready_by)) => Grounding {
     vehicle_id: VehicleId(id),
     due_out_on: none,
-    ready_by,
+    ready_by: ready_by.map(day => day_0 + day),
     spare: none,
   })
 

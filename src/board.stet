@@ -2,9 +2,9 @@
 import sql { Row }
 import server/db { Tx }
 import ./access { ChainId, OrderId, PartId, PositionId, VehicleId }
-import ./calendar { Day }
+import ./calendar { Day, WorkMinutes }
 import ./orders { Order }
-import ./positions { WorkMinutes }
+import ./positions
 import ./supply { Need, Stage, Supply }
 import ./trips
 

@@ -10,7 +10,7 @@ fn day_at(moment: Moment) -> Day { time.date(moment + utc_offset) }
 
 pub fn today() -> Day { day_at(Clock.now()) }
 
-pub const minutes_per_working_day = 480
+const minutes_per_working_day = 480
 const closing_time = 17h
 
 // The whole minutes until the workshop closes today. Once it has closed, there are none.
@@ -26,6 +26,20 @@ fn Now.at(moment: Moment) -> Now {
 }
 
 pub fn now() -> Now { Now.at(Clock.now()) }
+
+// How long a job takes, such as a removal or an installation.
+pub type WorkMinutes = Int where 1 <= it <= 100_000
+
+// Returns the day that a job ends, if it starts now.
+pub fn Now.job_ends_on(self, minutes: WorkMinutes) -> Int {
+  left_over = minutes - min(@minutes_left, minutes_per_working_day)
+  @today.day_number() + left_over.ceil_div(minutes_per_working_day)
+}
+
+// Returns the day that a job ends, if it starts on the morning after another day.
+pub fn job_ends_on(after: Int, minutes: WorkMinutes) -> Int {
+  after + minutes.ceil_div(minutes_per_working_day)
+}
 
 // The clock would have to be centuries out for this to leave a Day's range.
 pub fn days_from_today(days: Int) -> Day {

@@ -8,11 +8,11 @@ import server/verbs { Verbs }
 import ./access { ChainId, PartId, PositionId, VehicleId }
 import ./advice { Candidate, Grounding, OwnOrder }
 import ./board { Board }
-import ./calendar { Day, Now }
+import ./calendar { Day, Now, WorkMinutes }
 import ./chains
 import ./forecast
 import ./parts { LeadDays }
-import ./positions { Place, WorkMinutes }
+import ./positions { Place }
 import ./trips
 
 pub fn add_routes(edit router: http.Router<Text>) {
@@ -115,8 +115,7 @@ fn list_donors(_: SignedIn<Text>, edit tx: Tx, id: ChainId, wanted: Wanted) -> D
     fits: gap.fits,
     orders: own_orders(board, chain.id),
     groundings: groundings(board, now),
-    today: now.today.day_number(),
-    minutes_left: now.minutes_left,
+    now,
   }
 
   donors = advice.recommend(request, candidates(edit tx, chain.id, gap.fits, now.today))

@@ -3,9 +3,8 @@ import json { Json }
 import time { DayNumber }
 import ./access { ChainId, OrderId, VehicleId }
 import ./board { Board }
-import ./calendar { Now, minutes_per_working_day }
+import ./calendar { Now, WorkMinutes }
 import ./orders { Order }
-import ./positions { WorkMinutes }
 import ./trips { Trip }
 
 // Returns the day by whose end an order's part could be installed. An overdue one may never come.
@@ -15,12 +14,8 @@ fn ready_by(order: Order, install_minutes: WorkMinutes, now: Now) -> DayNumber? 
   }
 
   if order.is_overdue(now.today) { return none }
-  if order.status is :delivered {
-    after_today = install_minutes - min(now.minutes_left, minutes_per_working_day)
-    return now.today.day_number() + after_today.ceil_div(minutes_per_working_day)
-  }
-
-  order.expected_on.day_number() + install_minutes.ceil_div(minutes_per_working_day)
+  if order.status is :delivered { return now.job_ends_on(install_minutes) }
+  calendar.job_ends_on(after: order.expected_on.day_number(), minutes: install_minutes)
 }
 
 // The same for the part that's directed to one of the board's gaps, if any is.

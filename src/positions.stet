@@ -8,6 +8,7 @@ import server/http { Created, SignedIn, Staff }
 import server/row
 import server/verbs { Verbs }
 import ./access { ChainId, PartId, PositionId, VehicleId }
+import ./calendar { WorkMinutes }
 import ./inputs { Name, Paging }
 import ./moves { Slot }
 import ./parts
@@ -22,7 +23,6 @@ pub fn add_routes(edit router: http.Router<Text>) {
 // A search for donors may have to look at all of them.
 const max_positions = 20_000
 
-pub type WorkMinutes = Int where 1 <= it <= 100_000
 type Fits = List<PartId> where 1 <= it.size <= 20, "must list 1 to 20 parts"
 
 pub data Position is Json, Row {
