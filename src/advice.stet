@@ -1,15 +1,14 @@
 // Decides which positions can safely lend their part to a gap, and which of them is best.
 import time { DayNumber }
 import ./access { ChainId, PartId, PositionId, VehicleId }
-import ./calendar { Now, WorkMinutes }
+import ./calendar { Day, Now, WorkMinutes }
+import ./orders { Order }
 import ./parts { LeadDays }
 
-// An order that would be the chain's own once the gap had moved to a donor. Either it is already,
-// and will follow the gap to any donor, or it has no chain, and will join at the one that it names.
-pub data OwnOrder {
-  part_id: PartId,
-  has_arrived: Bool,
-  expected_on: DayNumber,
+// An order that could replace a donor's part. Either it's the chain's own, and will follow the gap
+// to any donor, or it has no chain, and will join this one at the position that it names.
+pub data Replacement {
+  order: Order,
   goes_to: ChainId?,      // the chain whose gap it's directed to for now
   joins_at: PositionId?,  // none if it's the chain's own already
 }
@@ -26,12 +25,10 @@ pub data Request {
   chain_id: ChainId,
   vehicle_id: VehicleId,
   fits: List<PartId>,
-  orders: List<OwnOrder>,
+  replacements: List<Replacement>,
   groundings: List<Grounding>,
   now: Now,
 }
-
-fn Request.today(self) -> DayNumber { @now.today.day_number() }
 
 pub data Candidate {
   position_id: PositionId,
@@ -53,23 +50,29 @@ pub data Donor {
 }
 
 // Returns the day that an order's part will be here. An overdue one may never come.
-fn OwnOrder.comes_on(self, today: DayNumber) -> DayNumber? {
-  if @has_arrived { today } else if @expected_on >= today { @expected_on } else { none }
+fn Replacement.comes_on(self, today: Day) -> DayNumber? {
+  match @order.stage(today) {
+    :arrived => today.day_number()
+    :expected => @order.expected_on.day_number()
+    :overdue => none
+  }
 }
 
-fn OwnOrder.is_diverted(self, request: Request) -> Bool {
+fn Replacement.is_diverted(self, request: Request) -> Bool {
   @goes_to is some(chain_id) and chain_id != request.chain_id
 }
 
 // Returns the day that it can be counted on. A diverted one may be installed in that other gap.
-fn OwnOrder.available_on(self, request: Request) -> DayNumber? {
-  if @is_diverted(request) { none } else { @comes_on(request.today()) }
+fn Replacement.available_on(self, request: Request) -> DayNumber? {
+  if @is_diverted(request) { none } else { @comes_on(request.now.today) }
 }
 
 // Orders of one kind have the same part and the same `joins_at`, so they suit the same donors.
 data OrderKind { part_id: PartId, joins_at: PositionId? }
 
-fn OwnOrder.kind(self) -> OrderKind { OrderKind { part_id: @part_id, joins_at: @joins_at } }
+fn Replacement.kind(self) -> OrderKind {
+  OrderKind { part_id: @order.part_id, joins_at: @joins_at }
+}
 
 // Returns the kinds of order that could replace its part.
 fn Candidate.kinds(self) -> List<OrderKind> {
@@ -84,11 +87,13 @@ type Arrivals = Map<OrderKind, DayNumber>
 
 spec fn are_first_arrivals(request: Request, arrivals: Arrivals) -> Bool {
   every kind, day in arrivals {
-    any order in request.orders { order.kind() == kind and order.available_on(request) == day }
+    any replacement in request.replacements {
+      replacement.kind() == kind and replacement.available_on(request) == day
+    }
   }
-    and every order in request.orders {
-      if order.available_on(request) is some(day) {
-        arrivals.get(order.kind()) is some(first) and first <= day
+    and every replacement in request.replacements {
+      if replacement.available_on(request) is some(day) {
+        arrivals.get(replacement.kind()) is some(first) and first <= day
       }
     }
 }
@@ -97,9 +102,9 @@ fn first_arrivals(request: Request) -> Arrivals {
   claim are_first_arrivals(request, result)
 
   var arrivals = Map<OrderKind, DayNumber>()
-  for order in request.orders {
-    day = order.available_on(request) else continue
-    arrivals[order.kind()] = min(day, arrivals.get(order.kind()) else day)
+  for replacement in request.replacements {
+    day = replacement.available_on(request) else continue
+    arrivals[replacement.kind()] = min(day, arrivals.get(replacement.kind()) else day)
   }
 
   arrivals
@@ -110,14 +115,15 @@ type Diverted = Set<OrderKind>
 
 fn diverted_kinds(request: Request) -> Diverted {
   claim every kind: OrderKind {
-    result.has(kind)
-      == any order in request.orders { order.kind() == kind and is_going_elsewhere(order, request) }
+    result.has(kind) == any replacement in request.replacements {
+      replacement.kind() == kind and is_going_elsewhere(replacement, request)
+    }
   }
 
   var diverted = Set<OrderKind>()
-  for order in request.orders {
-    if order.is_diverted(request) and order.comes_on(request.today()) is not none {
-      diverted.add(order.kind())
+  for replacement in request.replacements {
+    if replacement.is_diverted(request) and replacement.comes_on(request.now.today) is not none {
+      diverted.add(replacement.kind())
     }
   }
 
@@ -195,7 +201,7 @@ fn assess(request: Request, arrivals: Arrivals, waits: Waits, candidate: Candida
   claim result.already_grounded == is_waiting_until(request, candidate, result.replaced_by)
 
   ordered = candidate.kinds().filter_map(kind => arrivals.get(kind)).min()
-  arrives_on = ordered else (request.today() + candidate.lead_days)
+  arrives_on = ordered else (request.now.today.day_number() + candidate.lead_days)
   removed_on = request.now.job_ends_on(candidate.removal_minutes)
   can_start_after = max(arrives_on, removed_on)
   prove can_start_on(request, candidate, can_start_after + 1)
@@ -322,15 +328,20 @@ spec fn can_lend(request: Request, candidate: Candidate) -> Bool {
 spec fn could_miss_new_order(request: Request, candidate: Candidate) -> Bool {
   not has_order(request, candidate)
     and candidate.is_on_other_chain
-    and any order in request.orders {
-      suits(order.part_id, order.joins_at, candidate) and is_going_elsewhere(order, request)
+    and any replacement in request.replacements {
+      suits(replacement.order.part_id, replacement.joins_at, candidate)
+        and is_going_elsewhere(replacement, request)
     }
 }
 
+spec fn is_overdue(order: Order, request: Request) -> Bool {
+  order.status is :on_order and request.now.today > order.expected_on
+}
+
 // It isn't overdue, but it's going to another gap.
-spec fn is_going_elsewhere(order: OwnOrder, request: Request) -> Bool {
-  (order.has_arrived or order.expected_on >= today_in(request))
-    and order.goes_to is some(taker)
+spec fn is_going_elsewhere(replacement: Replacement, request: Request) -> Bool {
+  not is_overdue(replacement.order, request)
+    and replacement.goes_to is some(taker)
     and taker != request.chain_id
 }
 
@@ -374,13 +385,15 @@ spec fn can_start_on(request: Request, candidate: Candidate, day: Int) -> Bool {
 
 spec fn has_part_by(request: Request, candidate: Candidate, day: Int) -> Bool {
   if not has_order(request, candidate) { return day >= today_in(request) + candidate.lead_days }
-  day >= today_in(request) and any order in request.orders {
-    counts(order, request, candidate) and (order.has_arrived or order.expected_on <= day)
+  day >= today_in(request) and any replacement in request.replacements {
+    counts(replacement, request, candidate)
+      and (replacement.order.status is :delivered
+        or replacement.order.expected_on.day_number() <= day)
   }
 }
 
 spec fn has_order(request: Request, candidate: Candidate) -> Bool {
-  any order in request.orders { counts(order, request, candidate) }
+  any replacement in request.replacements { counts(replacement, request, candidate) }
 }
 
 // An order's part fits the donor, and it isn't waiting for some other position to be emptied.
@@ -390,10 +403,10 @@ spec fn suits(part_id: PartId, joins_at: PositionId?, candidate: Candidate) -> B
 
 // An order counts towards a replacement if it suits the donor, it isn't overdue, and it goes to
 // this chain's gap or nowhere.
-spec fn counts(order: OwnOrder, request: Request, candidate: Candidate) -> Bool {
-  suits(order.part_id, order.joins_at, candidate)
-    and (order.has_arrived or order.expected_on >= today_in(request))
-    and (order.goes_to is none or order.goes_to == request.chain_id)
+spec fn counts(replacement: Replacement, request: Request, candidate: Candidate) -> Bool {
+  suits(replacement.order.part_id, replacement.joins_at, candidate)
+    and not is_overdue(replacement.order, request)
+    and (replacement.goes_to is none or replacement.goes_to == request.chain_id)
 }
 
 // Before the donor leaves, there's time for both jobs, and a part that fits comes in time for the
@@ -406,15 +419,16 @@ spec fn is_never_stranded(request: Request, donor: Donor) -> Bool {
     and if donor.needs_order {
       working_minutes(today_in(request) + lead_days + 1, leaves_on) >= install_minutes
     } else {
-      any order in request.orders {
-        fits.has(order.part_id)
-          and not (order.joins_at is some(named) and named != donor.candidate.position_id)
-          and not (order.goes_to is some(taker) and taker != request.chain_id)
-          and if order.has_arrived {
+      any replacement in request.replacements {
+        fits.has(replacement.order.part_id)
+          and not (replacement.joins_at is some(named) and named != donor.candidate.position_id)
+          and not (replacement.goes_to is some(taker) and taker != request.chain_id)
+          and if replacement.order.status is :delivered {
             working_minutes(today_in(request) + 1, leaves_on) >= install_minutes
           } else {
-            order.expected_on >= today_in(request)
-              and working_minutes(order.expected_on + 1, leaves_on) >= install_minutes
+            not is_overdue(replacement.order, request)
+              and working_minutes(replacement.order.expected_on.day_number() + 1, leaves_on)
+                >= install_minutes
           }
       }
     }

@@ -1,4 +1,5 @@
 import time { Date }
+import ./access { OrderId }
 import ./calendar { MinutesLeft }
 
 // These tests count days from this one, which is in 2024.
@@ -6,22 +7,29 @@ const day_0 = 20_000
 const today = 100
 
 // The gap ends chain 1 on vehicle 0, and part 1 fits it.
-fn gap_with(orders: [OwnOrder], minutes_left: MinutesLeft = 12 * 60) -> Request {
+fn gap_with(orders: [Replacement], minutes_left: MinutesLeft = 12 * 60) -> Request {
   Request {
     chain_id: ChainId(1),
     vehicle_id: VehicleId(0),
     fits: [PartId(1)],
-    orders,
+    replacements: orders,
     groundings: [],
     now: Now { today: Date.from_day_number(day_0 + today), minutes_left },
   }
 }
 
-fn order(expected_on: DayNumber, part: Int = 1, has_arrived: Bool = false) -> OwnOrder {
-  OwnOrder {
-    part_id: PartId(part),
-    has_arrived,
-    expected_on: day_0 + expected_on,
+fn order(expected_on: DayNumber, part: Int = 1, has_arrived: Bool = false) -> Replacement {
+  Replacement {
+    order: Order {
+      id: OrderId(1),
+      reference: "PO-7",
+      part_id: PartId(part),
+      named_position_id: none,
+      chain_id: none,
+      reserved_for: none,
+      expected_on: Date.from_day_number(day_0 + expected_on),
+      status: if has_arrived { :delivered } else { :on_order },
+    },
     goes_to: none,
     joins_at: none,
   }
@@ -49,7 +57,7 @@ fn candidate(
 fn ids(donors: [Donor]) -> List<Int> { donors.map(donor => donor.candidate.position_id.value) }
 
 fn replaced_by(
-  orders: [OwnOrder],
+  orders: [Replacement],
   removal: WorkMinutes = 60,
   install: WorkMinutes = 60,
 ) -> (Int, Bool) {
@@ -68,12 +76,13 @@ test "a replacement is the chain's first order that fits, or else a new order" {
 }
 
 test "an order with no chain counts for the position that it names, and no other" {
-  early = OwnOrder { ..order(105), joins_at: PositionId(1) }
+  early = Replacement { ..order(105), joins_at: PositionId(1) }
   expect replaced_by([early]) == (106, false) and replaced_by([order(130), early]) == (106, false)
-  expect replaced_by([OwnOrder { ..early, joins_at: PositionId(2) }]) == (115, true)
-  expect replaced_by([OwnOrder { ..early, part_id: PartId(2) }]) == (115, true)
-  expect replaced_by([OwnOrder { ..early, goes_to: ChainId(1) }]) == (106, false)
-  expect replaced_by([OwnOrder { ..early, goes_to: ChainId(2) }]) == (115, true)
+  expect replaced_by([Replacement { ..early, joins_at: PositionId(2) }]) == (115, true)
+  expect replaced_by([Replacement { ..order(105, part: 2), joins_at: PositionId(1) }])
+    == (115, true)
+  expect replaced_by([Replacement { ..early, goes_to: ChainId(1) }]) == (106, false)
+  expect replaced_by([Replacement { ..early, goes_to: ChainId(2) }]) == (115, true)
 }
 
 test "long jobs take more days" {

@@ -5,7 +5,7 @@ import ./access { ChainId, OrderId, PartId, PositionId, VehicleId }
 import ./calendar { Day, WorkMinutes }
 import ./orders { Order }
 import ./positions
-import ./supply { Need, Stage, Supply }
+import ./supply { Need, Supply }
 import ./trips
 
 pub data Gap is Row {
@@ -57,28 +57,24 @@ fn Board.of(empty: [Gap], waiting: [Order], today: Day) -> Board {
     every index in 0..result.orders.size {
       if result.matching.need_of[index] is none
           and result.gaps[at].fits.has(result.orders[index].part_id)
-          and not is_late(result.orders[index], today) {
-        result.matching.supply_of[at] is some(got) and not is_late(result.orders[got], today)
+          and not is_overdue(result.orders[index], today) {
+        result.matching.supply_of[at] is some(got) and not is_overdue(result.orders[got], today)
       }
     }
   }
 
   gaps = empty.sorted_by(gap => gap.rank())
-  soonest = waiting.sorted_by(order => (order.is_overdue(today), order.expected_on, order.id.value))
+  soonest =
+    waiting.sorted_by(order => (order.stage(today) is :overdue, order.expected_on, order.id.value))
   matching = supply.direct(
     gaps.map(gap => Need { chain_id: gap.chain_id, fits: Set.of(gap.fits) }),
     soonest.map(order => Supply {
       part_id: order.part_id,
       chain_id: order.owner(),
-      stage: stage_of(order, today),
+      stage: order.stage(today),
     }),
   )
   Board { gaps, orders: soonest, matching }
-}
-
-fn stage_of(order: Order, today: Day) -> Stage {
-  if order.status is :delivered { return :arrived }
-  if order.is_overdue(today) { :overdue } else { :expected }
 }
 
 // Directs all of the parts afresh, as if an order were reserved for a chain.
@@ -115,11 +111,11 @@ spec fn is_as_urgent(a: Gap, b: Gap) -> Bool {
 
 // The earliest date comes first, and then the oldest order, but overdue orders come last.
 spec fn is_as_soon(a: Order, b: Order, today: Day) -> Bool {
-  if is_late(a, today) != is_late(b, today) { return is_late(b, today) }
+  if is_overdue(a, today) != is_overdue(b, today) { return is_overdue(b, today) }
   a.expected_on < b.expected_on or (a.expected_on == b.expected_on and a.id.value <= b.id.value)
 }
 
-spec fn is_late(order: Order, today: Day) -> Bool {
+spec fn is_overdue(order: Order, today: Day) -> Bool {
   order.status is :on_order and today > order.expected_on
 }
 

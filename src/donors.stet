@@ -6,7 +6,7 @@ import server/db { Tx }
 import server/http { SignedIn }
 import server/verbs { Verbs }
 import ./access { ChainId, PartId, PositionId, VehicleId }
-import ./advice { Candidate, Grounding, OwnOrder }
+import ./advice { Candidate, Grounding, Replacement }
 import ./board { Board }
 import ./calendar { Day, Now, WorkMinutes }
 import ./chains
@@ -63,21 +63,17 @@ fn candidates(edit tx: Tx, chain_id: ChainId, part_ids: [PartId], today: Day) ->
   })
 }
 
-fn own_orders(board: Board, chain_id: ChainId) -> List<OwnOrder> {
-  var own = List<OwnOrder>()
-  for (order, goes_to) in board.directed_orders() {
+// Returns the chain's own orders, and those that are waiting to join a chain at some position.
+fn replacements(board: Board, chain_id: ChainId) -> List<Replacement> {
+  var found = List<Replacement>()
+  for (order, goes_to) in take board.directed_orders() {
     joins_at = if order.owner() is none { order.named_position_id } else { none }
-    if order.owner() != chain_id and joins_at is none { continue }
-    own.push(OwnOrder {
-      part_id: order.part_id,
-      has_arrived: order.status is :delivered,
-      expected_on: order.expected_on.day_number(),
-      goes_to,
-      joins_at,
-    })
+    if order.owner() == chain_id or joins_at is not none {
+      found.push(Replacement { order, goes_to, joins_at })
+    }
   }
 
-  own
+  found
 }
 
 fn groundings(board: Board, now: Now) -> List<Grounding> {
@@ -113,7 +109,7 @@ fn list_donors(_: SignedIn<Text>, edit tx: Tx, id: ChainId, wanted: Wanted) -> D
     chain_id: chain.id,
     vehicle_id: gap.vehicle_id,
     fits: gap.fits,
-    orders: own_orders(board, chain.id),
+    replacements: replacements(board, chain.id),
     groundings: groundings(board, now),
     now,
   }

@@ -13,9 +13,11 @@ fn ready_by(order: Order, install_minutes: WorkMinutes, now: Now) -> DayNumber? 
     can_install_by(order, install_minutes, now, day) == (result is some(first) and first <= day)
   }
 
-  if order.is_overdue(now.today) { return none }
-  if order.status is :delivered { return now.job_ends_on(install_minutes) }
-  calendar.job_ends_on(after: order.expected_on.day_number(), minutes: install_minutes)
+  match order.stage(now.today) {
+    :arrived => now.job_ends_on(install_minutes)
+    :expected => calendar.job_ends_on(order.expected_on.day_number(), install_minutes)
+    :overdue => none
+  }
 }
 
 // The same for the part that's directed to one of the board's gaps, if any is.

@@ -24,7 +24,8 @@ data Coming is Json {
 
 fn coming(order: Order, today: Day) -> Coming {
   Order { id, reference, part_id, status, expected_on, .. } = order
-  Coming { id, reference, part_id, status, expected_on, is_overdue: order.is_overdue(today) }
+  is_overdue = order.stage(today) is :overdue
+  Coming { id, reference, part_id, status, expected_on, is_overdue }
 }
 
 data GapView is Json {

@@ -17,13 +17,11 @@ pub data OpenChain is Row {
 // Returns the open chain that an order for this position is meant for. The gap may have moved on
 // by now, and several chains may have come through, so it prefers one that can use the part.
 pub fn chain_through(edit tx: Tx, position_id: PositionId, part_id: PartId) -> OpenChain? {
-  not_overdue = orders.waiting().where("status = 'delivered' or expected_on >= {calendar.today()}")
-
   // It compares arrays, since for an `exists` Postgres may join every order to every position.
   passing = tx.all<OpenChain>("""
     select gap.chain_id, gap.id as end_id, {part_id} = any(gap.fits) as part_fits,
       gap.fits && array(
-        select own.part_id from {not_overdue} own
+        select own.part_id from {orders.not_overdue(calendar.today())} own
         where own.reserved_for = gap.chain_id or (own.reserved_for is null and own.chain_id = gap.chain_id)
       ) as has_order
     from {positions.rows()} gap

@@ -39,7 +39,18 @@ pub fn Order.check_waiting(self) {
   }
 }
 
-pub fn Order.is_overdue(self, today: Day) -> Bool { @status is :on_order and @expected_on < today }
+// Whether a waiting order's part is here, is still to come, or should have come and may be lost.
+pub type Stage = arrived | expected | overdue
+
+pub fn Order.stage(self, today: Day) -> Stage {
+  if @status is :delivered { return :arrived }
+  if @status is :on_order and @expected_on < today { :overdue } else { :expected }
+}
+
+// The waiting orders whose stage isn't overdue, for a statement that can't load them all.
+pub fn not_overdue(today: Day) -> sql.Rows<Order> {
+  waiting().where("status = 'delivered' or expected_on >= {today}")
+}
 
 pub fn find(edit tx: Tx, id: OrderId) -> Order {
   tx.find<Order>(access.orders(), id) else fail error.not_found("There's no such order.")

@@ -1,12 +1,11 @@
 // Decides which gap each ordered part goes to. Nothing of this is stored, so it can't go stale.
 import ./access { ChainId, PartId }
+import ./orders { Stage }
 
 part shelf, proofs/shelf
 
 // An open chain's empty position.
 pub data Need { chain_id: ChainId, fits: Set<PartId> }
-
-pub type Stage = arrived | expected | overdue
 
 // The part of an order that's neither installed nor canceled.
 pub data Supply { part_id: PartId, chain_id: ChainId?, stage: Stage }
