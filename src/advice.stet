@@ -13,12 +13,11 @@ pub data Replacement {
   joins_at: PositionId?,  // none if it's the chain's own already
 }
 
-// A gap anywhere in the fleet, which keeps its vehicle off the road.
-pub data Grounding {
+// A gap anywhere in the fleet, as the forecast sees it.
+pub data FleetGap {
   vehicle_id: VehicleId,
-  due_out_on: DayNumber?,
   ready_by: DayNumber?,
-  spare: PartId?,  // the part that it's getting, unless that's its chain's own
+  needed_spare: PartId?,  // the spare that it's getting, if its vehicle's next trip is in time
 }
 
 pub data Request {
@@ -26,7 +25,7 @@ pub data Request {
   vehicle_id: VehicleId,
   fits: List<PartId>,
   replacements: List<Replacement>,
-  groundings: List<Grounding>,
+  gaps: List<FleetGap>,
   now: Now,
 }
 
@@ -135,9 +134,9 @@ type Waits = Map<VehicleId, DayNumber>
 
 spec fn are_longest_waits(request: Request, waits: Waits) -> Bool {
   every vehicle_id, day in waits {
-    any gap in request.groundings { gap.vehicle_id == vehicle_id and gap.ready_by == day }
+    any gap in request.gaps { gap.vehicle_id == vehicle_id and gap.ready_by == day }
   }
-    and every gap in request.groundings {
+    and every gap in request.gaps {
       if gap.ready_by is some(day) { waits.get(gap.vehicle_id) is some(last) and last >= day }
     }
 }
@@ -146,7 +145,7 @@ fn longest_waits(request: Request) -> Waits {
   claim are_longest_waits(request, result)
 
   var waits = Map<VehicleId, DayNumber>()
-  for gap in request.groundings {
+  for gap in request.gaps {
     day = gap.ready_by else continue
     waits[gap.vehicle_id] = max(day, waits.get(gap.vehicle_id) else day)
   }
@@ -164,30 +163,9 @@ fn needed_spares(request: Request) -> NeededSpares {
     }
   }
 
-  var not_in_time = Set<VehicleId>()
-  for gap in request.groundings {
-    is_ready = gap.ready_by is some(day) and gap.due_out_on is some(leaves_on) and day < leaves_on
-    if not is_ready { not_in_time.add(gap.vehicle_id) }
-  }
-
-  prove every vehicle_id: VehicleId {
-    not_in_time.has(vehicle_id) == not is_in_time(request, vehicle_id)
-  }
-
   var needed = Set<(VehicleId, PartId)>()
-  for at, gap in request.groundings {
-    invariant every vehicle_id: VehicleId {
-      every part_id: PartId {
-        needed.has((vehicle_id, part_id))
-          == (not not_in_time.has(vehicle_id) and any seen in 0..at {
-            request.groundings[seen].vehicle_id == vehicle_id
-              and request.groundings[seen].spare == part_id
-          })
-      }
-    }
-
-    part_id = gap.spare else continue
-    if not not_in_time.has(gap.vehicle_id) { needed.add((gap.vehicle_id, part_id)) }
+  for gap in request.gaps {
+    if gap.needed_spare is some(part_id) { needed.add((gap.vehicle_id, part_id)) }
   }
 
   needed
@@ -349,18 +327,8 @@ spec fn could_take_spare(request: Request, candidate: Candidate) -> Bool {
   any part_id in candidate.fits { depends_on_spare(request, candidate.vehicle_id, part_id) }
 }
 
-// The vehicle's next trip is in time, and one of its gaps is getting this part as a spare.
 spec fn depends_on_spare(request: Request, vehicle_id: VehicleId, part_id: PartId) -> Bool {
-  is_in_time(request, vehicle_id)
-    and any gap in request.groundings { gap.vehicle_id == vehicle_id and gap.spare == part_id }
-}
-
-spec fn is_in_time(request: Request, vehicle_id: VehicleId) -> Bool {
-  every gap in request.groundings {
-    if gap.vehicle_id == vehicle_id {
-      gap.due_out_on is some(leaves_on) and gap.ready_by is some(day) and day <= leaves_on - 1
-    }
-  }
+  any gap in request.gaps { gap.vehicle_id == vehicle_id and gap.needed_spare == part_id }
 }
 
 // `replaced_by` is the first day that's possible, and an order is asked for only if none will do.
@@ -435,14 +403,14 @@ spec fn is_never_stranded(request: Request, donor: Donor) -> Bool {
 }
 
 spec fn is_waiting_until(request: Request, candidate: Candidate, day: Int) -> Bool {
-  any gap in request.groundings {
+  any gap in request.gaps {
     gap.vehicle_id == candidate.vehicle_id and gap.ready_by is some(ready_by) and ready_by >= day
   }
 }
 
 // There's time to replace its part by the day that another gap on its vehicle is filled.
 spec fn loses_no_day(request: Request, candidate: Candidate) -> Bool {
-  any gap in request.groundings {
+  any gap in request.gaps {
     gap.vehicle_id == candidate.vehicle_id
       and gap.ready_by is some(day)
       and can_be_replaced_by(request, candidate, day)

@@ -13,7 +13,7 @@ fn gap_with(orders: [Replacement], minutes_left: MinutesLeft = 12 * 60) -> Reque
     vehicle_id: VehicleId(0),
     fits: [PartId(1)],
     replacements: orders,
-    groundings: [],
+    gaps: [],
     now: Now { today: Date.from_day_number(day_0 + today), minutes_left },
   }
 }
@@ -132,14 +132,13 @@ expect recommend(gap_with([]), []).is_empty()
 // ## Vehicles that are already grounded
 // A donor's replacement could be installed by day 106, unless it's a long job.
 fn with_gaps(gaps: [(Int, DayNumber?)]) -> Request {
-  groundings = gaps.map(((id, ready_by)) => Grounding {
+  listed = gaps.map(((id, ready_by)) => FleetGap {
     vehicle_id: VehicleId(id),
-    due_out_on: none,
     ready_by: ready_by.map(day => day_0 + day),
-    spare: none,
+    needed_spare: none,
   })
 
-  Request { ..gap_with([order(105)]), groundings }
+  Request { ..gap_with([order(105)]), gaps: listed }
 }
 
 fn is_grounded_by(gaps: [(Int, DayNumber?)], install: WorkMinutes = 60) -> Bool {

@@ -6,11 +6,11 @@ import server/db { Tx }
 import server/http { SignedIn }
 import server/verbs { Verbs }
 import ./access { ChainId, PartId, PositionId, VehicleId }
-import ./advice { Candidate, Grounding, Replacement }
+import ./advice { Candidate, FleetGap, Replacement }
 import ./board { Board }
 import ./calendar { Day, Now, WorkMinutes }
 import ./chains
-import ./forecast
+import ./forecast { Forecast }
 import ./parts { LeadDays }
 import ./positions { Place }
 import ./trips
@@ -76,12 +76,11 @@ fn replacements(board: Board, chain_id: ChainId) -> List<Replacement> {
   found
 }
 
-fn groundings(board: Board, now: Now) -> List<Grounding> {
-  List.filled_by(board.gaps.size, at => Grounding {
-    vehicle_id: board.gaps[at].vehicle_id,
-    due_out_on: board.gaps[at].due_out_on.map(day => day.day_number()),
-    ready_by: forecast.gap_ready_by(board, at, now),
-    spare: board.spare_for(at),
+fn fleet_gaps(expected: Forecast, now: Now) -> List<FleetGap> {
+  List.filled_by(expected.board.gaps.size, at => FleetGap {
+    vehicle_id: expected.board.gaps[at].vehicle_id,
+    ready_by: forecast.gap_ready_by(expected.board, at, now),
+    needed_spare: expected.needed_spare(at),
   })
 }
 
@@ -104,13 +103,13 @@ fn list_donors(_: SignedIn<Text>, edit tx: Tx, id: ChainId, wanted: Wanted) -> D
   chain = chains.find(edit tx, id)
   gap = chain.gap(edit tx)
   now = calendar.now()
-  board = Board.load(edit tx, now.today)
+  expected = Forecast.of(Board.load(edit tx, now.today), now)
   request = advice.Request {
     chain_id: chain.id,
     vehicle_id: gap.vehicle_id,
     fits: gap.fits,
-    replacements: replacements(board, chain.id),
-    groundings: groundings(board, now),
+    replacements: replacements(expected.board, chain.id),
+    gaps: fleet_gaps(expected, now),
     now,
   }
 

@@ -1,9 +1,9 @@
 // Works out when each gap on the board will be filled, and so which trips are at risk.
 import json { Json }
 import time { DayNumber }
-import ./access { ChainId, OrderId, VehicleId }
+import ./access { ChainId, OrderId, PartId, VehicleId }
 import ./board { Board }
-import ./calendar { Now, WorkMinutes }
+import ./calendar { Day, Now, WorkMinutes }
 import ./orders { Order }
 import ./trips { Trip }
 
@@ -29,8 +29,8 @@ pub fn gap_ready_by(board: Board, at: Size, now: Now) -> DayNumber? {
   ready_by(board.orders[try board.matching.supply_of[at]], board.gaps[at].install_minutes, now)
 }
 
-fn is_late(ready_on: DayNumber?, trip: Trip) -> Bool {
-  ready_on is not some(day) or day >= trip.leaves_on.day_number()
+fn is_late(ready_on: DayNumber?, leaves_on: Day) -> Bool {
+  ready_on is not some(day) or day >= leaves_on.day_number()
 }
 
 pub type Forecast {
@@ -79,7 +79,6 @@ fn is_later(a: DayNumber?, b: DayNumber?) -> Bool {
 pub type Outlook = ready | in_time | at_risk
 pub Outlook is Json
 
-// A vehicle's gaps can all be worked on at once, so only its slowest matters.
 pub fn Forecast.outlook(self, trip: Trip) -> Outlook {
   claim (result is :ready) == not has_gap(@board, trip)
   claim (result is :at_risk) == not can_leave(@board, @now, trip)
@@ -103,8 +102,26 @@ pub fn Forecast.outlook(self, trip: Trip) -> Outlook {
     }
   }
 
-  slowest = @slowest_gap.get(trip.vehicle_id) else return :ready
-  if is_late(gap_ready_by(@board, slowest, @now), trip) { :at_risk } else { :in_time }
+  @outlook_on(trip.vehicle_id, trip.leaves_on)
+}
+
+// A vehicle's gaps can all be worked on at once, so only its slowest matters.
+fn Forecast.outlook_on(self, vehicle_id: VehicleId, leaves_on: Day) -> Outlook {
+  slowest = @slowest_gap.get(vehicle_id) else return :ready
+  if is_late(gap_ready_by(@board, slowest, @now), leaves_on) { :at_risk } else { :in_time }
+}
+
+// Returns the part that one of the board's gaps is getting, if that's a spare and the next trip of
+// its vehicle is in time. That trip then depends on it.
+pub fn Forecast.needed_spare(self, at: Size) -> PartId? {
+  require at < @board.gaps.size
+  claim every part_id: PartId {
+    (result == part_id) == depends_on_spare(@board, at, @now, part_id)
+  }
+
+  gap = @board.gaps[at]
+  if @outlook_on(gap.vehicle_id, try gap.due_out_on) is not :in_time { return none }
+  @board.spare_for(at)
 }
 
 pub fn Forecast.late_chains(self, trip: Trip) -> List<ChainId> {
@@ -118,7 +135,8 @@ pub fn Forecast.late_chains(self, trip: Trip) -> List<ChainId> {
 
   var late = List<ChainId>()
   for at, gap in @board.gaps {
-    if gap.vehicle_id == trip.vehicle_id and is_late(gap_ready_by(@board, at, @now), trip) {
+    if gap.vehicle_id == trip.vehicle_id
+        and is_late(gap_ready_by(@board, at, @now), trip.leaves_on) {
       late.push(gap.chain_id)
     }
   }
@@ -180,7 +198,7 @@ pub fn Forecast.offers(self, at: Size, booked: [Trip]) -> List<Offer> {
 
   // A part that's in time for any of the trips that it's late for is in time for the last of them.
   last_missed = booked
-      .filter(trip => trip.vehicle_id == gap.vehicle_id and is_late(ready_on, trip))
+      .filter(trip => trip.vehicle_id == gap.vehicle_id and is_late(ready_on, trip.leaves_on))
       .max_by(trip => trip.leaves_on.day_number())
     else return []
   prove every order in @board.orders {
@@ -198,7 +216,7 @@ pub fn Forecast.offers(self, at: Size, booked: [Trip]) -> List<Offer> {
     }
 
     day = ready_by(order, gap.install_minutes, @now) else continue
-    if gap.fits.has(order.part_id) and not is_late(day, last_missed) {
+    if gap.fits.has(order.part_id) and not is_late(day, last_missed.leaves_on) {
       offers.push(Offer { order, ready_by: day, goes_to: @board.matching.need_of[index] })
     }
   }
@@ -239,6 +257,22 @@ spec fn can_leave(board: Board, now: Now, trip: Trip) -> Bool {
 
 spec fn has_gap(board: Board, trip: Trip) -> Bool {
   any gap in board.gaps { gap.vehicle_id == trip.vehicle_id }
+}
+
+// This gap is getting the part from an order that isn't its chain's own, and every gap on its
+// vehicle will be ready before that's next due out.
+spec fn depends_on_spare(board: Board, at: Int, now: Now, part_id: PartId) -> Bool {
+  board.gaps.get(at) is some(gap)
+    and board.matching.supply_of.get(at) is some(some(index))
+    and board.orders.get(index) is some(order)
+    and order.part_id == part_id
+    and (order.reserved_for else order.chain_id) != gap.chain_id
+    and gap.due_out_on is some(leaves_on)
+    and every other in 0..board.gaps.size {
+      if board.gaps[other].vehicle_id == gap.vehicle_id {
+        is_ready_by(board, other, now, leaves_on.day_number() - 1)
+      }
+    }
 }
 
 // The order fits the gap, and could be installed in time for a trip that the gap is late for.
