@@ -20,6 +20,7 @@ pub data FleetGap {
   needed_spare: PartId?,  // the spare that it's getting, if its vehicle's next trip is in time
 }
 
+// The gap that needs a donor, and all that bears on the choice.
 pub data Request {
   chain_id: ChainId,
   vehicle_id: VehicleId,
@@ -29,6 +30,7 @@ pub data Request {
   now: Now,
 }
 
+// A position that holds a part, on a vehicle that may lend.
 pub data Candidate {
   position_id: PositionId,
   vehicle_id: VehicleId,
@@ -41,6 +43,7 @@ pub data Candidate {
   is_on_other_chain: Bool,  // whether another open chain has been through it
 }
 
+// A candidate, with what it would mean to borrow from it.
 pub data Donor {
   candidate: Candidate,
   replaced_by: Int,        // the day by whose end its replacement could be installed
@@ -48,22 +51,142 @@ pub data Donor {
   already_grounded: Bool,  // whether its vehicle is waiting for another part until then anyway
 }
 
-// Returns the day that an order's part will be here. An overdue one may never come.
-fn Replacement.comes_on(self, today: Day) -> DayNumber? {
-  match @order.stage(today) {
-    :arrived => today.day_number()
-    :expected => @order.expected_on.day_number()
-    :overdue => none
+// Returns the donors for a gap, best first. The numbered rules are those of NOTES.md.
+pub fn recommend(request: Request, candidates: [Candidate]) -> List<Donor> {
+  // Rule 3, and a vehicle is never advised to lend to itself.
+  claim every donor in result {
+    candidates.has(donor.candidate)
+      and request.fits.has(donor.candidate.part_id)
+      and donor.candidate.vehicle_id != request.vehicle_id
+  }
+
+  // Rule 8.
+  claim every donor in result {
+    if donor.candidate.due_out_on is some(due_out_on) { donor.replaced_by < due_out_on }
+  }
+
+  // The harm behind rule 8, stated without `replaced_by`: no donor goes out with a hole in it.
+  claim every donor in result { is_never_stranded(request, donor) }
+
+  // The first limit on donors in README.md, which rule 9 needs.
+  claim every donor in result { not could_miss_new_order(request, donor.candidate) }
+
+  // The second limit on donors.
+  claim every donor in result { not could_take_spare(request, donor.candidate) }
+
+  // The rules for `replaced_by` and `needs_order`, which are neither too hopeful nor too cautious.
+  claim every donor in result { is_exact(request, donor) }
+
+  // Rule 10's mark.
+  claim every donor in result {
+    donor.already_grounded == is_waiting_until(request, donor.candidate, donor.replaced_by)
+  }
+
+  // Rule 10's order, and the order within each of its groups.
+  claim every later in 0..result.size {
+    every at in 0..later { may_precede(result[at], result[later]) }
+  }
+
+  // The harm behind rule 10, stated without the mark: the first choice loses no day on the road, if
+  // any need not.
+  claim if any donor in result { loses_no_day(request, donor.candidate) } {
+    loses_no_day(request, result[0].candidate)
+  }
+
+  // No position that those rules allow is left out, or listed twice.
+  claim every candidate in candidates {
+    if can_lend(request, candidate) {
+      any donor in result { donor.candidate == candidate }
+    }
+  }
+
+  claim result.size == candidates.count(candidate => can_lend(request, candidate))
+
+  survey = Survey.of(request)
+  donors = candidates.filter_map(candidate => {
+    donor = survey.assess(request, candidate)
+    if survey.objection(request, donor) is none { donor } else { none }
+  })
+
+  donors.sorted_by(donor => donor.rank())
+}
+
+// Why a position isn't listed. The only other reasons are that it's empty, or that its vehicle may
+// not lend, and then it isn't a Candidate.
+type Objection = does_not_fit | same_vehicle | due_out_first | may_lose_new_order | may_take_spare
+
+fn Survey.objection(self, request: Request, donor: Donor) -> Objection? {
+  proved require describes(self, request) and is_exact(request, donor)
+  claim (result is none) == can_lend(request, donor.candidate)
+
+  candidate = donor.candidate
+  if not request.fits.has(candidate.part_id) { return :does_not_fit }
+  if candidate.vehicle_id == request.vehicle_id { return :same_vehicle }
+
+  // This also covers a vehicle that's out now, and a donor that a slow order hides.
+  if candidate.due_out_on is some(day) and day <= donor.replaced_by { return :due_out_first }
+
+  // After the borrowing, a diverted order would fit the chain's gap. A new order would then pass
+  // over this chain for another that has been through the donor, and has none.
+  if donor.needs_order
+      and candidate.is_on_other_chain
+      and candidate.kinds().any(kind => @diverted.has(kind)) {
+    return :may_lose_new_order
+  }
+
+  // Its new gap would be due out with the others on its vehicle, and could get a spare of theirs.
+  if candidate.fits.any(part_id => @needed_spares.has((candidate.vehicle_id, part_id))) {
+    return :may_take_spare
+  }
+
+  none
+}
+
+// Works out what borrowing from a candidate would mean, whether or not that's advisable.
+fn Survey.assess(self, request: Request, candidate: Candidate) -> Donor {
+  proved require describes(self, request)
+  claim result.candidate == candidate and is_exact(request, result)
+  claim if candidate.due_out_on is some(day) and result.replaced_by < day {
+    is_never_stranded(request, result)
+  }
+
+  claim result.already_grounded == is_waiting_until(request, candidate, result.replaced_by)
+
+  ordered = candidate.kinds().filter_map(kind => @first_arrival.get(kind)).min()
+  prove (ordered is not none) == has_order(request, candidate)
+  arrives_on = ordered else (request.now.today.day_number() + candidate.lead_days)
+  removed_on = request.now.job_ends_on(candidate.removal_minutes)
+
+  // A part may come late in the day, so its installation is counted from the next morning.
+  prove every day: Int {
+    can_start_on(request, candidate, day) == (day > max(arrives_on, removed_on))
+  }
+
+  prove can_start_on(request, candidate, max(arrives_on, removed_on) + 1)
+  replaced_by = calendar.job_ends_on(max(arrives_on, removed_on), candidate.install_minutes)
+  Donor {
+    candidate,
+    replaced_by,
+    needs_order: ordered is none,
+    already_grounded: @waits_until.get(candidate.vehicle_id) is some(day) and day >= replaced_by,
   }
 }
 
-fn Replacement.is_diverted(self, request: Request) -> Bool {
-  @goes_to is some(chain_id) and chain_id != request.chain_id
+// The lowest is the best: already grounded, then no trip or else the latest, then the least work.
+fn Donor.rank(self) -> (Bool, Bool, Int, Int) {
+  match @candidate.due_out_on {
+    none => (not @already_grounded, false, 0, @candidate.removal_minutes)
+    some(day) => (not @already_grounded, true, -day, @candidate.removal_minutes)
+  }
 }
 
-// Returns the day that it can be counted on. A diverted one may be installed in that other gap.
-fn Replacement.available_on(self, request: Request) -> DayNumber? {
-  if @is_diverted(request) { none } else { @comes_on(request.now.today) }
+// ## The survey
+// A request's orders and gaps, summed up once so that no candidate has to search through them.
+type Survey {
+  first_arrival: Map<OrderKind, DayNumber>,  // of the orders that can be counted on
+  diverted: Set<OrderKind>,  // coming, but directed to other gaps
+  waits_until: Map<VehicleId, DayNumber>,  // the last day that it's known to be waiting for a part
+  needed_spares: Set<(VehicleId, PartId)>,
 }
 
 // Orders of one kind have the same part and the same `joins_at`, so they suit the same donors.
@@ -81,58 +204,77 @@ fn Candidate.kinds(self) -> List<OrderKind> {
     + @fits.map(part_id => OrderKind { part_id, joins_at: @position_id })
 }
 
-// For each kind of order that can be counted on, the day that the first of them will be here.
-type Arrivals = Map<OrderKind, DayNumber>
+// Returns the day that its part will be here. An overdue one may never come.
+fn Replacement.comes_on(self, today: Day) -> DayNumber? {
+  match @order.stage(today) {
+    :arrived => today.day_number()
+    :expected => @order.expected_on.day_number()
+    :overdue => none
+  }
+}
 
-spec fn are_first_arrivals(request: Request, arrivals: Arrivals) -> Bool {
+fn Replacement.is_diverted(self, request: Request) -> Bool {
+  @goes_to is some(chain_id) and chain_id != request.chain_id
+}
+
+fn Survey.of(request: Request) -> Survey {
+  claim describes(result, request)
+
+  var first_arrival = Map<OrderKind, DayNumber>(), diverted = Set<OrderKind>()
+  for replacement in request.replacements {
+    day = replacement.comes_on(request.now.today) else continue
+    kind = replacement.kind()
+    if replacement.is_diverted(request) {
+      diverted.add(kind)
+    } else {
+      first_arrival[kind] = min(day, first_arrival.get(kind) else day)
+    }
+  }
+
+  var waits_until = Map<VehicleId, DayNumber>(), needed_spares = Set<(VehicleId, PartId)>()
+  for gap in request.gaps {
+    if gap.ready_by is some(day) {
+      waits_until[gap.vehicle_id] = max(day, waits_until.get(gap.vehicle_id) else day)
+    }
+
+    if gap.needed_spare is some(part_id) { needed_spares.add((gap.vehicle_id, part_id)) }
+  }
+
+  Survey { first_arrival, diverted, waits_until, needed_spares }
+}
+
+spec fn describes(survey: Survey, request: Request) -> Bool {
+  are_first_arrivals(survey.first_arrival, request)
+    and are_diverted(survey.diverted, request)
+    and are_longest_waits(survey.waits_until, request)
+    and are_needed(survey.needed_spares, request)
+}
+
+spec fn are_first_arrivals(arrivals: Map<OrderKind, DayNumber>, request: Request) -> Bool {
   every kind, day in arrivals {
     any replacement in request.replacements {
-      replacement.kind() == kind and replacement.available_on(request) == day
+      replacement.kind() == kind
+        and not replacement.is_diverted(request)
+        and replacement.comes_on(request.now.today) == day
     }
   }
     and every replacement in request.replacements {
-      if replacement.available_on(request) is some(day) {
+      if not replacement.is_diverted(request)
+          and replacement.comes_on(request.now.today) is some(day) {
         arrivals.get(replacement.kind()) is some(first) and first <= day
       }
     }
 }
 
-fn first_arrivals(request: Request) -> Arrivals {
-  claim are_first_arrivals(request, result)
-
-  var arrivals = Map<OrderKind, DayNumber>()
-  for replacement in request.replacements {
-    day = replacement.available_on(request) else continue
-    arrivals[replacement.kind()] = min(day, arrivals.get(replacement.kind()) else day)
-  }
-
-  arrivals
-}
-
-// The kinds of order that are coming, but are directed to other gaps.
-type Diverted = Set<OrderKind>
-
-fn diverted_kinds(request: Request) -> Diverted {
-  claim every kind: OrderKind {
-    result.has(kind) == any replacement in request.replacements {
+spec fn are_diverted(diverted: Set<OrderKind>, request: Request) -> Bool {
+  every kind: OrderKind {
+    diverted.has(kind) == any replacement in request.replacements {
       replacement.kind() == kind and is_going_elsewhere(replacement, request)
     }
   }
-
-  var diverted = Set<OrderKind>()
-  for replacement in request.replacements {
-    if replacement.is_diverted(request) and replacement.comes_on(request.now.today) is not none {
-      diverted.add(replacement.kind())
-    }
-  }
-
-  diverted
 }
 
-// For each vehicle, the last day that it's known to be waiting for a part.
-type Waits = Map<VehicleId, DayNumber>
-
-spec fn are_longest_waits(request: Request, waits: Waits) -> Bool {
+spec fn are_longest_waits(waits: Map<VehicleId, DayNumber>, request: Request) -> Bool {
   every vehicle_id, day in waits {
     any gap in request.gaps { gap.vehicle_id == vehicle_id and gap.ready_by == day }
   }
@@ -141,155 +283,12 @@ spec fn are_longest_waits(request: Request, waits: Waits) -> Bool {
     }
 }
 
-fn longest_waits(request: Request) -> Waits {
-  claim are_longest_waits(request, result)
-
-  var waits = Map<VehicleId, DayNumber>()
-  for gap in request.gaps {
-    day = gap.ready_by else continue
-    waits[gap.vehicle_id] = max(day, waits.get(gap.vehicle_id) else day)
-  }
-
-  waits
-}
-
-// The spares that are going to each vehicle whose next trip is in time.
-type NeededSpares = Set<(VehicleId, PartId)>
-
-fn needed_spares(request: Request) -> NeededSpares {
-  claim every vehicle_id: VehicleId {
+spec fn are_needed(spares: Set<(VehicleId, PartId)>, request: Request) -> Bool {
+  every vehicle_id: VehicleId {
     every part_id: PartId {
-      result.has((vehicle_id, part_id)) == depends_on_spare(request, vehicle_id, part_id)
+      spares.has((vehicle_id, part_id)) == depends_on_spare(request, vehicle_id, part_id)
     }
   }
-
-  var needed = Set<(VehicleId, PartId)>()
-  for gap in request.gaps {
-    if gap.needed_spare is some(part_id) { needed.add((gap.vehicle_id, part_id)) }
-  }
-
-  needed
-}
-
-// A part may come late in the day, so its installation is counted from the next morning.
-fn assess(request: Request, arrivals: Arrivals, waits: Waits, candidate: Candidate) -> Donor {
-  proved require are_first_arrivals(request, arrivals) and are_longest_waits(request, waits)
-  claim result.candidate == candidate and is_exact(request, result)
-  claim if result.is_suitable(request) { is_never_stranded(request, result) }
-  claim result.already_grounded == is_waiting_until(request, candidate, result.replaced_by)
-
-  ordered = candidate.kinds().filter_map(kind => arrivals.get(kind)).min()
-  arrives_on = ordered else (request.now.today.day_number() + candidate.lead_days)
-  removed_on = request.now.job_ends_on(candidate.removal_minutes)
-  can_start_after = max(arrives_on, removed_on)
-  prove can_start_on(request, candidate, can_start_after + 1)
-  replaced_by = calendar.job_ends_on(after: can_start_after, minutes: candidate.install_minutes)
-  Donor {
-    candidate,
-    replaced_by,
-    needs_order: ordered is none,
-    already_grounded: waits.get(candidate.vehicle_id) is some(until) and until >= replaced_by,
-  }
-}
-
-fn Donor.is_suitable(self, request: Request) -> Bool {
-  request.fits.has(@candidate.part_id)
-    and @candidate.vehicle_id != request.vehicle_id
-    and (@candidate.due_out_on is not some(due_out_on) or @replaced_by < due_out_on)
-}
-
-// After the borrowing, a diverted order would fit the chain's gap. A new order would then pass over
-// this chain for another that has been through the donor, and has none.
-fn Donor.may_lose_new_order(self, diverted: Diverted) -> Bool {
-  @needs_order
-    and @candidate.is_on_other_chain
-    and @candidate.kinds().any(kind => diverted.has(kind))
-}
-
-// Its new gap would be due out with the others on its vehicle, and could get a spare of theirs.
-fn Donor.may_take_spare(self, needed: NeededSpares) -> Bool {
-  @candidate.fits.any(part_id => needed.has((@candidate.vehicle_id, part_id)))
-}
-
-// The lowest is the best: already grounded, then no trip or else the latest, then the least work.
-fn Donor.rank(self) -> (Bool, Bool, Int, Int) {
-  match @candidate.due_out_on {
-    none => (not @already_grounded, false, 0, @candidate.removal_minutes)
-    some(day) => (not @already_grounded, true, -day, @candidate.removal_minutes)
-  }
-}
-
-// Returns the donors for a gap, best first.
-pub fn recommend(request: Request, candidates: [Candidate]) -> List<Donor> {
-  claim every donor in result {
-    candidates.has(donor.candidate)
-      and request.fits.has(donor.candidate.part_id)
-      and donor.candidate.vehicle_id != request.vehicle_id
-  }
-
-  claim every donor in result {
-    if donor.candidate.due_out_on is some(due_out_on) { donor.replaced_by < due_out_on }
-  }
-
-  // The harm, stated without `assess`: no donor is left to go out with a hole in it.
-  claim every donor in result { is_never_stranded(request, donor) }
-
-  // No donor could lose its new order to another chain, or take a spare that its trip depends on.
-  claim every donor in result { not could_miss_new_order(request, donor.candidate) }
-  claim every donor in result { not could_take_spare(request, donor.candidate) }
-
-  // With or without a trip, a donor's advice is neither too hopeful nor too cautious.
-  claim every donor in result { is_exact(request, donor) }
-
-  claim every donor in result {
-    donor.already_grounded == is_waiting_until(request, donor.candidate, donor.replaced_by)
-  }
-
-  claim every later in 0..result.size {
-    every at in 0..later {
-      result[at].already_grounded or not result[later].already_grounded
-    }
-  }
-
-  // The harm, stated without the mark: the first choice loses no day on the road, if any need not.
-  claim if any donor in result { loses_no_day(request, donor.candidate) } {
-    loses_no_day(request, result[0].candidate)
-  }
-
-  // No suitable donor is left out or listed twice, and they're in order.
-  claim every candidate in candidates {
-    if can_lend(request, candidate) {
-      any donor in result { donor.candidate == candidate }
-    }
-  }
-
-  claim result.size == candidates.count(candidate => can_lend(request, candidate))
-  claim every at in 1..result.size { may_precede(result[at - 1], result[at]) }
-
-  arrivals = first_arrivals(request)
-  diverted = diverted_kinds(request)
-  waits = longest_waits(request)
-  needed = needed_spares(request)
-  donors = candidates.map(candidate => assess(request, arrivals, waits, candidate))
-  prove every donor in donors {
-    donor.may_lose_new_order(diverted) == could_miss_new_order(request, donor.candidate)
-      and donor.may_take_spare(needed) == could_take_spare(request, donor.candidate)
-  }
-
-  prove every at in 0..donors.size {
-    can_lend(request, candidates[at])
-      == (donors[at].is_suitable(request)
-        and not donors[at].may_lose_new_order(diverted)
-        and not donors[at].may_take_spare(needed))
-  }
-
-  donors
-    .filter(donor => {
-      donor.is_suitable(request)
-        and not donor.may_lose_new_order(diverted)
-        and not donor.may_take_spare(needed)
-    })
-    .sorted_by(donor => donor.rank())
 }
 
 // ## The rules of NOTES.md, which call none of the code above

@@ -221,6 +221,13 @@ pub fn Forecast.offers(self, at: Size, booked: [Trip]) -> List<Offer> {
     }
   }
 
+  // This step only keeps the proof of their order quick.
+  prove every a in offers {
+    every b in offers {
+      if a.rank() <= b.rank() { may_precede(a, b) }
+    }
+  }
+
   offers.sorted_by(offer => offer.rank())
 }
 
