@@ -221,14 +221,14 @@ pub fn Forecast.offers(self, at: Size, booked: [Trip]) -> List<Offer> {
     }
   }
 
+  best_first = offers.sorted_by(offer => offer.rank())
+
   // This step only keeps the proof of their order quick.
-  prove every a in offers {
-    every b in offers {
-      if a.rank() <= b.rank() { may_precede(a, b) }
-    }
+  prove every index in 1..best_first.size {
+    best_first[index - 1].rank() <= best_first[index].rank()
   }
 
-  offers.sorted_by(offer => offer.rank())
+  best_first
 }
 
 // ## The rules of NOTES.md, which call none of the code above
