@@ -4,45 +4,38 @@
 Postgres plans a statement by what its tables held when they were last analyzed, which lags behind a
 backlog that's entered at once. So the work is timed after each step, before and after an analysis.
 """
-from served import quickly, run_sql, running_server
+from loads import FITS, MONTHS_OF_TRIPS, chains, fits, load, parts, positions, vehicles
+from served import quickly, running_server
 
 TABLES = "part vehicle position fit trip chain borrowing installation purchase_order".split()
 
 
 def add_positions(first, last):
-    return f"""
-    insert into position (vehicle_id, name, part_id, removal_minutes, install_minutes)
-      select 1 + n % 500, n, 20, 60, 60 from generate_series({first}, {last}) n;
-    insert into fit select id, n from position, generate_series(1, 20) n where id >= {first};
-    """
+    added = positions(last, vehicle="1 + n % 500", holds=20, first=first)
+    return [added, fits(FITS, where=f"id >= {first}")]
 
 
-# Every part fits every position. The day's work keeps to positions 1 and 2.
-STEPS = [
-    """
-    insert into part (number, name, lead_days) select n, 'pump', n from generate_series(1, 20) n;
-    insert into vehicle (name, may_lend) select n, true from generate_series(1, 500) n;
-    """
-    + add_positions(1, 2),
-    add_positions(3, 19_900),
-    """
-    insert into trip (vehicle_id, leaves_on, returns_on)
-      select 1 + n % 500, current_date + 30 + n / 50, current_date + 40 + n / 50
-      from generate_series(1, 10000) n;
-    """,
-    """
-    insert into chain (origin_id, failed_part_id, note, logged_by)
-      select n, 20, '', 1 from generate_series(101, 2000) n;
+# Each of the new chains borrows once, from the position that's 2,000 further on.
+MOVE_GAPS = """
     insert into borrowing (chain_id, part_id, donor_id, recipient_id, logged_by)
       select id, 20, origin_id + 2000, origin_id, 1 from chain where origin_id > 100;
     update position set part_id = null, chain_id = borrowing.chain_id
-      from borrowing where donor_id = position.id and donor_id > 100;
-    """,
-    """
-    insert into purchase_order (reference, part_id, named_position_id, chain_id, expected_on, status, logged_by)
+      from borrowing where donor_id = position.id and donor_id > 100"""
+
+# The day's work has used some of the chains' ids, so these are looked up.
+ORDER_FOR_EACH_CHAIN = """
+    insert into purchase_order
+        (reference, part_id, named_position_id, chain_id, expected_on, status, logged_by)
       select id, 1 + id % 20, origin_id, id, current_date + 9, 'on_order', 1
-      from chain where origin_id > 100;
-    """,
+      from chain where origin_id > 100"""
+
+# Every part fits every position. The day's work keeps to positions 1 and 2.
+STEPS = [
+    [parts(FITS, lead_days="n"), vehicles(500), *add_positions(1, 2)],
+    add_positions(3, 19_900),
+    [MONTHS_OF_TRIPS],
+    [chains(2000, failed_part=20, first=101), MOVE_GAPS],
+    [ORDER_FOR_EACH_CHAIN],
 ]
 
 
@@ -64,9 +57,9 @@ def work_a_day():
 
 
 with running_server():
-    run_sql("".join(f"alter table {table} set (autovacuum_enabled = false);" for table in TABLES))
+    load(*(f"alter table {table} set (autovacuum_enabled = false)" for table in TABLES))
     for step in STEPS:
-        run_sql(step)
+        load(*step)
         work_a_day()
-        run_sql(f"analyze {', '.join(TABLES)};")
+        load(f"analyze {', '.join(TABLES)}")
         work_a_day()

@@ -6,38 +6,38 @@ which is the slowest case for directing them. Rows that only add bulk are copied
 """
 from concurrent.futures import ThreadPoolExecutor
 
-from served import call, expect, run_sql, running_server
+from loads import ANALYZE, FITS, GAPS, MONTHS_OF_TRIPS, POSITIONS
+from loads import chains, fits, gaps, load, orders, parts, positions, vehicles
+from served import call, expect, running_server
 
 
 def expect_over_quota(path, body):
     assert expect(409, "POST", path, body)["code"] == "over_quota"
 
 
-# One short of each quota. Chain 1 has gone back and forth between positions 1 and 2001. The orders
-# name position 1, and all join that chain with its last borrowing.
-BULK = """
-insert into part (number, name, lead_days) select n, 'pump', n from generate_series(1, 21) n;
-insert into vehicle (name, may_lend) select n, true from generate_series(1, 500) n;
-insert into trip (vehicle_id, leaves_on, returns_on)
-  select 1 + n % 500, current_date + 30 + n / 50, current_date + 40 + n / 50
-  from generate_series(1, 10000) n;
-insert into position (vehicle_id, name, part_id, removal_minutes, install_minutes)
-  select 1 + n % 499, n, 20, 1 + n % 600, 60 from generate_series(1, 19999) n;
-insert into fit select id, n from position, generate_series(1, 20) n;
-insert into chain (origin_id, failed_part_id, note, logged_by)
-  select n, 20, '', 1 from generate_series(1, 1999) n;
-insert into borrowing (chain_id, part_id, donor_id, recipient_id, logged_by)
-  select 1, 20, 1 + n % 2 * 2000, 2001 - n % 2 * 2000, 1 from generate_series(1, 999) n;
-update position set part_id = null, chain_id = id where id between 2 and 1999;
-update position set part_id = null, chain_id = 1 where id = 2001;
-insert into purchase_order (reference, part_id, named_position_id, expected_on, status, logged_by)
-  select n, 21, 1, current_date + 9, 'on_order', 1 from generate_series(1, 1999) n;
-analyze;
-"""
+# Chain 1 goes back and forth between positions 1 and 2001.
+BACK_AND_FORTH = """
+    insert into borrowing (chain_id, part_id, donor_id, recipient_id, logged_by)
+    select 1, 20, 1 + n % 2 * 2000, 2001 - n % 2 * 2000, 1 from generate_series(1, 999) n"""
+
+# One short of each quota. The orders name position 1, and all join chain 1 with its last borrowing.
+BULK = [
+    parts(FITS + 1, lead_days="n"),
+    vehicles(500),
+    MONTHS_OF_TRIPS,
+    positions(POSITIONS - 1, vehicle="1 + n % 499", holds=20, removal_minutes="1 + n % 600"),
+    fits(FITS),
+    chains(GAPS - 1, failed_part=20),
+    BACK_AND_FORTH,
+    gaps(GAPS - 1, first=2),
+    "update position set part_id = null, chain_id = 1 where id = 2001",
+    orders(1999, part=21, days=9, names=1),
+    ANALYZE,
+]
 
 
 def fill_quotas():
-    run_sql(BULK)
+    load(*BULK)
 
     position = {"part_id": 1, "fits": [1], "removal_minutes": 1, "install_minutes": 1}
     expect(201, "POST", "/vehicles/1/positions", {"name": "last", **position})

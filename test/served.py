@@ -1,4 +1,4 @@
-"""What the scripts share: they start the built server, call it, and copy rows in by psql."""
+"""Starts the built server for the scripts, and calls it."""
 import contextlib, json, os, subprocess, time, urllib.error, urllib.request
 
 TOKEN = "the-admin-token-for-this-script"
@@ -34,11 +34,6 @@ def quickly(status, method, path, body=None):
     reply = expect(status, method, path, body)
     assert time.monotonic() - started < MAX_SECONDS, f"{method} {path} was slow"
     return reply
-
-
-def run_sql(statements):
-    psql = ["psql", os.environ["DATABASE_URL"], "-q1", "-v", "ON_ERROR_STOP=1", "-f", "-"]
-    subprocess.run(psql, input=statements, text=True, check=True)
 
 
 def wait_for_server():
