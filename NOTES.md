@@ -65,7 +65,7 @@ None.
 
 ### Directing parts
 - An order is the own order of the chain that it's reserved for, or else of the chain that it joined. It's
-  a spare for every other gap, if its own chain has closed, can't use it or doesn't need it.
+  a spare if it's no open chain's own, doesn't fit that chain's gap, or isn't needed there.
 - A gap gets a delivered part, or else an order that isn't overdue, or else an overdue one. Of each kind, it
   gets its own before a spare, then the one with the earliest date, and then the oldest.
 - Spares go first to the most urgent gap. That's the one whose vehicle is due out soonest, even for a trip

@@ -17,8 +17,8 @@ Three kinds of people use it:
   *donor*, which is the position that lent. An installation or a repair closes the chain.
 - An *order* is for one part, and is *waiting* while that's on order or on the shelf. It's *overdue* if it
   isn't delivered and was expected before today.
-- An order that was placed or reserved for a chain is that chain's *own*. Any other is a *spare*. The
-  service *directs* each waiting part to at most one gap, and does so afresh after every change.
+- An order that was placed or reserved for a chain is that chain's *own*. To any other, it's a *spare*.
+  The service *directs* each waiting part to at most one gap, and does so afresh after every change.
 
 NOTES.md has the exact rules.
 
@@ -83,8 +83,8 @@ Installing it there closes the chain:
 ## Choosing a donor
 `GET /chains/:id/donors` lists the positions that can safely lend to a gap, best first. Each holds a part
 that fits, and is on another vehicle, which may lend and isn't due out before its replacement could be
-installed. So cancel any trip that a vehicle won't make. The best donors cost no days on the road, since
-their vehicles are waiting for another part anyway.
+installed. So cancel any trip that a vehicle won't make. The best donors are `already_grounded`: they're
+waiting for another part anyway, so borrowing from them costs no days on the road while the dates hold.
 
 Borrow from a donor now, and then order its quickest part for it if `needs_order` says so. Its gap will be
 `ready_by` the day that its `replaced_by` gave, or sooner.
@@ -187,15 +187,16 @@ These aren't proved, but Postgres refuses any commit that would break one (src/d
 - Account 1 has no stored token.
 
 ## What's only tested
-- All of the SQL is only tested. It finds each vehicle's next trip, the positions that may lend, the trips
-  to weigh for a reservation, and the chains that an order could join, with what each has on order.
-- So is the code that hands those facts to the decisions, and makes the replies. It says which orders are
-  a chain's own, picks the gaps with nothing on order, and cuts each list to its limit.
-- So is what happens once advice is followed: that the donor's gap is ready by its `replaced_by`, and that
-  its next trip isn't put at risk unless another vehicle takes one of its parts.
-- So is where parts go with a reservation, both when it's weighed and once it's saved.
-- So are the clock in Tanzania, signing in, roles, retries, races and quotas, and that the database's
-  rules let every valid request through.
+The rest has tests, and no proof. That includes:
+- All of the SQL, which finds each vehicle's next trip, the positions that may lend, the trips to weigh for
+  a reservation, and the chains that an order could join, with what each has on order.
+- The code that hands those facts to the decisions, and makes the replies. It says which orders are a
+  chain's own, picks the gaps with nothing on order, and cuts each list to its limit.
+- That once advice is followed, the donor's gap is ready by its `replaced_by`, and its next trip isn't put
+  at risk unless another vehicle takes one of its parts.
+- Where parts go with a reservation, both when it's weighed and once it's saved.
+- The clock in Tanzania, signing in, roles, retries, races and quotas.
+- That the database's rules let every valid request through.
 
 `stet prove` runs the proofs, and `stet test --scripts` runs the tests. Most tests play a scene against the
 whole server. Some play generated days on both the server and a plain model of the rules
